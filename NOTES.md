@@ -1,0 +1,17 @@
+# Notes
+
+## Open questions
+The brief is silent on these. Each says what the program does until the owner decides.
+
+1. **How is a penalty worked out?** A queue pays a fixed amount for each late call beyond those that its promise allows, half hour by half hour. Contracts that judge a whole day or month, or charge a lump sum, aren't modelled.
+2. **May a queue be left with nobody?** Yes, unless it has a minimum. A queue pays its full penalty for as long as it's overloaded, so scarce speakers go where they can save something. Give a minimum to any queue that must always be answered.
+3. **Who goes short when the minimums can't all be filled?** As many of their seats are filled as possible, and the penalties decide which. The rest are reported, and the plan is still made.
+
+## Rules that must always hold
+1. Nobody serves two queues in the same half hour.
+2. Nobody serves a queue without its language and all of its training, or outside their shifts.
+3. A dedicated agent is never lent to another client.
+4. A queue with more work than its agents can handle is always reported as overloaded.
+5. A contractual minimum is never left short to save a penalty, and one that is short is reported.
+6. Every promise that's likely to be missed is reported.
+7. Nobody is left spare while they could help with a missed promise, even by way of a swap.
