@@ -1,0 +1,102 @@
+// What the planner supplies for one day, and who may serve which queue.
+import json { Json }
+import unicode
+import ./day { HalfHour, Time }
+import ./erlang { Calls, HandlingSeconds, Seconds, Workload }
+
+pub type Name = Text where not it.is_blank(), "can't be blank"
+pub type Money = Decimal(2)
+pub type Rate = Money where it >= 0, "can't be negative"
+pub type Percent = Decimal(2)
+
+// By Erlang C some caller may always wait, so no number of agents could keep a promise of 100%.
+pub type Target = Percent where 0 < it < 100, "must be more than 0 and less than 100"
+
+pub data Hub { queues: List<Queue>, agents: List<Agent> }
+
+// One client's calls in one language.
+pub data Queue {
+  name: Name,
+  client: Name,
+  language: Name,
+  training: List<Name>,  // An agent needs all of it.
+  promise: Promise,
+  handling_seconds: HandlingSeconds,
+  minimum_agents: Size = 0,
+  forecast: Map<HalfHour, Forecast>,  // The queue is closed in any half hour that's left out.
+}
+
+// Such as "80% of calls are answered within 20 seconds". The penalty is due for each late call
+// beyond those that the promise allows.
+pub data Promise { percent: Target, within_seconds: Seconds, penalty_per_call: Rate }
+
+// A handling time or a minimum here replaces the queue's own for this half hour.
+pub data Forecast {
+  calls: Calls,
+  handling_seconds: HandlingSeconds? = none,
+  minimum_agents: Size? = none,
+}
+
+pub data Agent {
+  name: Name,
+  languages: List<Name>,
+  training: List<Name> = [],
+  dedicated_to: Name? = none,  // a client
+  shifts: List<Shift>,
+}
+
+pub data Shift { from: Time, to: Time }
+  where from.half_hours < to.half_hours, "must end after it starts (split a night shift at 24:00)"
+
+pub Hub is Json
+
+// A misspelled field is refused, since skipping one such as `dedicated_to` would lend the agent
+// out.
+pub fn read_json(source: [u8]) -> Hub { json.decode_strict<Hub>(source) }
+
+pub type Duplicate = agent(Text) | queue(Text)
+
+pub Duplicate is Shown {
+  fn text(self) -> Text {
+    match self {
+      :agent(name) => "two agents are named {name}"
+      :queue(name) => "two queues are named {name}"
+    }
+  }
+}
+
+// Someone who's listed twice could be given two queues at once.
+pub fn Hub.check_names(self) {
+  if repeated(@agents.map(agent => agent.name)) is some(name) { fail Duplicate.agent(name) }
+  if repeated(@queues.map(queue => queue.name)) is some(name) { fail Duplicate.queue(name) }
+}
+
+fn repeated(names: [Name]) -> Text? {
+  var seen = Set<Text>()
+  for name in names {
+    key = unicode.name_key(name)
+    if seen.has(key) { return name }
+    seen.add(key)
+  }
+
+  none
+}
+
+pub fn Agent.may_serve(self, queue: Queue, at: HalfHour) -> Bool {
+  queue.forecast.has(at)
+    and @shifts.any(shift => shift.from.half_hours <= at.half_hours < shift.to.half_hours)
+    and @languages.has(queue.language)
+    and queue.training.all(course => @training.has(course))
+    and (@dedicated_to is none or @dedicated_to == queue.client)
+}
+
+pub fn Queue.workload(self, forecast: Forecast) -> Workload {
+  Workload {
+    calls: forecast.calls,
+    handling_seconds: forecast.handling_seconds else @handling_seconds,
+  }
+}
+
+pub fn Queue.minimum(self, forecast: Forecast) -> Size {
+  forecast.minimum_agents else @minimum_agents
+}
