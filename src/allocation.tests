@@ -1,0 +1,34 @@
+// Divides a pool of agents who may all serve every queue.
+fn share(agent_count: Size, demands: [Demand]) -> List<Size> {
+  everyone = List<Size>.filled_by(agent_count, agent => agent)
+  allocate(Seating.new(List.filled(demands.size, everyone), agent_count), demands)
+}
+
+fn costing(penalties: [F64], minimum: Size = 0) -> Demand {
+  Demand { minimum, penalties: copy penalties }
+}
+
+test "each agent goes where they save most" {
+  expect share(3, [costing([90.0, 40.0, 10.0, 5.0]), costing([45.0, 5.0, 0.0, 0.0])]) == [2, 1]
+}
+
+test "agents who would save nothing aren't placed" {
+  expect share(3, [costing([90.0, 0.0, 0.0, 0.0]), costing([0.0, 0.0, 0.0, 0.0])]) == [1, 0]
+}
+
+test "a minimum comes before any saving" {
+  expect share(2, [costing([900.0, 400.0, 0.0]), costing([0.0, 0.0, 0.0], minimum: 1)]) == [1, 1]
+}
+
+test "penalties decide between minimums that can't all be filled" {
+  expect share(1, [costing([5.0, 0.0], minimum: 9), costing([8.0, 0.0], minimum: 1)]) == [0, 1]
+}
+
+test "an overloaded queue gets a whole group, though its first agents save nothing" {
+  expect share(3, [costing([90.0, 90.0, 90.0, 0.0]), costing([20.0, 5.0, 1.0, 0.0])]) == [3, 0]
+}
+
+test "the rare speaker is freed even though the common queue chose first" {
+  empty = Seating.new([[0, 1], [0]], 2)
+  expect allocate(empty, [costing([90.0, 1.0, 0.0]), costing([10.0, 0.0])]) == [1, 1]
+}
