@@ -1,0 +1,60 @@
+// What a queue can expect of one half hour, given how many agents it has.
+import ./erlang { Calls }
+import ./hub { Forecast, Money, Percent, Promise, Queue }
+
+pub type Status = kept | missed | overloaded
+
+pub data Outlook {
+  agents: Size,
+  agents_needed: Size?,  // to keep the promise. It's none if the whole hub would be too few.
+  unfilled_minimum: Size,
+  status: Status,
+  answered_in_time: Percent,
+  penalty: Money,
+}
+
+pub data PenaltyTooLarge {}
+
+pub PenaltyTooLarge is Shown {
+  fn text(self) -> Text { "the penalties are too large to add up" }
+}
+
+pub fn estimate(queue: Queue, forecast: Forecast, agents: Size, hub_size: Size) -> Outlook {
+  require agents <= hub_size
+
+  workload = queue.workload(forecast)
+  levels = workload.service_levels(queue.promise.within_seconds, hub_size)
+  answered_in_time = as_percent(levels[agents])
+  status: Status = if workload.overloads(agents) {
+    :overloaded
+  } else if answered_in_time < queue.promise.percent {
+    :missed
+  } else {
+    :kept
+  }
+
+  penalty = expected_penalty(queue.promise, forecast.calls, levels[agents])
+  Outlook {
+    agents,
+    agents_needed: fewest_agents(queue.promise, levels),
+    unfilled_minimum: max(queue.minimum(forecast) - agents, 0),
+    status,
+    answered_in_time,
+    penalty: Money.from_float(penalty, :half_even) else fail PenaltyTooLarge {},
+  }
+}
+
+// Takes the service level for each number of agents, from none up.
+pub fn fewest_agents(promise: Promise, levels: [F64]) -> Size? {
+  levels.find_where(level => as_percent(level) >= promise.percent)
+}
+
+pub fn expected_penalty(promise: Promise, calls: Calls, level: F64) -> F64 {
+  shortfall = max(F64(promise.percent) / 100.0 - level, 0.0)
+  F64(calls) * shortfall * F64(promise.penalty_per_call)
+}
+
+// Rounds down, so that a near miss doesn't look like a promise that's kept.
+fn as_percent(level: F64) -> Percent {
+  Percent.from_float(level * 100.0, :down) else panic("a service level is between 0 and 1")
+}
