@@ -82,9 +82,13 @@ fn repeated(names: [Name]) -> Text? {
   none
 }
 
+pub fn Agent.is_on_shift(self, at: HalfHour) -> Bool {
+  @shifts.any(shift => shift.from.half_hours <= at.half_hours < shift.to.half_hours)
+}
+
 pub fn Agent.may_serve(self, queue: Queue, at: HalfHour) -> Bool {
   queue.forecast.has(at)
-    and @shifts.any(shift => shift.from.half_hours <= at.half_hours < shift.to.half_hours)
+    and @is_on_shift(at)
     and @languages.has(queue.language)
     and queue.training.all(course => @training.has(course))
     and (@dedicated_to is none or @dedicated_to == queue.client)

@@ -1,0 +1,62 @@
+import ./hub { Agent }
+import ./samples { agent, nine, queue }
+
+fn dutch_speakers() -> List<Agent> {
+  [agent("Anouk", ["nl"]), agent("Bram", ["nl"]), agent("Carla", ["nl"])]
+}
+
+// Describes the first half hour, with the agents and the status of each queue.
+fn staffing(take queues: List<Queue>, take agents: List<Agent>) -> Text {
+  first = plan(Hub { queues, agents }).half_hours[0]
+  first.outlooks.filter_map(open => open.map(it => "{it.agents} {it.status.name}")).join(", ")
+}
+
+test "three Dutch speakers go where the penalties are highest" {
+  expect staffing([queue("Air", "nl", 6, penalty: 9), queue("Bank", "nl", 6)], dutch_speakers())
+    == "2 kept, 1 missed"
+  expect staffing([queue("Air", "nl", 6), queue("Bank", "nl", 6, penalty: 9)], dutch_speakers())
+    == "1 missed, 2 kept"
+}
+
+test "a minimum is filled though another queue is overloaded for it" {
+  queues = [queue("Air", "nl", 25, penalty: 99), queue("Bank", "nl", 0, minimum: 1)]
+  expect staffing(queues, dutch_speakers()) == "2 overloaded, 1 kept"
+}
+
+test "a dedicated agent stays spare while another client is overloaded" {
+  agents = [agent("Anouk", ["nl"], dedicated_to: "Air")]
+  expect staffing([queue("Air", "nl", 0), queue("Bank", "nl", 1, minimum: 1)], agents)
+    == "0 kept, 0 overloaded"
+}
+
+test "the most versatile agent is the one left spare" {
+  agents = [agent("Anouk", ["en", "nl"]), agent("Ed", ["en"])]
+  expect plan(Hub { queues: [queue("Air", "en", 1)], agents }).half_hours[0].seats == [none, 0]
+}
+
+test "half hours are planned in order, and only while a queue is open" {
+  eight = day.Time { half_hours: 16 }
+  var early = queue("Bank", "nl", 10)
+  early.forecast[eight] = hub.Forecast { calls: 5 }
+  made = plan(Hub { queues: [queue("Air", "nl", 20), early], agents: [] })
+  expect made.half_hours.map(half_hour => half_hour.at) == [eight, nine]
+  expect made.half_hours[0].outlooks[0] is none
+  expect made.penalty == 28
+}
+
+expect plan(Hub { queues: [], agents: [] }) == Plan { half_hours: [], penalty: 0 }
+
+test "an agent who's listed twice is refused" {
+  expect plan(Hub {
+    queues: [],
+    agents: dutch_speakers() + dutch_speakers(),
+  }) fails hub.Duplicate.agent("Anouk")
+}
+
+test "penalties that no amount can hold are refused" {
+  costly = queue("Air", "nl", 1_000_000_000, penalty: each(100_000_000, 1_000_000_000_000))
+  expect plan(Hub {
+    queues: [costly, Queue { ..costly, name: "other" }],
+    agents: [],
+  }) fails PenaltyTooLarge {}
+}

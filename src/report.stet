@@ -1,0 +1,171 @@
+// A plan with names in place of positions, and what's likely to go wrong, as text or as JSON.
+import json { Json }
+import unicode
+import ./day { HalfHour }
+import ./hub { Hub, Money, Percent }
+import ./outlook { Status }
+import ./planner { HalfHourPlan, Plan }
+
+pub data Report {
+  half_hours: List<Roster>,
+  missed_promises: List<MissedPromise>,
+  unfilled_minimums: List<UnfilledMinimum>,
+  penalty: Money,
+}
+
+pub data Roster { at: HalfHour, queues: List<Staffing>, spare: List<Text> }
+
+pub data Staffing {
+  queue: Text,
+  agents: List<Text>,
+  status: Status,
+  answered_in_time: Percent,
+  penalty: Money,
+}
+
+pub data MissedPromise {
+  at: HalfHour,
+  queue: Text,
+  status: Status,
+  promised: Percent,
+  answered_in_time: Percent,
+  agents: Size,
+  agents_needed: Size?,
+  penalty: Money,
+}
+
+pub data UnfilledMinimum { at: HalfHour, queue: Text, agents: Size, short_by: Size }
+
+pub Report is Json
+pub MissedPromise is Json { writes_null = true }
+
+// The plan has to be the one that was made for this hub.
+pub fn Report.new(hub: Hub, plan: Plan) -> Report {
+  Report {
+    half_hours: plan.half_hours.map(half_hour => roster(hub, half_hour)),
+    missed_promises: plan.half_hours.flat_map(half_hour => missed_promises(hub, half_hour)),
+    unfilled_minimums: plan.half_hours.flat_map(half_hour => unfilled_minimums(hub, half_hour)),
+    penalty: plan.penalty,
+  }
+}
+
+fn roster(hub: Hub, half_hour: HalfHourPlan) -> Roster {
+  var teams = List.filled(hub.queues.size, List<Text>()), spare = List<Text>()
+  for index, agent in hub.agents {
+    if half_hour.seats[index] is some(queue) {
+      teams[queue].push(agent.name)
+    } else if agent.is_on_shift(half_hour.at) {
+      spare.push(agent.name)
+    }
+  }
+
+  var queues = List<Staffing>()
+  for index, if_open in half_hour.outlooks {
+    expected = if_open else continue
+    queues.push(Staffing {
+      queue: hub.queues[index].name,
+      agents: teams[index],
+      status: expected.status,
+      answered_in_time: expected.answered_in_time,
+      penalty: expected.penalty,
+    })
+  }
+
+  Roster { at: half_hour.at, queues, spare }
+}
+
+fn missed_promises(hub: Hub, half_hour: HalfHourPlan) -> List<MissedPromise> {
+  var missed = List<MissedPromise>()
+  for index, if_open in half_hour.outlooks {
+    expected = if_open else continue
+    if expected.status == :kept { continue }
+    missed.push(MissedPromise {
+      at: half_hour.at,
+      queue: hub.queues[index].name,
+      status: expected.status,
+      promised: hub.queues[index].promise.percent,
+      answered_in_time: expected.answered_in_time,
+      agents: expected.agents,
+      agents_needed: expected.agents_needed,
+      penalty: expected.penalty,
+    })
+  }
+
+  missed
+}
+
+fn unfilled_minimums(hub: Hub, half_hour: HalfHourPlan) -> List<UnfilledMinimum> {
+  var unfilled = List<UnfilledMinimum>()
+  for index, if_open in half_hour.outlooks {
+    expected = if_open else continue
+    if expected.unfilled_minimum == 0 { continue }
+    unfilled.push(UnfilledMinimum {
+      at: half_hour.at,
+      queue: hub.queues[index].name,
+      agents: expected.agents,
+      short_by: expected.unfilled_minimum,
+    })
+  }
+
+  unfilled
+}
+
+pub fn Report.json(self) -> Text { json.pretty(json.encode(self)) }
+
+pub fn Report.text(self) -> Text {
+  var sections = @half_hours.map(half_hour => half_hour.text())
+  sections.push(missed_text(@missed_promises))
+  if not @unfilled_minimums.is_empty() { sections.push(unfilled_text(@unfilled_minimums)) }
+  sections.push("Expected penalty: {@penalty}\n")
+  sections.join("\n")
+}
+
+fn Roster.text(self) -> Text {
+  var rows: List<List<Text>> = [["{@at}", "status", "in time", "agents"]]
+  for staffing in @queues {
+    rows.push([
+      staffing.queue,
+      staffing.status.name,
+      "{staffing.answered_in_time}%",
+      names(staffing.agents),
+    ])
+  }
+
+  if not @spare.is_empty() { rows.push(["(spare)", "", "", names(@spare)]) }
+  unicode.format_table(rows, [:left, :left, :right, :left])
+}
+
+fn names(agents: [Text]) -> Text {
+  if agents.is_empty() { "(nobody)" } else { agents.join(", ") }
+}
+
+fn missed_text(promises: [MissedPromise]) -> Text {
+  if promises.is_empty() { return "Every promise is likely to be kept.\n" }
+  var rows: List<List<Text>> = [
+    ["at", "queue", "status", "in time", "promised", "has", "needs", "penalty"],
+  ]
+  for missed in promises {
+    rows.push([
+      "{missed.at}",
+      missed.queue,
+      missed.status.name,
+      "{missed.answered_in_time}%",
+      "{missed.promised}%",
+      "{missed.agents}",
+      missed.agents_needed.map(needed => "{needed}") else "more than the hub",
+      "{missed.penalty}",
+    ])
+  }
+
+  "Promises that are likely to be missed\n"
+    + unicode.format_table(rows, [:left, :left, :left, :right, :right, :right, :right, :right])
+}
+
+fn unfilled_text(minimums: [UnfilledMinimum]) -> Text {
+  var rows: List<List<Text>> = [["at", "queue", "has", "short by"]]
+  for unfilled in minimums {
+    rows.push(["{unfilled.at}", unfilled.queue, "{unfilled.agents}", "{unfilled.short_by}"])
+  }
+
+  "Minimums that can't be filled\n" + unicode.format_table(rows, [:left, :left, :right, :right])
+}

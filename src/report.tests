@@ -1,0 +1,64 @@
+import ./hub { Agent }
+import ./samples { agent, queue }
+
+fn report_for(hub: Hub) -> Report { Report.new(hub, planner.plan(hub)) }
+
+fn short_of_dutch() -> Hub {
+  off_today = Agent { ..agent("Bram", ["nl"]), shifts: [] }
+  Hub {
+    queues: [queue("Air", "nl", 5, minimum: 2), queue("Air", "en", 1), queue("Bank", "nl", 90)],
+    agents: [agent("Anouk", ["nl"]), off_today, agent("João", ["en"]), agent("Rui", ["pt"])],
+  }
+}
+
+test "the text has the roster, and then what's likely to go wrong" {
+  expect report_for(short_of_dutch()).text() == """
+    09:00    status      in time  agents
+    Air-nl   missed       52.70%  Anouk
+    Air-en   kept         90.95%  João
+    Bank-nl  overloaded    0.00%  (nobody)
+    (spare)                       Rui
+
+    Promises that are likely to be missed
+    at     queue    status      in time  promised  has              needs  penalty
+    09:00  Air-nl   missed       52.70%    80.00%    1                  2     1.36
+    09:00  Bank-nl  overloaded    0.00%    80.00%    0  more than the hub    72.00
+
+    Minimums that can't be filled
+    at     queue   has  short by
+    09:00  Air-nl    1         1
+
+    Expected penalty: 73.36
+
+    """
+}
+
+test "the JSON has the same, with null for a need that's beyond the hub" {
+  expected = `
+    {"half_hours":[{"at":"09:00","queues":[
+    {"queue":"Air-nl","agents":["Anouk"],"status":"missed","answered_in_time":52.70,"penalty":1.36},
+    {"queue":"Air-en","agents":["João"],"status":"kept","answered_in_time":90.95,"penalty":0.00},
+    {"queue":"Bank-nl","agents":[],"status":"overloaded","answered_in_time":0.00,"penalty":72.00}],
+    "spare":["Rui"]}],
+    "missed_promises":[
+    {"at":"09:00","queue":"Air-nl","status":"missed","promised":80.00,"answered_in_time":52.70,
+    "agents":1,"agents_needed":2,"penalty":1.36},
+    {"at":"09:00","queue":"Bank-nl","status":"overloaded","promised":80.00,"answered_in_time":0.00,
+    "agents":0,"agents_needed":null,"penalty":72.00}],
+    "unfilled_minimums":[{"at":"09:00","queue":"Air-nl","agents":1,"short_by":1}],
+    "penalty":73.36}
+    `
+
+  expect json.encode(report_for(short_of_dutch())) == expected.replace("\n", "")
+}
+
+test "a day with no trouble says so" {
+  expect report_for(Hub { queues: [], agents: [] }).text()
+    == "Every promise is likely to be kept.\n\nExpected penalty: 0.00\n"
+}
+
+test "a name can't add a line to the text, or control the terminal" {
+  hub = Hub { queues: [queue("Air", "nl", 1)], agents: [agent("A\nB\u{1b}[2J", ["nl"])] }
+  text = report_for(hub).text()
+  expect not text.contains("\nB") and not text.contains("\u{1b}")
+}

@@ -1,0 +1,32 @@
+// Short ways to build a hub in a test.
+import ./day { Time }
+import ./erlang { Calls }
+import ./hub { Agent, Forecast, Name, Promise, Queue, Rate, Shift }
+
+pub const nine = Time { half_hours: 18 }
+
+// The queue is open at 09:00 only, and promises 80% in 20 seconds. Ten calls are one agent's work.
+pub fn queue(
+  client: Name,
+  language: Name,
+  calls: Calls,
+  penalty: Rate = 1,
+  minimum: Size = 0,
+) -> Queue {
+  Queue {
+    name: "{client}-{language}",
+    client,
+    language,
+    training: [],
+    promise: Promise { percent: 80, within_seconds: 20, penalty_per_call: penalty },
+    handling_seconds: 180,
+    minimum_agents: minimum,
+    forecast: Map.of_pairs([(nine, Forecast { calls })]),
+  }
+}
+
+// The agent works all day.
+pub fn agent(name: Name, languages: List<Name>, dedicated_to: Name? = none) -> Agent {
+  shift = Shift { from: Time { half_hours: 0 }, to: Time { half_hours: 48 } }
+  Agent { name, languages, dedicated_to, shifts: [shift] }
+}
