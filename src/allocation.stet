@@ -5,7 +5,10 @@
 import ./seating { Seating }
 
 pub data Demand {
-  minimum: Size,
+  minimum: Size = 0,
+  // the agents that would keep the promise, or all of its candidates if none would
+  useful: Size = 0,
+  erlangs: F64 = 0.0,
   // The expected penalty with no agents, one agent and so on, up to all of the queue's candidates.
   // It's flat while the queue is overloaded. After its first drop, each agent saves less than the
   // one before.
@@ -61,21 +64,45 @@ fn ranked_steps(demands: [Demand]) -> List<Step> {
   steps
 }
 
+// A seating that's being filled.
+type Draft { seating: Seating, counts: List<Size>, is_stuck: List<Bool> }
+
+fn Draft.new(empty: Seating) -> Draft {
+  queue_count = empty.candidates.size
+  Draft {
+    seating: empty,
+    counts: List.filled(queue_count, 0),
+    is_stuck: List.filled(queue_count, false),
+  }
+}
+
+// Once no agent can be found for a queue, none ever will be, so it isn't searched for again.
+fn Draft.add_agent(edit self, queue: Size) {
+  if @is_stuck[queue] { return }
+  if @seating.add_agent(queue) { @counts[queue] += 1 } else { @is_stuck[queue] = true }
+}
+
+// Agents who can't save any penalty can still answer calls, so they go to the queues that will miss
+// their promises: first to those with nobody, and then to those with the most work for each agent.
+fn Draft.place_leftovers(edit self, demands: [Demand]) {
+  var wanting = List<Size>.filled_by(demands.size, queue => queue)
+  loop {
+    wanting.retain(queue => not @is_stuck[queue] and @counts[queue] < demands[queue].useful)
+    busiest = wanting.min_by(queue => {
+      (@counts[queue] > 0, -demands[queue].erlangs / F64(max(@counts[queue], 1)))
+    }) else return
+
+    @add_agent(busiest)
+  }
+}
+
 // Returns the number of agents for each queue. Nobody is seated in `empty` yet.
 pub fn allocate(empty: Seating, demands: [Demand]) -> List<Size> {
-  var seating = copy empty
-  var counts = List<Size>.filled(demands.size, 0), is_stuck = List.filled(demands.size, false)
+  var draft = Draft.new(empty)
   for step in ranked_steps(demands) {
-    for _ in step.from..step.to {
-      // Once no agent can be found for a queue, none ever will be.
-      if is_stuck[step.queue] { break }
-      if seating.add_agent(step.queue) {
-        counts[step.queue] += 1
-      } else {
-        is_stuck[step.queue] = true
-      }
-    }
+    for _ in step.from..step.to { draft.add_agent(step.queue) }
   }
 
-  counts
+  draft.place_leftovers(demands)
+  draft.counts
 }

@@ -14,6 +14,9 @@ const half_hour_micros = 1_800_000_000
 
 fn Workload.micros(self) -> i128 { i128(@calls.units) * i128(@handling_seconds.units) }
 
+// Returns how many agents the work would keep busy.
+pub fn Workload.erlangs(self) -> F64 { F64(@micros()) / F64(half_hour_micros) }
+
 // Work that exactly fills the agents' time is an overload too, since they'd never catch up after a
 // burst of calls.
 pub fn Workload.overloads(self, agents: Size) -> Bool {
@@ -26,7 +29,7 @@ pub fn Workload.service_levels(self, within: Seconds, most_agents: Size) -> List
   claim result.size == most_agents + 1
 
   if @calls == 0 { return List.filled(most_agents + 1, 1.0) }
-  erlangs = F64(@micros()) / F64(half_hour_micros)
+  erlangs = @erlangs()
   patience = F64(within.units) / F64(@handling_seconds.units)
 
   // Erlang B's recurrence stays between 0 and 1, where the textbook's factorials would overflow.

@@ -68,10 +68,13 @@ fn candidates(hub: Hub, queue: Queue, at: HalfHour) -> List<Size> {
 }
 
 fn demand(queue: Queue, at: HalfHour, candidate_count: Size) -> Demand {
-  forecast = queue.forecast.get(at) else return Demand { minimum: 0, penalties: [0.0] }
-  levels = queue.workload(forecast).service_levels(queue.promise.within_seconds, candidate_count)
+  forecast = queue.forecast.get(at) else return Demand { penalties: [0.0] }
+  workload = queue.workload(forecast)
+  levels = workload.service_levels(queue.promise.within_seconds, candidate_count)
   Demand {
     minimum: queue.minimum(forecast),
+    useful: outlook.fewest_agents(queue.promise, levels) else candidate_count,
+    erlangs: workload.erlangs(),
     penalties: levels.map(level => outlook.expected_penalty(queue.promise, forecast.calls, level)),
   }
 }

@@ -23,6 +23,16 @@ test "a minimum is filled though another queue is overloaded for it" {
   expect staffing(queues, dutch_speakers()) == "2 overloaded, 1 kept"
 }
 
+test "agents who can't end an overload still answer its calls, at the busiest queues" {
+  queues = [queue("Air", "nl", 40), queue("Bank", "nl", 90), queue("Shop", "nl", 50)]
+  expect staffing(queues[1..], dutch_speakers()) == "2 overloaded, 1 overloaded"
+  expect staffing(queues, dutch_speakers()) == "1 overloaded, 1 overloaded, 1 overloaded"
+}
+
+test "a promise with no penalty is kept if there are agents left over" {
+  expect staffing([queue("Air", "nl", 6, penalty: 0)], dutch_speakers()) == "2 kept"
+}
+
 test "a dedicated agent stays spare while another client is overloaded" {
   agents = [agent("Anouk", ["nl"], dedicated_to: "Air")]
   expect staffing([queue("Air", "nl", 0), queue("Bank", "nl", 1, minimum: 1)], agents)
