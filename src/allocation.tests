@@ -1,7 +1,11 @@
 // Divides a pool of agents who may all serve every queue.
-fn share(agent_count: Size, demands: [Demand]) -> List<Size> {
+fn search(agent_count: Size, demands: [Demand], effort: Size) -> Allocation {
   everyone = List<Size>.filled_by(agent_count, agent => agent)
-  allocate(Seating.new(List.filled(demands.size, everyone), agent_count), demands)
+  allocate(Seating.new(List.filled(demands.size, everyone), agent_count), demands, effort)
+}
+
+fn share(agent_count: Size, demands: [Demand]) -> List<Size> {
+  search(agent_count, demands, effort: 100).counts
 }
 
 fn costing(penalties: [F64], minimum: Size = 0) -> Demand {
@@ -30,5 +34,27 @@ test "an overloaded queue gets a whole group, though its first agents save nothi
 
 test "the rare speaker is freed even though the common queue chose first" {
   empty = Seating.new([[0, 1], [0]], 2)
-  expect allocate(empty, [costing([90.0, 1.0, 0.0]), costing([10.0, 0.0])]) == [1, 1]
+  expect allocate(empty, [costing([90.0, 1.0, 0.0]), costing([10.0, 0.0])], effort: 0).counts
+    == [1, 1]
+}
+
+test "agents aren't stranded in a group that's too small to save anything" {
+  demands = [
+    costing([50.0, 0.0, 0.0, 0.0]),
+    costing([60.0, 60.0, 60.0, 0.0]),
+    costing([15.0, 0.0, 0.0, 0.0]),
+  ]
+  expect search(3, demands, effort: 100) == Allocation { counts: [1, 0, 1], possible_saving: 0.0 }
+
+  // With no search, the group has two of its three agents, and two thirds of 60 are in doubt.
+  expect search(3, demands, effort: 0) == Allocation { counts: [1, 2, 0], possible_saving: 40.0 }
+}
+
+test "a queue is rescued if that's worth more than what it displaces" {
+  expect share(3, [costing([50.0, 0.0, 0.0, 0.0]), costing([70.0, 70.0, 70.0, 0.0])]) == [0, 3]
+}
+
+test "a rescue never takes an agent from a minimum" {
+  demands = [costing([0.0, 0.0, 0.0, 0.0], minimum: 1), costing([70.0, 70.0, 70.0, 0.0])]
+  expect share(3, demands) == [1, 2]
 }

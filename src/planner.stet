@@ -9,49 +9,62 @@ import ./seating { Seating }
 pub data Plan {
   half_hours: List<HalfHourPlan>,  // those in which any queue is open, in order
   penalty: Money,
+  possible_saving: Money,  // the most that more effort could save, which is 0 if this is the best
 }
 
 pub data HalfHourPlan {
   at: HalfHour,
   seats: List<Size?>,        // each agent's queue, or none if they're spare or off shift
   outlooks: List<Outlook?>,  // each queue's outlook, or none if it's closed
+  possible_saving: Money,
 }
 
-pub fn plan(hub: Hub) -> Plan {
+pub const default_effort = 200
+
+// `effort` limits each half hour's search for the overloaded queues that are best to rescue. It
+// only affects the penalty, and every rule holds even with 0.
+pub fn plan(hub: Hub, effort: Size = default_effort) -> Plan {
   hub.check_names()
   var half_hours = List<HalfHourPlan>()
   for at in day.half_hours() {
-    if hub.queues.any(queue => queue.forecast.has(at)) { half_hours.push(plan_half_hour(hub, at)) }
-  }
-
-  Plan { penalty: total_penalty(half_hours), half_hours }
-}
-
-fn total_penalty(half_hours: [HalfHourPlan]) -> Money {
-  var total: Money = 0
-  for half_hour in half_hours {
-    for if_open in half_hour.outlooks {
-      expected = if_open else continue
-      total = total.checked_add(expected.penalty) else fail PenaltyTooLarge {}
+    if hub.queues.any(queue => queue.forecast.has(at)) {
+      half_hours.push(plan_half_hour(hub, at, effort))
     }
   }
 
-  total
+  Plan {
+    penalty: total(half_hours.flat_map(each => each.outlooks.filter_map(open => open?.penalty))),
+    possible_saving: total(half_hours.map(each => each.possible_saving)),
+    half_hours,
+  }
 }
 
-fn plan_half_hour(hub: Hub, at: HalfHour) -> HalfHourPlan {
+fn total(amounts: [Money]) -> Money {
+  var sum: Money = 0
+  for amount in amounts { sum = sum.checked_add(amount) else fail PenaltyTooLarge {} }
+  sum
+}
+
+fn plan_half_hour(hub: Hub, at: HalfHour, effort: Size) -> HalfHourPlan {
   var seating = Seating.new(hub.queues.map(queue => candidates(hub, queue, at)), hub.agents.size)
   demands = List.filled_by(hub.queues.size, queue => {
     demand(hub.queues[queue], at, seating.candidates[queue].size)
   })
 
-  for queue, count in allocation.allocate(seating, demands) {
+  allocated = allocation.allocate(seating, demands, effort)
+  for queue, count in allocated.counts {
     for _ in 0..count {
       if not seating.add_agent(queue) { panic("the allocation was found by seating it") }
     }
   }
 
-  HalfHourPlan { at, seats: seating.seats, outlooks: outlooks(hub, at, seating) }
+  HalfHourPlan {
+    at,
+    seats: seating.seats,
+    outlooks: outlooks(hub, at, seating),
+    possible_saving: Money.from_float(allocated.possible_saving, :half_even)
+      else fail PenaltyTooLarge {},
+  }
 }
 
 // Lists the least versatile first, so that those who are left spare can cover the most surprises.

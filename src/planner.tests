@@ -54,7 +54,8 @@ test "half hours are planned in order, and only while a queue is open" {
   expect made.penalty == 28
 }
 
-expect plan(Hub { queues: [], agents: [] }) == Plan { half_hours: [], penalty: 0 }
+expect plan(Hub { queues: [], agents: [] })
+  == Plan { half_hours: [], penalty: 0, possible_saving: 0 }
 
 test "an agent who's listed twice is refused" {
   expect plan(Hub {
