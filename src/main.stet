@@ -10,15 +10,16 @@ import ./report { Report }
 
 // Divides a support hub's agents among its clients' language queues.
 data Options {
-  file: cli.File?,  // the hub's queues and agents (default: standard input)
-  json: Bool,       // print the plan as JSON
+  file: cli.File?,                        // the hub's queues and agents (default: standard input)
+  json: Bool,                             // print the plan as JSON
+  effort: Size = planner.default_effort,  // how long to search in each half hour
 }
 
 Options is cli.Cli { file as "FILE" }
 
 fn read_and_plan(options: Options) -> Report {
   supplied = hub.read_json(io.reader_or_stdin(options.file?.path()).read_all())
-  Report.new(supplied, planner.plan(supplied))
+  Report.new(supplied, planner.plan(supplied, options.effort))
 }
 
 fn complain(exit_code: u8, message: Str) -> u8 {

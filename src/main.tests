@@ -51,6 +51,15 @@ test "--json prints a report that reads back" with scenarios {
   })
 }
 
+test "a search that's cut short says how much it may have missed" with scenarios {
+  // At 09:30 the airline then needs all three Dutch speakers, and the bank's minimum has one.
+  input = lisbon_with(`"calls": 9`, `"calls": 16`)
+  with_tool(() => {
+    expect run_command("--effort 0", input: input).stdout.contains("More effort could save at most")
+    expect not run_command("", input: input).stdout.contains("More effort")
+  })
+}
+
 test "a mistake in the hub exits with 1, and a missing file with 2" with scenarios {
   with_tool(() => {
     expect run_command("", input: lisbon_with("Bram", "Anouk"))

@@ -11,6 +11,7 @@ pub data Report {
   missed_promises: List<MissedPromise>,
   unfilled_minimums: List<UnfilledMinimum>,
   penalty: Money,
+  possible_saving: Money,
 }
 
 pub data Roster { at: HalfHour, queues: List<Staffing>, spare: List<Text> }
@@ -46,6 +47,7 @@ pub fn Report.new(hub: Hub, plan: Plan) -> Report {
     missed_promises: plan.half_hours.flat_map(half_hour => missed_promises(hub, half_hour)),
     unfilled_minimums: plan.half_hours.flat_map(half_hour => unfilled_minimums(hub, half_hour)),
     penalty: plan.penalty,
+    possible_saving: plan.possible_saving,
   }
 }
 
@@ -117,6 +119,10 @@ pub fn Report.text(self) -> Text {
   sections.push(missed_text(@missed_promises))
   if not @unfilled_minimums.is_empty() { sections.push(unfilled_text(@unfilled_minimums)) }
   sections.push("Expected penalty: {@penalty}\n")
+  if @possible_saving > 0 {
+    sections.push("The search was cut short. More effort could save at most {@possible_saving}.\n")
+  }
+
   sections.join("\n")
 }
 

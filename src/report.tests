@@ -46,7 +46,7 @@ test "the JSON has the same, with null for a need that's beyond the hub" {
     {"at":"09:00","queue":"Bank-nl","status":"overloaded","promised":80.00,"answered_in_time":0.00,
     "agents":0,"agents_needed":null,"penalty":72.00}],
     "unfilled_minimums":[{"at":"09:00","queue":"Air-nl","agents":1,"short_by":1}],
-    "penalty":73.36}
+    "penalty":73.36,"possible_saving":0.00}
     `
 
   expect json.encode(report_for(short_of_dutch())) == expected.replace("\n", "")
