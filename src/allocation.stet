@@ -75,21 +75,12 @@ fn ranked_steps(demands: [Demand], limits: [Limits]) -> List<Step> {
 }
 
 // A seating that's being filled.
-type Draft { seating: Seating, counts: List<Size>, is_stuck: List<Bool> }
+type Draft { seating: Seating, counts: List<Size> }
 
-fn Draft.new(empty: Seating) -> Draft {
-  queue_count = empty.candidates.size
-  Draft {
-    seating: empty,
-    counts: List.filled(queue_count, 0),
-    is_stuck: List.filled(queue_count, false),
-  }
-}
-
-// Once no agent can be found for a queue, none ever will be, so it isn't searched for again.
-fn Draft.add_agent(edit self, queue: Size) {
-  if @is_stuck[queue] { return }
-  if @seating.add_agent(queue) { @counts[queue] += 1 } else { @is_stuck[queue] = true }
+fn Draft.add_agent(edit self, queue: Size) -> Bool {
+  is_added = @seating.add_agent(queue)
+  if is_added { @counts[queue] += 1 }
+  is_added
 }
 
 // Agents who can't save any penalty can still answer calls, so they go to the queues that will miss
@@ -97,12 +88,12 @@ fn Draft.add_agent(edit self, queue: Size) {
 fn Draft.place_leftovers(edit self, demands: [Demand]) {
   var wanting = List<Size>.filled_by(demands.size, queue => queue)
   loop {
-    wanting.retain(queue => not @is_stuck[queue] and @counts[queue] < demands[queue].useful)
+    wanting.retain(queue => @counts[queue] < demands[queue].useful)
     busiest = wanting.min_by(queue => {
       (@counts[queue] > 0, -demands[queue].erlangs / F64(max(@counts[queue], 1)))
     }) else return
 
-    @add_agent(busiest)
+    if not @add_agent(busiest) { wanting.retain(queue => queue != busiest) }
   }
 }
 
@@ -121,9 +112,12 @@ data Branch { limits: List<Limits>, bound: F64, undecided: Size }
 fn run_trial(empty: Seating, demands: [Demand], limits: [Limits]) -> Trial? {
   // What each queue would have saved if part of a group earned its share of the group's saving.
   var unearned = List.filled(demands.size, 0.0)
-  var draft = Draft.new(empty)
+  var draft = Draft { seating: empty, counts: List.filled(demands.size, 0) }
   for step in ranked_steps(demands, limits) {
-    for _ in step.from..step.to { draft.add_agent(step.queue) }
+    for _ in step.from..step.to {
+      if not draft.add_agent(step.queue) { break }
+    }
+
     count = draft.counts[step.queue]
     if count == step.to { continue }
     if step.priority == :rescue { return none }

@@ -6,6 +6,11 @@ pub type Seating {
   pub readonly candidates: List<List<Size>>,
   // For each agent, their queue, or none if they're free.
   pub readonly seats: List<Size?>,
+  // For each queue, how many of its first candidates are known to be seated. Nobody is ever
+  // unseated.
+  taken: List<Size>,
+  // For each queue, whether it's known that no swaps can bring it another agent, now or later.
+  is_exhausted: List<Bool>,
 }
   claim every agent, seat in @seats {
     if seat is some(queue) { queue < @candidates.size and @candidates[queue].has(agent) }
@@ -16,7 +21,12 @@ pub type Seating {
 data Move { queue: Size, rank: Size }
 
 pub fn Seating.new(take candidates: List<List<Size>>, agent_count: Size) -> Seating {
-  Seating { candidates, seats: List.filled(agent_count, none) }
+  Seating {
+    seats: List.filled(agent_count, none),
+    taken: List.filled(candidates.size, 0),
+    is_exhausted: List.filled(candidates.size, false),
+    candidates,
+  }
 }
 
 pub fn Seating.count(self, queue: Size) -> Size { @seats.count(seat => seat == queue) }
@@ -31,20 +41,36 @@ pub fn Seating.add_agent(edit self, queue: Size) -> Bool {
 
 // Finds the shortest chain of swaps that ends with a free agent: a Dutch speaker leaves an English
 // queue for the Dutch one, and someone who only speaks English takes their place.
-fn Seating.find_moves(self, wanting: Size) -> List<Move>? {
+fn Seating.find_moves(edit self, wanting: Size) -> List<Move>? {
+  if @is_exhausted[wanting] { return none }
+  if @free_candidate(wanting) is some(move) { return [move] }
+
   // For each queue that's been reached, the move that would take one of its agents away.
   var departures = List<Move?>.filled(@candidates.size, none)
-  var waiting = Deque<Size>()
-  waiting.push_back(wanting)
-  while waiting.pop_front() is some(queue) {
-    for rank, agent in @candidates[queue] {
-      move = Move { queue, rank }
-      current = @seats[agent] else return chain_from(move, departures)
-      if current != wanting and departures[current] is none {
-        departures[current] = move
-        waiting.push_back(current)
+  var reached: List<Size> = [wanting], searched = 0
+  while searched < reached.size {
+    queue = reached[searched]
+    searched += 1
+    for rank in 0..@candidates[queue].size {
+      current = @seats[@candidates[queue][rank]] else panic("a reached queue has nobody free")
+      if departures[current] is not none or @is_exhausted[current] or current == wanting {
+        continue
       }
+
+      departures[current] = Move { queue, rank }
+      if @free_candidate(current) is some(move) { return chain_from(move, departures) }
+      reached.push(current)
     }
+  }
+
+  for queue in reached { @is_exhausted[queue] = true }
+  none
+}
+
+fn Seating.free_candidate(edit self, queue: Size) -> Move? {
+  while @candidates[queue].get(@taken[queue]) is some(agent) {
+    if @seats[agent] is none { return Move { queue, rank: @taken[queue] } }
+    @taken[queue] += 1
   }
 
   none
