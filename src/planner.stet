@@ -27,9 +27,9 @@ pub fn plan(hub: Hub, effort: Size = default_effort) -> Plan {
   hub.check_names()
   var half_hours = List<HalfHourPlan>()
   for at in day.half_hours() {
-    if hub.queues.any(queue => queue.forecast.has(at)) {
-      half_hours.push(plan_half_hour(hub, at, effort))
-    }
+    if not hub.queues.any(queue => queue.forecast.has(at)) { continue }
+    earlier_seats: List<Size?> = if half_hours.last() is some(last) { last.seats } else { [] }
+    half_hours.push(plan_half_hour(hub, at, earlier_seats, effort))
   }
 
   Plan {
@@ -45,25 +45,37 @@ fn total(amounts: [Money]) -> Money {
   sum
 }
 
-fn plan_half_hour(hub: Hub, at: HalfHour, effort: Size) -> HalfHourPlan {
+fn plan_half_hour(hub: Hub, at: HalfHour, earlier_seats: [Size?], effort: Size) -> HalfHourPlan {
   var seating = Seating.new(hub.queues.map(queue => candidates(hub, queue, at)), hub.agents.size)
   demands = List.filled_by(hub.queues.size, queue => {
     demand(hub.queues[queue], at, seating.candidates[queue].size)
   })
 
   allocated = allocation.allocate(seating, demands, effort)
-  for queue, count in allocated.counts {
-    for _ in 0..count {
-      if not seating.add_agent(queue) { panic("the allocation was found by seating it") }
-    }
-  }
-
+  fill(edit seating, allocated.counts, earlier_seats)
   HalfHourPlan {
     at,
     seats: seating.seats,
     outlooks: outlooks(hub, at, seating),
     possible_saving: Money.from_float(allocated.possible_saving, :half_even)
       else fail PenaltyTooLarge {},
+  }
+}
+
+// Agents start from the queues that they had, so that few have to move between half hours.
+fn fill(edit seating: Seating, counts: [Size], earlier_seats: [Size?]) {
+  var vacancies = copy counts
+  for agent, earlier in earlier_seats {
+    queue = earlier else continue
+    if vacancies[queue] > 0 and seating.seat(agent, queue) { vacancies[queue] -= 1 }
+  }
+
+  for queue, count in vacancies {
+    for _ in 0..count {
+      if not seating.add_agent(queue) {
+        panic("the counts came from a seating, so swaps reach them")
+      }
+    }
   }
 }
 

@@ -44,6 +44,17 @@ test "the most versatile agent is the one left spare" {
   expect plan(Hub { queues: [queue("Air", "en", 1)], agents }).half_hours[0].seats == [none, 0]
 }
 
+test "an agent stays at their queue when another opens, unless they're needed there" {
+  eight = day.Time { half_hours: 16 }
+  var early = queue("Bank", "en", 1)
+  early.forecast[eight] = hub.Forecast { calls: 1 }
+  agents = [agent("Anouk", ["en", "nl"]), agent("Ed", ["en", "pt"])]
+  (language, later) = each(("en", [1, 0]), ("nl", [0, 1]))
+  made = plan(Hub { queues: [queue("Air", language, 1), early], agents })
+  expect made.half_hours[0].seats == [1, none]
+  expect made.half_hours[1].seats == [later[0], later[1]]
+}
+
 test "half hours are planned in order, and only while a queue is open" {
   eight = day.Time { half_hours: 16 }
   var early = queue("Bank", "nl", 10)

@@ -31,6 +31,15 @@ pub fn Seating.new(take candidates: List<List<Size>>, agent_count: Size) -> Seat
 
 pub fn Seating.count(self, queue: Size) -> Size { @seats.count(seat => seat == queue) }
 
+// Seats a free agent at this queue, or returns false if they may not serve it.
+pub fn Seating.seat(edit self, agent: Size, queue: Size) -> Bool {
+  require @seats[agent] is none
+
+  if not @candidates[queue].has(agent) { return false }
+  @seats[agent] = queue
+  true
+}
+
 // Gives the queue one more agent, and leaves every other queue with as many as it had. Returns
 // false if no rearrangement can do that.
 pub fn Seating.add_agent(edit self, queue: Size) -> Bool {
