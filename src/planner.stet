@@ -4,6 +4,7 @@ import ./allocation { Demand }
 import ./day { HalfHour }
 import ./hub { Hub, Money, Queue }
 import ./outlook { Outlook, PenaltyTooLarge }
+import ./rules
 import ./seating { Seating }
 
 pub data Plan {
@@ -24,9 +25,34 @@ pub const default_effort = 200
 // `effort` limits each half hour's search for the overloaded queues that are best to rescue. It
 // only affects the penalty, and every rule holds even with 0.
 pub fn plan(hub: Hub, effort: Size = default_effort) -> Plan {
+  // Each half hour in which a queue is open is planned, and only once.
+  claim if succeeds {
+    every at: HalfHour {
+      if hub.queues.any(queue => queue.forecast.has(at)) {
+        result.half_hours.any(each => each.at == at)
+      }
+    }
+  }
+
+  claim if succeeds {
+    every i in 1..result.half_hours.size {
+      result.half_hours[i - 1].at.half_hours < result.half_hours[i].at.half_hours
+    }
+  }
+
+  claim if succeeds {
+    every each in result.half_hours { rules.has_allowed_seats(hub, each) }
+  }
+
   hub.check_names()
   var half_hours = List<HalfHourPlan>()
-  for at in day.half_hours() {
+  for index, at in day.half_hours() {
+    invariant every earlier: HalfHour {
+      if earlier.half_hours < index and hub.queues.any(queue => queue.forecast.has(earlier)) {
+        half_hours.any(each => each.at == earlier)
+      }
+    }
+
     if not hub.queues.any(queue => queue.forecast.has(at)) { continue }
     earlier_seats: List<Size?> = if half_hours.last() is some(last) { last.seats } else { [] }
     half_hours.push(plan_half_hour(hub, at, earlier_seats, effort))
@@ -46,6 +72,8 @@ fn total(amounts: [Money]) -> Money {
 }
 
 fn plan_half_hour(hub: Hub, at: HalfHour, earlier_seats: [Size?], effort: Size) -> HalfHourPlan {
+  claim if succeeds { result.at == at and rules.has_allowed_seats(hub, result) }
+
   var seating = Seating.new(hub.queues.map(queue => candidates(hub, queue, at)), hub.agents.size)
   demands = List.filled_by(hub.queues.size, queue => {
     demand(hub.queues[queue], at, seating.candidates[queue].size)
@@ -64,6 +92,9 @@ fn plan_half_hour(hub: Hub, at: HalfHour, earlier_seats: [Size?], effort: Size) 
 
 // Agents start from the queues that they had, so that few have to move between half hours.
 fn fill(edit seating: Seating, counts: [Size], earlier_seats: [Size?]) {
+  claim seating.candidates == old seating.candidates
+    and seating.seats.size == old seating.seats.size
+
   var vacancies = copy counts
   for agent, earlier in earlier_seats {
     queue = earlier else continue
@@ -81,6 +112,10 @@ fn fill(edit seating: Seating, counts: [Size], earlier_seats: [Size?]) {
 
 // Lists the least versatile first, so that those who are left spare can cover the most surprises.
 fn candidates(hub: Hub, queue: Queue, at: HalfHour) -> List<Size> {
+  claim every agent in result {
+    agent < hub.agents.size and rules.is_allowed(hub.agents[agent], queue, at)
+  }
+
   var agents = List<Size>()
   for index, agent in hub.agents {
     if agent.may_serve(queue, at) { agents.push(index) }
