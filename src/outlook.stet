@@ -1,6 +1,7 @@
 // What a queue can expect of one half hour, given how many agents it has.
 import ./erlang { Calls }
 import ./hub { Forecast, Money, Percent, Promise, Queue }
+import ./rules
 
 pub type Status = kept | missed | overloaded
 
@@ -21,6 +22,7 @@ pub PenaltyTooLarge is Shown {
 
 pub fn estimate(queue: Queue, forecast: Forecast, agents: Size, hub_size: Size) -> Outlook {
   require agents <= hub_size
+  claim if succeeds { rules.is_honest(result, queue, forecast, agents) }
 
   workload = queue.workload(forecast)
   levels = workload.service_levels(queue.promise.within_seconds, hub_size)

@@ -44,6 +44,12 @@ pub fn plan(hub: Hub, effort: Size = default_effort) -> Plan {
     every each in result.half_hours { rules.has_allowed_seats(hub, each) }
   }
 
+  claim if succeeds {
+    every each in result.half_hours {
+      rules.has_honest_outlooks(hub, each.at, each.seats, each.outlooks)
+    }
+  }
+
   hub.check_names()
   var half_hours = List<HalfHourPlan>()
   for index, at in day.half_hours() {
@@ -73,6 +79,9 @@ fn total(amounts: [Money]) -> Money {
 
 fn plan_half_hour(hub: Hub, at: HalfHour, earlier_seats: [Size?], effort: Size) -> HalfHourPlan {
   claim if succeeds { result.at == at and rules.has_allowed_seats(hub, result) }
+  claim if succeeds {
+    rules.has_honest_outlooks(hub, at, result.seats, result.outlooks)
+  }
 
   var seating = Seating.new(hub.queues.map(queue => candidates(hub, queue, at)), hub.agents.size)
   demands = List.filled_by(hub.queues.size, queue => {
@@ -141,6 +150,8 @@ fn demand(queue: Queue, at: HalfHour, candidate_count: Size) -> Demand {
 
 // These come from the final seats alone, so they hold however the seats were chosen.
 fn outlooks(hub: Hub, at: HalfHour, seating: Seating) -> List<Outlook?> {
+  claim if succeeds { rules.has_honest_outlooks(hub, at, seating.seats, result) }
+
   var all = List<Outlook?>()
   for index, queue in hub.queues {
     if queue.forecast.get(at) is some(forecast) {

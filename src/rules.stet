@@ -1,7 +1,8 @@
 // The rules that every plan is proved to keep. They're written from the hub's own fields, and call
 // none of the code that they judge.
 import ./day { HalfHour }
-import ./hub { Agent, Hub, Queue }
+import ./hub { Agent, Forecast, Hub, Queue }
+import ./outlook { Outlook }
 import ./planner { HalfHourPlan }
 
 pub spec fn is_qualified(agent: Agent, queue: Queue) -> Bool {
@@ -31,4 +32,44 @@ pub spec fn has_allowed_seats(hub: Hub, plan: HalfHourPlan) -> Bool {
       queue < hub.queues.size and is_allowed(hub.agents[agent], hub.queues[queue], plan.at)
     }
   }
+}
+
+// Compares the calls' work with the agents' time, both in microseconds.
+pub spec fn has_too_much_work(queue: Queue, forecast: Forecast, agents: Int) -> Bool {
+  handling = forecast.handling_seconds else queue.handling_seconds
+  forecast.calls > 0 and forecast.calls.units * handling.units >= agents * 30 * 60 * 1_000_000
+}
+
+pub spec fn is_honest(outlook: Outlook, queue: Queue, forecast: Forecast, agents: Int) -> Bool {
+  is_overloaded = has_too_much_work(queue, forecast, agents)
+  minimum = forecast.minimum_agents else queue.minimum_agents
+  outlook.agents == agents
+    and (outlook.status == :overloaded) == is_overloaded
+    and (outlook.status == :kept)
+      == (not is_overloaded and outlook.answered_in_time >= queue.promise.percent)
+    and outlook.unfilled_minimum == max(minimum - agents, 0)
+}
+
+// Every open queue has an outlook, which goes by the agents who are really seated there.
+pub spec fn has_honest_outlooks(
+  hub: Hub,
+  at: HalfHour,
+  seats: [Size?],
+  outlooks: [Outlook?],
+) -> Bool {
+  outlooks.size == hub.queues.size and every index, queue in hub.queues {
+    is_honest_if_open(outlooks[index], queue, at, seats.count(seat => seat == index))
+  }
+}
+
+pub spec fn is_honest_if_open(outlook: Outlook?, queue: Queue, at: HalfHour, agents: Int) -> Bool {
+  forecast = queue.forecast.get(at) else return outlook is none
+  outlook is some(given) and is_honest(given, queue, forecast, agents)
+}
+
+// Whatever the formula says, calls with nobody to answer them never look like a promise that's
+// kept.
+pub proof fn nobody_is_an_overload(outlook: Outlook, queue: Queue, forecast: Forecast) {
+  require is_honest(outlook, queue, forecast, 0), forecast.calls > 0
+  claim outlook.status == :overloaded
 }
