@@ -14,6 +14,9 @@ pub data Outlook {
   penalty: Money,
 }
 
+// A level of exactly 60% may be worked out as 0.5999999999999999, and still keeps a promise of 60%.
+const rounding_error = 1e-12
+
 pub data PenaltyTooLarge {}
 
 pub PenaltyTooLarge is Shown {
@@ -52,11 +55,13 @@ pub fn fewest_agents(promise: Promise, levels: [F64]) -> Size? {
 }
 
 pub fn expected_penalty(promise: Promise, calls: Calls, level: F64) -> F64 {
-  shortfall = max(F64(promise.percent) / 100.0 - level, 0.0)
+  shortfall = F64(promise.percent) / 100.0 - level
+  if shortfall <= rounding_error { return 0.0 }
   F64(calls) * shortfall * F64(promise.penalty_per_call)
 }
 
 // Rounds down, so that a near miss doesn't look like a promise that's kept.
 fn as_percent(level: F64) -> Percent {
-  Percent.from_float(level * 100.0, :down) else panic("a service level is between 0 and 1")
+  Percent.from_float((level + rounding_error) * 100.0, :down)
+    else panic("a service level is between 0 and 1")
 }

@@ -1,3 +1,4 @@
+import ./erlang
 import ./hub { Agent }
 import ./samples { agent, nine, queue }
 
@@ -31,6 +32,15 @@ test "agents who can't end an overload still answer its calls, at the busiest qu
 
 test "a promise with no penalty is kept if there are agents left over" {
   expect staffing([queue("Air", "nl", 6, penalty: 0)], dutch_speakers()) == "2 kept"
+}
+
+test "a promise that's met exactly is kept, and takes no further agent" {
+  // One agent who's busy for a tenth of the time answers nine calls in ten at once.
+  tenths = each(1..10)
+  var exact = queue("Air", "nl", erlang.Thousandths.units(tenths * 1_000))
+  exact.promise.within_seconds = 0
+  exact.promise.percent = hub.Percent.units(10_000 - tenths * 1_000)
+  expect staffing([exact], dutch_speakers()) == "1 kept"
 }
 
 test "a dedicated agent stays spare while another client is overloaded" {
