@@ -15,3 +15,16 @@ The brief is silent on these. Each says what the program does until the owner de
 5. A contractual minimum is never left short to save a penalty, and one that is short is reported.
 6. Every promise that's likely to be missed is reported.
 7. Nobody is left spare while they could help with a missed promise, even by way of a swap.
+
+## Other rules
+- Half hours are judged separately. Nobody hangs up, and no backlog carries over, so an overloaded queue is taken to answer no call in time.
+- Agents who can't save any penalty go to queues that will miss their promises: first those with nobody, then those with the most work for each agent. The rest are spare.
+- Once each queue's number is settled, agents keep the queue that they had, unless it needs fewer or a swap needs them. For a vacancy, dedicated agents are tried first, and then those with the fewest languages.
+- A queue with no calls keeps its promise, and still gets its minimum.
+- A promise has to be above 0% and below 100%, which Erlang C never reaches.
+- Calls and seconds have at most three decimal places, and amounts and percentages two. All amounts are in one currency.
+- The share answered in time is rounded down. Each queue's penalty is rounded to the cent in each half hour, and the total adds those up.
+- Languages, courses and clients match only if they're spelled exactly alike. An agent who's dedicated to a client with no open queue is spare.
+- Two agents, or two queues, can't have names that differ only in case or surrounding spaces.
+- An unknown or repeated field is refused.
+- A shift can't cross midnight, so a night shift is split between two days' files. A day always has 48 half hours, even when the clocks change.
