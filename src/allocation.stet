@@ -77,6 +77,10 @@ fn ranked_steps(demands: [Demand], limits: [Limits]) -> List<Step> {
 // A seating that's being filled.
 type Draft { seating: Seating, counts: List<Size> }
 
+fn Draft.new(empty: Seating) -> Draft {
+  Draft { seating: empty, counts: List.filled(empty.candidates.size, 0) }
+}
+
 fn Draft.add_agent(edit self, queue: Size) -> Bool {
   is_added = @seating.add_agent(queue)
   if is_added { @counts[queue] += 1 }
@@ -112,7 +116,7 @@ data Branch { limits: List<Limits>, bound: F64, undecided: Size }
 fn run_trial(empty: Seating, demands: [Demand], limits: [Limits]) -> Trial? {
   // What each queue would have saved if part of a group earned its share of the group's saving.
   var unearned = List.filled(demands.size, 0.0)
-  var draft = Draft { seating: empty, counts: List.filled(demands.size, 0) }
+  var draft = Draft.new(empty)
   for step in ranked_steps(demands, limits) {
     for _ in step.from..step.to {
       if not draft.add_agent(step.queue) { break }
@@ -150,6 +154,21 @@ fn Branch.both_ways(self, demands: [Demand]) -> List<List<Limits>> {
   [rescued, given_up]
 }
 
+// Frees the agents who neither fill a minimum nor save anything, which leaves the penalty as it
+// was.
+fn without_futile_groups(empty: Seating, demands: [Demand], counts: [Size]) -> Draft {
+  var draft = Draft.new(empty)
+  for queue, demand in demands {
+    saves = counts[queue] >= demand.first_saving()
+    kept = if saves { counts[queue] } else { min(counts[queue], demand.minimum) }
+    for _ in 0..kept {
+      if not draft.add_agent(queue) { panic("at least as many were seated before") }
+    }
+  }
+
+  draft
+}
+
 pub data Allocation {
   counts: List<Size>,    // the number of agents for each queue
   possible_saving: F64,  // the most that a longer search could save, which is 0 if it finished
@@ -178,9 +197,7 @@ pub fn allocate(empty: Seating, demands: [Demand], effort: Size) -> Allocation {
   }
 
   gap = best.penalty - (open.min_by(branch => branch.bound)?.bound else best.penalty)
-  best.draft.place_leftovers(demands)
-  Allocation {
-    counts: best.draft.counts,
-    possible_saving: if gap > negligible { gap } else { 0.0 },
-  }
+  var draft = without_futile_groups(empty, demands, best.draft.counts)
+  draft.place_leftovers(demands)
+  Allocation { counts: draft.counts, possible_saving: if gap > negligible { gap } else { 0.0 } }
 }

@@ -46,8 +46,8 @@ test "agents aren't stranded in a group that's too small to save anything" {
   ]
   expect search(3, demands, effort: 100) == Allocation { counts: [1, 0, 1], possible_saving: 0.0 }
 
-  // With no search, the group has two of its three agents, and two thirds of 60 are in doubt.
-  expect search(3, demands, effort: 0) == Allocation { counts: [1, 2, 0], possible_saving: 40.0 }
+  // With no search, the group gets only two of its three agents, and two thirds of 60 are in doubt.
+  expect search(3, demands, effort: 0) == Allocation { counts: [1, 0, 0], possible_saving: 40.0 }
 }
 
 test "a queue is rescued if that's worth more than what it displaces" {
@@ -56,5 +56,5 @@ test "a queue is rescued if that's worth more than what it displaces" {
 
 test "a rescue never takes an agent from a minimum" {
   demands = [costing([0.0, 0.0, 0.0, 0.0], minimum: 1), costing([70.0, 70.0, 70.0, 0.0])]
-  expect share(3, demands) == [1, 2]
+  expect share(3, demands) == [1, 0]
 }

@@ -30,6 +30,12 @@ test "agents who can't end an overload still answer its calls, at the busiest qu
   expect staffing(queues, dutch_speakers()) == "1 overloaded, 1 overloaded, 1 overloaded"
 }
 
+test "a group that's too small to end an overload is shared out like other leftovers" {
+  // Air would need all three speakers, but the minimum has one.
+  queues = [queue("Air", "nl", 25), queue("Bank", "nl", 90), queue("Shop", "nl", 0, minimum: 1)]
+  expect staffing(queues, dutch_speakers()) == "1 overloaded, 1 overloaded, 1 kept"
+}
+
 test "a promise with no penalty is kept if there are agents left over" {
   expect staffing([queue("Air", "nl", 6, penalty: 0)], dutch_speakers()) == "2 kept"
 }
