@@ -24,6 +24,21 @@ test "a minimum is filled though another queue is overloaded for it" {
   expect staffing(queues, dutch_speakers()) == "2 overloaded, 1 kept"
 }
 
+test "a half hour's own minimum comes before any saving, in place of the queue's" {
+  (usual, special, expected) = each((0, 1, "2 overloaded, 1 kept"), (2, 0, "3 missed, 0 kept"))
+  var bank = queue("Bank", "nl", 0, minimum: usual)
+  bank.forecast[nine] = hub.Forecast { calls: 0, minimum_agents: special }
+  expect staffing([queue("Air", "nl", 25, penalty: 99), bank], dutch_speakers()) == expected
+}
+
+test "a half hour's own handling time decides how many agents a queue gets" {
+  // At the queue's own 180 seconds, six calls need two agents.
+  (handling_seconds, expected) = each((erlang.Thousandths.units(30_000), "1 kept"), (300, "3 kept"))
+  var air = queue("Air", "nl", 6)
+  air.forecast[nine] = hub.Forecast { calls: 6, handling_seconds }
+  expect staffing([air], dutch_speakers()) == expected
+}
+
 test "agents who can't end an overload still answer its calls, at the busiest queues" {
   queues = [queue("Air", "nl", 40), queue("Bank", "nl", 90), queue("Shop", "nl", 50)]
   expect staffing(queues[1..], dutch_speakers()) == "2 overloaded, 1 overloaded"
@@ -60,6 +75,11 @@ test "the most versatile agent is the one left spare" {
   expect plan(Hub { queues: [queue("Air", "en", 1)], agents }).half_hours[0].seats == [none, 0]
 }
 
+test "a dedicated agent is tried first, even if they speak more languages" {
+  agents = [agent("Ed", ["en"]), agent("Anouk", ["en", "nl"], dedicated_to: "Air")]
+  expect plan(Hub { queues: [queue("Air", "en", 1)], agents }).half_hours[0].seats == [none, 0]
+}
+
 test "an agent stays at their queue when another opens, unless they're needed there" {
   eight = day.Time { half_hours: 16 }
   var early = queue("Bank", "en", 1)
@@ -79,6 +99,17 @@ test "half hours are planned in order, and only while a queue is open" {
   expect made.half_hours.map(half_hour => half_hour.at) == [eight, nine]
   expect made.half_hours[0].outlooks[0] is none
   expect made.penalty == 28
+}
+
+test "the day's possible saving adds up those of its half hours" {
+  // Air needs all three speakers and the minimum has one, so two thirds of its penalty is in doubt.
+  var air = queue("Air", "nl", 25), bank = queue("Bank", "nl", 0, minimum: 1)
+  eight = day.Time { half_hours: 16 }
+  air.forecast[eight] = hub.Forecast { calls: 21 }
+  bank.forecast[eight] = hub.Forecast { calls: 0 }
+  made = plan(Hub { queues: [air, bank], agents: dutch_speakers() }, effort: 0)
+  expect made.half_hours.map(half_hour => half_hour.possible_saving) == [7.76, 5.6]
+  expect made.possible_saving == 13.36
 }
 
 expect plan(Hub { queues: [], agents: [] })
