@@ -3,12 +3,30 @@
 import random
 import ./day { Time }
 import ./hub { Agent, Forecast, Hub, Money, Name, Percent, Promise, Queue, Shift }
-import ./erlang { Thousandths }
-import ./planner { HalfHourPlan }
+import ./erlang { HandlingSeconds, Thousandths }
+import ./outlook { Outlook }
+import ./planner { HalfHourPlan, Plan }
 
 const clients: List<Name> = ["Air", "Bank"]
-const languages: List<Name> = ["nl", "en"]
 const courses: List<Name> = ["fares", "fraud"]
+const handling_times: List<HandlingSeconds> = [180, 180, 180, 45, 90, 300, 72.5]
+
+// What hubs of one kind are drawn from.
+data Shape { most_queues: Size, most_agents: Size, languages: List<Name>, fluency: F64 }
+
+// Most agents may serve most queues, so there are many ways to rescue an overloaded one.
+const close_knit = Shape { most_queues: 4, most_agents: 7, languages: ["nl", "en"], fluency: 0.8 }
+
+// Each agent may serve few queues, so chains of swaps are longer.
+const scattered = Shape {
+  most_queues: 8,
+  most_agents: 11,
+  languages: ["nl", "en", "pt", "de", "sv"],
+  fluency: 0.45,
+}
+
+// A hub is open for this many half hours at most.
+const span = 3
 
 fn pick<T: Copy>(edit rng: random.Rng, items: [T]) -> T { items[rng.below(items.size)] }
 
@@ -21,41 +39,68 @@ fn some_of(edit rng: random.Rng, names: [Name], chance: F64) -> List<Name> {
   chosen
 }
 
-// Ten calls are one agent's work, so many queues are overloaded, and some exactly on the edge.
-fn random_queue(edit rng: random.Rng, name: Name) -> Queue {
+// At 180 seconds, ten calls are one agent's work. So many queues are overloaded, and some are
+// exactly on the edge.
+fn random_forecast(edit rng: random.Rng) -> Forecast {
+  Forecast {
+    calls: Thousandths.units(rng.below(15) * 2_500),
+    handling_seconds: if rng.chance(0.3) { pick(edit rng, handling_times) } else { none },
+    minimum_agents: if rng.chance(0.2) { rng.below(4) } else { none },
+  }
+}
+
+fn random_queue(edit rng: random.Rng, name: Name, shape: Shape, opening: Int) -> Queue {
   var forecast = Map<day.HalfHour, Forecast>()
-  for half_hours in 0..2 {
-    calls = Thousandths.units(rng.below(15) * 2_500)
-    if rng.chance(0.9) { forecast[Time { half_hours }] = Forecast { calls } }
+  for half_hours in reverse opening..opening + span {
+    if rng.chance(0.9) { forecast[Time { half_hours }] = random_forecast(edit rng) }
   }
 
   Queue {
     name,
     client: pick(edit rng, clients),
-    language: pick(edit rng, languages),
+    language: pick(edit rng, shape.languages),
     training: some_of(edit rng, courses, 0.2),
     promise: Promise {
       percent: Percent.units(pick(edit rng, [2_000, 8_000, 9_500])),
       within_seconds: Thousandths.units(pick(edit rng, [0, 20_000, 600_000])),
       penalty_per_call: Money.units(rng.below(8) * 150),
     },
-    handling_seconds: 180,
+    handling_seconds: pick(edit rng, handling_times),
     minimum_agents: pick(edit rng, [0, 0, 0, 0, 1, 2, 3]),
     forecast,
   }
 }
 
-fn random_hub(seed: u64) -> Hub {
+// Shifts may overlap, leave a break, come in any order, or be missing.
+fn random_shifts(edit rng: random.Rng, opening: Int) -> List<Shift> {
+  if rng.chance(0.5) { return [shift(opening, opening + span)] }
+  var shifts = List<Shift>()
+  for _ in 0..rng.below(4) {
+    from = rng.below(span)
+    shifts.push(shift(opening + from, opening + rng.between(from + 1, span)))
+  }
+
+  shifts
+}
+
+fn shift(from: Int, to: Int) -> Shift {
+  Shift { from: Time { half_hours: from }, to: Time { half_hours: to } }
+}
+
+fn random_hub(seed: u64, shape: Shape) -> Hub {
   var rng = random.new(seed), queues = List<Queue>(), agents = List<Agent>()
-  for index in 0..rng.between(2, 4) { queues.push(random_queue(edit rng, "queue {index}")) }
-  for index in 0..rng.between(2, 7) {
-    (from, to) = pick(edit rng, [(0, 2), (0, 2), (0, 2), (0, 1), (1, 2)])
+  opening = pick(edit rng, [0, 18, 48 - span])
+  for index in 0..rng.between(2, shape.most_queues) {
+    queues.push(random_queue(edit rng, "queue {index}", shape, opening))
+  }
+
+  for index in 0..rng.between(2, shape.most_agents) {
     agents.push(Agent {
       name: "agent {index}",
-      languages: some_of(edit rng, languages, 0.8),
+      languages: some_of(edit rng, shape.languages, shape.fluency),
       training: some_of(edit rng, courses, 0.7),
       dedicated_to: if rng.chance(0.2) { pick(edit rng, clients) } else { none },
-      shifts: [Shift { from: Time { half_hours: from }, to: Time { half_hours: to } }],
+      shifts: random_shifts(edit rng, opening),
     })
   }
 
@@ -65,7 +110,7 @@ fn random_hub(seed: u64) -> Hub {
 fn is_allowed(agent: Agent, queue: Queue, at: Time) -> Bool {
   if agent.dedicated_to is some(client) and client != queue.client { return false }
   if queue.training.any(course => not agent.training.has(course)) { return false }
-  if at < agent.shifts[0].from or at >= agent.shifts[0].to { return false }
+  if agent.shifts.all(each => at < each.from or at >= each.to) { return false }
   queue.forecast.has(at) and agent.languages.has(queue.language)
 }
 
@@ -73,103 +118,164 @@ fn is_allowed(agent: Agent, queue: Queue, at: Time) -> Bool {
 fn possible_counts(hub: Hub, at: Time) -> Set<List<Int>> {
   var possible = Set.of([List.filled(hub.queues.size, 0)])
   for agent in hub.agents {
-    for counts in possible.keys() {
-      for index, queue in hub.queues {
-        var more = copy counts
-        more[index] += 1
-        if is_allowed(agent, queue, at) { possible.add(more) }
-      }
+    without_agent = possible.keys()
+    for index, queue in hub.queues {
+      if not is_allowed(agent, queue, at) { continue }
+      for counts in without_agent { possible.add(with_one_more(counts, index)) }
     }
   }
 
   possible
 }
 
-fn level(queue: Queue, calls: F64, agents: Int) -> F64 {
-  load = calls / 10.0
-  if calls == 0.0 { return 1.0 }
-  if load >= F64(agents) { return 0.0 }
+fn with_one_more(counts: [Int], queue: Int) -> List<Int> {
+  var more = copy counts
+  more[queue] += 1
+  more
+}
+
+// One queue in one half hour. A closed one has no calls and no minimum.
+data Terms { calls: F64, handling: F64, minimum: Int, promise: Promise }
+
+fn terms_of(queue: Queue, at: Time) -> Terms {
+  forecast = queue.forecast.get(at) else Forecast { calls: 0, minimum_agents: 0 }
+  Terms {
+    calls: F64(forecast.calls),
+    handling: F64(forecast.handling_seconds else queue.handling_seconds),
+    minimum: forecast.minimum_agents else queue.minimum_agents,
+    promise: queue.promise,
+  }
+}
+
+fn Terms.load(self) -> F64 { @calls * @handling / 1800.0 }
+
+fn Terms.is_overloaded(self, agents: Int) -> Bool { @calls > 0.0 and @load() >= F64(agents) }
+
+fn Terms.level(self, agents: Int) -> F64 {
+  if @calls == 0.0 { return 1.0 }
+  if @is_overloaded(agents) { return 0.0 }
   var below = 0.0, term = 1.0
   for k in 1..=agents {
     below += term
-    term *= load / F64(k)
+    term *= @load() / F64(k)
   }
 
-  top = term * F64(agents) / (F64(agents) - load)
-  1.0
-    - top / (below + top) * ((load - F64(agents)) * F64(queue.promise.within_seconds) / 180.0).exp()
+  headroom = F64(agents) - @load()
+  top = term * F64(agents) / headroom
+  1.0 - top / (below + top) * (-headroom * F64(@promise.within_seconds) / @handling).exp()
 }
 
-fn penalty(queue: Queue, calls: F64, agents: Int) -> F64 {
-  late = calls * (1.0 - level(queue, calls, agents))
-  allowed = calls * (100.0 - F64(queue.promise.percent)) / 100.0
-  max(late - allowed, 0.0) * F64(queue.promise.penalty_per_call)
+fn Terms.is_kept(self, agents: Int) -> Bool { @level(agents) * 100.0 >= F64(@promise.percent) }
+
+fn Terms.penalty(self, agents: Int) -> F64 {
+  late = @calls * (1.0 - @level(agents))
+  allowed = @calls * (100.0 - F64(@promise.percent)) / 100.0
+  max(late - allowed, 0.0) * F64(@promise.penalty_per_call)
 }
 
 // Returns the seats that the minimums lack, and the penalty.
-fn cost(hub: Hub, at: Time, counts: [Int]) -> (Int, F64) {
+fn cost(terms: [Terms], counts: [Int]) -> (Int, F64) {
   var lacking = 0, total = 0.0
-  for index, queue in hub.queues {
-    forecast = queue.forecast.get(at) else continue
-    lacking += max(queue.minimum_agents - counts[index], 0)
-    total += penalty(queue, F64(forecast.calls), counts[index])
+  for index, each in terms {
+    lacking += max(each.minimum - counts[index], 0)
+    total += each.penalty(counts[index])
   }
 
   (lacking, total)
 }
 
-fn check_half_hour(hub: Hub, made: HalfHourPlan) {
-  var counts = List.filled(hub.queues.size, 0)
+// All that the model knows of one half hour.
+data Model { terms: List<Terms>, possible: Set<List<Int>>, lowest_cost: (Int, F64) }
+
+fn Model.new(hub: Hub, at: Time) -> Model {
+  terms = hub.queues.map(queue => terms_of(queue, at))
+  possible = possible_counts(hub, at)
+  lowest_cost = possible.map(counts => cost(terms, counts)).min_by(each => each)
+    else panic("nobody has to be seated")
+  Model { terms, possible, lowest_cost }
+}
+
+fn check_outlook(given: Outlook, terms: Terms, agents: Int, hub_size: Int) {
+  expect given.agents == agents
+  expect given.agents_needed
+    == List.filled_by(hub_size + 1, count => terms.is_kept(count)).find(true)
+  expect given.unfilled_minimum == max(terms.minimum - agents, 0)
+  expect (F64(given.penalty) - terms.penalty(agents)).abs() <= 0.005 + 1e-9
+  expect -1e-9 <= terms.level(agents) * 100.0 - F64(given.answered_in_time) < 0.01
+  expect (given.status == :overloaded) == terms.is_overloaded(agents)
+  expect (given.status == :kept) == terms.is_kept(agents)
+}
+
+fn head_counts(hub: Hub, made: HalfHourPlan) -> List<Int> {
+  List.filled_by(hub.queues.size, queue => made.seats.count(seat => seat == queue))
+}
+
+fn has_allowed_seats(hub: Hub, at: Time, seats: [Size?]) -> Bool {
   for index, agent in hub.agents {
-    queue = made.seats[index] else continue
-    expect is_allowed(agent, hub.queues[queue], made.at)
-    counts[queue] += 1
+    if seats[index] is some(queue) and not is_allowed(agent, hub.queues[queue], at) { return false }
   }
 
-  possible = possible_counts(hub, made.at)
-  (lacking, total) = cost(hub, made.at, counts)
-  for other in possible {
-    (other_lacking, other_total) = cost(hub, made.at, other)
-    expect lacking <= other_lacking
-    if lacking == other_lacking {
-      expect total <= other_total + F64(made.possible_saving) + 0.005
+  true
+}
+
+fn check_half_hour(hub: Hub, model: Model, made: HalfHourPlan) {
+  expect has_allowed_seats(hub, made.at, made.seats)
+  counts = head_counts(hub, made)
+  (lacking, total) = cost(model.terms, counts)
+  expect lacking == model.lowest_cost.0
+  expect total <= model.lowest_cost.1 + F64(made.possible_saving) + 0.005
+
+  for index, terms in model.terms {
+    agents = counts[index]
+    expect (made.outlooks[index] is not none) == hub.queues[index].forecast.has(made.at)
+    if made.outlooks[index] is some(given) { check_outlook(given, terms, agents, hub.agents.size) }
+
+    // Nobody who's spare could have helped, even by way of swaps.
+    if not terms.is_kept(agents) { expect not model.possible.has(with_one_more(counts, index)) }
+
+    // Whoever isn't needed for a minimum or a promise is spare.
+    if agents > terms.minimum { expect not terms.is_kept(agents - 1) }
+  }
+}
+
+fn check_day(hub: Hub, times: [Time], models: [Model], made: Plan) {
+  expect made.half_hours.map(half_hour => half_hour.at) == times
+  var penalty: Money = 0, possible_saving: Money = 0
+  for index, half_hour in made.half_hours {
+    check_half_hour(hub, models[index], half_hour)
+    for open in half_hour.outlooks { penalty += open?.penalty else 0 }
+    possible_saving += half_hour.possible_saving
+
+    // Nobody moves if the seats that they had would do.
+    earlier = made.half_hours.get(index - 1) else continue
+    if head_counts(hub, earlier) == head_counts(hub, half_hour)
+        and has_allowed_seats(hub, half_hour.at, earlier.seats) {
+      expect half_hour.seats == earlier.seats
     }
   }
 
-  for index, queue in hub.queues {
-    expect (made.outlooks[index] is not none) == queue.forecast.has(made.at)
-    expected = made.outlooks[index] else continue
-    calls = F64(queue.forecast.get(made.at)?.calls else panic("it's open"))
-    agents = counts[index]
-    expect expected.agents == agents
-    expect expected.unfilled_minimum == max(queue.minimum_agents - agents, 0)
-    expect (F64(expected.penalty) - penalty(queue, calls, agents)).abs() <= 0.005 + 1e-9
-    expect (expected.status == :overloaded) == (calls > 0.0 and calls >= F64(agents * 10))
-    margin = level(queue, calls, agents) * 100.0 - F64(queue.promise.percent)
-    expect (expected.status == :kept) == (margin >= 0.0)
-
-    // Nobody who's spare could have helped, even by way of swaps.
-    var more = copy counts
-    more[index] += 1
-    if expected.status != :kept { expect not possible.has(more) }
-  }
+  expect made.penalty == penalty and made.possible_saving == possible_saving
 }
 
 fn check_hub(hub: Hub) {
+  times = List
+    .filled_by(48, half_hours => Time { half_hours })
+    .filter(at => hub.queues.any(queue => queue.forecast.has(at)))
+  models = times.map(at => Model.new(hub, at))
   searched = planner.plan(hub)
   expect searched.possible_saving == 0
-  for half_hour in searched.half_hours { check_half_hour(hub, half_hour) }
+  check_day(hub, times, models, searched)
 
   // A search that's cut short keeps the rules too, and owns up to what it may have missed.
-  for effort in 0..2 {
-    for half_hour in planner.plan(hub, effort).half_hours { check_half_hour(hub, half_hour) }
-  }
+  for effort in 0..2 { check_day(hub, times, models, planner.plan(hub, effort)) }
 }
 
 test "the plan keeps every rule, and no other seating is better" (seed: u64) {
-  check_hub(random_hub(seed))
+  check_hub(random_hub(seed, each(close_knit, scattered)))
 }
 
-test "the same holds for a thousand fixed hubs" {
-  for seed in 0..1_000 { check_hub(random_hub(u64(seed))) }
+test "the same holds for a thousand fixed hubs of each shape" {
+  set_time_limit(120s)
+  shape = each(close_knit, scattered)
+  for seed in 0..1_000 { check_hub(random_hub(u64(seed), shape)) }
 }
