@@ -5,6 +5,7 @@ import ./day { HalfHour }
 import ./hub { Hub, Money, Percent }
 import ./outlook { Status }
 import ./planner { HalfHourPlan, Plan }
+import ./report_rules
 
 pub data Report {
   half_hours: List<Roster>,
@@ -42,6 +43,8 @@ pub MissedPromise is Json { writes_null = true }
 
 // The plan has to be the one that was made for this hub.
 pub fn Report.new(hub: Hub, plan: Plan) -> Report {
+  claim report_rules.shows_plan(result, hub, plan)
+
   Report {
     half_hours: plan.half_hours.map(half_hour => roster(hub, half_hour)),
     missed_promises: plan.half_hours.flat_map(half_hour => missed_promises(hub, half_hour)),
@@ -52,8 +55,16 @@ pub fn Report.new(hub: Hub, plan: Plan) -> Report {
 }
 
 fn roster(hub: Hub, half_hour: HalfHourPlan) -> Roster {
+  claim report_rules.shows_roster(result, hub, half_hour)
+
   var teams = List.filled(hub.queues.size, List<Text>()), spare = List<Text>()
   for index, agent in hub.agents {
+    invariant every queue, team in teams {
+      team == report_rules.team_names(hub, half_hour.seats, queue, index)
+    }
+
+    invariant spare == report_rules.spare_names(hub, half_hour, index)
+
     if half_hour.seats[index] is some(queue) {
       teams[queue].push(agent.name)
     } else if agent.is_on_shift(half_hour.at) {
@@ -77,6 +88,9 @@ fn roster(hub: Hub, half_hour: HalfHourPlan) -> Roster {
 }
 
 fn missed_promises(hub: Hub, half_hour: HalfHourPlan) -> List<MissedPromise> {
+  claim report_rules.has_every_miss(result, hub, half_hour)
+  claim every row in result { report_rules.is_real_miss(row, hub, half_hour) }
+
   var missed = List<MissedPromise>()
   for index, if_open in half_hour.outlooks {
     expected = if_open else continue
@@ -97,6 +111,9 @@ fn missed_promises(hub: Hub, half_hour: HalfHourPlan) -> List<MissedPromise> {
 }
 
 fn unfilled_minimums(hub: Hub, half_hour: HalfHourPlan) -> List<UnfilledMinimum> {
+  claim report_rules.has_every_shortfall(result, hub, half_hour)
+  claim every row in result { report_rules.is_real_shortfall(row, hub, half_hour) }
+
   var unfilled = List<UnfilledMinimum>()
   for index, if_open in half_hour.outlooks {
     expected = if_open else continue

@@ -1,0 +1,122 @@
+// The rules that every report is proved to keep. Like those for plans, they call none of the code
+// that they judge.
+import ./hub { Hub, Name, Queue }
+import ./outlook { Outlook }
+import ./planner { HalfHourPlan, Plan }
+import ./report { MissedPromise, Report, Roster, Staffing, UnfilledMinimum }
+import ./rules
+
+// The report has all that the plan holds, and nothing that it doesn't.
+pub spec fn shows_plan(report: Report, hub: Hub, plan: Plan) -> Bool {
+  report.half_hours.size == plan.half_hours.size
+    and every i, made in plan.half_hours {
+      shows_roster(report.half_hours[i], hub, made)
+        and has_every_miss(report.missed_promises, hub, made)
+        and has_every_shortfall(report.unfilled_minimums, hub, made)
+    }
+    and every row in report.missed_promises {
+      any made in plan.half_hours { is_real_miss(row, hub, made) }
+    }
+    and every row in report.unfilled_minimums {
+      any made in plan.half_hours { is_real_shortfall(row, hub, made) }
+    }
+    and report.penalty == plan.penalty
+    and report.possible_saving == plan.possible_saving
+}
+
+// Each open queue has one line, and whoever is at work without a seat is spare.
+pub spec fn shows_roster(roster: Roster, hub: Hub, made: HalfHourPlan) -> Bool {
+  roster.at == made.at
+    and roster.queues.size == made.outlooks.count(outlook => outlook is not none)
+    and every queue, outlook in made.outlooks {
+      if outlook is not none {
+        any line in roster.queues { shows_queue(line, hub, made, queue) }
+      }
+    }
+    and every line in roster.queues {
+      any queue in 0..made.outlooks.size { shows_queue(line, hub, made, queue) }
+    }
+    and roster.spare == spare_names(hub, made, hub.agents.size)
+}
+
+pub spec fn shows_queue(line: Staffing, hub: Hub, made: HalfHourPlan, queue: Int) -> Bool {
+  hub.queues.get(queue)?.name == line.queue
+    and line.agents == team_names(hub, made.seats, queue, hub.agents.size)
+    and made.outlooks.get(queue) is some(some(outlook))
+    and line.status == outlook.status
+    and line.answered_in_time == outlook.answered_in_time
+    and line.penalty == outlook.penalty
+}
+
+// Of the hub's first `count` agents, those who are seated at the queue.
+pub spec fn team_names(hub: Hub, seats: [Size?], queue: Int, count: Int) -> List<Text> {
+  if count <= 0 { return [] }
+  earlier = team_names(hub, seats, queue, count - 1)
+  agent = hub.agents.get(count - 1) else return earlier
+  if seats.get(count - 1) is some(some(seat)) and seat == queue {
+    earlier + [agent.name]
+  } else {
+    earlier
+  }
+}
+
+pub spec fn spare_names(hub: Hub, made: HalfHourPlan, count: Int) -> List<Text> {
+  if count <= 0 { return [] }
+  earlier = spare_names(hub, made, count - 1)
+  agent = hub.agents.get(count - 1) else return earlier
+  is_spare = made.seats.get(count - 1) is some(none) and rules.is_at_work(agent, made.at)
+  if is_spare { earlier + [agent.name] } else { earlier }
+}
+
+pub spec fn shows_miss(row: MissedPromise, hub: Hub, made: HalfHourPlan, index: Int) -> Bool {
+  hub.queues.get(index) is some(queue)
+    and made.outlooks.get(index) is some(some(outlook))
+    and outlook.status != :kept
+    and row.at == made.at
+    and row.queue == queue.name
+    and row.status == outlook.status
+    and row.promised == queue.promise.percent
+    and row.answered_in_time == outlook.answered_in_time
+    and row.agents == outlook.agents
+    and row.agents_needed == outlook.agents_needed
+    and row.penalty == outlook.penalty
+}
+
+pub spec fn has_every_miss(rows: [MissedPromise], hub: Hub, made: HalfHourPlan) -> Bool {
+  every queue, open in made.outlooks {
+    if open is some(outlook) and outlook.status != :kept {
+      any row in rows { shows_miss(row, hub, made, queue) }
+    }
+  }
+}
+
+pub spec fn is_real_miss(row: MissedPromise, hub: Hub, made: HalfHourPlan) -> Bool {
+  any queue in 0..made.outlooks.size { shows_miss(row, hub, made, queue) }
+}
+
+pub spec fn shows_shortfall(
+  row: UnfilledMinimum,
+  hub: Hub,
+  made: HalfHourPlan,
+  index: Int,
+) -> Bool {
+  hub.queues.get(index) is some(queue)
+    and made.outlooks.get(index) is some(some(outlook))
+    and outlook.unfilled_minimum > 0
+    and row.at == made.at
+    and row.queue == queue.name
+    and row.agents == outlook.agents
+    and row.short_by == outlook.unfilled_minimum
+}
+
+pub spec fn has_every_shortfall(rows: [UnfilledMinimum], hub: Hub, made: HalfHourPlan) -> Bool {
+  every queue, open in made.outlooks {
+    if open is some(outlook) and outlook.unfilled_minimum > 0 {
+      any row in rows { shows_shortfall(row, hub, made, queue) }
+    }
+  }
+}
+
+pub spec fn is_real_shortfall(row: UnfilledMinimum, hub: Hub, made: HalfHourPlan) -> Bool {
+  any queue in 0..made.outlooks.size { shows_shortfall(row, hub, made, queue) }
+}
