@@ -3,6 +3,7 @@ import json { Json }
 import unicode
 import ./day { HalfHour, Time }
 import ./erlang { Calls, HandlingSeconds, Seconds, Workload }
+import ./rules
 
 pub type Name = Text where not it.is_blank(), "can't be blank"
 pub type Money = Decimal(2)
@@ -67,11 +68,15 @@ pub Duplicate is Shown {
 
 // Someone who's listed twice could be given two queues at once.
 pub fn Hub.check_names(self) {
+  claim if succeeds { rules.has_distinct_names(self) }
+
   if repeated(@agents.map(agent => agent.name)) is some(name) { fail Duplicate.agent(name) }
   if repeated(@queues.map(queue => queue.name)) is some(name) { fail Duplicate.queue(name) }
 }
 
 fn repeated(names: [Name]) -> Text? {
+  claim if result is none { names.all_distinct(name => name) }
+
   var seen = Set<Text>()
   for name in names {
     key = unicode.name_key(name)

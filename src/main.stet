@@ -19,7 +19,7 @@ Options is cli.Cli { file as "FILE" }
 
 fn read_and_plan(options: Options) -> Report {
   supplied = hub.read_json(io.reader_or_stdin(options.file?.path()).read_all())
-  Report.new(supplied, planner.plan(supplied, options.effort))
+  report.for_hub(supplied, options.effort)
 }
 
 fn complain(exit_code: u8, message: Str) -> u8 {

@@ -25,6 +25,8 @@ pub const default_effort = 200
 // `effort` limits each half hour's search for the overloaded queues that are best to rescue. It
 // only affects the penalty, and every rule holds even with 0.
 pub fn plan(hub: Hub, effort: Size = default_effort) -> Plan {
+  claim if succeeds { rules.has_distinct_names(hub) }
+
   // Each half hour in which a queue is open is planned, and only once.
   claim if succeeds {
     every at: HalfHour {

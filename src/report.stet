@@ -41,6 +41,38 @@ pub data UnfilledMinimum { at: HalfHour, queue: Text, agents: Size, short_by: Si
 pub Report is Json
 pub MissedPromise is Json { writes_null = true }
 
+// Plans the hub's day, as `planner.plan` does, and reports it.
+pub fn for_hub(hub: Hub, effort: Size = planner.default_effort) -> Report {
+  // Every overload, missed promise and short minimum is reported.
+  claim if succeeds {
+    every queue in hub.queues {
+      every at: HalfHour { report_rules.covers(result, queue, at) }
+    }
+  }
+
+  claim if succeeds {
+    every each in result.half_hours {
+      report_rules.names_only_allowed_agents(each, hub)
+        and report_rules.names_nobody_at_two_queues(each)
+    }
+  }
+
+  claim if succeeds {
+    report_rules.shows_plan(result, hub, planner.plan(hub, effort))
+  }
+
+  plan = planner.plan(hub, effort)
+  report = Report.new(hub, plan)
+  prove every i, each in report.half_hours {
+    report_rules.names_only_allowed_agents(each, hub)
+      and report_rules.names_nobody_at_two_queues(each)
+  } by {
+    report_rules.roster_keeps_seating_rules(each, hub, plan.half_hours[i])
+  }
+
+  report
+}
+
 // The plan has to be the one that was made for this hub.
 pub fn Report.new(hub: Hub, plan: Plan) -> Report {
   claim report_rules.shows_plan(result, hub, plan)

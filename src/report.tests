@@ -1,8 +1,6 @@
 import ./hub { Agent }
 import ./samples { agent, queue }
 
-fn report_for(hub: Hub) -> Report { Report.new(hub, planner.plan(hub)) }
-
 fn short_of_dutch() -> Hub {
   off_today = Agent { ..agent("Bram", ["nl"]), shifts: [] }
   Hub {
@@ -12,7 +10,7 @@ fn short_of_dutch() -> Hub {
 }
 
 test "the text has the roster, and then what's likely to go wrong" {
-  expect report_for(short_of_dutch()).text() == """
+  expect for_hub(short_of_dutch()).text() == """
     09:00    status      in time  agents
     Air-nl   missed       52.70%  Anouk
     Air-en   kept         90.95%  João
@@ -49,16 +47,16 @@ test "the JSON has the same, with null for a need that's beyond the hub" {
     "penalty":73.36,"possible_saving":0.00}
     `
 
-  expect json.encode(report_for(short_of_dutch())) == expected.replace("\n", "")
+  expect json.encode(for_hub(short_of_dutch())) == expected.replace("\n", "")
 }
 
 test "a day with no trouble says so" {
-  expect report_for(Hub { queues: [], agents: [] }).text()
+  expect for_hub(Hub { queues: [], agents: [] }).text()
     == "Every promise is likely to be kept.\n\nExpected penalty: 0.00\n"
 }
 
 test "a name can't add a line to the text, or control the terminal" {
   hub = Hub { queues: [queue("Air", "nl", 1)], agents: [agent("A\nB\u{1b}[2J", ["nl"])] }
-  text = report_for(hub).text()
+  text = for_hub(hub).text()
   expect not text.contains("\nB") and not text.contains("\u{1b}")
 }

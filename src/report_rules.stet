@@ -1,10 +1,74 @@
 // The rules that every report is proved to keep. Like those for plans, they call none of the code
 // that they judge.
-import ./hub { Hub, Name, Queue }
-import ./outlook { Outlook }
+import ./day { HalfHour }
+import ./hub { Forecast, Hub, Queue }
 import ./planner { HalfHourPlan, Plan }
 import ./report { MissedPromise, Report, Roster, Staffing, UnfilledMinimum }
 import ./rules
+
+// These first rules are what a reader relies on, who has the hub and the report but not the plan.
+
+// A queue that's open has a line in that half hour's roster, and its troubles are listed.
+pub spec fn covers(report: Report, queue: Queue, at: HalfHour) -> Bool {
+  forecast = queue.forecast.get(at) else return true
+  any roster in report.half_hours {
+    roster.at == at and any line in roster.queues {
+      line.queue == queue.name
+        and has_honest_status(line, queue, forecast)
+        and warns_of_miss(report.missed_promises, line, at)
+        and warns_of_shortfall(report.unfilled_minimums, line, at, rules.minimum_at(queue, at))
+    }
+  }
+}
+
+// The status goes by the agents whom the line names.
+pub spec fn has_honest_status(line: Staffing, queue: Queue, forecast: Forecast) -> Bool {
+  is_overloaded = rules.has_too_much_work(queue, forecast, line.agents.size)
+  (line.status == :overloaded) == is_overloaded
+    and (line.status == :kept)
+      == (not is_overloaded and line.answered_in_time >= queue.promise.percent)
+}
+
+pub spec fn warns_of_miss(rows: [MissedPromise], line: Staffing, at: HalfHour) -> Bool {
+  line.status == :kept or any row in rows {
+    row.at == at and row.queue == line.queue and row.status == line.status
+  }
+}
+
+pub spec fn warns_of_shortfall(
+  rows: [UnfilledMinimum],
+  line: Staffing,
+  at: HalfHour,
+  minimum: Int,
+) -> Bool {
+  line.agents.size >= minimum or any row in rows {
+    row.at == at and row.queue == line.queue and row.short_by == minimum - line.agents.size
+  }
+}
+
+pub spec fn names_only_allowed_agents(roster: Roster, hub: Hub) -> Bool {
+  every line in roster.queues {
+    any queue in hub.queues {
+      queue.name == line.queue and every name in line.agents {
+        any agent in hub.agents {
+          agent.name == name and rules.is_allowed(agent, queue, roster.at)
+        }
+      }
+    }
+  }
+}
+
+pub spec fn names_nobody_at_two_queues(roster: Roster) -> Bool {
+  every line in roster.queues {
+    every other in roster.queues {
+      every name in line.agents {
+        if other.agents.has(name) { other.queue == line.queue }
+      }
+    }
+  }
+}
+
+// The rest compare a report with its plan.
 
 // The report has all that the plan holds, and nothing that it doesn't.
 pub spec fn shows_plan(report: Report, hub: Hub, plan: Plan) -> Bool {
@@ -50,6 +114,16 @@ pub spec fn shows_queue(line: Staffing, hub: Hub, made: HalfHourPlan, queue: Int
 
 // Of the hub's first `count` agents, those who are seated at the queue.
 pub spec fn team_names(hub: Hub, seats: [Size?], queue: Int, count: Int) -> List<Text> {
+  claim if 0 <= count <= seats.size and count <= hub.agents.size {
+    result.size == seats[..count].count(seat => seat == queue)
+  }
+
+  claim every name in result {
+    any index, agent in hub.agents {
+      agent.name == name and seats.get(index) is some(some(seat)) and seat == queue
+    }
+  }
+
   if count <= 0 { return [] }
   earlier = team_names(hub, seats, queue, count - 1)
   agent = hub.agents.get(count - 1) else return earlier
@@ -119,4 +193,23 @@ pub spec fn has_every_shortfall(rows: [UnfilledMinimum], hub: Hub, made: HalfHou
 
 pub spec fn is_real_shortfall(row: UnfilledMinimum, hub: Hub, made: HalfHourPlan) -> Bool {
   any queue in 0..made.outlooks.size { shows_shortfall(row, hub, made, queue) }
+}
+
+pub proof fn roster_keeps_seating_rules(roster: Roster, hub: Hub, made: HalfHourPlan) {
+  require shows_roster(roster, hub, made), rules.has_allowed_seats(hub, made)
+  require rules.has_distinct_names(hub)
+  claim names_only_allowed_agents(roster, hub)
+  claim names_nobody_at_two_queues(roster)
+
+  prove every line in roster.queues {
+    every index, queue in hub.queues {
+      if shows_queue(line, hub, made, index) {
+        queue.name == line.queue and every name in line.agents {
+          any agent in hub.agents {
+            agent.name == name and rules.is_allowed(agent, queue, roster.at)
+          }
+        }
+      }
+    }
+  }
 }

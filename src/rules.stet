@@ -25,6 +25,16 @@ pub spec fn is_allowed(agent: Agent, queue: Queue, at: HalfHour) -> Bool {
     and queue.forecast.has(at)
 }
 
+// A report knows agents and queues only by their names.
+pub spec fn has_distinct_names(hub: Hub) -> Bool {
+  every j in 0..hub.agents.size {
+    every i in 0..j { hub.agents[i].name != hub.agents[j].name }
+  }
+    and every j in 0..hub.queues.size {
+      every i in 0..j { hub.queues[i].name != hub.queues[j].name }
+    }
+}
+
 // Each agent has exactly one entry, which is no queue or one that they're allowed to serve.
 pub spec fn has_allowed_seats(hub: Hub, plan: HalfHourPlan) -> Bool {
   plan.seats.size == hub.agents.size and every agent, seat in plan.seats {
@@ -32,6 +42,12 @@ pub spec fn has_allowed_seats(hub: Hub, plan: HalfHourPlan) -> Bool {
       queue < hub.queues.size and is_allowed(hub.agents[agent], hub.queues[queue], plan.at)
     }
   }
+}
+
+// A closed queue has no minimum.
+pub spec fn minimum_at(queue: Queue, at: HalfHour) -> Int {
+  forecast = queue.forecast.get(at) else return 0
+  forecast.minimum_agents else queue.minimum_agents
 }
 
 // Compares the calls' work with the agents' time, both in microseconds.
