@@ -18,6 +18,10 @@ data Options {
 Options is cli.Cli { file as "FILE" }
 
 fn read_and_plan(options: Options) -> Report {
+  claim if succeeds {
+    any hub.read_json(_) returned given { result == report.for_hub(given, options.effort) }
+  }
+
   supplied = hub.read_json(io.reader_or_stdin(options.file?.path()).read_all())
   report.for_hub(supplied, options.effort)
 }
@@ -27,6 +31,11 @@ fn complain(exit_code: u8, message: Str) -> u8 {
 }
 
 fn main() -> u8 {
+  // Once it has a report, it prints all of it and nothing else, or doesn't exit with 0.
+  claim every read_and_plan(given) returned made {
+    result != 0 or io.printed() == if given.json { made.json() + "\n" } else { made.text() }
+  }
+
   options = cli.read<Options>("share-agents") catch e { return cli.report(e) }
   planned = read_and_plan(options) catch e {
     return match e {

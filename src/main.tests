@@ -55,7 +55,8 @@ test "a search that's cut short says how much it may have missed" with scenarios
   // At 09:30 the airline then needs all three Dutch speakers, and the bank's minimum has one.
   input = lisbon_with(`"calls": 9`, `"calls": 16`)
   with_tool(() => {
-    expect run_command("--effort 0", input: input).stdout.contains("More effort could save at most")
+    expect run_command("--effort 0", input: input).stdout
+      .ends_with("More effort could save at most 67.42.\n")
     expect not run_command("", input: input).stdout.contains("More effort")
   })
 }

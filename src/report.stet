@@ -161,9 +161,18 @@ fn unfilled_minimums(hub: Hub, half_hour: HalfHourPlan) -> List<UnfilledMinimum>
   unfilled
 }
 
-pub fn Report.json(self) -> Text { json.pretty(json.encode(self)) }
+pub fn Report.json(self) -> Text {
+  claim json.means(result, self)
+
+  json.pretty(json.encode(self))
+}
 
 pub fn Report.text(self) -> Text {
+  // No table is left out.
+  claim every half_hour in @half_hours { result.contains(half_hour.text()) }
+  claim result.contains(missed_text(@missed_promises))
+  claim @unfilled_minimums.is_empty() or result.contains(unfilled_text(@unfilled_minimums))
+
   var sections = @half_hours.map(half_hour => half_hour.text())
   sections.push(missed_text(@missed_promises))
   if not @unfilled_minimums.is_empty() { sections.push(unfilled_text(@unfilled_minimums)) }
@@ -172,22 +181,29 @@ pub fn Report.text(self) -> Text {
     sections.push("The search was cut short. More effort could save at most {@possible_saving}.\n")
   }
 
+  proof report_rules.join_keeps_every_part(sections, "\n")
   sections.join("\n")
 }
 
 fn Roster.text(self) -> Text {
-  var rows: List<List<Text>> = [["{@at}", "status", "in time", "agents"]]
-  for staffing in @queues {
-    rows.push([
-      staffing.queue,
-      staffing.status.name,
-      "{staffing.answered_in_time}%",
-      names(staffing.agents),
-    ])
+  claim any unicode.format_table(given, _) returned table {
+    result == table
+      and given.size > @queues.size
+      and given[0].first() == "{@at}"
+      and every i, staffing in @queues { given[i + 1] == staffing.cells() }
   }
 
+  var rows: List<List<Text>> = [["{@at}", "status", "in time", "agents"]]
+  rows.append(@queues.map(staffing => staffing.cells()))
   if not @spare.is_empty() { rows.push(["(spare)", "", "", names(@spare)]) }
   unicode.format_table(rows, [:left, :left, :right, :left])
+}
+
+fn Staffing.cells(self) -> List<Text> {
+  claim result.first_items(2) == [@queue, @status.name]
+  claim @agents.is_empty() or result.last() == @agents.join(", ")
+
+  [@queue, @status.name, "{@answered_in_time}%", names(@agents)]
 }
 
 fn names(agents: [Text]) -> Text {
@@ -195,6 +211,12 @@ fn names(agents: [Text]) -> Text {
 }
 
 fn missed_text(promises: [MissedPromise]) -> Text {
+  claim promises.is_empty() or any unicode.format_table(given, _) returned table {
+    result.ends_with(table) and given.size == promises.size + 1 and every i, missed in promises {
+      given[i + 1].first_items(3) == ["{missed.at}", missed.queue, missed.status.name]
+    }
+  }
+
   if promises.is_empty() { return "Every promise is likely to be kept.\n" }
   var rows: List<List<Text>> = [
     ["at", "queue", "status", "in time", "promised", "has", "needs", "penalty"],
@@ -217,6 +239,12 @@ fn missed_text(promises: [MissedPromise]) -> Text {
 }
 
 fn unfilled_text(minimums: [UnfilledMinimum]) -> Text {
+  claim any unicode.format_table(given, _) returned table {
+    result.ends_with(table) and given.size == minimums.size + 1 and every i, short in minimums {
+      given[i + 1] == ["{short.at}", short.queue, "{short.agents}", "{short.short_by}"]
+    }
+  }
+
   var rows: List<List<Text>> = [["at", "queue", "has", "short by"]]
   for unfilled in minimums {
     rows.push(["{unfilled.at}", unfilled.queue, "{unfilled.agents}", "{unfilled.short_by}"])

@@ -213,3 +213,23 @@ pub proof fn roster_keeps_seating_rules(roster: Roster, hub: Hub, made: HalfHour
     }
   }
 }
+
+pub proof fn join_keeps_every_part(parts: [[u8]], separator: [u8]) {
+  claim every part in parts { parts.join(separator).contains(part) }
+
+  if parts.size == 0 { return }
+  if parts.size == 1 {
+    prove appears_at(parts.join(separator), parts[0], 0)
+    return
+  }
+
+  earlier = parts[..parts.size - 1]
+  start = earlier.join(separator) + separator
+  join_keeps_every_part(earlier, separator)
+  prove appears_at(parts.join(separator), parts[parts.size - 1], start.size)
+  prove every part in earlier { parts.join(separator).contains(part) } by {
+    if earlier.join(separator).find_bytes(part) is some(at) {
+      prove appears_at(parts.join(separator), part, at)
+    }
+  }
+}
