@@ -6,7 +6,10 @@
 // That would give the lowest penalty if each agent saved less than the one before. But an
 // overloaded queue saves nothing until it has a whole group, and may be left with only part of one.
 // So the search tries such a queue both ways, rescued and given up, by branch and bound.
+import ./matching { count_at, fills_minimums, lacking }
 import ./seating { Seating }
+
+part proofs/allocation
 
 pub data Demand {
   minimum: Size = 0,
@@ -33,12 +36,21 @@ type Priority = rescue | minimum | saving
 
 // A proposal to take a queue from one number of agents to another. `saving` is the average for
 // each.
-data Step { priority: Priority, queue: Size, from: Size, to: Size, saving: F64 }
+data Step { queue: Size, from: Size, to: Size, saving: F64 }
 
 fn Demand.steps(self, priority: Priority, queue: Size, start: Size, end: Size) -> List<Step> {
+  claim priority == :saving or every each: Size {
+    asked(result, each) == if each == queue { max(end - start, 0) } else { 0 }
+  }
+
   var steps = List<Step>(), from = start
   first_saving = @first_saving()
   while from < end {
+    invariant start <= from <= max(start, end)
+    invariant every each: Size {
+      asked(steps, each) == if each == queue { from - start } else { 0 }
+    }
+
     // An overloaded queue gains nothing from one agent, so it bids for the group that pays best.
     var to = from + 1
     if from < first_saving {
@@ -49,7 +61,7 @@ fn Demand.steps(self, priority: Priority, queue: Size, start: Size, end: Size) -
 
     saving = @average_saving(from, to)
     if priority == :saving and saving <= 0.0 { break }
-    steps.push(Step { priority, queue, from, to, saving })
+    steps.push(Step { queue, from, to, saving })
     from = to
   }
 
@@ -60,36 +72,107 @@ fn Demand.average_saving(self, from: Size, to: Size) -> F64 {
   (@penalties[from] - @penalties[to]) / F64(to - from)
 }
 
-fn ranked_steps(demands: [Demand], limits: [Limits]) -> List<Step> {
-  var steps = List<Step>()
-  for queue, demand in demands {
-    Limits { least, most } = limits[queue]
-    minimum = demand.minimum.clamp(least, most)
-    steps.append(demand.steps(:rescue, queue, 0, least))
-    steps.append(demand.steps(:minimum, queue, least, minimum))
-    steps.append(demand.steps(:saving, queue, minimum, most))
+// Returns the numbers of agents between which a queue's steps have this priority.
+fn Demand.span(self, limits: Limits, priority: Priority) -> (Size, Size) {
+  minimum = @minimum.clamp(limits.least, limits.most)
+  match priority {
+    :rescue => (0, limits.least)
+    :minimum => (limits.least, minimum)
+    :saving => (minimum, limits.most)
+  }
+}
+
+fn ranked_steps(demands: [Demand], limits: [Limits], priority: Priority) -> List<Step> {
+  claim if priority != :saving and is_unlimited(demands, limits) {
+    every queue, demand in demands {
+      asked(result, queue)
+        == if priority == :minimum { min(demand.minimum, demand.penalties.size - 1) } else { 0 }
+    }
   }
 
-  steps.sort_by(step => (Int(step.priority), -step.saving))
+  var steps = List<Step>()
+  for queue, demand in demands {
+    invariant if priority != :saving and is_unlimited(demands, limits) {
+      every each in 0..demands.size {
+        asked(steps, each)
+          == if priority == :minimum and each < queue {
+            min(demands[each].minimum, demands[each].penalties.size - 1)
+          } else {
+            0
+          }
+      }
+    }
+
+    (start, end) = demand.span(limits[queue], priority)
+    steps.append(demand.steps(priority, queue, start, end))
+  }
+
+  steps.sort_by(step => -step.saving)
   steps
 }
 
 // A seating that's being filled.
 type Draft { seating: Seating, counts: List<Size> }
+  claim @counts.size == @seating.candidates.size
+  claim every queue, count in @counts { count == count_at(@seating.seats, queue) }
 
 fn Draft.new(empty: Seating) -> Draft {
+  proved require empty.is_empty()
+
   Draft { seating: empty, counts: List.filled(empty.candidates.size, 0) }
 }
 
 fn Draft.add_agent(edit self, queue: Size) -> Bool {
+  claim @seating.follows(old @seating) and queue < @counts.size
+  claim every each, count in @counts {
+    count == (old @counts)[each] + Int(result and each == queue)
+  }
+
+  claim result or @seating.is_exhausted[queue]
+
   is_added = @seating.add_agent(queue)
   if is_added { @counts[queue] += 1 }
   is_added
 }
 
+// Stops short only if the queue is exhausted.
+fn Draft.add_agents(edit self, queue: Size, wanted: Size) {
+  claim @seating.follows(old @seating)
+  claim every each in 0..@counts.size {
+    @has_granted(old self, each, if each == queue { wanted } else { 0 })
+  }
+
+  for done in 0..wanted {
+    invariant every each, count in @counts {
+      count == (old @counts)[each] + if each == queue { done } else { 0 }
+    }
+
+    if not @add_agent(queue) { break }
+  }
+}
+
+// Takes each step as far as it can. If that's only partway, it notes what the queue would have
+// saved if part of a group earned its share of the group's saving.
+fn Draft.take_steps(edit self, steps: [Step], demands: [Demand], edit unearned: [F64]) {
+  claim @seating.follows(old @seating)
+  claim every queue in 0..@counts.size { @has_granted(old self, queue, asked(steps, queue)) }
+
+  for step in steps {
+    @add_agents(step.queue, step.to - step.from)
+    count = @counts[step.queue]
+    if count > step.from and count != step.to {
+      earned = demands[step.queue].average_saving(step.from, count)
+      unearned[step.queue] = (step.saving - earned) * F64(count - step.from)
+    }
+  }
+}
+
 // Agents who can't save any penalty can still answer calls, so they go to the queues that will miss
 // their promises: first to those with nobody, and then to those with the most work for each agent.
 fn Draft.place_leftovers(edit self, demands: [Demand]) {
+  claim @seating.follows(old @seating)
+  claim every queue, count in @counts { count >= (old @counts)[queue] }
+
   var wanting = List<Size>.filled_by(demands.size, queue => queue)
   loop {
     wanting.retain(queue => @counts[queue] < demands[queue].useful)
@@ -104,7 +187,7 @@ fn Draft.place_leftovers(edit self, demands: [Demand]) {
 // One greedy pass within some limits, and what it shows about all the other seatings within them.
 type Trial {
   draft: Draft,
-  unfilled: Int,  // seats that the minimums lack
+  unfilled: i128,  // seats that the minimums lack
   penalty: F64,
   branch: Branch?,  // none if no queue was left with part of a group, so that this is the best
 }
@@ -114,26 +197,46 @@ data Branch { limits: List<Limits>, bound: F64, undecided: Size }
 
 // Returns none if the queues that have to be rescued can't all be.
 fn run_trial(empty: Seating, demands: [Demand], limits: [Limits]) -> Trial? {
-  // What each queue would have saved if part of a group earned its share of the group's saving.
-  var unearned = List.filled(demands.size, 0.0)
-  var draft = Draft.new(empty)
-  for step in ranked_steps(demands, limits) {
-    for _ in step.from..step.to {
-      if not draft.add_agent(step.queue) { break }
-    }
-
-    count = draft.counts[step.queue]
-    if count == step.to { continue }
-    if step.priority == :rescue { return none }
-    if count > step.from {
-      earned = demands[step.queue].average_saving(step.from, count)
-      unearned[step.queue] = (step.saving - earned) * F64(count - step.from)
-    }
+  proved require describes(demands, empty)
+  claim if result is some(trial) {
+    trial.draft.seating.follows(empty)
+      and trial.unfilled == lacking(minimums(demands), trial.draft.counts)
   }
 
-  var unfilled = 0, penalty = 0.0
+  claim if is_unlimited(demands, limits) {
+    result is some(trial)
+      and fills_minimums(empty.candidates, minimums(demands), trial.draft.counts)
+  }
+
+  var draft = Draft.new(empty), unearned = List.filled(demands.size, 0.0)
+  draft.take_steps(ranked_steps(demands, limits, :rescue), demands, edit unearned)
+  for queue, limit in limits {
+    if draft.counts[queue] < limit.least { return none }
+  }
+
+  draft.take_steps(ranked_steps(demands, limits, :minimum), demands, edit unearned)
+  spec at_minimums = draft
+  prove if is_unlimited(demands, limits) {
+    fills_minimums(empty.candidates, minimums(demands), draft.counts)
+  } by {
+    matching.closed_group_fills_minimums(
+      empty.candidates,
+      minimums(demands),
+      draft.seating.seats,
+      draft.counts,
+      draft.seating.is_exhausted,
+    )
+  }
+
+  draft.take_steps(ranked_steps(demands, limits, :saving), demands, edit unearned)
+  proof matching.lacks_no_more(minimums(demands), at_minimums.counts, draft.counts)
+
+  var unfilled: i128 = 0, penalty = 0.0
   for queue, demand in demands {
-    unfilled += max(min(demand.minimum, demand.most()) - draft.counts[queue], 0)
+    invariant unfilled
+      == range_list(0, queue).sum(each => matching.short_by(minimums(demands), draft.counts, each))
+
+    unfilled += max(demand.minimum - draft.counts[queue], 0)
     penalty += demand.penalties[draft.counts[queue]]
   }
 
@@ -157,13 +260,19 @@ fn Branch.both_ways(self, demands: [Demand]) -> List<List<Limits>> {
 // Frees the agents who neither fill a minimum nor save anything, which leaves the penalty as it
 // was.
 fn without_futile_groups(empty: Seating, demands: [Demand], counts: [Size]) -> Draft {
+  proved require describes(demands, empty)
+  proved require counts.size == demands.size
+  claim result.seating.follows(empty)
+  claim every queue, demand in demands {
+    result.counts[queue] >= min(counts[queue], demand.minimum)
+  }
+
   var draft = Draft.new(empty)
   for queue, demand in demands {
     saves = counts[queue] >= demand.first_saving()
     kept = if saves { counts[queue] } else { min(counts[queue], demand.minimum) }
-    for _ in 0..kept {
-      if not draft.add_agent(queue) { panic("at least as many were seated before") }
-    }
+    draft.add_agents(queue, kept)
+    if draft.counts[queue] < kept { panic("at least as many were seated before") }
   }
 
   draft
@@ -177,13 +286,30 @@ pub data Allocation {
 // A saving of less than half a cent isn't searched for.
 const negligible = 0.005
 
-// Nobody is seated in `empty` yet. `effort` is how many times a queue may be tried both ways.
+// Nobody is seated yet, and each queue has a penalty for every number of its candidates.
+pub spec fn describes(demands: [Demand], empty: Seating) -> Bool {
+  empty.is_empty()
+    and demands.size == empty.candidates.size
+    and every queue, demand in demands { demand.penalties.size == empty.candidates[queue].size + 1 }
+}
+
+pub spec fn minimums(demands: [Demand]) -> List<Int> { demands.map(demand => Int(demand.minimum)) }
+
+// `effort` is how many times a queue may be tried both ways.
 pub fn allocate(empty: Seating, demands: [Demand], effort: Size) -> Allocation {
+  proved require describes(demands, empty)
+  claim result.counts.size == demands.size
+  claim fills_minimums(empty.candidates, minimums(demands), result.counts)
+
   unlimited = demands.map(demand => Limits { least: 0, most: demand.most() })
   var best = run_trial(empty, demands, unlimited) else panic("no queue has to be rescued yet")
   var open = List<Branch>()
   if best.branch is some(branch) { open.push(branch) }
   for _ in 0..effort {
+    invariant best.draft.seating.follows(empty)
+      and best.unfilled == lacking(minimums(demands), best.draft.counts)
+    invariant fills_minimums(empty.candidates, minimums(demands), best.draft.counts)
+
     open.retain(branch => branch.bound < best.penalty - negligible)
     branch = open.swap_remove(open.find_min_by(each => each.bound) else break)
     for limits in branch.both_ways(demands) {
@@ -199,5 +325,6 @@ pub fn allocate(empty: Seating, demands: [Demand], effort: Size) -> Allocation {
   gap = best.penalty - (open.min_by(branch => branch.bound)?.bound else best.penalty)
   var draft = without_futile_groups(empty, demands, best.draft.counts)
   draft.place_leftovers(demands)
+  proof matching.lacks_no_more(minimums(demands), best.draft.counts, draft.counts)
   Allocation { counts: draft.counts, possible_saving: if gap > negligible { gap } else { 0.0 } }
 }

@@ -42,6 +42,24 @@ pub spec fn counts_of(seats: [Size?], queue_count: Int) -> List<Int> {
   range_list(0, queue_count).map(queue => count_at(seats, queue))
 }
 
+pub spec fn short_by(minimums: [Int], counts: [Int], queue: Int) -> Int {
+  max((minimums.get(queue) else 0) - (counts.get(queue) else 0), 0)
+}
+
+// The seats that the minimums lack, in all.
+pub spec fn lacking(minimums: [Int], counts: [Int]) -> Int {
+  range_list(0, minimums.size).sum(queue => short_by(minimums, counts, queue))
+}
+
+// No seating fills more of the minimums' seats than these counts do.
+pub spec fn fills_minimums(candidates: [List<Size>], minimums: [Int], counts: [Int]) -> Bool {
+  every other: List<Size?> {
+    if fits(candidates, other) {
+      lacking(minimums, counts) <= lacking(minimums, counts_of(other, minimums.size))
+    }
+  }
+}
+
 spec fn count_if_within(seats: [Size?], group: [Bool], queue: Int) -> Int {
   if group.get(queue) == true { count_at(seats, queue) } else { 0 }
 }
@@ -128,6 +146,61 @@ pub proof fn closed_group_is_full(
       queues,
       each => count_if_within(seats, group, each) + if each == queue { gain } else { 0 },
       each => count_if_within(other, group, each),
+    )
+  }
+}
+
+pub proof fn has_at_most_its_candidates(candidates: [List<Size>], seats: [Size?], queue: Int) {
+  require fits(candidates, seats), 0 <= queue < candidates.size
+  claim count_at(seats, queue) <= candidates[queue].count(agent => agent < seats.size)
+
+  if seats.size > 0 {
+    has_at_most_its_candidates(candidates, seats[..seats.size - 1], queue)
+  }
+}
+
+pub proof fn lacks_no_more(minimums: [Int], before: [Int], after: [Int]) {
+  require before.size == minimums.size, after.size == minimums.size
+  require every queue, minimum in minimums { after[queue] >= min(before[queue], minimum) }
+  claim lacking(minimums, after) <= lacking(minimums, before)
+}
+
+// If nobody is seated beyond a minimum, then a closed group can only fill one of its seats by
+// emptying another.
+pub proof fn closed_group_fills_minimums(
+  candidates: [List<Size>],
+  minimums: [Int],
+  seats: [Size?],
+  counts: [Int],
+  group: [Bool],
+) {
+  require is_closed(candidates, seats, group),
+    minimums.size == group.size,
+    counts.size == group.size
+  require every queue, count in counts {
+    count == count_at(seats, queue)
+      and count <= minimums[queue]
+      and (group[queue] or count == min(minimums[queue], candidates[queue].size))
+  }
+
+  claim fills_minimums(candidates, minimums, counts)
+
+  queues = range_list(0, group.size)
+  prove every other: List<Size?> {
+    if fits(candidates, other) {
+      lacking(minimums, counts) <= lacking(minimums, counts_of(other, minimums.size))
+    }
+  } by {
+    closed_group_cannot_grow(candidates, seats, group, other)
+    prove every queue in queues { count_at(other, queue) <= candidates[queue].size } by {
+      has_at_most_its_candidates(candidates, other, queue)
+    }
+
+    sum_le(
+      queues,
+      queue => short_by(minimums, counts, queue) + count_if_within(seats, group, queue),
+      queue => short_by(minimums, counts_of(other, minimums.size), queue)
+        + count_if_within(other, group, queue),
     )
   }
 }

@@ -3,9 +3,12 @@
 import ./allocation { Demand }
 import ./day { HalfHour }
 import ./hub { Hub, Money, Queue }
+import ./matching { count_at }
 import ./outlook { Outlook, PenaltyTooLarge }
 import ./rules
 import ./seating { Seating }
+
+part proofs/planner
 
 pub data Plan {
   half_hours: List<HalfHourPlan>,  // those in which any queue is open, in order
@@ -52,6 +55,10 @@ pub fn plan(hub: Hub, effort: Size = default_effort) -> Plan {
     }
   }
 
+  claim if succeeds {
+    every each in result.half_hours { rules.fills_minimums(hub, each.at, each.seats) }
+  }
+
   hub.check_names()
   var half_hours = List<HalfHourPlan>()
   for index, at in day.half_hours() {
@@ -85,6 +92,8 @@ fn plan_half_hour(hub: Hub, at: HalfHour, earlier_seats: [Size?], effort: Size) 
     rules.has_honest_outlooks(hub, at, result.seats, result.outlooks)
   }
 
+  claim if succeeds { rules.fills_minimums(hub, at, result.seats) }
+
   var seating = Seating.new(hub.queues.map(queue => candidates(hub, queue, at)), hub.agents.size)
   demands = List.filled_by(hub.queues.size, queue => {
     demand(hub.queues[queue], at, seating.candidates[queue].size)
@@ -92,6 +101,7 @@ fn plan_half_hour(hub: Hub, at: HalfHour, earlier_seats: [Size?], effort: Size) 
 
   allocated = allocation.allocate(seating, demands, effort)
   fill(edit seating, allocated.counts, earlier_seats)
+  proof minimums_carry_over(hub, at, seating, demands, allocated.counts)
   HalfHourPlan {
     at,
     seats: seating.seats,
@@ -103,17 +113,34 @@ fn plan_half_hour(hub: Hub, at: HalfHour, earlier_seats: [Size?], effort: Size) 
 
 // Agents start from the queues that they had, so that few have to move between half hours.
 fn fill(edit seating: Seating, counts: [Size], earlier_seats: [Size?]) {
-  claim seating.candidates == old seating.candidates
-    and seating.seats.size == old seating.seats.size
+  proved require seating.is_empty() and counts.size == seating.candidates.size
+  claim seating.follows(old seating)
+  claim every queue, count in counts { count_at(seating.seats, queue) == count }
 
   var vacancies = copy counts
   for agent, earlier in earlier_seats {
+    invariant every each, count in counts {
+      count_at(seating.seats, each) + vacancies[each] == count
+    }
+
     queue = earlier else continue
     if vacancies[queue] > 0 and seating.seat(agent, queue) { vacancies[queue] -= 1 }
   }
 
   for queue, count in vacancies {
-    for _ in 0..count {
+    for added in 0..count {
+      invariant every each in 0..counts.size {
+        count_at(seating.seats, each)
+            + (if each < queue {
+              0
+            } else if each == queue {
+              count - added
+            } else {
+              vacancies[each]
+            })
+          == counts[each]
+      }
+
       if not seating.add_agent(queue) {
         panic("the counts came from a seating, so swaps reach them")
       }
@@ -125,6 +152,10 @@ fn fill(edit seating: Seating, counts: [Size], earlier_seats: [Size?]) {
 fn candidates(hub: Hub, queue: Queue, at: HalfHour) -> List<Size> {
   claim every agent in result {
     agent < hub.agents.size and rules.is_allowed(hub.agents[agent], queue, at)
+  }
+
+  claim every index, agent in hub.agents {
+    if rules.is_allowed(agent, queue, at) { result.has(index) }
   }
 
   var agents = List<Size>()
@@ -139,6 +170,9 @@ fn candidates(hub: Hub, queue: Queue, at: HalfHour) -> List<Size> {
 }
 
 fn demand(queue: Queue, at: HalfHour, candidate_count: Size) -> Demand {
+  claim result.minimum == rules.minimum_at(queue, at)
+  claim result.penalties.size == if queue.forecast.has(at) { candidate_count + 1 } else { 1 }
+
   forecast = queue.forecast.get(at) else return Demand { penalties: [0.0] }
   workload = queue.workload(forecast)
   levels = workload.service_levels(queue.promise.within_seconds, candidate_count)

@@ -2,6 +2,7 @@
 // none of the code that they judge.
 import ./day { HalfHour }
 import ./hub { Agent, Forecast, Hub, Queue }
+import ./matching { count_at }
 import ./outlook { Outlook }
 import ./planner { HalfHourPlan }
 
@@ -37,9 +38,13 @@ pub spec fn has_distinct_names(hub: Hub) -> Bool {
 
 // Each agent has exactly one entry, which is no queue or one that they're allowed to serve.
 pub spec fn has_allowed_seats(hub: Hub, plan: HalfHourPlan) -> Bool {
-  plan.seats.size == hub.agents.size and every agent, seat in plan.seats {
+  is_allowed_seating(hub, plan.at, plan.seats)
+}
+
+pub spec fn is_allowed_seating(hub: Hub, at: HalfHour, seats: [Size?]) -> Bool {
+  seats.size == hub.agents.size and every agent, seat in seats {
     if seat is some(queue) {
-      queue < hub.queues.size and is_allowed(hub.agents[agent], hub.queues[queue], plan.at)
+      queue < hub.queues.size and is_allowed(hub.agents[agent], hub.queues[queue], at)
     }
   }
 }
@@ -48,6 +53,24 @@ pub spec fn has_allowed_seats(hub: Hub, plan: HalfHourPlan) -> Bool {
 pub spec fn minimum_at(queue: Queue, at: HalfHour) -> Int {
   forecast = queue.forecast.get(at) else return 0
   forecast.minimum_agents else queue.minimum_agents
+}
+
+pub spec fn short_by(hub: Hub, at: HalfHour, seats: [Size?], index: Int) -> Int {
+  queue = hub.queues.get(index) else return 0
+  max(minimum_at(queue, at) - count_at(seats, index), 0)
+}
+
+pub spec fn unfilled_seats(hub: Hub, at: HalfHour, seats: [Size?]) -> Int {
+  range_list(0, hub.queues.size).sum(queue => short_by(hub, at, seats, queue))
+}
+
+// No allowed seating fills more of the minimums' seats, whatever it would cost in penalties.
+pub spec fn fills_minimums(hub: Hub, at: HalfHour, seats: [Size?]) -> Bool {
+  every other: List<Size?> {
+    if is_allowed_seating(hub, at, other) {
+      unfilled_seats(hub, at, seats) <= unfilled_seats(hub, at, other)
+    }
+  }
 }
 
 // Compares the calls' work with the agents' time, both in microseconds.
@@ -88,4 +111,32 @@ pub spec fn is_honest_if_open(outlook: Outlook?, queue: Queue, at: HalfHour, age
 pub proof fn nobody_is_an_overload(outlook: Outlook, queue: Queue, forecast: Forecast) {
   require is_honest(outlook, queue, forecast, 0), forecast.calls > 0
   claim outlook.status == :overloaded
+}
+
+// While a minimum is short, whoever could fill it is needed for a minimum where they are.
+pub proof fn nobody_is_kept_from_a_minimum(
+  hub: Hub,
+  at: HalfHour,
+  seats: [Size?],
+  agent: Size,
+  queue: Size,
+) {
+  require is_allowed_seating(hub, at, seats), fills_minimums(hub, at, seats)
+  require agent < hub.agents.size, queue < hub.queues.size
+  require short_by(hub, at, seats, queue) > 0, is_allowed(hub.agents[agent], hub.queues[queue], at)
+  claim seats[agent] is some(current)
+    and count_at(seats, current) <= minimum_at(hub.queues[current], at)
+
+  if seats[agent] is some(current)
+      and count_at(seats, current) <= minimum_at(hub.queues[current], at) {
+    return
+  }
+
+  moved = seats.with_item_at(agent, some(queue))
+  sum_differs_at(
+    range_list(0, hub.queues.size),
+    queue,
+    each => short_by(hub, at, seats, each),
+    each => short_by(hub, at, moved, each),
+  )
 }

@@ -35,6 +35,10 @@ pub fn Seating.new(take candidates: List<List<Size>>, agent_count: Size) -> Seat
   }
 }
 
+pub spec fn Seating.is_empty(self) -> Bool {
+  every seat in @seats { seat is none }
+}
+
 pub fn Seating.count(self, queue: Size) -> Size { @seats.count(seat => seat == queue) }
 
 // Seats a free agent at this queue, or returns false if they may not serve it.
@@ -100,10 +104,6 @@ fn Seating.find_moves(edit self, wanting: Size) -> List<Move>? {
   var departures = List<Move?>.filled(@candidates.size, none)
   var reached: List<Size> = [wanting], searched = 0
   while searched < reached.size {
-    invariant @candidates == old @candidates
-      and @seats == old @seats
-      and @is_exhausted == old @is_exhausted
-    invariant 0 <= searched <= reached.size and reached.has(wanting)
     invariant @is_search(wanting, reached, departures)
     invariant every i in 0..searched {
       @leads_within(reached[i], @candidates[reached[i]].size, reached)

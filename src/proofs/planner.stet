@@ -1,0 +1,40 @@
+// Carries what's proved of an allocation, which only knows candidates and demands, over to the hub.
+part of planner
+
+// Whoever is allowed to serve a queue is among its candidates.
+spec fn lists_everyone(hub: Hub, at: HalfHour, seating: Seating) -> Bool {
+  seating.candidates.size == hub.queues.size and every position, queue in hub.queues {
+    every index, agent in hub.agents {
+      if rules.is_allowed(agent, queue, at) { seating.candidates[position].has(index) }
+    }
+  }
+}
+
+proof fn minimums_carry_over(
+  hub: Hub,
+  at: HalfHour,
+  seating: Seating,
+  demands: [Demand],
+  counts: [Size],
+) {
+  require lists_everyone(hub, at, seating),
+    demands.size == hub.queues.size,
+    counts.size == hub.queues.size
+  require every index, queue in hub.queues {
+    demands[index].minimum == rules.minimum_at(queue, at)
+      and counts[index] == count_at(seating.seats, index)
+  }
+
+  require matching.fills_minimums(seating.candidates, allocation.minimums(demands), counts)
+  claim rules.fills_minimums(hub, at, seating.seats)
+
+  minimums = allocation.minimums(demands)
+  prove rules.unfilled_seats(hub, at, seating.seats) == matching.lacking(minimums, counts)
+  prove every other: List<Size?> {
+    if rules.is_allowed_seating(hub, at, other) {
+      matching.fits(seating.candidates, other)
+        and rules.unfilled_seats(hub, at, other)
+          == matching.lacking(minimums, matching.counts_of(other, minimums.size))
+    }
+  }
+}
