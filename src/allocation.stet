@@ -6,14 +6,14 @@
 // That would give the lowest penalty if each agent saved less than the one before. But an
 // overloaded queue saves nothing until it has a whole group, and may be left with only part of one.
 // So the search tries such a queue both ways, rescued and given up, by branch and bound.
-import ./matching { count_at, fills_minimums, lacking }
+import ./matching { count_at, fills_minimums, is_full, lacking }
 import ./seating { Seating }
 
 part proofs/allocation
 
 pub data Demand {
   minimum: Size = 0,
-  // the agents that would keep the promise, or all of its candidates if none would
+  // the agents that would keep the promise, or one more than its candidates if they wouldn't
   useful: Size = 0,
   erlangs: F64 = 0.0,
   // The expected penalty with no agents, one agent and so on, up to all of the queue's candidates.
@@ -172,9 +172,12 @@ fn Draft.take_steps(edit self, steps: [Step], demands: [Demand], edit unearned: 
 fn Draft.place_leftovers(edit self, demands: [Demand]) {
   claim @seating.follows(old @seating)
   claim every queue, count in @counts { count >= (old @counts)[queue] }
+  claim every queue, demand in demands { @is_satisfied(queue, demand) }
 
   var wanting = List<Size>.filled_by(demands.size, queue => queue)
   loop {
+    invariant every queue, demand in demands { wanting.has(queue) or @is_satisfied(queue, demand) }
+
     wanting.retain(queue => @counts[queue] < demands[queue].useful)
     busiest = wanting.min_by(queue => {
       (@counts[queue] > 0, -demands[queue].erlangs / F64(max(@counts[queue], 1)))
@@ -300,6 +303,9 @@ pub fn allocate(empty: Seating, demands: [Demand], effort: Size) -> Allocation {
   proved require describes(demands, empty)
   claim result.counts.size == demands.size
   claim fills_minimums(empty.candidates, minimums(demands), result.counts)
+  claim every queue, demand in demands {
+    result.counts[queue] >= demand.useful or is_full(empty.candidates, result.counts, queue)
+  }
 
   unlimited = demands.map(demand => Limits { least: 0, most: demand.most() })
   var best = run_trial(empty, demands, unlimited) else panic("no queue has to be rescued yet")
@@ -326,5 +332,14 @@ pub fn allocate(empty: Seating, demands: [Demand], effort: Size) -> Allocation {
   var draft = without_futile_groups(empty, demands, best.draft.counts)
   draft.place_leftovers(demands)
   proof matching.lacks_no_more(minimums(demands), best.draft.counts, draft.counts)
+  prove every queue, is_exhausted in draft.seating.is_exhausted {
+    if is_exhausted { is_full(empty.candidates, draft.counts, queue) }
+  } by {
+    matching.closed_group_is_full(
+      empty.candidates, draft.seating.seats, draft.seating.is_exhausted, queue,
+    )
+    prove matching.counts_of(draft.seating.seats, demands.size) == draft.counts
+  }
+
   Allocation { counts: draft.counts, possible_saving: if gap > negligible { gap } else { 0.0 } }
 }

@@ -27,6 +27,7 @@ pub fn Workload.overloads(self, agents: Size) -> Bool {
 // of agents from none to `most_agents`.
 pub fn Workload.service_levels(self, within: Seconds, most_agents: Size) -> List<F64> {
   claim result.size == most_agents + 1
+  claim every count, level in result { identical(level, @level(within, count)) }
 
   if @calls == 0 { return List.filled(most_agents + 1, 1.0) }
   erlangs = @erlangs()
@@ -35,6 +36,8 @@ pub fn Workload.service_levels(self, within: Seconds, most_agents: Size) -> List
   // Erlang B's recurrence stays between 0 and 1, where the textbook's factorials would overflow.
   var levels = List.filled(most_agents + 1, 0.0), blocking = 1.0
   for count in 1..=most_agents {
+    invariant identical(blocking, erlang_b(erlangs, count - 1))
+
     agents = F64(count)
     blocking = erlangs * blocking / (agents + erlangs * blocking)
     if @overloads(count) { continue }
@@ -44,4 +47,20 @@ pub fn Workload.service_levels(self, within: Seconds, most_agents: Size) -> List
   }
 
   levels
+}
+
+// The level for one number of agents, which doesn't depend on how many others are worked out.
+pub spec fn Workload.level(self, within: Seconds, count: Size) -> F64 {
+  if @calls == 0 { return 1.0 }
+  if @overloads(count) { return 0.0 }
+  blocking = erlang_b(@erlangs(), count)
+  headroom = F64(count) - @erlangs()
+  waiting = F64(count) * blocking / (F64(count) * blocking + headroom * (1.0 - blocking))
+  1.0 - waiting * (-headroom * (F64(within.units) / F64(@handling_seconds.units))).exp()
+}
+
+spec fn erlang_b(erlangs: F64, count: Size) -> F64 {
+  if count == 0 { return 1.0 }
+  fewer = erlang_b(erlangs, count - 1)
+  erlangs * fewer / (F64(count) + erlangs * fewer)
 }

@@ -1,5 +1,5 @@
 // What a queue can expect of one half hour, given how many agents it has.
-import ./erlang { Calls }
+import ./erlang { Calls, Workload }
 import ./hub { Forecast, Money, Percent, Promise, Queue }
 import ./rules
 
@@ -26,31 +26,54 @@ pub PenaltyTooLarge is Shown {
 pub fn estimate(queue: Queue, forecast: Forecast, agents: Size, hub_size: Size) -> Outlook {
   require agents <= hub_size
   claim if succeeds { rules.is_honest(result, queue, forecast, agents) }
+  claim if succeeds and is_enough(queue, forecast, agents) { result.status == :kept }
 
   workload = queue.workload(forecast)
   levels = workload.service_levels(queue.promise.within_seconds, hub_size)
-  answered_in_time = as_percent(levels[agents])
-  status: Status = if workload.overloads(agents) {
-    :overloaded
-  } else if answered_in_time < queue.promise.percent {
-    :missed
-  } else {
-    :kept
-  }
-
   penalty = expected_penalty(queue.promise, forecast.calls, levels[agents])
   Outlook {
     agents,
     agents_needed: fewest_agents(queue.promise, levels),
     unfilled_minimum: max(queue.minimum(forecast) - agents, 0),
-    status,
-    answered_in_time,
+    status: status(queue.promise, workload, agents, levels[agents]),
+    answered_in_time: as_percent(levels[agents]),
     penalty: Money.from_float(penalty, :half_even) else fail PenaltyTooLarge {},
   }
 }
 
+fn status(promise: Promise, workload: Workload, agents: Size, level: F64) -> Status {
+  if workload.overloads(agents) {
+    :overloaded
+  } else if as_percent(level) < promise.percent {
+    :missed
+  } else {
+    :kept
+  }
+}
+
+// With this many agents, the queue's outlook would say that its promise is kept.
+pub spec fn is_enough(queue: Queue, forecast: Forecast, agents: Size) -> Bool {
+  workload = queue.workload(forecast)
+  status(queue.promise, workload, agents, workload.level(queue.promise.within_seconds, agents))
+    == :kept
+}
+
+// Returns the number of agents from which on the promise is kept, or one more than `levels` covers.
+// It searches from the top, so as not to assume that rounding never makes a level dip.
+pub fn enough_agents(promise: Promise, workload: Workload, levels: [F64]) -> Size {
+  claim every agents in result..levels.size {
+    status(promise, workload, agents, levels[agents]) == :kept
+  }
+
+  for agents, level in reverse levels {
+    if status(promise, workload, agents, level) != :kept { return agents + 1 }
+  }
+
+  0
+}
+
 // Takes the service level for each number of agents, from none up.
-pub fn fewest_agents(promise: Promise, levels: [F64]) -> Size? {
+fn fewest_agents(promise: Promise, levels: [F64]) -> Size? {
   levels.find_where(level => as_percent(level) >= promise.percent)
 }
 

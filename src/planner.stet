@@ -59,6 +59,10 @@ pub fn plan(hub: Hub, effort: Size = default_effort) -> Plan {
     every each in result.half_hours { rules.fills_minimums(hub, each.at, each.seats) }
   }
 
+  claim if succeeds {
+    every each in result.half_hours { rules.wastes_nobody(hub, each) }
+  }
+
   hub.check_names()
   var half_hours = List<HalfHourPlan>()
   for index, at in day.half_hours() {
@@ -93,6 +97,7 @@ fn plan_half_hour(hub: Hub, at: HalfHour, earlier_seats: [Size?], effort: Size) 
   }
 
   claim if succeeds { rules.fills_minimums(hub, at, result.seats) }
+  claim if succeeds { rules.wastes_nobody(hub, result) }
 
   var seating = Seating.new(hub.queues.map(queue => candidates(hub, queue, at)), hub.agents.size)
   demands = List.filled_by(hub.queues.size, queue => {
@@ -102,6 +107,7 @@ fn plan_half_hour(hub: Hub, at: HalfHour, earlier_seats: [Size?], effort: Size) 
   allocated = allocation.allocate(seating, demands, effort)
   fill(edit seating, allocated.counts, earlier_seats)
   proof minimums_carry_over(hub, at, seating, demands, allocated.counts)
+  proof help_carries_over(hub, at, seating, allocated.counts)
   HalfHourPlan {
     at,
     seats: seating.seats,
@@ -172,13 +178,14 @@ fn candidates(hub: Hub, queue: Queue, at: HalfHour) -> List<Size> {
 fn demand(queue: Queue, at: HalfHour, candidate_count: Size) -> Demand {
   claim result.minimum == rules.minimum_at(queue, at)
   claim result.penalties.size == if queue.forecast.has(at) { candidate_count + 1 } else { 1 }
+  claim every agents in result.useful..=candidate_count { is_enough_if_open(queue, at, agents) }
 
   forecast = queue.forecast.get(at) else return Demand { penalties: [0.0] }
   workload = queue.workload(forecast)
   levels = workload.service_levels(queue.promise.within_seconds, candidate_count)
   Demand {
     minimum: queue.minimum(forecast),
-    useful: outlook.fewest_agents(queue.promise, levels) else candidate_count,
+    useful: outlook.enough_agents(queue.promise, workload, levels),
     erlangs: workload.erlangs(),
     penalties: levels.map(level => outlook.expected_penalty(queue.promise, forecast.calls, level)),
   }
@@ -187,6 +194,13 @@ fn demand(queue: Queue, at: HalfHour, candidate_count: Size) -> Demand {
 // These come from the final seats alone, so they hold however the seats were chosen.
 fn outlooks(hub: Hub, at: HalfHour, seating: Seating) -> List<Outlook?> {
   claim if succeeds { rules.has_honest_outlooks(hub, at, seating.seats, result) }
+  claim if succeeds {
+    every index, queue in hub.queues {
+      if result[index] is some(given) and is_enough_if_open(queue, at, seating.count(index)) {
+        given.status == :kept
+      }
+    }
+  }
 
   var all = List<Outlook?>()
   for index, queue in hub.queues {

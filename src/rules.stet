@@ -106,6 +106,23 @@ pub spec fn is_honest_if_open(outlook: Outlook?, queue: Queue, at: HalfHour, age
   outlook is some(given) and is_honest(given, queue, forecast, agents)
 }
 
+// No allowed seating gives this queue another agent without taking one from some other queue.
+pub spec fn cannot_be_helped(hub: Hub, at: HalfHour, seats: [Size?], queue: Int) -> Bool {
+  every other: List<Size?> {
+    if is_allowed_seating(hub, at, other) and count_at(other, queue) > count_at(seats, queue) {
+      any loser in 0..hub.queues.size { count_at(other, loser) < count_at(seats, loser) }
+    }
+  }
+}
+
+pub spec fn wastes_nobody(hub: Hub, plan: HalfHourPlan) -> Bool {
+  every queue, open in plan.outlooks {
+    if open is some(outlook) and outlook.status != :kept {
+      cannot_be_helped(hub, plan.at, plan.seats, queue)
+    }
+  }
+}
+
 // Whatever the formula says, calls with nobody to answer them never look like a promise that's
 // kept.
 pub proof fn nobody_is_an_overload(outlook: Outlook, queue: Queue, forecast: Forecast) {
@@ -139,4 +156,16 @@ pub proof fn nobody_is_kept_from_a_minimum(
     each => short_by(hub, at, seats, each),
     each => short_by(hub, at, moved, each),
   )
+}
+
+// A promise is never missed while someone who could answer its calls sits idle.
+pub proof fn nobody_idles_beside_a_miss(hub: Hub, plan: HalfHourPlan, agent: Size, queue: Size) {
+  require has_allowed_seats(hub, plan), wastes_nobody(hub, plan)
+  require agent < hub.agents.size,
+    queue < hub.queues.size,
+    is_allowed(hub.agents[agent], hub.queues[queue], plan.at)
+  require plan.outlooks.get(queue) is some(some(outlook)) and outlook.status != :kept
+  claim plan.seats[agent] is not none
+
+  prove is_allowed_seating(hub, plan.at, plan.seats.with_item_at(agent, some(queue)))
 }

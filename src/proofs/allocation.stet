@@ -19,3 +19,8 @@ spec fn Draft.has_granted(self, earlier: Draft, queue: Int, wanted: Int) -> Bool
   gained == wanted and gained >= 0
     or (0 <= gained < wanted and @seating.is_exhausted.get(queue) == true)
 }
+
+// The queue has all the agents that it can use, or all that it can get.
+spec fn Draft.is_satisfied(self, queue: Int, demand: Demand) -> Bool {
+  (@counts.get(queue) else -1) >= demand.useful or @seating.is_exhausted.get(queue) == true
+}

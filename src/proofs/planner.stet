@@ -38,3 +38,23 @@ proof fn minimums_carry_over(
     }
   }
 }
+
+spec fn is_enough_if_open(queue: Queue, at: HalfHour, agents: Size) -> Bool {
+  forecast = queue.forecast.get(at) else return true
+  outlook.is_enough(queue, forecast, agents)
+}
+
+proof fn help_carries_over(hub: Hub, at: HalfHour, seating: Seating, counts: [Size]) {
+  require lists_everyone(hub, at, seating), counts.size == hub.queues.size
+  require every queue, count in counts { count == count_at(seating.seats, queue) }
+  claim every queue, count in counts {
+    count <= seating.candidates[queue].size
+      and if matching.is_full(seating.candidates, counts, queue) {
+        rules.cannot_be_helped(hub, at, seating.seats, queue)
+      }
+  }
+
+  prove every queue, count in counts { count <= seating.candidates[queue].size } by {
+    matching.has_at_most_its_candidates(seating.candidates, seating.seats, queue)
+  }
+}
