@@ -6,7 +6,7 @@
 // That would give the lowest penalty if each agent saved less than the one before. But an
 // overloaded queue saves nothing until it has a whole group, and may be left with only part of one.
 // So the search tries such a queue both ways, rescued and given up, by branch and bound.
-import ./matching { count_at, fills_minimums, is_full, lacking }
+import ./matching { can_be_met, count_at, fills_minimums, is_full, lacking }
 import ./seating { Seating }
 
 part proofs/allocation
@@ -264,7 +264,7 @@ fn Branch.both_ways(self, demands: [Demand]) -> List<List<Limits>> {
 // was.
 fn without_futile_groups(empty: Seating, demands: [Demand], counts: [Size]) -> Draft {
   proved require describes(demands, empty)
-  proved require counts.size == demands.size
+  proved require counts.size == demands.size and can_be_met(empty.candidates, counts)
   claim result.seating.follows(empty)
   claim every queue, demand in demands {
     result.counts[queue] >= min(counts[queue], demand.minimum)
@@ -272,10 +272,22 @@ fn without_futile_groups(empty: Seating, demands: [Demand], counts: [Size]) -> D
 
   var draft = Draft.new(empty)
   for queue, demand in demands {
+    invariant every each, count in draft.counts {
+      count <= if each < queue { counts[each] } else { 0 }
+    }
+
     saves = counts[queue] >= demand.first_saving()
     kept = if saves { counts[queue] } else { min(counts[queue], demand.minimum) }
     draft.add_agents(queue, kept)
-    if draft.counts[queue] < kept { panic("at least as many were seated before") }
+
+    // At least as many were seated before.
+    prove draft.counts[queue] == kept by {
+      if draft.seating.is_exhausted[queue] {
+        matching.closed_group_has_its_counts(
+          empty.candidates, draft.seating.seats, draft.seating.is_exhausted, counts, queue,
+        )
+      }
+    }
   }
 
   draft
@@ -301,7 +313,7 @@ pub spec fn minimums(demands: [Demand]) -> List<Int> { demands.map(demand => Int
 // `effort` is how many times a queue may be tried both ways.
 pub fn allocate(empty: Seating, demands: [Demand], effort: Size) -> Allocation {
   proved require describes(demands, empty)
-  claim result.counts.size == demands.size
+  claim result.counts.size == demands.size and can_be_met(empty.candidates, result.counts)
   claim fills_minimums(empty.candidates, minimums(demands), result.counts)
   claim every queue, demand in demands {
     result.counts[queue] >= demand.useful or is_full(empty.candidates, result.counts, queue)

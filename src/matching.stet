@@ -35,6 +35,10 @@ pub spec fn gives_at_least(seats: [Size?], counts: [Int]) -> Bool {
   every queue, count in counts { count_at(seats, queue) >= count }
 }
 
+pub spec fn can_be_met(candidates: [List<Size>], counts: [Int]) -> Bool {
+  any seats: List<Size?> { fits(candidates, seats) and gives_at_least(seats, counts) }
+}
+
 pub spec fn counts_of(seats: [Size?], queue_count: Int) -> List<Int> {
   claim result.size == max(queue_count, 0)
   claim every queue, count in result { count == count_at(seats, queue) }
@@ -147,6 +151,27 @@ pub proof fn closed_group_is_full(
       each => count_if_within(seats, group, each) + if each == queue { gain } else { 0 },
       each => count_if_within(other, group, each),
     )
+  }
+}
+
+// On the way to counts that some seating meets, a queue can't be exhausted before it has its own.
+pub proof fn closed_group_has_its_counts(
+  candidates: [List<Size>],
+  seats: [Size?],
+  group: [Bool],
+  counts: [Int],
+  queue: Size,
+) {
+  require is_closed(candidates, seats, group), queue < group.size, group[queue]
+  require counts.size == group.size, can_be_met(candidates, counts)
+  require every each, count in counts { count_at(seats, each) <= count }
+  claim count_at(seats, queue) == counts[queue]
+
+  closed_group_is_full(candidates, seats, group, queue)
+  prove every other: List<Size?> {
+    if fits(candidates, other) and gives_at_least(other, counts) {
+      gives_at_least(other, counts_of(seats, group.size))
+    }
   }
 }
 

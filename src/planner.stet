@@ -120,6 +120,7 @@ fn plan_half_hour(hub: Hub, at: HalfHour, earlier_seats: [Size?], effort: Size) 
 // Agents start from the queues that they had, so that few have to move between half hours.
 fn fill(edit seating: Seating, counts: [Size], earlier_seats: [Size?]) {
   proved require seating.is_empty() and counts.size == seating.candidates.size
+  proved require matching.can_be_met(seating.candidates, counts)
   claim seating.follows(old seating)
   claim every queue, count in counts { count_at(seating.seats, queue) == count }
 
@@ -136,19 +137,18 @@ fn fill(edit seating: Seating, counts: [Size], earlier_seats: [Size?]) {
   for queue, count in vacancies {
     for added in 0..count {
       invariant every each in 0..counts.size {
-        count_at(seating.seats, each)
-            + (if each < queue {
-              0
-            } else if each == queue {
-              count - added
-            } else {
-              vacancies[each]
-            })
-          == counts[each]
+        counts[each] - count_at(seating.seats, each) == still_vacant(vacancies, each, queue, added)
       }
 
-      if not seating.add_agent(queue) {
-        panic("the counts came from a seating, so swaps reach them")
+      is_added = seating.add_agent(queue)
+
+      // The counts came from a seating, so swaps reach them.
+      prove is_added by {
+        if not is_added {
+          matching.closed_group_has_its_counts(
+            seating.candidates, seating.seats, seating.is_exhausted, counts, queue,
+          )
+        }
       }
     }
   }

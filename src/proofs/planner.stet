@@ -58,3 +58,9 @@ proof fn help_carries_over(hub: Hub, at: HalfHour, seating: Seating, counts: [Si
     matching.has_at_most_its_candidates(seating.candidates, seating.seats, queue)
   }
 }
+
+// Queues are filled in order, and `current` has been given `added` agents so far.
+spec fn still_vacant(vacancies: [Size], queue: Int, current: Int, added: Int) -> Int {
+  if queue < current { return 0 }
+  (vacancies.get(queue) else 0) - if queue == current { added } else { 0 }
+}
