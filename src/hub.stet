@@ -91,6 +91,16 @@ pub fn Agent.is_on_shift(self, at: HalfHour) -> Bool {
   @shifts.any(shift => shift.from.half_hours <= at.half_hours < shift.to.half_hours)
 }
 
+// One that's listed twice counts once.
+pub fn Agent.language_count(self) -> Size {
+  var count: Size = 0
+  for index, language in @languages {
+    if not @languages[..index].has(language) { count += 1 }
+  }
+
+  count
+}
+
 pub fn Agent.may_serve(self, queue: Queue, at: HalfHour) -> Bool {
   queue.forecast.has(at)
     and @is_on_shift(at)

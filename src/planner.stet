@@ -170,7 +170,7 @@ fn candidates(hub: Hub, queue: Queue, at: HalfHour) -> List<Size> {
   }
 
   agents.sort_by(
-    index => (hub.agents[index].dedicated_to is none, hub.agents[index].languages.size)
+    index => (hub.agents[index].dedicated_to is none, hub.agents[index].language_count())
   )
   agents
 }

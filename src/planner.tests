@@ -75,6 +75,11 @@ test "the most versatile agent is the one left spare" {
   expect plan(Hub { queues: [queue("Air", "en", 1)], agents }).half_hours[0].seats == [none, 0]
 }
 
+test "a language that's listed twice doesn't make an agent more versatile" {
+  agents = [agent("Anouk", ["en", "nl"]), agent("Ed", ["en", "en", "en"])]
+  expect plan(Hub { queues: [queue("Air", "en", 1)], agents }).half_hours[0].seats == [none, 0]
+}
+
 test "a dedicated agent is tried first, even if they speak more languages" {
   agents = [agent("Ed", ["en"]), agent("Anouk", ["en", "nl"], dedicated_to: "Air")]
   expect plan(Hub { queues: [queue("Air", "en", 1)], agents }).half_hours[0].seats == [none, 0]
