@@ -55,12 +55,20 @@ pub fn plan(hub: Hub, effort: Size = default_effort) -> Plan {
     }
   }
 
+  // No minimum is left short to save a penalty.
   claim if succeeds {
     every each in result.half_hours { rules.fills_minimums(hub, each.at, each.seats) }
   }
 
+  // Nobody is spare who could help with a missed promise, even by way of swaps.
   claim if succeeds {
     every each in result.half_hours { rules.wastes_nobody(hub, each) }
+  }
+
+  // The day's amounts add up those of its half hours.
+  claim if succeeds {
+    result.penalty.units == result.half_hours.sum(each => rules.cents_due(each.outlooks))
+      and result.possible_saving.units == result.half_hours.sum(each => each.possible_saving.units)
   }
 
   hub.check_names()
@@ -77,6 +85,7 @@ pub fn plan(hub: Hub, effort: Size = default_effort) -> Plan {
     half_hours.push(plan_half_hour(hub, at, earlier_seats, effort))
   }
 
+  proof penalties_add_up(half_hours)
   Plan {
     penalty: total(half_hours.flat_map(each => each.outlooks.filter_map(open => open?.penalty))),
     possible_saving: total(half_hours.map(each => each.possible_saving)),
@@ -85,6 +94,8 @@ pub fn plan(hub: Hub, effort: Size = default_effort) -> Plan {
 }
 
 fn total(amounts: [Money]) -> Money {
+  claim if succeeds { result.units == amounts.sum(amount => amount.units) }
+
   var sum: Money = 0
   for amount in amounts { sum = sum.checked_add(amount) else fail PenaltyTooLarge {} }
   sum
@@ -162,6 +173,13 @@ fn candidates(hub: Hub, queue: Queue, at: HalfHour) -> List<Size> {
 
   claim every index, agent in hub.agents {
     if rules.is_allowed(agent, queue, at) { result.has(index) }
+  }
+
+  // Dedicated agents come before all others.
+  claim every j in 0..result.size {
+    every i in 0..j {
+      hub.agents[result[i]].dedicated_to is not none or hub.agents[result[j]].dedicated_to is none
+    }
   }
 
   var agents = List<Size>()

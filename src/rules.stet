@@ -123,6 +123,10 @@ pub spec fn wastes_nobody(hub: Hub, plan: HalfHourPlan) -> Bool {
   }
 }
 
+pub spec fn cents_due(outlooks: [Outlook?]) -> Int {
+  outlooks.sum(open => if open is some(outlook) { outlook.penalty.units } else { 0 })
+}
+
 // Whatever the formula says, calls with nobody to answer them never look like a promise that's
 // kept.
 pub proof fn nobody_is_an_overload(outlook: Outlook, queue: Queue, forecast: Forecast) {

@@ -64,3 +64,21 @@ spec fn still_vacant(vacancies: [Size], queue: Int, current: Int, added: Int) ->
   if queue < current { return 0 }
   (vacancies.get(queue) else 0) - if queue == current { added } else { 0 }
 }
+
+proof fn penalties_add_up(half_hours: [HalfHourPlan]) {
+  claim half_hours
+      .flat_map(each => each.outlooks.filter_map(open => open?.penalty))
+      .sum(amount => amount.units)
+    == half_hours.sum(each => rules.cents_due(each.outlooks))
+
+  last = half_hours.last() else return
+  penalties_add_up(half_hours[..half_hours.size - 1])
+  open_penalties_add_up(last.outlooks)
+}
+
+proof fn open_penalties_add_up(outlooks: [Outlook?]) {
+  claim outlooks.filter_map(open => open?.penalty).sum(amount => amount.units)
+    == rules.cents_due(outlooks)
+
+  if outlooks.size > 0 { open_penalties_add_up(outlooks[..outlooks.size - 1]) }
+}
