@@ -50,6 +50,18 @@ test "agents aren't stranded in a group that's too small to save anything" {
   expect search(3, demands, effort: 0) == Allocation { counts: [1, 0, 0], possible_saving: 40.0 }
 }
 
+test "a saving of under a cent, but over half of one, is worth searching for" {
+  unit = 1.0 / 1024.0  // about a tenth of a cent, which floats hold exactly
+  demands = [
+    costing([20.0 * unit, 0.0, 0.0, 0.0]),
+    costing([0.0, 0.0, 0.0, 0.0], minimum: 1),
+    costing([18.0 * unit, 18.0 * unit, 0.0, 0.0]),
+    costing([8.0 * unit, 0.0, 0.0, 0.0]),
+  ]
+  expect search(3, demands, effort: 100).counts == [1, 1, 0, 1]
+  expect search(3, demands, effort: 0).possible_saving == 9.0 * unit
+}
+
 test "a queue is rescued if that's worth more than what it displaces" {
   expect share(3, [costing([50.0, 0.0, 0.0, 0.0]), costing([70.0, 70.0, 70.0, 0.0])]) == [0, 3]
 }

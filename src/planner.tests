@@ -45,6 +45,15 @@ test "agents who can't end an overload still answer its calls, at the busiest qu
   expect staffing(queues, dutch_speakers()) == "1 overloaded, 1 overloaded, 1 overloaded"
 }
 
+test "leftovers go by the work for each agent, and not by all of the work or by the calls" {
+  four = dutch_speakers() + [agent("Daan", ["nl"])]
+  expect staffing([queue("Air", "nl", 40), queue("Bank", "nl", 70)], four)
+    == "2 overloaded, 2 overloaded"
+
+  slow = Queue { ..queue("Bank", "nl", 30), handling_seconds: 600 }
+  expect staffing([queue("Air", "nl", 60), slow], dutch_speakers()) == "1 overloaded, 2 overloaded"
+}
+
 test "a group that's too small to end an overload is shared out like other leftovers" {
   // Air would need all three speakers, but the minimum has one.
   queues = [queue("Air", "nl", 25), queue("Bank", "nl", 90), queue("Shop", "nl", 0, minimum: 1)]
@@ -72,6 +81,11 @@ test "a dedicated agent stays spare while another client is overloaded" {
 
 test "the most versatile agent is the one left spare" {
   agents = [agent("Anouk", ["en", "nl"]), agent("Ed", ["en"])]
+  expect plan(Hub { queues: [queue("Air", "en", 1)], agents }).half_hours[0].seats == [none, 0]
+}
+
+test "three languages are more versatile than two" {
+  agents = [agent("Anouk", ["en", "nl", "de"]), agent("Ed", ["en", "pt"])]
   expect plan(Hub { queues: [queue("Air", "en", 1)], agents }).half_hours[0].seats == [none, 0]
 }
 

@@ -191,6 +191,7 @@ fn Roster.text(self) -> Text {
       and given.size > @queues.size
       and given[0].first() == "{@at}"
       and every i, staffing in @queues { given[i + 1] == staffing.cells() }
+      and (@spare.is_empty() or given.last()?.last() == @spare.join(", "))
   }
 
   var rows: List<List<Text>> = [["{@at}", "status", "in time", "agents"]]
@@ -200,7 +201,7 @@ fn Roster.text(self) -> Text {
 }
 
 fn Staffing.cells(self) -> List<Text> {
-  claim result.first_items(2) == [@queue, @status.name]
+  claim result.first_items(3) == [@queue, @status.name, "{@answered_in_time}%"]
   claim @agents.is_empty() or result.last() == @agents.join(", ")
 
   [@queue, @status.name, "{@answered_in_time}%", names(@agents)]

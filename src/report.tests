@@ -55,6 +55,25 @@ test "a day with no trouble says so" {
     == "Every promise is likely to be kept.\n\nExpected penalty: 0.00\n"
 }
 
+test "a search that's cut short is owned up to, even for one cent" {
+  report = Report { ..for_hub(short_of_dutch()), possible_saving: 0.01 }
+  expect report.text()
+    .ends_with("73.36\n\nThe search was cut short. More effort could save at most 0.01.\n")
+}
+
+test "a promise with no penalty is listed when it's missed" {
+  hub = Hub { queues: [queue("Air", "nl", 1, penalty: 0)], agents: [] }
+  expect for_hub(hub).missed_promises.map(missed => missed.status) == [:overloaded]
+}
+
+test "a missed promise's row has each of its numbers" (missed: MissedPromise) {
+  row = missed_text([MissedPromise { ..missed, queue: "Air" }]).lines()[2]
+  needed = missed.agents_needed.map(count => "{count}") else "more than the hub"
+  expect row.words().list().join(" ")
+    == "{missed.at} Air {missed.status.name} {missed.answered_in_time}% "
+      + "{missed.promised}% {missed.agents} {needed} {missed.penalty}"
+}
+
 test "a name can't add a line to the text, or control the terminal" {
   hub = Hub { queues: [queue("Air", "nl", 1)], agents: [agent("A\nB\u{1b}[2J", ["nl"])] }
   text = for_hub(hub).text()
