@@ -168,11 +168,6 @@ pub proof fn closed_group_has_its_counts(
   claim count_at(seats, queue) == counts[queue]
 
   closed_group_is_full(candidates, seats, group, queue)
-  prove every other: List<Size?> {
-    if fits(candidates, other) and gives_at_least(other, counts) {
-      gives_at_least(other, counts_of(seats, group.size))
-    }
-  }
 }
 
 pub proof fn has_at_most_its_candidates(candidates: [List<Size>], seats: [Size?], queue: Int) {

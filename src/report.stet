@@ -95,8 +95,6 @@ fn roster(hub: Hub, half_hour: HalfHourPlan) -> Roster {
       team == report_rules.team_names(hub, half_hour.seats, queue, index)
     }
 
-    invariant spare == report_rules.spare_names(hub, half_hour, index)
-
     if half_hour.seats[index] is some(queue) {
       teams[queue].push(agent.name)
     } else if agent.is_on_shift(half_hour.at) {

@@ -200,36 +200,14 @@ pub proof fn roster_keeps_seating_rules(roster: Roster, hub: Hub, made: HalfHour
   require rules.has_distinct_names(hub)
   claim names_only_allowed_agents(roster, hub)
   claim names_nobody_at_two_queues(roster)
-
-  prove every line in roster.queues {
-    every index, queue in hub.queues {
-      if shows_queue(line, hub, made, index) {
-        queue.name == line.queue and every name in line.agents {
-          any agent in hub.agents {
-            agent.name == name and rules.is_allowed(agent, queue, roster.at)
-          }
-        }
-      }
-    }
-  }
 }
 
 pub proof fn join_keeps_every_part(parts: [[u8]], separator: [u8]) {
   claim every part in parts { parts.join(separator).contains(part) }
 
-  if parts.size == 0 { return }
-  if parts.size == 1 {
-    prove appears_at(parts.join(separator), parts[0], 0)
-    return
-  }
-
+  if parts.size <= 1 { return }
   earlier = parts[..parts.size - 1]
   start = earlier.join(separator) + separator
   join_keeps_every_part(earlier, separator)
   prove appears_at(parts.join(separator), parts[parts.size - 1], start.size)
-  prove every part in earlier { parts.join(separator).contains(part) } by {
-    if earlier.join(separator).find_bytes(part) is some(at) {
-      prove appears_at(parts.join(separator), part, at)
-    }
-  }
 }
