@@ -49,7 +49,7 @@ One file is one day, with `queues` and `agents`, as in [examples/lisbon.json](ex
 | `shifts` | Each has `from` and `to`, on the hour or half hour, from 00:00 to 24:00. |
 
 ## The library
-Build a `hub.Hub` or read one, and pass it to `planner.plan`. Neither touches the outside world. The plan knows agents and queues by their positions, and `report.Report.new(hub, plan)` puts names to them. In a file in src/:
+Build a `hub.Hub` or read one, and pass it to `planner.plan`. Neither touches the outside world. The plan knows agents and queues by their positions, and `report.Report.new(hub, plan)` puts names to them. `report.for_hub(hub)` does both steps. In a file in src/:
 
 ```stet
 import io
@@ -68,17 +68,35 @@ fn main() {
 ```
 
 ## What's proved, and what's tested
-Proved of every plan that `planner.plan` returns ([src/rules.stet](src/rules.stet)):
+Proved of every plan that `planner.plan` returns, at any effort ([src/rules.stet](src/rules.stet)):
 - Each half hour with an open queue is planned once, and gives each agent at most one queue.
 - An agent only serves an open queue, while on shift, and with its language and all of its training.
 - A dedicated agent is never lent to another client.
 - A queue is marked overloaded exactly when it has calls whose work fills or exceeds the time of the agents seated there.
-- A promise is marked kept exactly when its queue isn't overloaded and the estimate reaches it. The estimate itself is only tested.
-- Each queue's outlook says how far short of its minimum it is.
+- A promise is marked kept exactly when its queue isn't overloaded and the estimate reaches it. Whether the estimate is right is only tested.
+- No allowed seating fills more of the minimums' seats, and each queue's outlook says how far short of its minimum it is.
+- If a promise isn't marked kept, no allowed seating gives its queue another agent without leaving some other queue with fewer. So nobody is spare who could help, even by way of swaps.
+- The day's penalty and possible saving add up those of its half hours.
+
+Proved of every report that `report.for_hub` returns, which is what the command prints ([src/report_rules.stet](src/report_rules.stet)):
+- Each open queue has one line in each half hour. It's marked overloaded or kept by the rules above, going by the agents whom that line names.
+- Every overloaded queue, missed promise and short minimum is in its list, and nothing else is.
+- A line only names agents who are allowed to serve that queue, and nobody is named at two queues in one half hour.
+- Its teams, spare agents and numbers are the plan's.
+
+Proved of the output:
+- The JSON means exactly the report.
+- The text has a table for each half hour, with each queue's status and agents, and who's spare. It has a row with the time, queue and status of each missed promise, and a row for each short minimum. The proof stops at the cells that go to the standard library's `unicode.format_table`.
+- Once it has a report, the command exits with 0 only if it printed all of that text or JSON, and nothing else.
 
 Only tested:
-- The Erlang C estimates and the penalties, against the textbook's formula.
-- That minimums are filled as far as they can be, that the penalty is then the lowest (or within the stated saving), and that nobody is spare who could help with a missed promise. Small hubs are compared with every possible seating.
-- That a valid hub gets a plan, that mistakes such as a repeated name are refused, and that the report's text and JSON show what the plan holds.
+- The Erlang C estimates, the agents needed and each queue's penalty, against the textbook's formula.
+- That the penalty is the lowest once the minimums are filled, or within the stated saving. Hubs of up to 8 queues and 11 agents are compared with every possible seating.
+- Where leftover agents go, that those with fewer languages are tried first, and that agents keep their queues between half hours.
+- That a valid hub gets a plan, without a panic. The proofs are about the plans that are returned.
+- Reading the hub, and refusing its mistakes, though it's proved that a hub in which two agents or two queues have exactly the same name gets no plan.
+- The rest of the text: its layout and headings, how a time is written, the other numbers in a missed promise's row, and the totals.
+
+Checked as the program runs: the ranges of a hub's values, such as that calls aren't negative, and that the penalties aren't too large to add up.
 
 [NOTES.md](NOTES.md) has the open questions and the smaller rules.
