@@ -60,6 +60,24 @@ test "a group that's too small to end an overload is shared out like other lefto
   expect staffing(queues, dutch_speakers()) == "1 overloaded, 1 overloaded, 1 kept"
 }
 
+test "a search that's cut short doesn't strand speakers who could keep a promise" {
+  // In each language, Air takes one speaker, and the other two are too few for Bank or Gas.
+  var queues = List<Queue>(), agents = List<Agent>()
+  for number in 0..20 {
+    language: hub.Name = "language {number}"
+    queues.append([
+      queue("Air", language, 1, penalty: 99),
+      queue("Bank", language, 21, penalty: 5),
+      queue("Gas", language, 90),
+      queue("Shop", language, 1, penalty: 9),
+    ])
+    for name in ["Anouk", "Bram", "Carla"] { agents.push(agent("{name} {number}", [language])) }
+  }
+
+  expect staffing(queues, agents)
+    == List<Text>.filled(20, "1 kept, 0 overloaded, 1 overloaded, 1 kept").join(", ")
+}
+
 test "a promise with no penalty is kept if there are agents left over" {
   expect staffing([queue("Air", "nl", 6, penalty: 0)], dutch_speakers()) == "2 kept"
 }
