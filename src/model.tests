@@ -218,12 +218,38 @@ fn has_allowed_seats(hub: Hub, at: Time, seats: [Size?]) -> Bool {
   true
 }
 
+// Returns the lowest penalty that moving only those who save nothing, and fill no minimum, can
+// give.
+fn Model.lowest_without_waste(self, counts: [Int]) -> F64 {
+  needed = List.filled_by(counts.size, queue => {
+    (terms, count) = (@terms[queue], counts[queue])
+    if terms.penalty(count) < terms.penalty(0) { count } else { min(count, terms.minimum) }
+  })
+
+  @possible.filter(other => has_at_least(other, needed)).map(other => cost(@terms, other).1).min()
+    else panic("these counts are possible")
+}
+
+fn has_at_least(counts: [Int], needed: [Int]) -> Bool {
+  for queue, count in counts {
+    if count < needed[queue] { return false }
+  }
+
+  true
+}
+
 fn check_half_hour(hub: Hub, model: Model, made: HalfHourPlan) {
   expect has_allowed_seats(hub, made.at, made.seats)
   counts = head_counts(hub, made)
   (lacking, total) = cost(model.terms, counts)
   expect lacking == model.lowest_cost.0
   expect total <= model.lowest_cost.1 + F64(made.possible_saving) + 0.005
+
+  // At any effort, those who save nothing couldn't save anything elsewhere, alone or together.
+  expect total <= model.lowest_without_waste(counts) + 1e-9
+
+  // No search could save more than is due.
+  expect F64(made.possible_saving) <= total + 0.005
 
   for index, terms in model.terms {
     agents = counts[index]
