@@ -167,6 +167,32 @@ fn Draft.take_steps(edit self, steps: [Step], demands: [Demand], edit unearned: 
   }
 }
 
+fn Draft.penalty(self, demands: [Demand]) -> F64 {
+  var total = 0.0
+  for queue, demand in demands { total += demand.penalties[@counts[queue]] }
+  total
+}
+
+// A search that's cut short may leave savings that the free agents can make. Unlike a trial, this
+// takes back a group that turns out too small to save anything, so that other queues can have it.
+fn Draft.take_remaining_savings(edit self, demands: [Demand]) {
+  claim @seating.follows(old @seating)
+  claim every queue, count in @counts { count >= (old @counts)[queue] }
+
+  var steps = List<Step>()
+  for queue, demand in demands {
+    steps.append(demand.steps(:saving, queue, @counts[queue], demand.most()))
+  }
+
+  steps.sort_by(step => -step.saving)
+  for step in steps {
+    if @seating.is_exhausted[step.queue] or @counts[step.queue] < step.from { continue }
+    var tried = copy self
+    tried.add_agents(step.queue, step.to - step.from)
+    if tried.counts[step.queue] >= demands[step.queue].first_saving() { self = tried }
+  }
+}
+
 // Agents who can't save any penalty can still answer calls, so they go to the queues that will miss
 // their promises: first to those with nobody, and then to those with the most work for each agent.
 fn Draft.place_leftovers(edit self, demands: [Demand]) {
@@ -234,15 +260,15 @@ fn run_trial(empty: Seating, demands: [Demand], limits: [Limits]) -> Trial? {
   draft.take_steps(ranked_steps(demands, limits, :saving), demands, edit unearned)
   proof matching.lacks_no_more(minimums(demands), at_minimums.counts, draft.counts)
 
-  var unfilled: i128 = 0, penalty = 0.0
+  var unfilled: i128 = 0
   for queue, demand in demands {
     invariant unfilled
       == range_list(0, queue).sum(each => matching.short_by(minimums(demands), draft.counts, each))
 
     unfilled += max(demand.minimum - draft.counts[queue], 0)
-    penalty += demand.penalties[draft.counts[queue]]
   }
 
+  penalty = draft.penalty(demands)
   var branch: Branch? = none
   if unearned.find_max_by(amount => amount) is some(undecided) and unearned[undecided] > 0.0 {
     branch = Branch { limits: copy limits, bound: penalty - unearned.sum(), undecided }
@@ -340,9 +366,10 @@ pub fn allocate(empty: Seating, demands: [Demand], effort: Size) -> Allocation {
     }
   }
 
-  gap = best.penalty - (open.min_by(branch => branch.bound)?.bound else best.penalty)
   var draft = without_futile_groups(empty, demands, best.draft.counts)
+  draft.take_remaining_savings(demands)
   draft.place_leftovers(demands)
+  gap = draft.penalty(demands) - (open.min_by(branch => branch.bound)?.bound else best.penalty)
   proof matching.lacks_no_more(minimums(demands), best.draft.counts, draft.counts)
   prove every queue, is_exhausted in draft.seating.is_exhausted {
     if is_exhausted { is_full(empty.candidates, draft.counts, queue) }

@@ -46,8 +46,9 @@ test "agents aren't stranded in a group that's too small to save anything" {
   ]
   expect search(3, demands, effort: 100) == Allocation { counts: [1, 0, 1], possible_saving: 0.0 }
 
-  // With no search, the group gets only two of its three agents, and two thirds of 60 are in doubt.
-  expect search(3, demands, effort: 0) == Allocation { counts: [1, 0, 0], possible_saving: 40.0 }
+  // With no search, the group gets only two of its three agents. One of them then saves 15
+  // elsewhere, and the rest of two thirds of 60 is in doubt.
+  expect search(3, demands, effort: 0) == Allocation { counts: [1, 0, 1], possible_saving: 25.0 }
 }
 
 test "a saving of under a cent, but over half of one, is worth searching for" {
@@ -59,7 +60,12 @@ test "a saving of under a cent, but over half of one, is worth searching for" {
     costing([8.0 * unit, 0.0, 0.0, 0.0]),
   ]
   expect search(3, demands, effort: 100).counts == [1, 1, 0, 1]
-  expect search(3, demands, effort: 0).possible_saving == 9.0 * unit
+  expect search(3, demands, effort: 0) == Allocation { counts: [1, 1, 0, 1], possible_saving: 0.0 }
+
+  // This one takes a search, since it displaces an agent who saves something.
+  rivals = [costing([10.0 * unit, 0.0, 0.0]), costing([16.0 * unit, 16.0 * unit, 0.0])]
+  expect search(2, rivals, effort: 100).counts == [0, 2]
+  expect search(2, rivals, effort: 0).possible_saving == 8.0 * unit
 }
 
 test "a queue is rescued if that's worth more than what it displaces" {

@@ -56,7 +56,7 @@ test "a search that's cut short says how much it may have missed" with scenarios
   input = lisbon_with(`"calls": 9`, `"calls": 16`)
   with_tool(() => {
     expect run_command("--effort 0", input: input).stdout
-      .ends_with("More effort could save at most 67.42.\n")
+      .ends_with("More effort could save at most 60.77.\n")
     expect not run_command("", input: input).stdout.contains("More effort")
   })
 }
