@@ -128,6 +128,20 @@ test "an agent stays at their queue when another opens, unless they're needed th
   expect made.half_hours[1].seats == [later[0], later[1]]
 }
 
+test "a swap doesn't take an agent from their queue when those without one would do" {
+  var early = queue("Air", "de", 1)
+  early.forecast[day.Time { half_hours: 16 }] = hub.Forecast { calls: 1 }
+  agents = [
+    agent("Anouk", ["de", "nl"]),
+    agent("Bram", ["en", "nl"]),
+    agent("Ed", ["en", "pt", "fr"]),
+    agent("Greta", ["de", "pt", "fr"]),
+  ]
+  made = plan(Hub { queues: [early, queue("Air", "en", 1), queue("Air", "nl", 1)], agents })
+  expect made.half_hours[0].seats == [0, none, none, none]
+  expect made.half_hours[1].seats == [0, 2, 1, none]
+}
+
 test "half hours are planned in order, and only while a queue is open" {
   eight = day.Time { half_hours: 16 }
   var early = queue("Bank", "nl", 10)
