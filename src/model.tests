@@ -264,6 +264,26 @@ fn check_half_hour(hub: Hub, model: Model, made: HalfHourPlan) {
   }
 }
 
+// Whoever lost their queue could only have kept it at the cost of someone who did keep theirs.
+fn check_moves(hub: Hub, earlier: HalfHourPlan, later: HalfHourPlan) {
+  for moved, seat in earlier.seats {
+    queue = seat else continue
+    if later.seats[moved] == queue { continue }
+    if not is_allowed(hub.agents[moved], hub.queues[queue], later.at) { continue }
+    var vacancies = head_counts(hub, later), others = List<Agent>()
+    for index, agent in hub.agents {
+      if earlier.seats[index] is some(kept) and (index == moved or later.seats[index] == kept) {
+        vacancies[kept] -= 1
+      } else {
+        others.push(agent)
+      }
+    }
+
+    expect vacancies[queue] < 0
+      or not possible_counts(Hub { ..hub, agents: others }, later.at).has(vacancies)
+  }
+}
+
 fn check_day(hub: Hub, times: [Time], models: [Model], made: Plan) {
   expect made.half_hours.map(half_hour => half_hour.at) == times
   var penalty: Money = 0, possible_saving: Money = 0
@@ -278,6 +298,8 @@ fn check_day(hub: Hub, times: [Time], models: [Model], made: Plan) {
         and has_allowed_seats(hub, half_hour.at, earlier.seats) {
       expect half_hour.seats == earlier.seats
     }
+
+    check_moves(hub, earlier, half_hour)
   }
 
   expect made.penalty == penalty and made.possible_saving == possible_saving
