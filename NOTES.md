@@ -19,7 +19,7 @@ The brief is silent on these. Each says what the program does until the owner de
 ## Other rules
 - Half hours are judged separately. Nobody hangs up, and no backlog carries over, so an overloaded queue is taken to answer no call in time.
 - Agents who can't save any penalty go to queues that will miss their promises: first those with nobody, then those with the most work for each agent. The rest are spare.
-- Once each queue's number is settled, agents keep the queue that they had, unless it needs fewer or a swap needs them. For a vacancy, dedicated agents are tried first, and then those with the fewest different languages.
+- Once each queue's number is settled, nobody loses the queue that they had if they could keep it along with all who do keep theirs. That isn't always the fewest moves possible. For a vacancy, dedicated agents are tried first, and then those with the fewest different languages.
 - A queue with no calls keeps its promise, and still gets its minimum.
 - A promise has to be above 0% and below 100%, which Erlang C never reaches.
 - Calls and seconds have at most three decimal places, and amounts and percentages two. All amounts are in one currency.

@@ -7,6 +7,7 @@ import ./matching { count_at }
 import ./outlook { Outlook, PenaltyTooLarge }
 import ./rules
 import ./seating { Seating }
+import ./staying
 
 part proofs/planner
 
@@ -116,7 +117,12 @@ fn plan_half_hour(hub: Hub, at: HalfHour, earlier_seats: [Size?], effort: Size) 
   })
 
   allocated = allocation.allocate(seating, demands, effort)
-  fill(edit seating, allocated.counts, earlier_seats)
+
+  // The first seating's swaps may move people needlessly. The seats that undo this are only a
+  // proposal, so the rules don't depend on them.
+  var first = copy seating
+  fill(edit first, allocated.counts, earlier_seats)
+  fill(edit seating, allocated.counts, staying.undo_needless_moves(first, earlier_seats))
   proof minimums_carry_over(hub, at, seating, demands, allocated.counts)
   proof help_carries_over(hub, at, seating, allocated.counts)
   HalfHourPlan {
@@ -128,20 +134,20 @@ fn plan_half_hour(hub: Hub, at: HalfHour, earlier_seats: [Size?], effort: Size) 
   }
 }
 
-// Agents start from the queues that they had, so that few have to move between half hours.
-fn fill(edit seating: Seating, counts: [Size], earlier_seats: [Size?]) {
+// Agents start from their preferred seats, where those are allowed, and swaps fill the rest.
+fn fill(edit seating: Seating, counts: [Size], preferred_seats: [Size?]) {
   proved require seating.is_empty() and counts.size == seating.candidates.size
   proved require matching.can_be_met(seating.candidates, counts)
   claim seating.follows(old seating)
   claim every queue, count in counts { count_at(seating.seats, queue) == count }
 
   var vacancies = copy counts
-  for agent, earlier in earlier_seats {
+  for agent, preferred in preferred_seats {
     invariant every each, count in counts {
       count_at(seating.seats, each) + vacancies[each] == count
     }
 
-    queue = earlier else continue
+    queue = preferred else continue
     if vacancies[queue] > 0 and seating.seat(agent, queue) { vacancies[queue] -= 1 }
   }
 
