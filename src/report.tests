@@ -74,6 +74,14 @@ test "a missed promise's row has each of its numbers" (missed: MissedPromise) {
       + "{missed.promised}% {missed.agents} {needed} {missed.penalty}"
 }
 
+test "a name with a comma in it doesn't read as two agents" {
+  agents = [agent("Silva, Ana", ["nl"]), agent("Bram", ["nl"]), agent("Costa, Rui", ["pt"])]
+  text = for_hub(Hub { queues: [queue("Air", "nl", 6)], agents }).text()
+  lines = text.lines()
+  expect lines[1].ends_with(`  "Silva, Ana", Bram`)
+  expect lines[2].ends_with(`  "Costa, Rui"`)
+}
+
 test "a name can't add a line to the text, or control the terminal" {
   hub = Hub { queues: [queue("Air", "nl", 1)], agents: [agent("A\nB\u{1b}[2J", ["nl"])] }
   text = for_hub(hub).text()
