@@ -82,6 +82,48 @@ test "a name with a comma in it doesn't read as two agents" {
   expect lines[2].ends_with(`  "Costa, Rui"`)
 }
 
+// Reads a list as a person would, for whom a comma inside quotation marks is part of a name.
+fn read_names(cell: Str) -> List<Text> {
+  if cell == "(nobody)" { return [] }
+  var pieces = List<Text>(), is_in_quotes = false
+  for piece in cell.split_text(", ") {
+    if is_in_quotes { pieces[pieces.size - 1].add(", {piece}") } else { pieces.push(piece) }
+    if piece.count(`"`) % 2 == 1 { is_in_quotes = not is_in_quotes }
+  }
+
+  pieces.map(piece => {
+    if piece.strip_prefix(`"`)?.strip_suffix(`"`) is some(inner) {
+      inner.replace(`""`, `"`)
+    } else {
+      piece
+    }
+  })
+}
+
+const name_parts: List<Text> = ["Ana", ",", ", Rui", `"`, "(nobody)"]
+
+fn awkward_name(drawn: [u8]) -> Text {
+  drawn.first_items(3).map(part => name_parts[Int(part) % name_parts.size]).join("")
+}
+
+test "a team and the spare agents read back from the text" (drawn: List<List<u8>>) {
+  team = drawn.map(parts => awkward_name(parts)).filter(name => not name.is_empty())
+  staffing = Staffing {
+    queue: "Air",
+    agents: team,
+    status: :kept,
+    answered_in_time: 100,
+    penalty: 0,
+  }
+
+  text = Roster { at: samples.nine, queues: [staffing], spare: team }.text()
+  lines = text.lines()
+  expect read_names(lines[1].cut('%').1?.trim() else "") == team
+  if not team.is_empty() {
+    expect read_names(lines[2].trim_prefix("(spare)").trim()) == team
+  }
+}
+
 test "a name can't add a line to the text, or control the terminal" {
   hub = Hub { queues: [queue("Air", "nl", 1)], agents: [agent("A\nB\u{1b}[2J", ["nl"])] }
   text = for_hub(hub).text()
