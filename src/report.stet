@@ -189,7 +189,7 @@ fn Roster.text(self) -> Text {
       and given.size > @queues.size
       and given[0].first() == "{@at}"
       and every i, staffing in @queues { given[i + 1] == staffing.cells() }
-      and (@spare.is_empty() or given.last()?.last() == @spare.join(", "))
+      and (@spare.is_empty() or given.last()?.last() == @spare.map(as_listed).join(", "))
   }
 
   var rows: List<List<Text>> = [["{@at}", "status", "in time", "agents"]]
@@ -200,13 +200,21 @@ fn Roster.text(self) -> Text {
 
 fn Staffing.cells(self) -> List<Text> {
   claim result.first_items(3) == [@queue, @status.name, "{@answered_in_time}%"]
-  claim @agents.is_empty() or result.last() == @agents.join(", ")
+  claim @agents.is_empty() or result.last() == @agents.map(as_listed).join(", ")
 
   [@queue, @status.name, "{@answered_in_time}%", names(@agents)]
 }
 
 fn names(agents: [Text]) -> Text {
-  if agents.is_empty() { "(nobody)" } else { agents.join(", ") }
+  if agents.is_empty() { "(nobody)" } else { agents.map(as_listed).join(", ") }
+}
+
+// Quotes a name that could be read as several agents, or as none.
+fn as_listed(name: Text) -> Text {
+  claim result == name or result == `"` + name.replace(`"`, `""`) + `"`
+
+  is_plain = not (name.has(',') or name.has('"') or name.starts_with("("))
+  if is_plain { name } else { `"` + name.replace(`"`, `""`) + `"` }
 }
 
 fn missed_text(promises: [MissedPromise]) -> Text {
