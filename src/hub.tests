@@ -73,3 +73,9 @@ test "a name can't be used twice, however it's capitalized" {
   expect Hub { ..hub, agents: hub.agents + [twin] }.check_names() fails :agent("ANOUK ")
   expect Hub { ..hub, queues: hub.queues + hub.queues }.check_names() fails :queue("air-nl")
 }
+
+test "a name that was pasted with an invisible mark is still the same name" {
+  hub = read_json(source)
+  twin = Agent { ..hub.agents[0], name: "Anouk\u{200e}" }
+  expect Hub { ..hub, agents: hub.agents + [twin] }.check_names() fails :agent("Anouk\u{200e}")
+}
