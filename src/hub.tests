@@ -79,3 +79,32 @@ test "a name that was pasted with an invisible mark is still the same name" {
   twin = Agent { ..hub.agents[0], name: "Anouk\u{200e}" }
   expect Hub { ..hub, agents: hub.agents + [twin] }.check_names() fails :agent("Anouk\u{200e}")
 }
+
+// Says whether two agents with these names are refused, and whether two queues are.
+fn is_refused_as_twin(name: Name, other: Name) -> (Bool, Bool) {
+  hub = read_json(source)
+  agents = [Agent { ..hub.agents[0], name }, Agent { ..hub.agents[0], name: other }]
+  queues = [Queue { ..hub.queues[0], name }, Queue { ..hub.queues[0], name: other }]
+  (has_twins(Hub { ..hub, agents }), has_twins(Hub { ..hub, queues }))
+}
+
+fn has_twins(hub: Hub) -> Bool {
+  hub.check_names() catch _ { return true }
+  false
+}
+
+// Direction marks, joiners, a soft hyphen, a byte-order mark, a variation selector and spaces.
+const unseen = "\u{200e}\u{200f}\u{61c}\u{202a}\u{2069}\u{200b}\u{200d}\u{2060}\u{ad}\u{feff}"
+  + "\u{fe0f} \u{a0}\u{202f}\t"
+
+test "nothing that a reader would overlook makes a second agent or queue, or a name" {
+  mark = "{each(unseen.char_list())}"
+  twin: Name = each("{mark}Ana Silva", "Ana{mark} Silva", "Ana {mark}Silva", "Ana Silva{mark}")
+  expect is_refused_as_twin("Ana Silva", twin) == (true, true)
+  expect refusal("Anouk", json.encode(mark).trim_chars(`"`)) == `"agents[0].name": can't be blank`
+}
+
+test "names that look different may both be used" {
+  (name, other) = each(("Ana Maria", "Anamaria"), ("Inês", "Ines"), ("line 1 2", "line 12"))
+  expect is_refused_as_twin(name, other) == (false, false)
+}
