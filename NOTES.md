@@ -25,7 +25,7 @@ The brief is silent on these. Each says what the program does until the owner de
 - Calls and seconds have at most three decimal places, and amounts and percentages two. All amounts are in one currency.
 - The share answered in time is rounded down. Each queue's penalty is rounded to the cent in each half hour, and the total adds those up.
 - Languages, courses and clients match only if they're spelled exactly alike. An agent who's dedicated to a client with no open queue is spare.
-- Two agents, or two queues, can't have names that differ only in case or surrounding spaces.
+- Two agents, or two queues, can't have names that differ only in case, in invisible marks, or in the kind or number of spaces around their words. A name with nothing else in it is blank.
 - In the text, an agent's name is put in quotation marks if it has a comma or a quotation mark, which is then doubled, or if it starts with a parenthesis.
 - An unknown or repeated field is refused.
 - A shift can't cross midnight, so a night shift is split between two days' files. A day always has 48 half hours, even when the clocks change.

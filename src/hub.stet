@@ -5,7 +5,7 @@ import ./day { HalfHour, Time }
 import ./erlang { Calls, HandlingSeconds, Seconds, Workload }
 import ./rules
 
-pub type Name = Text where not it.is_blank(), "can't be blank"
+pub type Name = Text where not as_seen(it).is_empty(), "can't be blank"
 pub type Money = Decimal(2)
 pub type Rate = Money where it >= 0, "can't be negative"
 pub type Percent = Decimal(2)
@@ -79,12 +79,22 @@ fn repeated(names: [Name]) -> Text? {
 
   var seen = Set<Text>()
   for name in names {
-    key = unicode.name_key(name)
+    key = unicode.name_key(as_seen(name))
     if seen.has(key) { return name }
     seen.add(key)
   }
 
   none
+}
+
+// Pasted text often has marks that print as nothing, and spaces of other kinds or numbers.
+fn as_seen(name: Str) -> Text {
+  var visible = ""
+  for char in name.chars {
+    if not unicode.is_default_ignorable(char) { visible.push_char(char) }
+  }
+
+  unicode.words(visible).join(" ")
 }
 
 pub fn Agent.is_on_shift(self, at: HalfHour) -> Bool {
