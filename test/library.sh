@@ -1,0 +1,40 @@
+#!/bin/sh
+# Adds the library to another project, which reads a hub, changes it, and has it planned.
+set -eu
+
+library=$(cd "$(dirname "$0")/.." && pwd)
+work=$(mktemp -d)
+trap 'rm -rf "$work"' EXIT
+cd "$work"
+stet new caller tool empty > /dev/null
+cd caller
+stet add "$library" lisbon/share_agents
+
+cat > src/main.stet <<'END'
+import io
+import lisbon/share_agents { Agent, Duplicate, Hub, Report, Shift, Time }
+
+fn main() {
+  var hub: Hub = share_agents.read_json(io.read_stdin())
+  plan = share_agents.plan(hub)
+  queue = plan.half_hours[0].seats[0] else panic("Anouk is needed")
+  Console.print("{hub.agents[0].name}: {hub.queues[queue].name}")
+  Console.print("{Report.new(hub, plan).missed_promises.size} missed, {plan.penalty}")
+
+  all_day = Shift { from: Time { half_hours: 0 }, to: Time { half_hours: 48 } }
+  hub.agents.push(Agent { name: "Daan", languages: ["nl"], shifts: [all_day] })
+  Console.print("with Daan, {share_agents.report(hub).penalty}")
+
+  hub.agents.push(hub.agents[0])
+  _ = share_agents.plan(hub, effort: 0) catch Duplicate(twice) { return Console.print("{twice}") }
+}
+END
+
+stet build --dev -o caller
+./caller < "$library/examples/lisbon.json" > printed
+diff - printed <<'END'
+Anouk: Airline Dutch
+3 missed, 30.51
+with Daan, 27.36
+two agents are named Anouk
+END
