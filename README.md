@@ -49,26 +49,27 @@ One file is one day, with `queues` and `agents`, as in [examples/lisbon.json](ex
 | `shifts` | Each has `from` and `to`, on the hour or half hour, from 00:00 to 24:00. |
 
 ## The library
-Build a `hub.Hub` or read one, and pass it to `planner.plan`. Neither touches the outside world. The plan knows agents and queues by their positions, and `report.Report.new(hub, plan)` puts names to them. `report.for_hub(hub)` does both steps. In a file in src/:
+Add it to your project with `stet add THIS_FOLDER lisbon/share_agents`. [share_agents.stet](share_agents.stet) lists all that it offers.
+
+Build a `Hub` or read one, and pass it to `plan`. Neither touches the outside world. The plan knows agents and queues by their positions, and `Report.new(hub, plan)` puts names to them, given the same hub. `report(hub)` does both steps.
 
 ```stet
 import io
-import ./hub
-import ./planner
+import lisbon/share_agents
 
 fn main() {
-  lisbon = hub.read_json(io.read("examples/lisbon.json"))
-  for half_hour in planner.plan(lisbon).half_hours {
+  hub = share_agents.read_json(io.read_stdin())
+  for half_hour in share_agents.plan(hub).half_hours {
     for agent, seat in half_hour.seats {
       queue = seat else continue
-      Console.print("{half_hour.at} {lisbon.agents[agent].name}: {lisbon.queues[queue].name}")
+      Console.print("{half_hour.at} {hub.agents[agent].name}: {hub.queues[queue].name}")
     }
   }
 }
 ```
 
 ## What's proved, and what's tested
-Proved of every plan that `planner.plan` returns, at any effort ([src/rules.stet](src/rules.stet)):
+Proved of every plan that `plan` returns, at any effort ([src/rules.stet](src/rules.stet)):
 - Each half hour with an open queue is planned once, and gives each agent at most one queue.
 - An agent only serves an open queue, while on shift, and with its language and all of its training.
 - A dedicated agent is never lent to another client.
@@ -78,7 +79,7 @@ Proved of every plan that `planner.plan` returns, at any effort ([src/rules.stet
 - If a promise isn't marked kept, no allowed seating gives its queue another agent without leaving some other queue with fewer. So nobody is spare who could help, even by way of swaps.
 - The day's penalty and possible saving add up those of its half hours.
 
-Proved of every report that `report.for_hub` returns, which is what the command prints ([src/report_rules.stet](src/report_rules.stet)):
+Proved of every report that `report` returns, which is what the command prints ([src/report_rules.stet](src/report_rules.stet)):
 - Each open queue has one line in each half hour. It's marked overloaded or kept by the rules above, going by the agents whom that line names.
 - Every overloaded queue, missed promise and short minimum is in its list, and nothing else is.
 - A line only names agents who are allowed to serve that queue, and nobody is named at two queues in one half hour.

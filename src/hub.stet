@@ -67,7 +67,7 @@ pub Duplicate is Shown {
 }
 
 // Someone who's listed twice could be given two queues at once.
-pub fn Hub.check_names(self) {
+internal fn Hub.check_names(self) {
   claim if succeeds { rules.has_distinct_names(self) }
 
   if repeated(@agents.map(agent => agent.name)) is some(name) { fail Duplicate.agent(name) }
@@ -97,12 +97,12 @@ fn as_seen(name: Str) -> Text {
   unicode.words(visible).join(" ")
 }
 
-pub fn Agent.is_on_shift(self, at: HalfHour) -> Bool {
+internal fn Agent.is_on_shift(self, at: HalfHour) -> Bool {
   @shifts.any(shift => shift.from.half_hours <= at.half_hours < shift.to.half_hours)
 }
 
 // One that's listed twice counts once.
-pub fn Agent.language_count(self) -> Size {
+internal fn Agent.language_count(self) -> Size {
   var count: Size = 0
   for index, language in @languages {
     if not @languages[..index].has(language) { count += 1 }
@@ -111,7 +111,7 @@ pub fn Agent.language_count(self) -> Size {
   count
 }
 
-pub fn Agent.may_serve(self, queue: Queue, at: HalfHour) -> Bool {
+internal fn Agent.may_serve(self, queue: Queue, at: HalfHour) -> Bool {
   queue.forecast.has(at)
     and @is_on_shift(at)
     and @languages.has(queue.language)
@@ -119,13 +119,13 @@ pub fn Agent.may_serve(self, queue: Queue, at: HalfHour) -> Bool {
     and (@dedicated_to is none or @dedicated_to == queue.client)
 }
 
-pub fn Queue.workload(self, forecast: Forecast) -> Workload {
+internal fn Queue.workload(self, forecast: Forecast) -> Workload {
   Workload {
     calls: forecast.calls,
     handling_seconds: forecast.handling_seconds else @handling_seconds,
   }
 }
 
-pub fn Queue.minimum(self, forecast: Forecast) -> Size {
+internal fn Queue.minimum(self, forecast: Forecast) -> Size {
   forecast.minimum_agents else @minimum_agents
 }

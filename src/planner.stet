@@ -1,5 +1,4 @@
-// The library's entry point, which turns a hub's day into a plan. Agents and queues are known by
-// their positions in the hub's lists.
+// Turns a hub's day into a plan. Agents and queues are known by their positions in the hub's lists.
 import ./allocation { Demand }
 import ./day { HalfHour }
 import ./hub { Hub, Money, Queue }
