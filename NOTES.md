@@ -6,6 +6,8 @@ The brief is silent on these. Each says what the program does until the owner de
 1. **How is a penalty worked out?** A queue pays a fixed amount for each late call beyond those that its promise allows, half hour by half hour. Contracts that judge a whole day or month, or charge a lump sum, aren't modelled.
 2. **May a queue be left with nobody?** Yes, unless it has a minimum. A queue pays its full penalty for as long as it's overloaded, so scarce speakers go where they can save something. Give a minimum to any queue that must always be answered.
 3. **Who goes short when the minimums can't all be filled?** As many of their seats are filled as possible, and the penalties decide which. The rest are reported, and the plan is still made.
+4. **How long may the search for the lowest penalty take?** It stops at an effort of 200 in each half hour, and the plan says the most that it may have missed. With many similar overloaded queues that has cost up to 8% more in penalties. A higher default would narrow that, and make the largest hubs take minutes.
+5. **Should a language, course or client that matches no queue be refused?** It's accepted, since that queue may just be closed today. So a slip such as `"dedicated_to": "shop"` for `Shop` leaves the agent spare, with no warning, while their client's promise is missed.
 
 ## Rules that must always hold
 1. Nobody serves two queues in the same half hour.

@@ -27,7 +27,7 @@ The example has three Dutch speakers, and three clients who want them. Its plan 
 
 It exits with 0 for a plan (even one with missed promises), 1 for a mistake in the hub, 2 for a wrong option or an unreadable file, and 3 if output was lost.
 
-Choosing which overloaded queues to rescue takes a search, which `--effort N` limits (200 by default). If it's cut short, the plan says the most that more effort could save. A day for 300 agents takes under a second. With 2,000 agents and 150 queues that are short of staff all day, it takes about 15 seconds, and came within 1% of the lowest penalty in our trials.
+Choosing which overloaded queues to rescue takes a search, which `--effort N` limits (200 by default). If it's cut short, the plan says the most that more effort could save. A day for 300 agents takes up to about a second. With 2,000 agents and 150 queues that are short of staff all day, it takes about 15 seconds, and came within 2% of the lowest penalty in our trials. Smaller hubs can be further off: one with 120 agents and 48 similar queues, many of them overloaded, was 8% above the lowest, and 1% above with `--effort 20000`. So if the possible saving matters, raise the effort.
 
 ## The hub
 One file is one day, with `queues` and `agents`, as in [examples/lisbon.json](examples/lisbon.json).
@@ -93,10 +93,11 @@ Proved of the output:
 Only tested:
 - The Erlang C estimates, the agents needed and each queue's penalty, against the textbook's formula.
 - That the penalty is the lowest once the minimums are filled, or within the stated saving. Hubs of up to 8 queues and 11 agents are compared with every possible seating.
+- That no queue gets agents beyond its minimum and its promise, and that at any effort those who save nothing couldn't save anything elsewhere.
 - Where leftover agents go, that those with fewer languages are tried first, and that agents keep their queues between half hours.
 - That a valid hub gets a plan, without a panic. The proofs are about the plans that are returned.
-- Reading the hub, and refusing its mistakes, though it's proved that a hub in which two agents or two queues have exactly the same name gets no plan.
-- The rest of the text: its layout and headings, how a time is written, the other numbers in a missed promise's row, and the totals.
+- Reading the hub, and refusing its mistakes, though it's proved that a hub in which two agents or two queues have exactly the same name gets no plan. Catching names that only look alike is tested.
+- The rest of the text: its layout and headings, how a time is written, which names are put in quotation marks, the other numbers in a missed promise's row, and the totals.
 
 Checked as the program runs: the ranges of a hub's values, such as that calls aren't negative, and that the penalties aren't too large to add up.
 
