@@ -1,13 +1,7 @@
 # Notes
 
 ## Open questions
-The brief is silent on these. Each says what the program does until the owner decides.
-
-1. **How is a penalty worked out?** A queue pays a fixed amount for each late call beyond those that its promise allows, half hour by half hour. Contracts that judge a whole day or month, or charge a lump sum, aren't modelled.
-2. **May a queue be left with nobody?** Yes, unless it has a minimum. A queue pays its full penalty for as long as it's overloaded, so scarce speakers go where they can save something. Give a minimum to any queue that must always be answered.
-3. **Who goes short when the minimums can't all be filled?** As many of their seats are filled as possible, and the penalties decide which. The rest are reported, and the plan is still made.
-4. **How long may the search for the lowest penalty take?** It stops at an effort of 200 in each half hour, and the plan says the most that it may have missed. With many similar overloaded queues that has cost up to 8% more in penalties. A higher default would narrow that, and make the largest hubs take minutes.
-5. **Should a language, course or client that matches no queue be refused?** It's accepted, since that queue may just be closed today. So a slip such as `"dedicated_to": "shop"` for `Shop` leaves the agent spare, with no warning, while their client's promise is missed.
+None.
 
 ## Rules that must always hold
 1. Nobody serves two queues in the same half hour.
@@ -19,6 +13,10 @@ The brief is silent on these. Each says what the program does until the owner de
 7. Nobody is left spare while they could help with a missed promise, even by way of a swap.
 
 ## Other rules
+- A queue pays a fixed amount for each late call beyond those that its promise allows, half hour by half hour. Contracts that judge a whole day or month, or charge a lump sum, aren't modelled.
+- A queue with no minimum may be left with nobody. It pays its full penalty for as long as it's overloaded, so scarce speakers go where they can save something.
+- Minimums that conflict fill as many seats as they can, and the penalties decide which. The rest are reported, and the plan is still made.
+- The search for the lowest penalty stops at an effort of 200 in each half hour, unless another is given. A plan that's cut short says the most that it may have missed.
 - Half hours are judged separately. Nobody hangs up, and no backlog carries over, so an overloaded queue is taken to answer no call in time.
 - Agents who can't save any penalty go to queues that will miss their promises: first those with nobody, then those with the most work for each agent. The rest are spare.
 - Once each queue's number is settled, nobody loses the queue that they had if they could keep it along with all who do keep theirs. That isn't always the fewest moves possible. For a vacancy, dedicated agents are tried first, and then those with the fewest different languages.
