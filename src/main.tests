@@ -1,5 +1,6 @@
 // These tests run the real main on a simulated machine.
 import server/scenarios { CommandResult, run_command }
+import ./samples { agent, queue }
 
 const lisbon: [u8] = embed "../examples/lisbon.json"
 
@@ -70,6 +71,38 @@ test "a mistake in the hub exits with 1, and a missing file with 2" with scenari
     expect run_command("", input: lisbon_with(`call": 12`, `call": 90000000000000000`))
       == refused(1, "the penalties are too large to add up")
     expect run_command("x") == refused(2, `"x": no such file or folder`)
+  })
+}
+
+test "a name that's spelled in two ways gets no plan" with scenarios {
+  (before, after, spellings) = each(
+    (
+      `"Bram", "languages": ["nl"`,
+      `"Bram", "languages": ["NL"`,
+      `language: "nl" (queue Airline Dutch) and "NL" (agent Bram)`,
+    ),
+    (
+      `"dedicated_to": "Shop"`,
+      `"dedicated_to": "shop"`,
+      `client: "Shop" (queue Shop Dutch) and "shop" (agent Inês)`,
+    ),
+  )
+
+  with_tool(() => {
+    expect run_command(each("", "--json"), input: lisbon_with(before, after))
+      == refused(1, "two spellings of one {spellings}")
+  })
+}
+
+test "a queue that never opens can have the second spelling, with an invisible mark"
+    with scenarios {
+  dutch = hub.Queue { ..queue("Air", "nl", 1), training: ["fares"] }
+  german = hub.Queue { ..queue("Air", "de", 1), training: ["fares \u{200e}"], forecast: Map() }
+  anouk = hub.Agent { ..agent("Anouk", ["nl"]), training: ["fares"] }
+  input = json.encode(hub.Hub { queues: [dutch, german], agents: [anouk] })
+  spellings = `"fares" (queue Air-nl) and "fares \xe2\x80\x8e" (queue Air-de)`
+  with_tool(() => {
+    expect run_command("", input: input) == refused(1, "two spellings of one course: {spellings}")
   })
 }
 
