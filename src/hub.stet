@@ -49,6 +49,9 @@ pub data Agent {
 pub data Shift { from: Time, to: Time }
   where from.half_hours < to.half_hours, "must end after it starts (split a night shift at 24:00)"
 
+// The names by which agents are matched to queues. Those of different kinds are unrelated.
+pub type NameKind = language | course | client
+
 pub Hub is Json
 
 // A misspelled field is refused, since skipping one such as `dedicated_to` would lend the agent
@@ -79,13 +82,16 @@ fn repeated(names: [Name]) -> Text? {
 
   var seen = Set<Text>()
   for name in names {
-    key = unicode.name_key(as_seen(name))
+    key = name_key(name)
     if seen.has(key) { return name }
     seen.add(key)
   }
 
   none
 }
+
+// Names with the same key count as one name.
+internal fn name_key(name: Str) -> Text { unicode.name_key(as_seen(name)) }
 
 // Pasted text often has marks that print as nothing, and spaces of other kinds or numbers.
 fn as_seen(name: Str) -> Text {

@@ -1,7 +1,7 @@
 // Turns a hub's day into a plan. Agents and queues are known by their positions in the hub's lists.
 import ./allocation { Demand }
 import ./day { HalfHour }
-import ./hub { Hub, Money, Queue }
+import ./hub { Hub, Money, NameKind, Queue }
 import ./matching { count_at }
 import ./outlook { Outlook, PenaltyTooLarge }
 import ./rules
@@ -29,6 +29,9 @@ pub const default_effort = 200
 // only affects the penalty, and every rule holds even with 0.
 pub fn plan(hub: Hub, effort: Size = default_effort) -> Plan {
   claim if succeeds { rules.has_distinct_names(hub) }
+  claim if succeeds {
+    every kind: NameKind { rules.has_one_spelling_of_each(hub, kind) }
+  }
 
   // Each half hour in which a queue is open is planned, and only once.
   claim if succeeds {

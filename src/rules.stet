@@ -1,7 +1,7 @@
 // The rules that every plan is proved to keep. They're written from the hub's own fields, and call
-// none of the code that they judge.
+// none of the code that they judge, apart from `name_key`.
 import ./day { HalfHour }
-import ./hub { Agent, Forecast, Hub, Queue }
+import ./hub { Agent, Forecast, Hub, Name, NameKind, Queue, name_key }
 import ./matching { count_at }
 import ./outlook { Outlook }
 import ./planner { HalfHourPlan }
@@ -34,6 +34,38 @@ pub spec fn has_distinct_names(hub: Hub) -> Bool {
     and every j in 0..hub.queues.size {
       every i in 0..j { hub.queues[i].name != hub.queues[j].name }
     }
+}
+
+pub spec fn queue_uses(queue: Queue, kind: NameKind, name: Name) -> Bool {
+  match kind {
+    :language => queue.language == name
+    :course => queue.training.has(name)
+    :client => queue.client == name
+  }
+}
+
+pub spec fn agent_uses(agent: Agent, kind: NameKind, name: Name) -> Bool {
+  match kind {
+    :language => agent.languages.has(name)
+    :course => agent.training.has(name)
+    :client => agent.dedicated_to == name
+  }
+}
+
+pub spec fn is_used(hub: Hub, kind: NameKind, name: Name) -> Bool {
+  hub.queues.any(queue => queue_uses(queue, kind, name))
+    or hub.agents.any(agent => agent_uses(agent, kind, name))
+}
+
+// Two names that would count as one for two agents are exactly alike.
+pub spec fn has_one_spelling_of_each(hub: Hub, kind: NameKind) -> Bool {
+  every name: Name {
+    every other: Name {
+      if is_used(hub, kind, name) and is_used(hub, kind, other) {
+        name == other or name_key(name) != name_key(other)
+      }
+    }
+  }
 }
 
 // Each agent has exactly one entry, which is no queue or one that they're allowed to serve.

@@ -1,0 +1,118 @@
+// Compares what's said of a hub's languages, courses and clients with a slow model, on small hubs
+// that use the same few names for all three.
+import random
+import ./hub { Agent, Hub, Name, Queue }
+import ./planner
+import ./samples
+
+// Each row holds the spellings of one name, so the model needn't work out which are alike.
+const spellings: List<List<Name>> = [
+  ["shop", "Shop", "shop\u{200b}", " shop"],
+  ["sh op", "sh  op", "SH\u{a0}OP"],
+  ["shpo", "sh\u{ad}po"],
+  ["português", "PORTUGUÊS", "portugue\u{302}s"],
+  ["portugues"],
+]
+
+fn random_name(edit rng: random.Rng, slips: F64) -> Name {
+  row = spellings[rng.below(spellings.size)]
+  row[if rng.chance(slips) { rng.below(row.size) } else { 0 }]
+}
+
+// The same name may come up twice.
+fn random_names(edit rng: random.Rng, slips: F64) -> List<Name> {
+  var names = List<Name>()
+  for _ in 0..rng.below(4) { names.push(random_name(edit rng, slips)) }
+  names
+}
+
+// Some queues never open, and some agents have no shift.
+fn random_hub(seed: u64, slips: F64) -> Hub {
+  var rng = random.new(seed), hub = Hub { queues: [], agents: [] }
+  for index in 0..rng.below(4) {
+    var queue = samples.queue(random_name(edit rng, slips), random_name(edit rng, slips), 1)
+    queue.name = "Q{index}"
+    queue.training = random_names(edit rng, slips)
+    if rng.chance(0.5) { queue.forecast.clear() }
+    hub.queues.push(queue)
+  }
+
+  for index in 0..rng.below(5) {
+    var agent = samples.agent("A{index}", random_names(edit rng, slips))
+    agent.training = random_names(edit rng, slips)
+    if rng.chance(0.5) { agent.dedicated_to = random_name(edit rng, slips) }
+    if rng.chance(0.5) { agent.shifts.clear() }
+    hub.agents.push(agent)
+  }
+
+  hub
+}
+
+// One place where a name is written.
+data Mention { kind: Text, name: Text, role: Text, user: Text }
+
+// Reads the queues and then the agents.
+fn mentions(hub: Hub) -> List<Mention> {
+  var all = List<Mention>()
+  for queue in hub.queues {
+    language = Mention { kind: "language", name: queue.language, role: "queue", user: queue.name }
+    all.append([language, Mention { ..language, kind: "client", name: queue.client }])
+    for name in queue.training { all.push(Mention { ..language, kind: "course", name }) }
+  }
+
+  for agent in hub.agents {
+    language = Mention { kind: "language", name: "", role: "agent", user: agent.name }
+    for name in agent.languages { all.push(Mention { ..language, name }) }
+    for name in agent.training { all.push(Mention { ..language, kind: "course", name }) }
+    if agent.dedicated_to is some(name) { all.push(Mention { ..language, kind: "client", name }) }
+  }
+
+  all
+}
+
+fn first_mentions(all: [Mention]) -> List<Mention> {
+  var firsts = List<Mention>()
+  for each in all {
+    if not firsts.any(first => first.kind == each.kind and first.name == each.name) {
+      firsts.push(each)
+    }
+  }
+
+  firsts
+}
+
+// Any of these is a right answer.
+fn possible_refusals(hub: Hub) -> List<Text> {
+  firsts = first_mentions(mentions(hub))
+  var messages = List<Text>()
+  for index, b in firsts {
+    for a in firsts[..index] {
+      if a.kind == b.kind and spellings.any(row => row.has(a.name) and row.has(b.name)) {
+        messages.push(
+          "two spellings of one {a.kind}: "
+            + "\"{a.name}\" ({a.role} {a.user}) and \"{b.name}\" ({b.role} {b.user})"
+        )
+      }
+    }
+  }
+
+  messages
+}
+
+fn check_refusal(hub: Hub) {
+  possible = possible_refusals(hub)
+  _ = planner.plan(hub) catch e {
+    expect possible.has("{e}")
+    return
+  }
+
+  expect possible == []
+}
+
+test "a hub is refused exactly when it has two spellings of one name" (seed: u64) {
+  check_refusal(random_hub(seed, each(0.1, 0.5)))
+}
+
+test "the same holds for a thousand fixed hubs" {
+  for seed in 0..1_000 { check_refusal(random_hub(u64(seed), 0.2)) }
+}
