@@ -11,6 +11,7 @@ None.
 5. A contractual minimum is never left short to save a penalty, and one that is short is reported.
 6. Every promise that's likely to be missed is reported.
 7. Nobody is left spare while they could help with a missed promise, even by way of a swap.
+8. A hub that spells one language, course or client in two ways that would count as the same name for two agents never gets a plan.
 
 ## Other rules
 - A queue pays a fixed amount for each late call beyond those that its promise allows, half hour by half hour. Contracts that judge a whole day or month, or charge a lump sum, aren't modelled.
@@ -24,8 +25,8 @@ None.
 - A promise has to be above 0% and below 100%, which Erlang C never reaches.
 - Calls and seconds have at most three decimal places, and amounts and percentages two. All amounts are in one currency.
 - The share answered in time is rounded down. Each queue's penalty is rounded to the cent in each half hour, and the total adds those up.
-- Languages, courses and clients match only if they're spelled exactly alike. An agent who's dedicated to a client with no open queue is spare.
-- Two agents, or two queues, can't have names that differ only in case, in invisible marks, or in the kind or number of spaces around their words. A name with nothing else in it is blank.
+- An agent who's dedicated to a client with no open queue is spare.
+- Two agents, or two queues, can't have names that differ only in case, in invisible marks, or in the kind or number of spaces around their words. A name with nothing else in it is blank. An accented letter is the same whether it was typed as one character or two, but "Inês" and "Ines" differ.
 - In the text, an agent's name is put in quotation marks if it has a comma or a quotation mark, which is then doubled, or if it starts with a parenthesis.
 - An unknown or repeated field is refused.
 - A shift can't cross midnight, so a night shift is split between two days' files. A day always has 48 half hours, even when the clocks change.

@@ -48,6 +48,13 @@ One file is one day, with `queues` and `agents`, as in [examples/lisbon.json](ex
 | `dedicated_to` | Optional. The only client whom they serve. |
 | `shifts` | Each has `from` and `to`, on the hour or half hour, from 00:00 to 24:00. |
 
+### Slips in spelling
+Languages, courses and clients match only if they're spelled exactly alike, and nothing is corrected for you. They're three separate kinds, so a course "shop" has nothing to do with a client "Shop". Every queue and agent is checked, even a queue that never opens or an agent with no shift.
+
+A hub gets no plan if two names of one kind differ only in case, invisible marks or spaces, as two agents' names may not. The message gives both spellings, and the first queue or agent that uses each:
+
+    share-agents: two spellings of one language: "nl" (queue Airline Dutch) and "NL" (agent Bram)
+
 ## The library
 Add it to your project with `stet add THIS_FOLDER lisbon/share_agents`. [share_agents.stet](share_agents.stet) lists all that it offers.
 
@@ -70,6 +77,7 @@ fn main() {
 
 ## What's proved, and what's tested
 Proved of every plan that `plan` returns, at any effort ([src/rules.stet](src/rules.stet)):
+- Its hub doesn't have two spellings of one language, course or client. Which spellings count as one name is only tested.
 - Each half hour with an open queue is planned once, and gives each agent at most one queue.
 - An agent only serves an open queue, while on shift, and with its language and all of its training.
 - A dedicated agent is never lent to another client.
@@ -97,6 +105,7 @@ Only tested:
 - Where leftover agents go, that those with fewer languages are tried first, and that agents keep their queues between half hours.
 - That a valid hub gets a plan, without a panic. The proofs are about the plans that are returned.
 - Reading the hub, and refusing its mistakes, though it's proved that a hub in which two agents or two queues have exactly the same name gets no plan. Catching names that only look alike is tested.
+- That a hub is only refused for two spellings if it has them, and what the message says, against a slow model.
 - The rest of the text: its layout and headings, how a time is written, which names are put in quotation marks, the other numbers in a missed promise's row, and the totals.
 
 Checked as the program runs: the ranges of a hub's values, such as that calls aren't negative, and that the penalties aren't too large to add up.

@@ -9,6 +9,7 @@ import ./src/hub as hubs
 import ./src/outlook
 import ./src/planner
 import ./src/report as reports
+import ./src/spelling
 
 // What the planner supplies.
 pub type Hub = hubs.Hub
@@ -43,6 +44,10 @@ pub type Roster = reports.Roster
 pub type Staffing = reports.Staffing
 pub type MissedPromise = reports.MissedPromise
 pub type UnfilledMinimum = reports.UnfilledMinimum
+
+// A language, course or client, and all who use it.
+pub type NameUse = spelling.NameUse
+pub type NameKind = hubs.NameKind
 
 // Why a hub may get no plan.
 pub type Duplicate = hubs.Duplicate

@@ -4,6 +4,7 @@ import unicode
 import ./day { HalfHour, Time }
 import ./erlang { Calls, HandlingSeconds, Seconds, Workload }
 import ./rules
+import ./spelling { NameUse }
 
 pub type Name = Text where not as_seen(it).is_empty(), "can't be blank"
 pub type Money = Decimal(2)
@@ -58,13 +59,15 @@ pub Hub is Json
 // out.
 pub fn read_json(source: [u8]) -> Hub { json.decode_strict<Hub>(source) }
 
-pub type Duplicate = agent(Text) | queue(Text)
+pub type Duplicate = agent(Text) | queue(Text) | spelling(first: NameUse, second: NameUse)
 
 pub Duplicate is Shown {
   fn text(self) -> Text {
     match self {
       :agent(name) => "two agents are named {name}"
       :queue(name) => "two queues are named {name}"
+      :spelling(first, second) => "two spellings of one {first.kind.name}: "
+        + "{first.with_first_user()} and {second.with_first_user()}"
     }
   }
 }

@@ -6,6 +6,7 @@ import ./matching { count_at }
 import ./outlook { Outlook, PenaltyTooLarge }
 import ./rules
 import ./seating { Seating }
+import ./spelling
 import ./staying
 
 part proofs/planner
@@ -75,6 +76,7 @@ pub fn plan(hub: Hub, effort: Size = default_effort) -> Plan {
   }
 
   hub.check_names()
+  spelling.refuse_second_spellings(hub)
   var half_hours = List<HalfHourPlan>()
   for index, at in day.half_hours() {
     invariant every earlier: HalfHour {

@@ -25,6 +25,10 @@ fn main() {
   hub.agents.push(Agent { name: "Daan", languages: ["nl"], shifts: [all_day] })
   Console.print("with Daan, {share_agents.report(hub).penalty}")
 
+  var slipped = copy hub
+  slipped.agents[1].languages[0] = "NL"
+  _ = share_agents.plan(slipped) catch Duplicate(twice) { Console.print("{twice}") }
+
   hub.agents.push(hub.agents[0])
   _ = share_agents.plan(hub, effort: 0) catch Duplicate(twice) { return Console.print("{twice}") }
 }
@@ -36,5 +40,6 @@ diff - printed <<'END'
 Anouk: Airline Dutch
 3 missed, 30.51
 with Daan, 27.36
+two spellings of one language: "nl" (queue Airline Dutch) and "NL" (agent Bram)
 two agents are named Anouk
 END
