@@ -106,6 +106,45 @@ test "a queue that never opens can have the second spelling, with an invisible m
   })
 }
 
+test "a course that's misspelled is listed, with the languages that no queue asks for"
+    with scenarios {
+  input = lisbon_with(`"en"], "training": ["fares"],`, `"en"], "training": ["faers"],`)
+  stdout = """
+    09:00          status  in time  agents
+    Airline Dutch  missed   48.70%  Anouk
+    Bank Dutch     kept     84.66%  Carla
+    Shop English   kept     88.44%  Bram, Duarte, Inês
+    (spare)                         João, Marta
+
+    09:30          status      in time  agents
+    Airline Dutch  overloaded    0.00%  (nobody)
+    Bank Dutch     kept         91.17%  Anouk, Carla
+    Shop Dutch     kept         76.24%  Bram
+    Shop English   kept         90.71%  Duarte, Inês, Marta
+    (spare)                             João
+
+    Promises that are likely to be missed
+    at     queue          status      in time  promised  has  needs  penalty
+    09:00  Airline Dutch  missed       48.70%    80.00%    1      2    15.02
+    09:30  Airline Dutch  overloaded    0.00%    80.00%    0      3    86.40
+
+    Names that match nothing
+    kind      name   used by
+    language  pt     agent Carla and 4 more
+    language  es     agent Duarte
+    language  fr     agent Inês
+    language  de     agent Marta
+    course    faers  agent Bram
+
+    Expected penalty: 101.42
+
+    """
+
+  with_tool(() => {
+    expect run_command("", input: input) == CommandResult { stdout }
+  })
+}
+
 test "damaged input is planned or refused, and never causes a panic" (position: u16, byte: u8?) {
   var input = copy lisbon
   index = Int(position) % input.size

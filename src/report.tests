@@ -1,4 +1,4 @@
-import ./hub { Agent }
+import ./hub { Agent, Name, Queue }
 import ./samples { agent, queue }
 
 fn short_of_dutch() -> Hub {
@@ -129,3 +129,88 @@ test "a name can't add a line to the text, or control the terminal" {
   text = for_hub(hub).text()
   expect not text.contains("\nB") and not text.contains("\u{1b}")
 }
+
+fn open_queue(name: Name, client: Name, language: Name, training: List<Name> = []) -> Queue {
+  Queue { ..queue(client, language, 1, penalty: 2), name, training }
+}
+
+fn closed_queue(name: Name, client: Name, language: Name, training: List<Name> = []) -> Queue {
+  Queue { ..open_queue(name, client, language, training), forecast: Map() }
+}
+
+test "the text lists the names that match nothing, by kind and then by first use" {
+  queues = [
+    Queue { ..open_queue("Air Dutch", "Air", "dutch"), minimum_agents: 1 },
+    closed_queue("Bank Dutch", "Bank", "dutch", ["fraud"]),
+    open_queue("Shop English", "Shop", "en"),
+  ]
+  agents = [
+    agent("Silva, Ana", ["nl", "nl"]),
+    agent("Bram", ["en"]),
+    agent("Inês", ["en", "nl"], dedicated_to: "Shpo"),
+  ]
+  expect for_hub(Hub { queues, agents }).text() == """
+    09:00         status      in time  agents
+    Air Dutch     overloaded    0.00%  (nobody)
+    Shop English  kept         90.95%  Bram
+    (spare)                            "Silva, Ana", Inês
+
+    Promises that are likely to be missed
+    at     queue      status      in time  promised  has  needs  penalty
+    09:00  Air Dutch  overloaded    0.00%    80.00%    0      1     1.60
+
+    Minimums that can't be filled
+    at     queue      has  short by
+    09:00  Air Dutch    0         1
+
+    Names that match nothing
+    kind      name   used by
+    language  dutch  queue Air Dutch and 1 more
+    language  nl     agent "Silva, Ana" and 1 more
+    course    fraud  queue Bank Dutch
+    client    Shpo   agent Inês
+
+    Expected penalty: 1.60
+
+    """
+}
+
+test "a closed queue's names match, and a course has nothing to do with a client" {
+  queues = [
+    open_queue("Shop Dutch", "Shop", "nl", ["shop"]),
+    closed_queue("Bank German", "Bank", "de", ["fraud"]),
+    closed_queue("Air Dutch", "Air", "nl"),
+  ]
+  agents = [
+    Agent { ..agent("Anouk", ["nl"]), training: ["shop"] },
+    Agent { ..agent("Jonas", ["de"], dedicated_to: "Bank"), training: ["fraud"], shifts: [] },
+  ]
+  expect for_hub(Hub { queues, agents }).text() == """
+    09:00       status  in time  agents
+    Shop Dutch  kept     90.95%  Anouk
+
+    Every promise is likely to be kept.
+
+    Expected penalty: 0.00
+
+    """
+}
+
+test "the JSON names every user of a name that matches nothing" {
+  queues = [open_queue("Shop Dutch", "Shop", "nl"), closed_queue("Shop Swedish", "Shop", "sv")]
+  agents = [agent("Anouk", ["nl", "pt"]), agent("Bram", ["pt", "nl", "pt"], dedicated_to: "Shpo")]
+  expected = `
+    {"half_hours":[{"at":"09:00","queues":[{"queue":"Shop Dutch","agents":["Anouk"],
+    "status":"kept","answered_in_time":90.95,"penalty":0.00}],"spare":["Bram"]}],
+    "missed_promises":[],"unfilled_minimums":[],"unmatched_names":[
+    {"kind":"language","name":"sv","queues":["Shop Swedish"],"agents":[]},
+    {"kind":"language","name":"pt","queues":[],"agents":["Anouk","Bram"]},
+    {"kind":"client","name":"Shpo","queues":[],"agents":["Bram"]}],
+    "penalty":0.00,"possible_saving":0.00}
+    `
+
+  expect json.encode(for_hub(Hub { queues, agents })) == expected.replace("\n", "")
+}
+
+expect json.encode(for_hub(Hub { queues: [], agents: [] }))
+  .contains(`"unfilled_minimums":[],"unmatched_names":[],`)
