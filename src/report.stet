@@ -6,11 +6,13 @@ import ./hub { Hub, Money, Percent }
 import ./outlook { Status }
 import ./planner { HalfHourPlan, Plan }
 import ./report_rules
+import ./spelling { NameUse }
 
 pub data Report {
   half_hours: List<Roster>,
   missed_promises: List<MissedPromise>,
   unfilled_minimums: List<UnfilledMinimum>,
+  unmatched_names: List<NameUse> = [],  // Older reports don't have this, and still read back.
   penalty: Money,
   possible_saving: Money,
 }
@@ -61,6 +63,10 @@ pub fn for_hub(hub: Hub, effort: Size = planner.default_effort) -> Report {
     report_rules.shows_plan(result, hub, planner.plan(hub, effort))
   }
 
+  claim if succeeds {
+    report_rules.lists_unmatched_names(result.unmatched_names, hub)
+  }
+
   plan = planner.plan(hub, effort)
   report = Report.new(hub, plan)
   prove every i, each in report.half_hours {
@@ -76,6 +82,7 @@ pub fn for_hub(hub: Hub, effort: Size = planner.default_effort) -> Report {
 // The plan has to be the one that was made for this hub.
 pub fn Report.new(hub: Hub, plan: Plan) -> Report {
   claim report_rules.shows_plan(result, hub, plan)
+  claim report_rules.lists_unmatched_names(result.unmatched_names, hub)
 
   Report {
     half_hours: plan.half_hours.map(half_hour => roster(hub, half_hour)),

@@ -1,10 +1,11 @@
 // The rules that every report is proved to keep. Like those for plans, they call none of the code
 // that they judge.
 import ./day { HalfHour }
-import ./hub { Forecast, Hub, Queue }
+import ./hub { Agent, Forecast, Hub, Name, NameKind, Queue }
 import ./planner { HalfHourPlan, Plan }
 import ./report { MissedPromise, Report, Roster, Staffing, UnfilledMinimum }
 import ./rules
+import ./spelling { NameUse }
 
 // These first rules are what a reader relies on, who has the hub and the report but not the plan.
 
@@ -66,6 +67,49 @@ pub spec fn names_nobody_at_two_queues(roster: Roster) -> Bool {
       }
     }
   }
+}
+
+// Every name that matches nothing is listed once, with all of its users, and no other name is.
+pub spec fn lists_unmatched_names(rows: [NameUse], hub: Hub) -> Bool {
+  rows.all_distinct(row => (row.kind, row.name))
+    and every row in rows {
+      matches_nothing(hub, row.kind, row.name) and has_its_users(row, hub)
+    }
+    and every kind: NameKind {
+      every name: Name {
+        if matches_nothing(hub, kind, name) {
+          rows.any(row => row.kind == kind and row.name == name)
+        }
+      }
+    }
+}
+
+pub spec fn matches_nothing(hub: Hub, kind: NameKind, name: Name) -> Bool {
+  has_queue = hub.queues.any(queue => rules.queue_uses(queue, kind, name))
+  has_agent = hub.agents.any(agent => rules.agent_uses(agent, kind, name))
+  (has_agent and not has_queue) or (has_queue and not has_agent and kind != :client)
+}
+
+pub spec fn has_its_users(row: NameUse, hub: Hub) -> Bool {
+  queues = hub.queues.filter(queue => rules.queue_uses(queue, row.kind, row.name))
+  agents = hub.agents.filter(agent => rules.agent_uses(agent, row.kind, row.name))
+  row.queues == queues.map(queue => queue.name) and row.agents == agents.map(agent => agent.name)
+}
+
+// Nobody is barred from every queue by whom they're dedicated to, without the reader being told.
+pub proof fn nobody_is_shut_out_unnoticed(rows: [NameUse], hub: Hub, agent: Agent) {
+  require lists_unmatched_names(rows, hub), hub.agents.has(agent), not hub.queues.is_empty()
+  require every queue in hub.queues { rules.is_lent(agent, queue) }
+  claim any row in rows {
+    row.name == agent.dedicated_to and row.agents.has(agent.name)
+  }
+}
+
+// Nor does a queue go without, for a language that nobody is down as speaking.
+pub proof fn no_queue_lacks_speakers_unnoticed(rows: [NameUse], hub: Hub, queue: Queue) {
+  require lists_unmatched_names(rows, hub), hub.queues.has(queue)
+  require every agent in hub.agents { not agent.languages.has(queue.language) }
+  claim any row in rows { row.name == queue.language and row.queues.has(queue.name) }
 }
 
 // The rest compare a report with its plan.

@@ -3,6 +3,7 @@
 import random
 import ./hub { Agent, Hub, Name, Queue }
 import ./planner
+import ./report
 import ./samples
 
 // Each row holds the spellings of one name, so the model needn't work out which are alike.
@@ -109,10 +110,56 @@ fn check_refusal(hub: Hub) {
   expect possible == []
 }
 
+fn users(all: [Mention], first: Mention, role: Str) -> List<Text> {
+  var found = List<Text>()
+  for each in all {
+    if each.kind == first.kind and each.name == first.name and each.role == role {
+      found.push_unique(each.user)
+    }
+  }
+
+  found
+}
+
+// Compares the report's list, and the rows of the text's table.
+fn check_unmatched(hub: Hub) {
+  all = mentions(hub)
+  var entries = List<(Text, Text, List<Text>, List<Text>)>(), lines = List<Text>()
+  for kind in ["language", "course", "client"] {
+    for first in first_mentions(all).filter(each => each.kind == kind) {
+      (queues, agents) = (users(all, first, "queue"), users(all, first, "agent"))
+      if not (queues.is_empty() or (agents.is_empty() and kind != "client")) { continue }
+      entries.push((kind, first.name, queues, agents))
+      others = queues.size + agents.size - 1
+      rest = if others == 0 { "" } else { " and {others} more" }
+      lines.push("{kind} {first.name} {first.role} {first.user}{rest}")
+    }
+  }
+
+  made = report.for_hub(hub)
+  expect made.unmatched_names.map(row => ("{row.kind.name}", "{row.name}", row.queues, row.agents))
+    == entries
+
+  text = made.text()
+  (_, rest) = text.cut_text("Names that match nothing\n")
+  expect (rest is none) == entries.is_empty()
+  if rest is some(table) {
+    expect table.lines().map(line => line.words().list().join(" "))
+      == ["kind name used by"] + lines + ["", "Expected penalty: {made.penalty}"]
+  }
+}
+
+test "the names that match nothing are listed in order, and no others" (seed: u64) {
+  check_unmatched(random_hub(seed, 0.0))
+}
+
 test "a hub is refused exactly when it has two spellings of one name" (seed: u64) {
   check_refusal(random_hub(seed, each(0.1, 0.5)))
 }
 
-test "the same holds for a thousand fixed hubs" {
-  for seed in 0..1_000 { check_refusal(random_hub(u64(seed), 0.2)) }
+test "both hold for a thousand fixed hubs" {
+  for seed in 0..1_000 {
+    check_unmatched(random_hub(u64(seed), 0.0))
+    check_refusal(random_hub(u64(seed), 0.2))
+  }
 }
