@@ -12,6 +12,7 @@ None.
 6. Every promise that's likely to be missed is reported.
 7. Nobody is left spare while they could help with a missed promise, even by way of a swap.
 8. A hub that spells one language, course or client in two ways that would count as the same name for two agents never gets a plan.
+9. Every language, course or client that matches nothing is reported once, and no other name is.
 
 ## Other rules
 - A queue pays a fixed amount for each late call beyond those that its promise allows, half hour by half hour. Contracts that judge a whole day or month, or charge a lump sum, aren't modelled.

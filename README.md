@@ -23,6 +23,13 @@ The example has three Dutch speakers, and three clients who want them. Its plan 
     09:30  Bank Dutch     missed       52.04%    80.00%    1      2     3.49
     09:30  Shop Dutch     overloaded    0.00%    70.00%    0      1     3.15
 
+    Names that match nothing
+    kind      name  used by
+    language  pt    agent Carla and 4 more
+    language  es    agent Duarte
+    language  fr    agent Inês
+    language  de    agent Marta
+
     Expected penalty: 30.51
 
 It exits with 0 for a plan (even one with missed promises), 1 for a mistake in the hub, 2 for a wrong option or an unreadable file, and 3 if output was lost.
@@ -54,6 +61,15 @@ Languages, courses and clients match only if they're spelled exactly alike, and 
 A hub gets no plan if two names of one kind differ only in case, invisible marks or spaces, as two agents' names may not. The message gives both spellings, and the first queue or agent that uses each:
 
     share-agents: two spellings of one language: "nl" (queue Airline Dutch) and "NL" (agent Bram)
+
+Any other hub is planned, and its report lists the names that match nothing, since they may be slips:
+- each language or course that an agent has and no queue asks for;
+- each language or course that a queue asks for and no agent has;
+- each client that an agent is dedicated to and no queue belongs to.
+
+Languages come first, then courses, then clients, each in order of first use, reading the queues and then the agents. The text gives each name's first user and counts the others, and leaves out the table if it's empty. The JSON always has `unmatched_names`, whose entries have `kind`, `name`, and all of its `queues` and `agents`. A queue that's closed today can be listed with an empty forecast (`"forecast": {}`), so that its names match.
+
+Some slips may still go unnoticed: one that spells another name in use, or a misspelled client on one queue of several.
 
 ## The library
 Add it to your project with `stet add THIS_FOLDER lisbon/share_agents`. [share_agents.stet](share_agents.stet) lists all that it offers.
@@ -92,10 +108,11 @@ Proved of every report that `report` returns, which is what the command prints (
 - Every overloaded queue, missed promise and short minimum is in its list, and nothing else is.
 - A line only names agents who are allowed to serve that queue, and nobody is named at two queues in one half hour.
 - Its teams, spare agents and numbers are the plan's.
+- Every name that matches nothing is listed once, with all the queues and agents that use it, in the hub's order. No other name is listed.
 
 Proved of the output:
 - The JSON means exactly the report.
-- The text has a table for each half hour, with each queue's status and agents, and who's spare. It has a row with the time, queue and status of each missed promise, and a row for each short minimum. The proof stops at the cells that go to the standard library's `unicode.format_table`.
+- The text has a table for each half hour, with each queue's status and agents, and who's spare. It has a row with the time, queue and status of each missed promise, a row for each short minimum, and a row with the kind and name of each name that matches nothing. The proof stops at the cells that go to the standard library's `unicode.format_table`.
 - Once it has a report, the command exits with 0 only if it printed all of that text or JSON, and nothing else.
 
 Only tested:
@@ -105,8 +122,8 @@ Only tested:
 - Where leftover agents go, that those with fewer languages are tried first, and that agents keep their queues between half hours.
 - That a valid hub gets a plan, without a panic. The proofs are about the plans that are returned.
 - Reading the hub, and refusing its mistakes, though it's proved that a hub in which two agents or two queues have exactly the same name gets no plan. Catching names that only look alike is tested.
-- That a hub is only refused for two spellings if it has them, and what the message says, against a slow model.
-- The rest of the text: its layout and headings, how a time is written, which names are put in quotation marks, the other numbers in a missed promise's row, and the totals.
+- That a hub is only refused for two spellings if it has them, and what the message says, against a slow model. The same model checks the order of the names that match nothing.
+- The rest of the text: its layout and headings, how a time is written, which names are put in quotation marks, the other numbers in a missed promise's row, the `used by` column, and the totals.
 
 Checked as the program runs: the ranges of a hub's values, such as that calls aren't negative, and that the penalties aren't too large to add up.
 

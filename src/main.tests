@@ -35,6 +35,13 @@ test "plans the Lisbon hub, from a file or from standard input" with scenarios {
     09:30  Bank Dutch     missed       52.04%    80.00%    1      2     3.49
     09:30  Shop Dutch     overloaded    0.00%    70.00%    0      1     3.15
 
+    Names that match nothing
+    kind      name  used by
+    language  pt    agent Carla and 4 more
+    language  es    agent Duarte
+    language  fr    agent Inês
+    language  de    agent Marta
+
     Expected penalty: 30.51
 
     """

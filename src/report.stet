@@ -88,6 +88,7 @@ pub fn Report.new(hub: Hub, plan: Plan) -> Report {
     half_hours: plan.half_hours.map(half_hour => roster(hub, half_hour)),
     missed_promises: plan.half_hours.flat_map(half_hour => missed_promises(hub, half_hour)),
     unfilled_minimums: plan.half_hours.flat_map(half_hour => unfilled_minimums(hub, half_hour)),
+    unmatched_names: spelling.unmatched_names(hub),
     penalty: plan.penalty,
     possible_saving: plan.possible_saving,
   }
@@ -177,10 +178,12 @@ pub fn Report.text(self) -> Text {
   claim every half_hour in @half_hours { result.contains(half_hour.text()) }
   claim result.contains(missed_text(@missed_promises))
   claim @unfilled_minimums.is_empty() or result.contains(unfilled_text(@unfilled_minimums))
+  claim @unmatched_names.is_empty() or result.contains(unmatched_text(@unmatched_names))
 
   var sections = @half_hours.map(half_hour => half_hour.text())
   sections.push(missed_text(@missed_promises))
   if not @unfilled_minimums.is_empty() { sections.push(unfilled_text(@unfilled_minimums)) }
+  if not @unmatched_names.is_empty() { sections.push(unmatched_text(@unmatched_names)) }
   sections.push("Expected penalty: {@penalty}\n")
   if @possible_saving > 0 {
     sections.push("The search was cut short. More effort could save at most {@possible_saving}.\n")
@@ -265,4 +268,22 @@ fn unfilled_text(minimums: [UnfilledMinimum]) -> Text {
   }
 
   "Minimums that can't be filled\n" + unicode.format_table(rows, [:left, :left, :right, :right])
+}
+
+fn unmatched_text(unmatched: [NameUse]) -> Text {
+  claim any unicode.format_table(given, _) returned table {
+    result.ends_with(table)
+      and given.size == unmatched.size + 1
+      and every i, use in unmatched { given[i + 1].first_items(2) == [use.kind.name, use.name] }
+  }
+
+  var rows: List<List<Text>> = [["kind", "name", "used by"]]
+  for use in unmatched { rows.push([use.kind.name, use.name, used_by(use)]) }
+  "Names that match nothing\n" + unicode.format_table(rows, [:left, :left, :left])
+}
+
+fn used_by(use: NameUse) -> Text {
+  first = use.queues.first().map(queue => "queue {queue}") else "agent {as_listed(use.agents[0])}"
+  others = use.queues.size + use.agents.size - 1
+  if others == 0 { first } else { "{first} and {others} more" }
 }

@@ -26,6 +26,10 @@ test "the text has the roster, and then what's likely to go wrong" {
     at     queue   has  short by
     09:00  Air-nl    1         1
 
+    Names that match nothing
+    kind      name  used by
+    language  pt    agent Rui
+
     Expected penalty: 73.36
 
     """
@@ -44,6 +48,7 @@ test "the JSON has the same, with null for a need that's beyond the hub" {
     {"at":"09:00","queue":"Bank-nl","status":"overloaded","promised":80.00,"answered_in_time":0.00,
     "agents":0,"agents_needed":null,"penalty":72.00}],
     "unfilled_minimums":[{"at":"09:00","queue":"Air-nl","agents":1,"short_by":1}],
+    "unmatched_names":[{"kind":"language","name":"pt","queues":[],"agents":["Rui"]}],
     "penalty":73.36,"possible_saving":0.00}
     `
 
@@ -214,3 +219,9 @@ test "the JSON names every user of a name that matches nothing" {
 
 expect json.encode(for_hub(Hub { queues: [], agents: [] }))
   .contains(`"unfilled_minimums":[],"unmatched_names":[],`)
+
+test "a report that was written before names were listed still reads back" {
+  older = `{"half_hours":[],"missed_promises":[],"unfilled_minimums":[],`
+    + `"penalty":0.00,"possible_saving":0.00}`
+  expect json.decode_strict<Report>(older) == for_hub(Hub { queues: [], agents: [] })
+}

@@ -91,9 +91,16 @@ pub spec fn matches_nothing(hub: Hub, kind: NameKind, name: Name) -> Bool {
 }
 
 pub spec fn has_its_users(row: NameUse, hub: Hub) -> Bool {
-  queues = hub.queues.filter(queue => rules.queue_uses(queue, row.kind, row.name))
-  agents = hub.agents.filter(agent => rules.agent_uses(agent, row.kind, row.name))
-  row.queues == queues.map(queue => queue.name) and row.agents == agents.map(agent => agent.name)
+  row.queues == queues_using(hub.queues, row.kind, row.name)
+    and row.agents == agents_using(hub.agents, row.kind, row.name)
+}
+
+pub spec fn queues_using(queues: [Queue], kind: NameKind, name: Name) -> List<Text> {
+  queues.filter(queue => rules.queue_uses(queue, kind, name)).map(queue => queue.name)
+}
+
+pub spec fn agents_using(agents: [Agent], kind: NameKind, name: Name) -> List<Text> {
+  agents.filter(agent => rules.agent_uses(agent, kind, name)).map(agent => agent.name)
 }
 
 // Nobody is barred from every queue by whom they're dedicated to, without the reader being told.

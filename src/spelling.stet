@@ -1,6 +1,7 @@
 // Finds slips in the spelling of a hub's languages, courses and clients. Every queue and agent
 // counts, even a queue that never opens or an agent with no shift.
 import ./hub { Agent, Duplicate, Hub, Name, NameKind, Queue, name_key }
+import ./report_rules
 import ./rules
 
 // One spelling, and the queues and agents that use it, in the hub's order.
@@ -37,54 +38,116 @@ fn refuse_alike(all: [NameUse]) {
   }
 }
 
+// Languages come first, then courses, then clients.
+internal fn unmatched_names(hub: Hub) -> List<NameUse> {
+  claim report_rules.lists_unmatched_names(result, hub)
+
+  unmatched(hub, :language) + unmatched(hub, :course) + unmatched(hub, :client)
+}
+
+fn unmatched(hub: Hub, kind: NameKind) -> List<NameUse> {
+  claim result.all_distinct(use => use.name)
+  claim every use in result {
+    use.kind == kind
+      and report_rules.matches_nothing(hub, kind, use.name)
+      and report_rules.has_its_users(use, hub)
+  }
+
+  claim every name: Name {
+    if report_rules.matches_nothing(hub, kind, name) { result.any(use => use.name == name) }
+  }
+
+  // A client needn't have any dedicated agents.
+  name_uses(hub, kind)
+    .filter(use => use.queues.is_empty() or (use.agents.is_empty() and kind != :client))
+}
+
 // These go by first use, reading the queues and then the agents.
 fn name_uses(hub: Hub, kind: NameKind) -> List<NameUse> {
   claim every name: Name {
     result.any(use => use.name == name) == rules.is_used(hub, kind, name)
   }
 
-  queues = users_by_name(hub.queues.map(queue => queue_as_user(queue, kind)))
-  agents = users_by_name(hub.agents.map(agent => agent_as_user(agent, kind)))
-  Set.of(queues.keys() + agents.keys()).map(name => {
+  claim result.all_distinct(use => use.name)
+  claim every use in result { use.kind == kind and report_rules.has_its_users(use, hub) }
+
+  queues = queues_by_name(hub.queues, kind)
+  agents = agents_by_name(hub.agents, kind)
+  Set.of(queues.keys() + agents.keys()).keys().map(name => {
     NameUse { kind, name, queues: queues.get(name) else [], agents: agents.get(name) else [] }
   })
 }
 
-// A queue or an agent, with its names of one kind.
-data User { name: Text, names: List<Name> }
-
-fn queue_as_user(queue: Queue, kind: NameKind) -> User {
-  names: List<Name> = match kind {
-    :language => [queue.language]
-    :course => queue.training
-    :client => [queue.client]
+fn queues_by_name(queues: [Queue], kind: NameKind) -> Map<Name, List<Text>> {
+  claim every name: Name {
+    result.has(name) == queues.any(queue => rules.queue_uses(queue, kind, name))
   }
 
-  User { name: queue.name, names }
+  claim every name: Name {
+    (result.get(name) else []) == report_rules.queues_using(queues, kind, name)
+  }
+
+  var users = Map<Name, List<Text>>()
+  for index, queue in queues {
+    invariant every name: Name {
+      users.has(name) == queues[..index].any(each => rules.queue_uses(each, kind, name))
+    }
+
+    invariant every name: Name {
+      (users.get(name) else []) == report_rules.queues_using(queues[..index], kind, name)
+    }
+
+    match kind {
+      :language => add_user(edit users, queue.name, [queue.language])
+      :course => add_user(edit users, queue.name, queue.training)
+      :client => add_user(edit users, queue.name, [queue.client])
+    }
+  }
+
+  users
 }
 
-fn agent_as_user(agent: Agent, kind: NameKind) -> User {
-  names: List<Name> = match kind {
-    :language => agent.languages
-    :course => agent.training
-    :client => if agent.dedicated_to is some(client) { [client] } else { [] }
+fn agents_by_name(agents: [Agent], kind: NameKind) -> Map<Name, List<Text>> {
+  claim every name: Name {
+    result.has(name) == agents.any(agent => rules.agent_uses(agent, kind, name))
   }
 
-  User { name: agent.name, names }
+  claim every name: Name {
+    (result.get(name) else []) == report_rules.agents_using(agents, kind, name)
+  }
+
+  var users = Map<Name, List<Text>>()
+  for index, agent in agents {
+    invariant every name: Name {
+      users.has(name) == agents[..index].any(each => rules.agent_uses(each, kind, name))
+    }
+
+    invariant every name: Name {
+      (users.get(name) else []) == report_rules.agents_using(agents[..index], kind, name)
+    }
+
+    match kind {
+      :language => add_user(edit users, agent.name, agent.languages)
+      :course => add_user(edit users, agent.name, agent.training)
+      :client => if agent.dedicated_to is some(client) {
+        add_user(edit users, agent.name, [client])
+      }
+    }
+  }
+
+  users
 }
 
 // Someone who lists a name twice counts once.
-fn users_by_name(users: [User]) -> Map<Name, List<Text>> {
-  claim every name: Name { result.has(name) == users.any(user => user.names.has(name)) }
-
-  var found = Map<Name, List<Text>>()
-  for index, user in users {
-    invariant every name: Name {
-      found.has(name) == users[..index].any(each => each.names.has(name))
-    }
-
-    for name in Set.of(user.names) { found.get_or_insert(name, []).push(user.name) }
+fn add_user(edit users: Map<Name, List<Text>>, user: Text, names: [Name]) {
+  claim every name: Name {
+    users.get(name)
+      == if names.has(name) {
+        some(((old users).get(name) else []) + [user])
+      } else {
+        (old users).get(name)
+      }
   }
 
-  found
+  for name in Set.of(names) { users.get_or_insert(name, []).push(user) }
 }
