@@ -12,7 +12,7 @@ stet add "$library" lisbon/share_agents
 
 cat > src/main.stet <<'END'
 import io
-import lisbon/share_agents { Agent, Duplicate, Hub, Report, Shift, Time }
+import lisbon/share_agents { Agent, Duplicate, Hub, NameUse, Report, Shift, Time }
 
 fn main() {
   var hub: Hub = share_agents.read_json(io.read_stdin())
@@ -20,6 +20,8 @@ fn main() {
   queue = plan.half_hours[0].seats[0] else panic("Anouk is needed")
   Console.print("{hub.agents[0].name}: {hub.queues[queue].name}")
   Console.print("{Report.new(hub, plan).missed_promises.size} missed, {plan.penalty}")
+  unmatched: NameUse = Report.new(hub, plan).unmatched_names[0]
+  Console.print("{unmatched.kind.name} {unmatched.name}: {unmatched.agents.size} agents")
 
   all_day = Shift { from: Time { half_hours: 0 }, to: Time { half_hours: 48 } }
   hub.agents.push(Agent { name: "Daan", languages: ["nl"], shifts: [all_day] })
@@ -39,6 +41,7 @@ stet build --dev -o caller
 diff - printed <<'END'
 Anouk: Airline Dutch
 3 missed, 30.51
+language pt: 5 agents
 with Daan, 27.36
 two spellings of one language: "nl" (queue Airline Dutch) and "NL" (agent Bram)
 two agents are named Anouk
