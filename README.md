@@ -58,7 +58,7 @@ One file is one day, with `queues` and `agents`, as in [examples/lisbon.json](ex
 ### Slips in spelling
 Languages, courses and clients match only if they're spelled exactly alike, and nothing is corrected for you. They're three separate kinds, so a course "shop" has nothing to do with a client "Shop". Every queue and agent is checked, even a queue that never opens or an agent with no shift.
 
-A hub gets no plan if two names of one kind differ only in case, invisible marks or spaces, as two agents' names may not. The message gives both spellings, and the first queue or agent that uses each:
+A hub gets no plan if two names of one kind aren't exactly alike, but would count as the same name for two agents: they differ only in case, in invisible marks, or in the kind or number of spaces around their words. The message gives both spellings, and the first queue or agent that uses each:
 
     share-agents: two spellings of one language: "nl" (queue Airline Dutch) and "NL" (agent Bram)
 
@@ -74,7 +74,7 @@ Some slips may still go unnoticed: one that spells another name in use, or a mis
 ## The library
 Add it to your project with `stet add THIS_FOLDER lisbon/share_agents`. [share_agents.stet](share_agents.stet) lists all that it offers.
 
-Build a `Hub` or read one, and pass it to `plan`. Neither touches the outside world. The plan knows agents and queues by their positions, and `Report.new(hub, plan)` puts names to them, given the same hub. `report(hub)` does both steps.
+Build a `Hub` or read one, and pass it to `plan`. Neither touches the outside world. The plan knows agents and queues by their positions, and `Report.new(hub, plan)` puts names to them, given the same hub. `report(hub)` does both steps. A hub with two spellings of one name fails with a `Duplicate`, and the names that match nothing are in the report, not the plan.
 
 ```stet
 import io
