@@ -25,6 +25,7 @@ pub type Money = hubs.Money
 pub type Rate = hubs.Rate
 pub type Percent = hubs.Percent
 pub type Target = hubs.Target
+pub type Period = hubs.Period
 pub type Time = day.Time
 pub type HalfHour = day.HalfHour
 pub type Thousandths = erlang.Thousandths
@@ -37,6 +38,8 @@ pub type Plan = planner.Plan
 pub type HalfHourPlan = planner.HalfHourPlan
 pub type Outlook = outlook.Outlook
 pub type Status = outlook.Status
+pub type DailyOutlook = outlook.DailyOutlook
+pub type DailyStatus = outlook.DailyStatus
 
 // A report knows them by name.
 pub type Report = reports.Report

@@ -30,7 +30,15 @@ pub data Queue {
 
 // Such as "80% of calls are answered within 20 seconds". The penalty is due for each late call
 // beyond those that the promise allows.
-pub data Promise { percent: Target, within_seconds: Seconds, penalty_per_call: Rate }
+pub data Promise {
+  percent: Target,
+  within_seconds: Seconds,
+  penalty_per_call: Rate,
+  judged_by: Period = :half_hour,
+}
+
+// The calls of one period are judged together.
+pub type Period = half_hour | day
 
 // A handling time or a minimum here replaces the queue's own for this half hour.
 pub data Forecast {
@@ -127,6 +135,9 @@ internal fn Agent.may_serve(self, queue: Queue, at: HalfHour) -> Bool {
     and queue.training.all(course => @training.has(course))
     and (@dedicated_to is none or @dedicated_to == queue.client)
 }
+
+// A queue that never opens has no day to judge.
+internal fn Queue.is_daily(self) -> Bool { @promise.judged_by == :day and not @forecast.is_empty() }
 
 internal fn Queue.workload(self, forecast: Forecast) -> Workload {
   Workload {

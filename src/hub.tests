@@ -66,6 +66,18 @@ test "a value that's out of range is refused" {
   expect refusal("Anouk", " ") == `"agents[0].name": can't be blank`
 }
 
+test "a promise is judged by the half hour, unless it says by the day" {
+  expect read_json(source).queues[0].promise.judged_by == :half_hour
+  period = each(Period.all)
+  changed = source.replace("2.5", `2.5, "judged_by": ` + json.quote(period.name))
+  expect read_json(changed).queues[0].promise.judged_by == period
+}
+
+test "a promise can't be judged by anything else" {
+  value = each(`"month"`, `"Day"`, `""`, "null", "1", "true", `["day"]`, `{"day": []}`)
+  expect refusal("2.5", `2.5, "judged_by": ` + value).contains("judged_by")
+}
+
 test "a name can't be used twice, however it's capitalized" {
   hub = read_json(source)
   hub.check_names()

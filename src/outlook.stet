@@ -1,9 +1,11 @@
-// What a queue can expect of one half hour, given how many agents it has.
+// What a queue can expect of one half hour or of its day, given how many agents it has.
 import ./erlang { Calls, Workload }
 import ./hub { Forecast, Money, Percent, Promise, Queue }
 import ./rules
 
-pub type Status = kept | missed | overloaded
+// A promise that's judged by the day is neither kept nor missed in a half hour.
+pub type Status = kept | missed | overloaded | daily
+pub type DailyStatus = kept | missed
 
 pub data Outlook {
   agents: Size,
@@ -13,6 +15,8 @@ pub data Outlook {
   answered_in_time: Percent,
   penalty: Money,
 }
+
+pub data DailyOutlook { status: DailyStatus, answered_in_time: Percent, penalty: Money }
 
 // A level of exactly 60% may be worked out as 0.5999999999999999, and still keeps a promise of 60%.
 const rounding_error = 1e-12
@@ -26,24 +30,32 @@ pub PenaltyTooLarge is Shown {
 pub fn estimate(queue: Queue, forecast: Forecast, agents: Size, hub_size: Size) -> Outlook {
   require agents <= hub_size
   claim if succeeds { rules.is_honest(result, queue, forecast, agents) }
-  claim if succeeds and is_enough(queue, forecast, agents) { result.status == :kept }
+  claim if succeeds and is_enough(queue, forecast, agents) {
+    rules.reaches(result, queue.promise.percent)
+  }
 
   workload = queue.workload(forecast)
   levels = workload.service_levels(queue.promise.within_seconds, hub_size)
-  penalty = expected_penalty(queue.promise, forecast.calls, levels[agents])
+  penalty = match queue.promise.judged_by {
+    :half_hour => expected_penalty(queue.promise, F64(forecast.calls), levels[agents])
+    :day => 0.0
+  }
+
   Outlook {
     agents,
     agents_needed: fewest_agents(queue.promise, levels),
     unfilled_minimum: max(queue.minimum(forecast) - agents, 0),
     status: status(queue.promise, workload, agents, levels[agents]),
     answered_in_time: as_percent(levels[agents]),
-    penalty: Money.from_float(penalty, :half_even) else fail PenaltyTooLarge {},
+    penalty: as_money(penalty),
   }
 }
 
 fn status(promise: Promise, workload: Workload, agents: Size, level: F64) -> Status {
   if workload.overloads(agents) {
     :overloaded
+  } else if promise.judged_by == :day {
+    :daily
   } else if as_percent(level) < promise.percent {
     :missed
   } else {
@@ -51,22 +63,24 @@ fn status(promise: Promise, workload: Workload, agents: Size, level: F64) -> Sta
   }
 }
 
-// With this many agents, the queue's outlook would say that its promise is kept.
-pub spec fn is_enough(queue: Queue, forecast: Forecast, agents: Size) -> Bool {
-  workload = queue.workload(forecast)
-  status(queue.promise, workload, agents, workload.level(queue.promise.within_seconds, agents))
-    == :kept
+fn reaches(percent: Percent, workload: Workload, agents: Size, level: F64) -> Bool {
+  not workload.overloads(agents) and as_percent(level) >= percent
 }
 
-// Returns the number of agents from which on the promise is kept, or one more than `levels` covers.
-// It searches from the top, so as not to assume that rounding never makes a level dip.
-pub fn enough_agents(promise: Promise, workload: Workload, levels: [F64]) -> Size {
-  claim every agents in result..levels.size {
-    status(promise, workload, agents, levels[agents]) == :kept
-  }
+// With this many agents, the queue's outlook would say that it reaches its percent.
+pub spec fn is_enough(queue: Queue, forecast: Forecast, agents: Size) -> Bool {
+  workload = queue.workload(forecast)
+  level = workload.level(queue.promise.within_seconds, agents)
+  reaches(queue.promise.percent, workload, agents, level)
+}
+
+// Returns the number of agents from which on the percent is reached, or one more than `levels`
+// covers. It searches from the top, so as not to assume that rounding never makes a level dip.
+pub fn enough_agents(percent: Percent, workload: Workload, levels: [F64]) -> Size {
+  claim every agents in result..levels.size { reaches(percent, workload, agents, levels[agents]) }
 
   for agents, level in reverse levels {
-    if status(promise, workload, agents, level) != :kept { return agents + 1 }
+    if not reaches(percent, workload, agents, level) { return agents + 1 }
   }
 
   0
@@ -77,10 +91,42 @@ fn fewest_agents(promise: Promise, levels: [F64]) -> Size? {
   levels.find_where(level => as_percent(level) >= promise.percent)
 }
 
-pub fn expected_penalty(promise: Promise, calls: Calls, level: F64) -> F64 {
+pub fn expected_penalty(promise: Promise, calls: F64, level: F64) -> F64 {
   shortfall = F64(promise.percent) / 100.0 - level
   if shortfall <= rounding_error { return 0.0 }
-  F64(calls) * shortfall * F64(promise.penalty_per_call)
+  calls * shortfall * F64(promise.penalty_per_call)
+}
+
+// One queue's calls over the day, and those that are answered in time, both in thousandths.
+pub type Tally { calls: i128, answered: F64 }
+
+pub fn Tally.new() -> Tally { Tally { calls: 0, answered: 0.0 } }
+
+pub fn Tally.add(edit self, calls: Calls, level: F64) {
+  @calls += calls.units
+  @answered += F64(calls.units) * level
+}
+
+fn Tally.share(self) -> F64 {
+  if @calls == 0 { 1.0 } else { @answered / F64(@calls) }
+}
+
+pub fn Tally.keeps(self, promise: Promise) -> Bool { as_percent(@share()) >= promise.percent }
+
+pub fn Tally.penalty(self, promise: Promise) -> F64 {
+  expected_penalty(promise, F64(@calls) / 1000.0, @share())
+}
+
+pub fn Tally.outlook(self, promise: Promise) -> DailyOutlook {
+  DailyOutlook {
+    status: if @keeps(promise) { :kept } else { :missed },
+    answered_in_time: as_percent(@share()),
+    penalty: as_money(@penalty(promise)),
+  }
+}
+
+pub fn as_money(amount: F64) -> Money {
+  Money.from_float(amount, :half_even) else fail PenaltyTooLarge {}
 }
 
 // Rounds down, so that a near miss doesn't look like a promise that's kept.

@@ -3,7 +3,7 @@ import ./allocation { Demand }
 import ./day { HalfHour }
 import ./hub { Hub, Money, NameKind, Queue }
 import ./matching { count_at }
-import ./outlook { Outlook, PenaltyTooLarge }
+import ./outlook { DailyOutlook, Outlook, PenaltyTooLarge, Tally }
 import ./rules
 import ./seating { Seating }
 import ./spelling
@@ -12,7 +12,8 @@ import ./staying
 part proofs/planner
 
 pub data Plan {
-  half_hours: List<HalfHourPlan>,  // those in which any queue is open, in order
+  half_hours: List<HalfHourPlan>,            // those in which any queue is open, in order
+  daily_outlooks: List<DailyOutlook?> = [],  // each queue's, or none unless it's daily and opens
   penalty: Money,
   possible_saving: Money,  // the most that more effort could save, which is 0 if this is the best
 }
@@ -91,11 +92,21 @@ pub fn plan(hub: Hub, effort: Size = default_effort) -> Plan {
   }
 
   proof penalties_add_up(half_hours)
-  Plan {
-    penalty: total(half_hours.flat_map(each => each.outlooks.filter_map(open => open?.penalty))),
-    possible_saving: total(half_hours.map(each => each.possible_saving)),
-    half_hours,
+  daily_outlooks = judge_days(hub, half_hours)
+  penalty = total(
+    half_hours.flat_map(each => each.outlooks.filter_map(open => open?.penalty))
+      + daily_outlooks.filter_map(daily => daily?.penalty)
+  )
+
+  // Nothing searches across the day yet, so with a daily promise all of the penalty is in doubt.
+  has_daily = hub.queues.any(queue => queue.is_daily())
+  possible_saving = if has_daily {
+    penalty
+  } else {
+    total(half_hours.map(each => each.possible_saving))
   }
+
+  Plan { half_hours, daily_outlooks, penalty, possible_saving }
 }
 
 fn total(amounts: [Money]) -> Money {
@@ -133,8 +144,7 @@ fn plan_half_hour(hub: Hub, at: HalfHour, earlier_seats: [Size?], effort: Size) 
     at,
     seats: seating.seats,
     outlooks: outlooks(hub, at, seating),
-    possible_saving: Money.from_float(allocated.possible_saving, :half_even)
-      else fail PenaltyTooLarge {},
+    possible_saving: outlook.as_money(allocated.possible_saving),
   }
 }
 
@@ -210,12 +220,13 @@ fn demand(queue: Queue, at: HalfHour, candidate_count: Size) -> Demand {
 
   forecast = queue.forecast.get(at) else return Demand { penalties: [0.0] }
   workload = queue.workload(forecast)
+  calls = F64(forecast.calls)
   levels = workload.service_levels(queue.promise.within_seconds, candidate_count)
   Demand {
     minimum: queue.minimum(forecast),
-    useful: outlook.enough_agents(queue.promise, workload, levels),
+    useful: outlook.enough_agents(queue.promise.percent, workload, levels),
     erlangs: workload.erlangs(),
-    penalties: levels.map(level => outlook.expected_penalty(queue.promise, forecast.calls, level)),
+    penalties: levels.map(level => outlook.expected_penalty(queue.promise, calls, level)),
   }
 }
 
@@ -240,4 +251,30 @@ fn outlooks(hub: Hub, at: HalfHour, seating: Seating) -> List<Outlook?> {
   }
 
   all
+}
+
+// These too come from the final seats alone.
+fn judge_days(hub: Hub, half_hours: [HalfHourPlan]) -> List<DailyOutlook?> {
+  var all = List<DailyOutlook?>()
+  for index, queue in hub.queues {
+    if queue.is_daily() {
+      all.push(tally(queue, index, half_hours).outlook(queue.promise))
+    } else {
+      all.push(none)
+    }
+  }
+
+  all
+}
+
+fn tally(queue: Queue, index: Size, half_hours: [HalfHourPlan]) -> Tally {
+  var sum = Tally.new()
+  for half_hour in half_hours {
+    forecast = queue.forecast.get(half_hour.at) else continue
+    agents = half_hour.seats.count(seat => seat == index)
+    levels = queue.workload(forecast).service_levels(queue.promise.within_seconds, agents)
+    sum.add(forecast.calls, levels[agents])
+  }
+
+  sum
 }

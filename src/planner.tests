@@ -1,6 +1,6 @@
 import ./erlang
 import ./hub { Agent }
-import ./samples { agent, nine, queue }
+import ./samples { agent, daily, nine, queue }
 
 fn dutch_speakers() -> List<Agent> {
   [agent("Anouk", ["nl"]), agent("Bram", ["nl"]), agent("Carla", ["nl"])]
@@ -179,4 +179,47 @@ test "penalties that no amount can hold are refused" {
     queues: [costly, Queue { ..costly, name: "other" }],
     agents: [],
   }) fails PenaltyTooLarge {}
+}
+
+fn with_anouk(take queues: List<Queue>) -> Plan {
+  plan(Hub { queues, agents: [agent("Anouk", ["nl"])] })
+}
+
+test "a good half hour makes up for a bad one, by its share of the calls" {
+  // One agent answers 81.70% of two calls in time, and 72.24% of three.
+  made = with_anouk([daily("Air", "nl", [2, 3], penalty: 100)])
+  expect made.daily_outlooks
+    == [DailyOutlook { status: :missed, answered_in_time: 76.02, penalty: 19.86 }]
+  expect made.penalty == 19.86
+  expect made.half_hours.all(each => each.outlooks[0]?.status == :daily)
+  expect made.half_hours.all(each => each.outlooks[0]?.penalty == 0)
+  expect with_anouk([daily("Air", "nl", [2, 2, 2, 2, 2, 2, 2, 3])]).daily_outlooks
+    == [DailyOutlook { status: :kept, answered_in_time: 80.03, penalty: 0 }]
+}
+
+test "a day's penalty is rounded once" {
+  // Each half hour would owe 0.4 of a cent.
+  expect with_anouk([daily("Air", "de", [0.005, 0.005, 0.005, 0.005, 0.005])]).penalty == 0.02
+}
+
+test "a day's promise that's met exactly is kept" {
+  // One agent answers 90% of one call at once, and 70% of three.
+  var exact = daily("Air", "nl", [1, 3])
+  exact.promise.within_seconds = 0
+  (percent, status) = each((hub.Percent.units(7_500), outlook.DailyStatus.kept), (75.01, :missed))
+  exact.promise.percent = percent
+  expect with_anouk([exact]).daily_outlooks
+    == [DailyOutlook { status, answered_in_time: 75, penalty: 0 }]
+}
+
+test "a day with no calls is kept, and only a daily queue that opens has a day" {
+  queues = [daily("Air", "nl", [0, 0]), daily("Bank", "nl", []), queue("Shop", "nl", 1)]
+  expect with_anouk(queues).daily_outlooks
+    == [DailyOutlook { status: :kept, answered_in_time: 100, penalty: 0 }, none, none]
+}
+
+test "a day's penalty that no amount can hold is refused" {
+  calls: erlang.Calls = 9_000_000_000_000_000
+  expect with_anouk([daily("Air", "nl", [calls, calls], penalty: 100)]) fails PenaltyTooLarge {}
+  expect with_anouk([daily("Air", "nl", [calls, calls], penalty: 0)]).penalty == 0
 }

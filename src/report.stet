@@ -132,7 +132,7 @@ fn missed_promises(hub: Hub, half_hour: HalfHourPlan) -> List<MissedPromise> {
   var missed = List<MissedPromise>()
   for index, if_open in half_hour.outlooks {
     expected = if_open else continue
-    if expected.status == :kept { continue }
+    if expected.status is :kept | :daily { continue }
     missed.push(MissedPromise {
       at: half_hour.at,
       queue: hub.queues[index].name,

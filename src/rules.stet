@@ -1,7 +1,7 @@
 // The rules that every plan is proved to keep. They're written from the hub's own fields, and call
 // none of the code that they judge, apart from `name_key`.
 import ./day { HalfHour }
-import ./hub { Agent, Forecast, Hub, Name, NameKind, Queue, name_key }
+import ./hub { Agent, Forecast, Hub, Name, NameKind, Percent, Queue, name_key }
 import ./matching { count_at }
 import ./outlook { Outlook }
 import ./planner { HalfHourPlan }
@@ -119,6 +119,10 @@ pub spec fn is_honest(outlook: Outlook, queue: Queue, forecast: Forecast, agents
     and (outlook.status == :kept)
       == (not is_overloaded and outlook.answered_in_time >= queue.promise.percent)
     and outlook.unfilled_minimum == max(minimum - agents, 0)
+}
+
+pub spec fn reaches(outlook: Outlook, percent: Percent) -> Bool {
+  outlook.status != :overloaded and outlook.answered_in_time >= percent
 }
 
 // Every open queue has an outlook, which goes by the agents who are really seated there.

@@ -25,6 +25,22 @@ pub fn queue(
   }
 }
 
+// The same queue, with these calls in the half hours from 09:00 on.
+pub fn half_hourly(client: Name, language: Name, calls: [Calls], penalty: Rate = 1) -> Queue {
+  var made = Queue { ..queue(client, language, 0, penalty), forecast: Map() }
+  for index, each in calls {
+    made.forecast[Time { half_hours: nine.half_hours + index }] = Forecast { calls: each }
+  }
+
+  made
+}
+
+pub fn daily(client: Name, language: Name, calls: [Calls], penalty: Rate = 1) -> Queue {
+  var made = half_hourly(client, language, calls, penalty)
+  made.promise.judged_by = :day
+  made
+}
+
 // The agent works all day.
 pub fn agent(name: Name, languages: List<Name>, dedicated_to: Name? = none) -> Agent {
   shift = Shift { from: Time { half_hours: 0 }, to: Time { half_hours: 48 } }
