@@ -46,6 +46,7 @@ pub type Report = reports.Report
 pub type Roster = reports.Roster
 pub type Staffing = reports.Staffing
 pub type MissedPromise = reports.MissedPromise
+pub type DailyPromise = reports.DailyPromise
 pub type UnfilledMinimum = reports.UnfilledMinimum
 
 // A language, course or client, and all who use it.

@@ -3,7 +3,7 @@ import json { Json }
 import unicode
 import ./day { HalfHour }
 import ./hub { Hub, Money, Percent }
-import ./outlook { Status }
+import ./outlook { DailyStatus, Status }
 import ./planner { HalfHourPlan, Plan }
 import ./report_rules
 import ./spelling { NameUse }
@@ -11,8 +11,9 @@ import ./spelling { NameUse }
 pub data Report {
   half_hours: List<Roster>,
   missed_promises: List<MissedPromise>,
+  daily_promises: List<DailyPromise> = [],  // Older reports don't have this, and still read back.
   unfilled_minimums: List<UnfilledMinimum>,
-  unmatched_names: List<NameUse> = [],  // Older reports don't have this, and still read back.
+  unmatched_names: List<NameUse> = [],  // Nor do they have this.
   penalty: Money,
   possible_saving: Money,
 }
@@ -35,6 +36,14 @@ pub data MissedPromise {
   answered_in_time: Percent,
   agents: Size,
   agents_needed: Size?,
+  penalty: Money,
+}
+
+pub data DailyPromise {
+  queue: Text,
+  status: DailyStatus,
+  promised: Percent,
+  answered_in_time: Percent,
   penalty: Money,
 }
 
@@ -87,6 +96,7 @@ pub fn Report.new(hub: Hub, plan: Plan) -> Report {
   Report {
     half_hours: plan.half_hours.map(half_hour => roster(hub, half_hour)),
     missed_promises: plan.half_hours.flat_map(half_hour => missed_promises(hub, half_hour)),
+    daily_promises: daily_promises(hub, plan),
     unfilled_minimums: plan.half_hours.flat_map(half_hour => unfilled_minimums(hub, half_hour)),
     unmatched_names: spelling.unmatched_names(hub),
     penalty: plan.penalty,
@@ -148,6 +158,22 @@ fn missed_promises(hub: Hub, half_hour: HalfHourPlan) -> List<MissedPromise> {
   missed
 }
 
+fn daily_promises(hub: Hub, plan: Plan) -> List<DailyPromise> {
+  var promises = List<DailyPromise>()
+  for index, if_daily in plan.daily_outlooks {
+    expected = if_daily else continue
+    promises.push(DailyPromise {
+      queue: hub.queues[index].name,
+      status: expected.status,
+      promised: hub.queues[index].promise.percent,
+      answered_in_time: expected.answered_in_time,
+      penalty: expected.penalty,
+    })
+  }
+
+  promises
+}
+
 fn unfilled_minimums(hub: Hub, half_hour: HalfHourPlan) -> List<UnfilledMinimum> {
   claim report_rules.has_every_shortfall(result, hub, half_hour)
   claim every row in result { report_rules.is_real_shortfall(row, hub, half_hour) }
@@ -181,7 +207,11 @@ pub fn Report.text(self) -> Text {
   claim @unmatched_names.is_empty() or result.contains(unmatched_text(@unmatched_names))
 
   var sections = @half_hours.map(half_hour => half_hour.text())
-  sections.push(missed_text(@missed_promises))
+  if not @missed_promises.is_empty() or @daily_promises.all(daily => daily.status == :kept) {
+    sections.push(missed_text(@missed_promises))
+  }
+
+  if not @daily_promises.is_empty() { sections.push(daily_text(@daily_promises)) }
   if not @unfilled_minimums.is_empty() { sections.push(unfilled_text(@unfilled_minimums)) }
   if not @unmatched_names.is_empty() { sections.push(unmatched_text(@unmatched_names)) }
   sections.push("Expected penalty: {@penalty}\n")
@@ -253,6 +283,21 @@ fn missed_text(promises: [MissedPromise]) -> Text {
 
   "Promises that are likely to be missed\n"
     + unicode.format_table(rows, [:left, :left, :left, :right, :right, :right, :right, :right])
+}
+
+fn daily_text(promises: [DailyPromise]) -> Text {
+  var rows: List<List<Text>> = [["queue", "status", "in time", "promised", "penalty"]]
+  for daily in promises {
+    rows.push([
+      daily.queue,
+      daily.status.name,
+      "{daily.answered_in_time}%",
+      "{daily.promised}%",
+      "{daily.penalty}",
+    ])
+  }
+
+  "Promises for the day\n" + unicode.format_table(rows, [:left, :left, :right, :right, :right])
 }
 
 fn unfilled_text(minimums: [UnfilledMinimum]) -> Text {

@@ -1,5 +1,5 @@
 import ./hub { Agent, Name, Queue }
-import ./samples { agent, queue }
+import ./samples { agent, daily, queue }
 
 fn short_of_dutch() -> Hub {
   off_today = Agent { ..agent("Bram", ["nl"]), shifts: [] }
@@ -47,6 +47,7 @@ test "the JSON has the same, with null for a need that's beyond the hub" {
     "agents":1,"agents_needed":2,"penalty":1.36},
     {"at":"09:00","queue":"Bank-nl","status":"overloaded","promised":80.00,"answered_in_time":0.00,
     "agents":0,"agents_needed":null,"penalty":72.00}],
+    "daily_promises":[],
     "unfilled_minimums":[{"at":"09:00","queue":"Air-nl","agents":1,"short_by":1}],
     "unmatched_names":[{"kind":"language","name":"pt","queues":[],"agents":["Rui"]}],
     "penalty":73.36,"possible_saving":0.00}
@@ -207,7 +208,7 @@ test "the JSON names every user of a name that matches nothing" {
   expected = `
     {"half_hours":[{"at":"09:00","queues":[{"queue":"Shop Dutch","agents":["Anouk"],
     "status":"kept","answered_in_time":90.95,"penalty":0.00}],"spare":["Bram"]}],
-    "missed_promises":[],"unfilled_minimums":[],"unmatched_names":[
+    "missed_promises":[],"daily_promises":[],"unfilled_minimums":[],"unmatched_names":[
     {"kind":"language","name":"sv","queues":["Shop Swedish"],"agents":[]},
     {"kind":"language","name":"pt","queues":[],"agents":["Anouk","Bram"]},
     {"kind":"client","name":"Shpo","queues":[],"agents":["Bram"]}],
@@ -224,4 +225,57 @@ test "a report that was written before names were listed still reads back" {
   older = `{"half_hours":[],"missed_promises":[],"unfilled_minimums":[],`
     + `"penalty":0.00,"possible_saving":0.00}`
   expect json.decode_strict<Report>(older) == for_hub(Hub { queues: [], agents: [] })
+}
+
+fn missing_its_day() -> Hub {
+  queues = [
+    Queue { ..daily("Air", "nl", [3, 1.5], penalty: 6), minimum_agents: 2 },
+    daily("Bank", "nl", []),
+    daily("Shop", "nl", [0]),
+  ]
+  Hub { queues, agents: [agent("Anouk", ["nl"])] }
+}
+
+test "the day's promises come before the minimums, and a missed one gets no reassurance" {
+  expect Report { ..for_hub(missing_its_day()), possible_saving: 0 }.text() == """
+    09:00    status  in time  agents
+    Air-nl   daily    72.24%  Anouk
+    Shop-nl  daily   100.00%  (nobody)
+
+    09:30   status  in time  agents
+    Air-nl  daily    86.35%  Anouk
+
+    Promises for the day
+    queue    status  in time  promised  penalty
+    Air-nl   missed   76.94%    80.00%     0.82
+    Shop-nl  kept    100.00%    80.00%     0.00
+
+    Minimums that can't be filled
+    at     queue   has  short by
+    09:00  Air-nl    1         1
+    09:30  Air-nl    1         1
+
+    Expected penalty: 0.82
+
+    """
+}
+
+test "in the JSON, the day's promises follow the missed ones" {
+  expected = `
+    "missed_promises":[],"daily_promises":[
+    {"queue":"Air-nl","status":"missed","promised":80.00,"answered_in_time":76.94,"penalty":0.82},
+    {"queue":"Shop-nl","status":"kept","promised":80.00,"answered_in_time":100.00,"penalty":0.00}],
+    "unfilled_minimums"
+    `
+
+  expect json.encode(for_hub(missing_its_day())).contains(expected.replace("\n", ""))
+}
+
+test "a daily queue's overloaded half hours are listed, and no others, though its day is kept" {
+  var air = daily("Air", "nl", [3, 1, 1, 1, 1])
+  air.forecast[day.Time { half_hours: 23 }] = hub.Forecast { calls: 0.1, handling_seconds: 18_000 }
+  report = for_hub(Hub { queues: [air], agents: [agent("Anouk", ["nl"])] })
+  expect report.daily_promises.map(promise => promise.status) == [:kept]
+  expect report.missed_promises.map(row => ("{row.at}", row.status, row.penalty))
+    == [("11:30", :overloaded, 0)]
 }
