@@ -22,6 +22,16 @@ pub data Demand {
   penalties: List<F64>,
 }
 
+// Returns a demand that saves as much by each agent up to this number, and nothing by any more. If
+// the numbers that all queues ask for can be seated and fill the minimums, it takes no search to
+// meet them.
+pub fn Demand.asking_for(self, agents: Size) -> Demand {
+  Demand {
+    ..self,
+    penalties: List.filled_by(@penalties.size, count => F64(max(agents - count, 0))),
+  }
+}
+
 fn Demand.most(self) -> Size { @penalties.size - 1 }
 
 // Returns the fewest agents who save anything, or one more than there are.

@@ -12,13 +12,18 @@ const courses: List<Name> = ["fares", "fraud"]
 const handling_times: List<HandlingSeconds> = [180, 180, 180, 45, 90, 300, 72.5]
 
 // What hubs of one kind are drawn from.
-data Shape { most_queues: Size, most_agents: Size, languages: List<Name>, fluency: F64 }
+pub data Shape { most_queues: Size, most_agents: Size, languages: List<Name>, fluency: F64 }
 
 // Most agents may serve most queues, so there are many ways to rescue an overloaded one.
-const close_knit = Shape { most_queues: 4, most_agents: 7, languages: ["nl", "en"], fluency: 0.8 }
+pub const close_knit = Shape {
+  most_queues: 4,
+  most_agents: 7,
+  languages: ["nl", "en"],
+  fluency: 0.8,
+}
 
 // Each agent may serve few queues, so chains of swaps are longer.
-const scattered = Shape {
+pub const scattered = Shape {
   most_queues: 8,
   most_agents: 11,
   languages: ["nl", "en", "pt", "de", "sv"],
@@ -87,7 +92,7 @@ fn shift(from: Int, to: Int) -> Shift {
   Shift { from: Time { half_hours: from }, to: Time { half_hours: to } }
 }
 
-fn random_hub(seed: u64, shape: Shape) -> Hub {
+pub fn random_hub(seed: u64, shape: Shape) -> Hub {
   var rng = random.new(seed), queues = List<Queue>(), agents = List<Agent>()
   opening = pick(edit rng, [0, 18, 48 - span])
   for index in 0..rng.between(2, shape.most_queues) {
@@ -128,14 +133,14 @@ fn possible_counts(hub: Hub, at: Time) -> Set<List<Int>> {
   possible
 }
 
-fn with_one_more(counts: [Int], queue: Int) -> List<Int> {
+pub fn with_one_more(counts: [Int], queue: Int) -> List<Int> {
   var more = copy counts
   more[queue] += 1
   more
 }
 
 // One queue in one half hour. A closed one has no calls and no minimum.
-data Terms { calls: F64, handling: F64, minimum: Int, promise: Promise }
+pub data Terms { calls: F64, handling: F64, minimum: Int, promise: Promise }
 
 fn terms_of(queue: Queue, at: Time) -> Terms {
   forecast = queue.forecast.get(at) else Forecast { calls: 0, minimum_agents: 0 }
@@ -149,9 +154,9 @@ fn terms_of(queue: Queue, at: Time) -> Terms {
 
 fn Terms.load(self) -> F64 { @calls * @handling / 1800.0 }
 
-fn Terms.is_overloaded(self, agents: Int) -> Bool { @calls > 0.0 and @load() >= F64(agents) }
+pub fn Terms.is_overloaded(self, agents: Int) -> Bool { @calls > 0.0 and @load() >= F64(agents) }
 
-fn Terms.level(self, agents: Int) -> F64 {
+pub fn Terms.level(self, agents: Int) -> F64 {
   if @calls == 0.0 { return 1.0 }
   if @is_overloaded(agents) { return 0.0 }
   var below = 0.0, term = 1.0
@@ -165,16 +170,16 @@ fn Terms.level(self, agents: Int) -> F64 {
   1.0 - top / (below + top) * (-headroom * F64(@promise.within_seconds) / @handling).exp()
 }
 
-fn Terms.is_kept(self, agents: Int) -> Bool { @level(agents) * 100.0 >= F64(@promise.percent) }
+pub fn Terms.is_kept(self, agents: Int) -> Bool { @level(agents) * 100.0 >= F64(@promise.percent) }
 
-fn Terms.penalty(self, agents: Int) -> F64 {
+pub fn Terms.penalty(self, agents: Int) -> F64 {
   late = @calls * (1.0 - @level(agents))
   allowed = @calls * (100.0 - F64(@promise.percent)) / 100.0
   max(late - allowed, 0.0) * F64(@promise.penalty_per_call)
 }
 
 // Returns the seats that the minimums lack, and the penalty.
-fn cost(terms: [Terms], counts: [Int]) -> (Int, F64) {
+pub fn cost(terms: [Terms], counts: [Int]) -> (Int, F64) {
   var lacking = 0, total = 0.0
   for index, each in terms {
     lacking += max(each.minimum - counts[index], 0)
@@ -185,9 +190,9 @@ fn cost(terms: [Terms], counts: [Int]) -> (Int, F64) {
 }
 
 // All that the model knows of one half hour.
-data Model { terms: List<Terms>, possible: Set<List<Int>>, lowest_cost: (Int, F64) }
+pub data Model { terms: List<Terms>, possible: Set<List<Int>>, lowest_cost: (Int, F64) }
 
-fn Model.new(hub: Hub, at: Time) -> Model {
+pub fn Model.new(hub: Hub, at: Time) -> Model {
   terms = hub.queues.map(queue => terms_of(queue, at))
   possible = possible_counts(hub, at)
   lowest_cost = possible.map(counts => cost(terms, counts)).min_by(each => each)
@@ -195,22 +200,25 @@ fn Model.new(hub: Hub, at: Time) -> Model {
   Model { terms, possible, lowest_cost }
 }
 
-fn check_outlook(given: Outlook, terms: Terms, agents: Int, hub_size: Int) {
+pub fn check_outlook(given: Outlook, terms: Terms, agents: Int, hub_size: Int) {
+  is_daily = terms.promise.judged_by == :day
+  penalty = if is_daily { 0.0 } else { terms.penalty(agents) }
   expect given.agents == agents
   expect given.agents_needed
     == List.filled_by(hub_size + 1, count => terms.is_kept(count)).find(true)
   expect given.unfilled_minimum == max(terms.minimum - agents, 0)
-  expect (F64(given.penalty) - terms.penalty(agents)).abs() <= 0.005 + 1e-9
+  expect (F64(given.penalty) - penalty).abs() <= 0.005 + 1e-9
   expect -1e-9 <= terms.level(agents) * 100.0 - F64(given.answered_in_time) < 0.01
   expect (given.status == :overloaded) == terms.is_overloaded(agents)
-  expect (given.status == :kept) == terms.is_kept(agents)
+  expect (given.status == :kept) == (not is_daily and terms.is_kept(agents))
+  expect (given.status == :daily) == (is_daily and not terms.is_overloaded(agents))
 }
 
-fn head_counts(hub: Hub, made: HalfHourPlan) -> List<Int> {
+pub fn head_counts(hub: Hub, made: HalfHourPlan) -> List<Int> {
   List.filled_by(hub.queues.size, queue => made.seats.count(seat => seat == queue))
 }
 
-fn has_allowed_seats(hub: Hub, at: Time, seats: [Size?]) -> Bool {
+pub fn has_allowed_seats(hub: Hub, at: Time, seats: [Size?]) -> Bool {
   for index, agent in hub.agents {
     if seats[index] is some(queue) and not is_allowed(agent, hub.queues[queue], at) { return false }
   }
@@ -265,7 +273,7 @@ fn check_half_hour(hub: Hub, model: Model, made: HalfHourPlan) {
 }
 
 // Whoever lost their queue could only have kept it at the cost of someone who did keep theirs.
-fn check_moves(hub: Hub, earlier: HalfHourPlan, later: HalfHourPlan) {
+pub fn check_moves(hub: Hub, earlier: HalfHourPlan, later: HalfHourPlan) {
   for moved, seat in earlier.seats {
     queue = seat else continue
     if later.seats[moved] == queue { continue }

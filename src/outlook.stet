@@ -18,6 +18,9 @@ pub data Outlook {
 
 pub data DailyOutlook { status: DailyStatus, answered_in_time: Percent, penalty: Money }
 
+// Beyond its minimum, a daily queue gets nobody more in a half hour that has reached this.
+pub const ceiling: Percent = 99.99
+
 // A level of exactly 60% may be worked out as 0.5999999999999999, and still keeps a promise of 60%.
 const rounding_error = 1e-12
 

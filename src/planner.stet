@@ -1,5 +1,6 @@
 // Turns a hub's day into a plan. Agents and queues are known by their positions in the hub's lists.
 import ./allocation { Demand }
+import ./contracts { Contracts, Counts, Service, Slot }
 import ./day { HalfHour }
 import ./hub { Hub, Money, NameKind, Queue }
 import ./matching { count_at }
@@ -78,6 +79,62 @@ pub fn plan(hub: Hub, effort: Size = default_effort) -> Plan {
 
   hub.check_names()
   spelling.refuse_second_spellings(hub)
+  if hub.queues.any(queue => queue.is_daily()) {
+    plan_whole_day(hub, effort)
+  } else {
+    plan_half_hours(hub, :search(effort))
+  }
+}
+
+// Where each half hour's numbers come from: a search of its own, or one across the day. A queue is
+// behind if it's taken to miss its day's promise.
+type Source = search(effort: Size) | proposal(counts: Counts, is_behind: List<Bool>)
+
+// The search across the day only proposes numbers, so the rules don't depend on it.
+fn plan_whole_day(hub: Hub, effort: Size) -> Plan {
+  terms = contracts_of(hub)
+  var counts = terms.judged_half_hourly(effort), is_behind = List.filled(hub.queues.size, false)
+
+  // Spare agents may give a queue a surplus, which frees others in turn. This ends, since a promise
+  // that's kept stays kept, and nobody is taken from a half hour that needs them for its percent.
+  loop {
+    made = plan_half_hours(hub, :proposal(counts, copy is_behind))
+    seated = made.half_hours.map(each => each.outlooks.map(open => open?.agents else 0))
+    is_missed = made.daily_outlooks.map(daily => daily?.status == :missed)
+    counts = terms.without_surplus(seated)
+    if counts == seated and is_missed == is_behind {
+      // Nothing searches across the day yet, so all of the penalty is in doubt.
+      return Plan { ..made, possible_saving: made.penalty }
+    }
+
+    is_behind = is_missed
+  }
+}
+
+fn contracts_of(hub: Hub) -> Contracts {
+  var slots = List<Slot>()
+  for at in day.half_hours() {
+    if not hub.queues.any(queue => queue.forecast.has(at)) { continue }
+    empty = Seating.new(hub.queues.map(queue => candidates(hub, queue, at)), hub.agents.size)
+    var demands = List<Demand>(), services = List<Service>()
+    for index, queue in hub.queues {
+      demands.push(demand(queue, at, empty.candidates[index].size, is_behind: false))
+      services.push(service(queue, at, empty.candidates[index].size))
+    }
+
+    slots.push(Slot.new(empty, demands, services))
+  }
+
+  Contracts { promises: hub.queues.map(queue => queue.promise), slots }
+}
+
+fn service(queue: Queue, at: HalfHour, candidate_count: Size) -> Service {
+  forecast = queue.forecast.get(at) else return Service { calls: 0, levels: [1.0] }
+  levels = queue.workload(forecast).service_levels(queue.promise.within_seconds, candidate_count)
+  Service { calls: forecast.calls, levels }
+}
+
+fn plan_half_hours(hub: Hub, source: Source) -> Plan {
   var half_hours = List<HalfHourPlan>()
   for index, at in day.half_hours() {
     invariant every earlier: HalfHour {
@@ -88,7 +145,7 @@ pub fn plan(hub: Hub, effort: Size = default_effort) -> Plan {
 
     if not hub.queues.any(queue => queue.forecast.has(at)) { continue }
     earlier_seats: List<Size?> = if half_hours.last() is some(last) { last.seats } else { [] }
-    half_hours.push(plan_half_hour(hub, at, earlier_seats, effort))
+    half_hours.push(plan_half_hour(hub, at, earlier_seats, source, half_hours.size))
   }
 
   proof penalties_add_up(half_hours)
@@ -98,14 +155,7 @@ pub fn plan(hub: Hub, effort: Size = default_effort) -> Plan {
       + daily_outlooks.filter_map(daily => daily?.penalty)
   )
 
-  // Nothing searches across the day yet, so with a daily promise all of the penalty is in doubt.
-  has_daily = hub.queues.any(queue => queue.is_daily())
-  possible_saving = if has_daily {
-    penalty
-  } else {
-    total(half_hours.map(each => each.possible_saving))
-  }
-
+  possible_saving = total(half_hours.map(each => each.possible_saving))
   Plan { half_hours, daily_outlooks, penalty, possible_saving }
 }
 
@@ -117,7 +167,14 @@ fn total(amounts: [Money]) -> Money {
   sum
 }
 
-fn plan_half_hour(hub: Hub, at: HalfHour, earlier_seats: [Size?], effort: Size) -> HalfHourPlan {
+// `position` is this half hour's place in the plan.
+fn plan_half_hour(
+  hub: Hub,
+  at: HalfHour,
+  earlier_seats: [Size?],
+  source: Source,
+  position: Size,
+) -> HalfHourPlan {
   claim if succeeds { result.at == at and rules.has_allowed_seats(hub, result) }
   claim if succeeds {
     rules.has_honest_outlooks(hub, at, result.seats, result.outlooks)
@@ -128,9 +185,19 @@ fn plan_half_hour(hub: Hub, at: HalfHour, earlier_seats: [Size?], effort: Size) 
 
   var seating = Seating.new(hub.queues.map(queue => candidates(hub, queue, at)), hub.agents.size)
   demands = List.filled_by(hub.queues.size, queue => {
-    demand(hub.queues[queue], at, seating.candidates[queue].size)
+    candidate_count = seating.candidates[queue].size
+    match source {
+      :search(_) => demand(hub.queues[queue], at, candidate_count, is_behind: false)
+      :proposal(counts, is_behind) => demand(
+        hub.queues[queue],
+        at,
+        candidate_count,
+        is_behind[queue],
+      ).asking_for(counts[position][queue])
+    }
   })
 
+  effort = if source is :search(limit) { limit } else { 0 }
   allocated = allocation.allocate(seating, demands, effort)
 
   // The first seating's swaps may move people needlessly. The seats that undo this are only a
@@ -213,7 +280,7 @@ fn candidates(hub: Hub, queue: Queue, at: HalfHour) -> List<Size> {
   agents
 }
 
-fn demand(queue: Queue, at: HalfHour, candidate_count: Size) -> Demand {
+fn demand(queue: Queue, at: HalfHour, candidate_count: Size, is_behind: Bool) -> Demand {
   claim result.minimum == rules.minimum_at(queue, at)
   claim result.penalties.size == if queue.forecast.has(at) { candidate_count + 1 } else { 1 }
   claim every agents in result.useful..=candidate_count { is_enough_if_open(queue, at, agents) }
@@ -222,9 +289,10 @@ fn demand(queue: Queue, at: HalfHour, candidate_count: Size) -> Demand {
   workload = queue.workload(forecast)
   calls = F64(forecast.calls)
   levels = workload.service_levels(queue.promise.within_seconds, candidate_count)
+  goal = if is_behind { outlook.ceiling } else { queue.promise.percent }
   Demand {
     minimum: queue.minimum(forecast),
-    useful: outlook.enough_agents(queue.promise.percent, workload, levels),
+    useful: outlook.enough_agents(goal, workload, levels),
     erlangs: workload.erlangs(),
     penalties: levels.map(level => outlook.expected_penalty(queue.promise, calls, level)),
   }

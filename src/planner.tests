@@ -1,6 +1,6 @@
 import ./erlang
 import ./hub { Agent }
-import ./samples { agent, daily, nine, queue }
+import ./samples { agent, daily, early_agent, nine, queue }
 
 fn dutch_speakers() -> List<Agent> {
   [agent("Anouk", ["nl"]), agent("Bram", ["nl"]), agent("Carla", ["nl"])]
@@ -222,4 +222,27 @@ test "a day's penalty that no amount can hold is refused" {
   calls: erlang.Calls = 9_000_000_000_000_000
   expect with_anouk([daily("Air", "nl", [calls, calls], penalty: 100)]) fails PenaltyTooLarge {}
   expect with_anouk([daily("Air", "nl", [calls, calls], penalty: 0)]).penalty == 0
+}
+
+// Returns the first queue's number of agents in each half hour. Only Anouk works after 09:30.
+fn with_early_help(take queues: List<Queue>) -> List<Int> {
+  var agents: List<Agent> = [agent("Anouk", ["nl"])]
+  for name in ["Bram", "Carla", "Daan", "Eva"] { agents.push(early_agent(name, ["nl"])) }
+  plan(Hub { queues, agents }).half_hours.map(each => each.seats.count(seat => seat == 0))
+}
+
+test "a daily queue goes above its percent, but only as far as its day needs" {
+  // Two agents reach 80% of six calls, but it takes a third to make up for 09:30.
+  expect with_early_help([daily("Air", "nl", [6, 4], penalty: each(0, 12))]) == [3, 1]
+}
+
+test "a queue that misses its day takes spare agents up to 99.99%, or up to its minimum" {
+  var air = daily("Air", "nl", [1, 30], penalty: each(0, 4))
+  air.promise.within_seconds = 300
+  expect with_early_help([air]) == [3, 1]
+  expect with_early_help([Queue { ..air, minimum_agents: 4 }]) == [4, 1]
+}
+
+test "a queue whose day is safe still gets spare agents while it's below its percent" {
+  expect with_early_help([daily("Air", "nl", [3, 1, 1, 1, 1])]) == [2, 1, 1, 1, 1]
 }

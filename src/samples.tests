@@ -41,6 +41,12 @@ pub fn daily(client: Name, language: Name, calls: [Calls], penalty: Rate = 1) ->
   made
 }
 
+// The agent works this many half hours from 09:00.
+pub fn early_agent(name: Name, languages: List<Name>, half_hours: Size = 1) -> Agent {
+  shift = Shift { from: nine, to: Time { half_hours: nine.half_hours + half_hours } }
+  Agent { name, languages, shifts: [shift] }
+}
+
 // The agent works all day.
 pub fn agent(name: Name, languages: List<Name>, dedicated_to: Name? = none) -> Agent {
   shift = Shift { from: Time { half_hours: 0 }, to: Time { half_hours: 48 } }
