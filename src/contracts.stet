@@ -1,7 +1,10 @@
 // What a day costs, given how many agents each queue has in each half hour.
-import ./allocation { Demand }
+//
+// Each half hour adds to a queue's balance, and the queue pays that if it ends the day above 0.
+import ./allocation { Allocation, Demand }
+import ./day { HalfHour }
 import ./erlang { Calls }
-import ./hub { Promise }
+import ./hub { Money, Promise, Queue }
 import ./outlook { Tally }
 import ./seating { Seating }
 
@@ -12,6 +15,23 @@ pub type Counts = List<List<Size>>
 pub data Service {
   calls: Calls,
   levels: List<F64>,  // with no agents, one agent and so on, up to all of the queue's candidates
+  // What it adds to the queue's balance, likewise, up to the most agents that the queue may have.
+  // It's only negative for a daily queue that's above its percent.
+  owed: List<F64>,
+}
+
+pub fn Service.new(queue: Queue, at: HalfHour, candidate_count: Size) -> Service {
+  forecast = queue.forecast.get(at) else return Service { calls: 0, levels: [1.0], owed: [0.0] }
+  (promise, workload, calls) = (queue.promise, queue.workload(forecast), F64(forecast.calls))
+  levels = workload.service_levels(promise.within_seconds, candidate_count)
+  goal = if queue.is_daily() { outlook.ceiling } else { promise.percent }
+  most = max(queue.minimum(forecast), outlook.enough_agents(goal, workload, levels))
+  owed = levels.first_items(min(most, candidate_count) + 1).map(level => match promise.judged_by {
+    :half_hour => outlook.expected_penalty(promise, calls, level)
+    :day => calls * (F64(promise.percent) / 100.0 - level) * F64(promise.penalty_per_call)
+  })
+
+  Service { calls: forecast.calls, levels, owed }
 }
 
 // One half hour, with the demands that its queues would make if all were judged half-hourly.
@@ -38,6 +58,62 @@ pub fn Contracts.judged_half_hourly(self, effort: Size) -> Counts {
   @slots.map(slot => allocation.allocate(slot.empty, slot.demands, effort).counts)
 }
 
+// Divides one half hour's agents, given what a daily queue is taken to pay for an amount that it
+// owes there. Those who would save nothing are left spare.
+pub fn Contracts.allocate(
+  self,
+  index: Size,
+  effort: Size,
+  cost: fn(Size, F64) -> F64,
+) -> Allocation {
+  slot = @slots[index]
+  var demands = List<Demand>()
+  for queue, demand in slot.demands {
+    var penalties =
+      slot.services[queue].owed.map(owed => if @is_daily(queue) { cost(queue, owed) } else { owed })
+    penalties.grow_to(demand.penalties.size, penalties[penalties.size - 1])
+    demands.push(Demand { minimum: demand.minimum, penalties })
+  }
+
+  allocation.allocate(slot.empty, demands, effort)
+}
+
+pub fn Contracts.is_daily(self, queue: Size) -> Bool { @promises[queue].judged_by == :day }
+
+fn Contracts.balance(self, counts: Counts, queue: Size) -> F64 {
+  var sum = 0.0
+  for index, slot in @slots { sum += slot.services[queue].owed[counts[index][queue]] }
+  sum
+}
+
+pub fn Contracts.balances(self, counts: Counts) -> List<F64> {
+  List.filled_by(@promises.size, queue => @balance(counts, queue))
+}
+
+pub fn Contracts.penalty(self, counts: Counts) -> F64 {
+  @balances(counts).sum(balance => max(balance, 0.0))
+}
+
+// Returns the penalty as a plan would round it, or none if it's too large for a plan.
+pub fn Contracts.charge(self, counts: Counts) -> Money? {
+  var amounts = List<F64>(), sum: Money = 0
+  for queue, promise in @promises {
+    if @is_daily(queue) {
+      amounts.push(@tally(counts, queue).penalty(promise))
+    } else {
+      for index, slot in @slots {
+        amounts.push(slot.services[queue].owed[counts[index][queue]])
+      }
+    }
+  }
+
+  for amount in amounts {
+    sum = try sum.checked_add(outlook.as_money(amount) catch _ { return none })
+  }
+
+  sum
+}
+
 fn Contracts.tally(self, counts: Counts, queue: Size) -> Tally {
   var sum = Tally.new()
   for index, slot in @slots {
@@ -52,18 +128,49 @@ fn Contracts.tally(self, counts: Counts, queue: Size) -> Tally {
 // percent in that half hour.
 pub fn Contracts.without_surplus(self, take counts: Counts) -> Counts {
   for queue, promise in @promises {
-    if promise.judged_by != :day { continue }
+    if not @is_daily(queue) { continue }
     for index, slot in reverse @slots {
-      demand = slot.demands[queue]
-      while counts[index][queue] > max(demand.minimum, demand.useful) {
-        counts[index][queue] -= 1
-        if not @tally(counts, queue).keeps(promise) {
-          counts[index][queue] += 1
-          break
-        }
-      }
+      fewest = max(slot.demands[queue].minimum, slot.demands[queue].useful)
+      release(edit counts, index, queue, fewest, fewer => @tally(fewer, queue).keeps(promise))
     }
   }
 
   counts
+}
+
+// Shares out the agents who neither fill a minimum nor save anything, as leftovers always are. Each
+// half hour is done before the next, so that a queue's credit isn't spent on freeing someone who
+// would come straight back.
+pub fn Contracts.with_leftovers_shared(self, take counts: Counts) -> Counts {
+  for index, slot in @slots {
+    for queue, demand in slot.demands {
+      due = max(@balance(counts, queue), 0.0)
+      release(edit counts, index, queue, demand.minimum, fewer => @balance(fewer, queue) <= due)
+    }
+
+    asked = List.filled_by(
+      slot.demands.size,
+      queue => slot.demands[queue].asking_for(counts[index][queue]),
+    )
+    counts[index] = allocation.allocate(slot.empty, asked, effort: 0).counts
+  }
+
+  counts
+}
+
+// Takes agents from one queue in one half hour, for as long as that's harmless.
+fn release(
+  edit counts: Counts,
+  index: Size,
+  queue: Size,
+  fewest: Size,
+  is_harmless: fn(Counts) -> Bool,
+) {
+  while counts[index][queue] > fewest {
+    counts[index][queue] -= 1
+    if not is_harmless(counts) {
+      counts[index][queue] += 1
+      return
+    }
+  }
 }

@@ -64,6 +64,12 @@ fn Day.charges(self, counts: Counts, queue: Int) -> List<F64> {
   [max(late - allowed, 0.0) * F64(promise.penalty_per_call)]
 }
 
+// An amount that's on the edge between two cents may be rounded either way, so this rounds it up.
+fn Day.cents(self, counts: Counts) -> F64 {
+  charges = List.filled_by(@hub.queues.size, queue => @charges(counts, queue))
+  charges.sum(amounts => amounts.sum(amount => (amount * 100.0 + 1e-7).round()))
+}
+
 fn Day.counts(self, made: Plan) -> Counts { made.half_hours.map(each => head_counts(@hub, each)) }
 
 fn Day.check_staffing(self, counts: Counts, index: Int, queue: Int) {
@@ -126,7 +132,13 @@ fn Day.check_rules(self, made: Plan) {
 
 fn check_hub(hub: Hub) {
   whole = Day.new(hub)
-  for effort in [0, 1, planner.default_effort] { whole.check_rules(planner.plan(hub, effort)) }
+  var half_hourly = copy hub
+  for edit queue in half_hourly.queues { queue.promise.judged_by = :half_hour }
+  for effort in [0, 1, planner.default_effort] {
+    made = planner.plan(hub, effort)
+    whole.check_rules(made)
+    expect F64(made.penalty.units) <= whole.cents(whole.counts(planner.plan(half_hourly, effort)))
+  }
 }
 
 test "a plan with daily promises keeps every rule" (seed: u64) {

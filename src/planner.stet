@@ -2,6 +2,7 @@
 import ./allocation { Demand }
 import ./contracts { Contracts, Counts, Service, Slot }
 import ./day { HalfHour }
+import ./day_search
 import ./hub { Hub, Money, NameKind, Queue }
 import ./matching { count_at }
 import ./outlook { DailyOutlook, Outlook, PenaltyTooLarge, Tally }
@@ -93,7 +94,7 @@ type Source = search(effort: Size) | proposal(counts: Counts, is_behind: List<Bo
 // The search across the day only proposes numbers, so the rules don't depend on it.
 fn plan_whole_day(hub: Hub, effort: Size) -> Plan {
   terms = contracts_of(hub)
-  var counts = terms.judged_half_hourly(effort), is_behind = List.filled(hub.queues.size, false)
+  var counts = day_search.search(terms, effort), is_behind = List.filled(hub.queues.size, false)
 
   // Spare agents may give a queue a surplus, which frees others in turn. This ends, since a promise
   // that's kept stays kept, and nobody is taken from a half hour that needs them for its percent.
@@ -103,7 +104,7 @@ fn plan_whole_day(hub: Hub, effort: Size) -> Plan {
     is_missed = made.daily_outlooks.map(daily => daily?.status == :missed)
     counts = terms.without_surplus(seated)
     if counts == seated and is_missed == is_behind {
-      // Nothing searches across the day yet, so all of the penalty is in doubt.
+      // The search has no lower bound yet, so all of the penalty is in doubt.
       return Plan { ..made, possible_saving: made.penalty }
     }
 
@@ -119,19 +120,13 @@ fn contracts_of(hub: Hub) -> Contracts {
     var demands = List<Demand>(), services = List<Service>()
     for index, queue in hub.queues {
       demands.push(demand(queue, at, empty.candidates[index].size, is_behind: false))
-      services.push(service(queue, at, empty.candidates[index].size))
+      services.push(Service.new(queue, at, empty.candidates[index].size))
     }
 
     slots.push(Slot.new(empty, demands, services))
   }
 
   Contracts { promises: hub.queues.map(queue => queue.promise), slots }
-}
-
-fn service(queue: Queue, at: HalfHour, candidate_count: Size) -> Service {
-  forecast = queue.forecast.get(at) else return Service { calls: 0, levels: [1.0] }
-  levels = queue.workload(forecast).service_levels(queue.promise.within_seconds, candidate_count)
-  Service { calls: forecast.calls, levels }
 }
 
 fn plan_half_hours(hub: Hub, source: Source) -> Plan {

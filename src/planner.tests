@@ -1,6 +1,6 @@
 import ./erlang
 import ./hub { Agent }
-import ./samples { agent, daily, early_agent, nine, queue }
+import ./samples { agent, daily, early_agent, half_hourly, nine, queue }
 
 fn dutch_speakers() -> List<Agent> {
   [agent("Anouk", ["nl"]), agent("Bram", ["nl"]), agent("Carla", ["nl"])]
@@ -245,4 +245,17 @@ test "a queue that misses its day takes spare agents up to 99.99%, or up to its 
 
 test "a queue whose day is safe still gets spare agents while it's below its percent" {
   expect with_early_help([daily("Air", "nl", [3, 1, 1, 1, 1])]) == [2, 1, 1, 1, 1]
+}
+
+test "a daily queue lends a speaker whom it can do without" {
+  bank = half_hourly("Bank", "nl", [0, 2], penalty: 5)
+  agents = dutch_speakers()[..2] + [early_agent("Carla", ["nl"])]
+  made = plan(Hub { queues: [daily("Air", "nl", [10, 4], penalty: 12), bank], agents })
+  expect made.half_hours[1].seats == [0, 1, none] and made.penalty == 0
+}
+
+test "someone whom a safe daily queue doesn't need is placed like any other leftover" {
+  // Air's day is kept with one agent at 09:00, though it takes two to reach 80% then.
+  queues = [daily("Air", "nl", [3, 1, 1, 1, 1]), queue("Bank", "nl", 90)]
+  expect staffing(queues, dutch_speakers()[..2]) == "1 daily, 1 overloaded"
 }
