@@ -335,7 +335,7 @@ pub data Allocation {
 }
 
 // A saving of less than half a cent isn't searched for.
-const negligible = 0.005
+pub const negligible = 0.005
 
 // Nobody is seated yet, and each queue has a penalty for every number of its candidates.
 pub spec fn describes(demands: [Demand], empty: Seating) -> Bool {

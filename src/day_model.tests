@@ -72,6 +72,41 @@ fn Day.cents(self, counts: Counts) -> F64 {
 
 fn Day.counts(self, made: Plan) -> Counts { made.half_hours.map(each => head_counts(@hub, each)) }
 
+fn Day.penalty(self, counts: Counts) -> F64 {
+  List.filled_by(@hub.queues.size, queue => @charges(counts, queue).sum()).sum()
+}
+
+fn is_within_limit(known: Model, counts: [Int]) -> Bool {
+  for queue, terms in known.terms {
+    if counts[queue] > terms.minimum and terms.level(counts[queue] - 1) >= 0.9999 { return false }
+  }
+
+  true
+}
+
+// Returns the head counts that fill the minimums and stay within the limit. Another agent never
+// costs anything, so those that have room for one are left out.
+fn choices(known: Model) -> List<List<Int>> {
+  allowed = known.possible.filter(counts => {
+    is_within_limit(known, counts) and model.cost(known.terms, counts).0 == known.lowest_cost.0
+  })
+
+  allowed.keys().filter(counts => {
+    not List.filled_by(counts.size, queue => allowed.has(with_one_more(counts, queue))).has(true)
+  })
+}
+
+// Tries every choice for each half hour with every choice for the others.
+fn Day.lowest_penalty(self) -> F64 {
+  var days: List<Counts> = [[]]
+  for known in @half_hours {
+    next = choices(known)
+    days = days.flat_map(earlier => next.map(counts => earlier + [counts]))
+  }
+
+  days.map(counts => @penalty(counts)).min() else panic("some seating fills the most")
+}
+
 fn Day.check_staffing(self, counts: Counts, index: Int, queue: Int) {
   (terms, agents) = (@half_hours[index].terms[queue], counts[index][queue])
   is_behind = @is_daily(queue) and not @is_kept(counts, queue)
@@ -149,4 +184,25 @@ test "the same holds for fixed hubs of each shape" {
   set_time_limit(120s)
   shape = each(close_knit, scattered)
   for seed in 0..200 { check_hub(random_hub(u64(seed), shape)) }
+}
+
+fn check_penalty(hub: Hub) {
+  whole = Day.new(hub)
+  lowest = whole.lowest_penalty()
+  for effort in [0, 1, planner.default_effort] {
+    made = planner.plan(hub, effort)
+
+    // Half a cent isn't searched for in a half hour or in the day, and the saving is rounded.
+    rounding = 0.005 * F64(made.half_hours.size + 1)
+    expect whole.penalty(whole.counts(made)) <= lowest + F64(made.possible_saving) + rounding
+  }
+}
+
+test "no other day's seating saves more than the plan says" (seed: u64) {
+  check_penalty(random_hub(seed, close_knit))
+}
+
+test "nor does one for fixed hubs" {
+  set_time_limit(120s)
+  for seed in 0..300 { check_penalty(random_hub(u64(seed), close_knit)) }
 }

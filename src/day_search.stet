@@ -2,12 +2,24 @@
 //
 // It starts from the numbers that judging every promise half-hourly would give, and divides each
 // half hour again in the light of what the others leave each queue owing.
+import ./allocation { negligible }
 import ./contracts { Contracts, Counts }
+import ./day_bound
 
-pub fn search(terms: Contracts, effort: Size) -> Counts {
+pub data Found {
+  counts: Counts,
+  possible_saving: F64,  // the most that any other numbers could save
+}
+
+pub fn search(terms: Contracts, effort: Size) -> Found {
   half_hourly = terms.judged_half_hourly(effort)
   best = polished(terms, half_hourly, effort)
-  no_dearer_than(half_hourly, terms.with_leftovers_shared(terms.without_surplus(best)), terms)
+  gap = terms.penalty(best) - day_bound.lower_bound(terms, effort).penalty
+  tidied = terms.with_leftovers_shared(terms.without_surplus(best))
+  Found {
+    counts: no_dearer_than(half_hourly, tidied, terms),
+    possible_saving: if gap > negligible { gap } else { 0.0 },
+  }
 }
 
 // A lower penalty can come to more once each amount has been rounded.

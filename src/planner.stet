@@ -24,7 +24,7 @@ pub data HalfHourPlan {
   at: HalfHour,
   seats: List<Size?>,        // each agent's queue, or none if they're spare or off shift
   outlooks: List<Outlook?>,  // each queue's outlook, or none if it's closed
-  possible_saving: Money,
+  possible_saving: Money,    // 0 if the hub has a daily queue, since only the day then has one
 }
 
 pub const default_effort = 200
@@ -94,7 +94,8 @@ type Source = search(effort: Size) | proposal(counts: Counts, is_behind: List<Bo
 // The search across the day only proposes numbers, so the rules don't depend on it.
 fn plan_whole_day(hub: Hub, effort: Size) -> Plan {
   terms = contracts_of(hub)
-  var counts = day_search.search(terms, effort), is_behind = List.filled(hub.queues.size, false)
+  found = day_search.search(terms, effort)
+  var counts = copy found.counts, is_behind = List.filled(hub.queues.size, false)
 
   // Spare agents may give a queue a surplus, which frees others in turn. This ends, since a promise
   // that's kept stays kept, and nobody is taken from a half hour that needs them for its percent.
@@ -104,8 +105,9 @@ fn plan_whole_day(hub: Hub, effort: Size) -> Plan {
     is_missed = made.daily_outlooks.map(daily => daily?.status == :missed)
     counts = terms.without_surplus(seated)
     if counts == seated and is_missed == is_behind {
-      // The search has no lower bound yet, so all of the penalty is in doubt.
-      return Plan { ..made, possible_saving: made.penalty }
+      // The penalty was rounded in parts, so it can be less than the saving, which wasn't.
+      possible_saving = min(outlook.as_money(found.possible_saving), made.penalty)
+      return Plan { ..made, possible_saving }
     }
 
     is_behind = is_missed

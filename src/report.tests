@@ -237,7 +237,7 @@ fn missing_its_day() -> Hub {
 }
 
 test "the day's promises come before the minimums, and a missed one gets no reassurance" {
-  expect Report { ..for_hub(missing_its_day()), possible_saving: 0 }.text() == """
+  expect for_hub(missing_its_day()).text() == """
     09:00    status  in time  agents
     Air-nl   daily    72.24%  Anouk
     Shop-nl  daily   100.00%  (nobody)
