@@ -94,6 +94,13 @@ pub fn Contracts.penalty(self, counts: Counts) -> F64 {
   @balances(counts).sum(balance => max(balance, 0.0))
 }
 
+// Returns what all of each queue's calls come to, at its penalty for each.
+pub fn Contracts.stakes(self) -> List<F64> {
+  List.filled_by(@promises.size, queue => {
+    @slots.sum(slot => F64(slot.services[queue].calls)) * F64(@promises[queue].penalty_per_call)
+  })
+}
+
 // Returns the penalty as a plan would round it, or none if it's too large for a plan.
 pub fn Contracts.charge(self, counts: Counts) -> Money? {
   var amounts = List<F64>(), sum: Money = 0

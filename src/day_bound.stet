@@ -7,17 +7,18 @@ import ./contracts { Contracts, Counts }
 
 pub data Bound { penalty: F64, weights: List<F64> }
 
-// `effort` limits how many sets of weights are tried.
+// `effort` limits how many sets of weights are tried, and each half hour's search under the best.
 pub fn lower_bound(terms: Contracts, effort: Size) -> Bound {
   var weights = List.filled(terms.promises.size, 1.0)
   var best = Bound { penalty: -F64.infinity(), weights }
   var swings = List.filled(weights.size, 0.0)  // how large each queue's balance has been lately
-  for round in 0..effort {
+  rounds = effort.ceil_div(2)
+  for round in 0..rounds {
     (penalty, balances) = relax(terms, weights, effort: 0)
     if penalty > best.penalty { best = Bound { penalty, weights: copy weights } }
 
     // A queue that's left owing gets more weight, and one in credit less, by ever smaller steps.
-    step = first_step * (last_step / first_step).pow(F64(round) / F64(effort))
+    step = first_step * (last_step / first_step).pow(F64(round) / F64(rounds))
     for queue, balance in balances {
       swings[queue] = max(0.8 * swings[queue], balance.abs())
       if balance == 0.0 { continue }

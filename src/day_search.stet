@@ -1,7 +1,8 @@
 // Seeks the lowest penalty for a day in which some promises span several half hours.
 //
 // It starts from the numbers that judging every promise half-hourly would give, and divides each
-// half hour again in the light of what the others leave each queue owing.
+// half hour again in the light of what the others leave each queue owing. If that's above the lower
+// bound, queues then trade agents across half hours.
 import ./allocation { negligible }
 import ./contracts { Contracts, Counts }
 import ./day_bound
@@ -13,8 +14,14 @@ pub data Found {
 
 pub fn search(terms: Contracts, effort: Size) -> Found {
   half_hourly = terms.judged_half_hourly(effort)
-  best = polished(terms, half_hourly, effort)
-  gap = terms.penalty(best) - day_bound.lower_bound(terms, effort).penalty
+  var best = polished(terms, half_hourly, effort)
+  bound = day_bound.lower_bound(terms, effort)
+  if terms.penalty(best) - bound.penalty > negligible {
+    rival = polished(terms, traded(terms, best, bound.weights, effort), effort)
+    if terms.penalty(rival) < terms.penalty(best) { best = rival }
+  }
+
+  gap = terms.penalty(best) - bound.penalty
   tidied = terms.with_leftovers_shared(terms.without_surplus(best))
   Found {
     counts: no_dearer_than(half_hourly, tidied, terms),
@@ -37,11 +44,12 @@ fn strain(balance: F64) -> F64 { max(balance, 0.0) + credit_weight * balance }
 // Changes one half hour at a time, for as long as that helps.
 fn polished(terms: Contracts, start: Counts, effort: Size) -> Counts {
   var counts = copy start
-  for _ in 0..=effort {
+  limit = effort.ceil_div(20)  // for the rounds, and for each half hour's search
+  for _ in 0..=limit {
     var is_settled = true
     for index in 0..counts.size {
       before = terms.balances(counts).sum(strain)
-      tried = redivided(terms, counts, index, effort, (_, balance) => strain(balance))
+      tried = redivided(terms, counts, index, limit, (_, balance) => strain(balance))
       earlier = replace(edit counts[index], tried)
       if terms.balances(counts).sum(strain) < before {
         is_settled = false
@@ -54,6 +62,49 @@ fn polished(terms: Contracts, start: Counts, effort: Size) -> Counts {
   }
 
   if terms.penalty(counts) < terms.penalty(start) { counts } else { start }
+}
+
+// Polishing stops where a queue would have to lose an agent in one half hour and gain one in
+// another, since its penalty has a sharp corner at a balance of 0. So this rounds that corner off,
+// and sharpens it again a little in each round.
+fn traded(terms: Contracts, take counts: Counts, take weights: List<F64>, effort: Size) -> Counts {
+  stakes = terms.stakes()
+  var best = copy counts
+  rounds = effort.ceil_div(3)
+  for round in 0..rounds {
+    softness = softest * (sharpest / softest).pow(F64(round) / F64(rounds))
+    for index in 0..counts.size {
+      counts[index] = redivided(terms, counts, index, trading_effort, (queue, balance) => {
+        softened(balance, weights[queue], softness * stakes[queue])
+      })
+
+      if terms.penalty(counts) < terms.penalty(best) { best = copy counts }
+    }
+
+    for queue, balance in terms.balances(counts) {
+      if balance == 0.0 { continue }
+      weights[queue] += learning_rate
+        * (slope(balance, weights[queue], softness * stakes[queue]) - weights[queue])
+    }
+  }
+
+  best
+}
+
+// These were chosen by trial on hubs of 300 agents, where a factor of two makes little difference.
+const softest = 0.5        // the corner's first width, as a share of the queue's stake
+const sharpest = 0.01      // its last
+const trading_effort = 2   // for each half hour, in each round
+const learning_rate = 0.2  // how far a weight moves towards the slope at the queue's balance
+
+// A penalty whose slope is `weight` at a balance of 0, and grows smoothly with the balance up to 1.
+fn softened(balance: F64, weight: F64, width: F64) -> F64 {
+  if width == 0.0 { return 0.0 }
+  width * slope(balance, weight, width) + max(balance + width * weight.ln(), 0.0)
+}
+
+fn slope(balance: F64, weight: F64, width: F64) -> F64 {
+  min(balance / width + weight.ln(), 0.0).exp()
 }
 
 // Returns new numbers for one half hour, given what a daily queue is taken to pay for its balance.
