@@ -11,7 +11,7 @@ import ./day
 type Counts = List<List<Int>>
 
 // Most promises are daily. Some queues are made quiet, so that their days can be kept.
-fn random_hub(seed: u64, shape: Shape) -> Hub {
+pub fn random_hub(seed: u64, shape: Shape) -> Hub {
   var made = model.random_hub(seed, shape), rng = random.new(~seed)
   for edit queue in made.queues {
     if rng.chance(0.7) { queue.promise.judged_by = :day }
@@ -24,9 +24,9 @@ fn random_hub(seed: u64, shape: Shape) -> Hub {
   made
 }
 
-data Day { hub: Hub, half_hours: List<Model> }
+pub data Day { hub: Hub, half_hours: List<Model> }
 
-fn Day.new(hub: Hub) -> Day {
+pub fn Day.new(hub: Hub) -> Day {
   times = day.half_hours().filter(at => hub.queues.any(queue => queue.forecast.has(at)))
   Day { hub, half_hours: times.map(at => Model.new(hub, at)) }
 }
@@ -97,7 +97,7 @@ fn choices(known: Model) -> List<List<Int>> {
 }
 
 // Tries every choice for each half hour with every choice for the others.
-fn Day.lowest_penalty(self) -> F64 {
+pub fn Day.lowest_penalty(self) -> F64 {
   var days: List<Counts> = [[]]
   for known in @half_hours {
     next = choices(known)
@@ -196,13 +196,19 @@ fn check_penalty(hub: Hub) {
     rounding = 0.005 * F64(made.half_hours.size + 1)
     expect whole.penalty(whole.counts(made)) <= lowest + F64(made.possible_saving) + rounding
   }
+
+  searched = planner.plan(hub)
+  expect searched.possible_saving == 0
+  expect (whole.penalty(whole.counts(searched)) - lowest).abs() <= 0.005
 }
 
-test "no other day's seating saves more than the plan says" (seed: u64) {
+test "a small hub gets the lowest penalty, or with less effort is within the stated saving" (
+  seed: u64,
+) {
   check_penalty(random_hub(seed, close_knit))
 }
 
-test "nor does one for fixed hubs" {
+test "so do a thousand fixed hubs" {
   set_time_limit(120s)
-  for seed in 0..300 { check_penalty(random_hub(u64(seed), close_knit)) }
+  for seed in 0..1_000 { check_penalty(random_hub(u64(seed), close_knit)) }
 }

@@ -2,10 +2,11 @@
 //
 // It starts from the numbers that judging every promise half-hourly would give, and divides each
 // half hour again in the light of what the others leave each queue owing. If that's above the lower
-// bound, queues then trade agents across half hours.
+// bound, queues then trade agents across half hours. Last, a small hub has all its choices tried.
 import ./allocation { negligible }
 import ./contracts { Contracts, Counts }
 import ./day_bound
+import ./day_choices { tolerance }
 
 pub data Found {
   counts: Counts,
@@ -16,12 +17,18 @@ pub fn search(terms: Contracts, effort: Size) -> Found {
   half_hourly = terms.judged_half_hourly(effort)
   var best = polished(terms, half_hourly, effort)
   bound = day_bound.lower_bound(terms, effort)
-  if terms.penalty(best) - bound.penalty > negligible {
+  if terms.penalty(best) - bound.penalty > tolerance {
     rival = polished(terms, traded(terms, best, bound.weights, effort), effort)
     if terms.penalty(rival) < terms.penalty(best) { best = rival }
   }
 
-  gap = terms.penalty(best) - bound.penalty
+  var gap = terms.penalty(best) - bound.penalty
+  if gap > tolerance {
+    outcome = day_choices.try_all(terms, bound.weights, best, effort)
+    best = outcome.counts
+    gap = if outcome.is_lowest { 0.0 } else { terms.penalty(best) - bound.penalty }
+  }
+
   tidied = terms.with_leftovers_shared(terms.without_surplus(best))
   Found {
     counts: no_dearer_than(half_hourly, tidied, terms),

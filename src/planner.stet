@@ -114,7 +114,7 @@ fn plan_whole_day(hub: Hub, effort: Size) -> Plan {
   }
 }
 
-fn contracts_of(hub: Hub) -> Contracts {
+internal fn contracts_of(hub: Hub) -> Contracts {
   var slots = List<Slot>()
   for at in day.half_hours() {
     if not hub.queues.any(queue => queue.forecast.has(at)) { continue }
