@@ -62,7 +62,8 @@ pub const default_effort = planner.default_effort
 // Reads a hub, and refuses any field that's unknown or repeated.
 pub fn read_json(source: [u8]) -> Hub fails json.Error { hubs.read_json(source) }
 
-// `effort` limits each half hour's search. It only affects the penalty.
+// `effort` limits the search in each half hour, and the one across the day. It only affects the
+// penalty.
 pub fn plan(hub: Hub, effort: Size = default_effort) -> Plan fails Duplicate | PenaltyTooLarge {
   // So all that's proved of the planner's plans holds for a caller's.
   claim if succeeds { result == planner.plan(hub, effort) }

@@ -39,14 +39,19 @@ pub fn try_all(terms: Contracts, weights: [F64], take best: Counts, effort: Size
 // enough to try, since another agent never costs anything. Returns none if there are too many.
 fn fullest_ways(slot: Slot, effort: Size) -> List<List<Size>>? {
   var ways = List<List<Size>>(), counts = List<Size>.filled(slot.demands.size, 0)
-  loop {
-    if ways.size >= effort * ways_per_effort { return none }
-    ways.push(copy counts)
-    if not advance(slot, edit counts) { break }
+  var fullest = (0, 0)
+  for _ in 0..effort * ways_per_effort {
+    reached = fullness(slot, counts)
+    if reached > fullest {
+      fullest = reached
+      ways.clear()
+    }
+
+    if reached == fullest { ways.push(copy counts) }
+    if not advance(slot, edit counts) { return ways }
   }
 
-  most = ways.map(way => fullness(slot, way)).max_by(each => each)
-  ways.filter(way => fullness(slot, way) == most)
+  none
 }
 
 fn fullness(slot: Slot, counts: [Size]) -> (Int, Int) {

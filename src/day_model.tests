@@ -200,6 +200,9 @@ fn check_penalty(hub: Hub) {
   searched = planner.plan(hub)
   expect searched.possible_saving == 0
   expect (whole.penalty(whole.counts(searched)) - lowest).abs() <= 0.005
+
+  // A search that's finished doesn't go on to use up its effort.
+  expect planner.plan(hub, effort: 1 << 56) == searched
 }
 
 test "a small hub gets the lowest penalty, or with less effort is within the stated saving" (

@@ -13,27 +13,40 @@ pub data Found {
   possible_saving: F64,  // the most that any other numbers could save
 }
 
+// Trading and the lower bound use all the effort that they're given. So a large effort is reached
+// in tenfold steps from this one, and only while something may still be saved.
+const first_effort = 200
+
 pub fn search(terms: Contracts, effort: Size) -> Found {
   half_hourly = terms.judged_half_hourly(effort)
-  var best = polished(terms, half_hourly, effort)
-  bound = day_bound.lower_bound(terms, effort)
-  if terms.penalty(best) - bound.penalty > tolerance {
-    rival = polished(terms, traded(terms, best, bound.weights, effort), effort)
-    if terms.penalty(rival) < terms.penalty(best) { best = rival }
+  var best = copy half_hourly, bound = 0.0, allowed = min(first_effort, effort)
+  loop {
+    bound = max(bound, improve(terms, edit best, allowed))
+    if allowed == effort or terms.penalty(best) - bound <= negligible { break }
+    allowed = min(allowed * 10, effort)
   }
 
-  var gap = terms.penalty(best) - bound.penalty
-  if gap > tolerance {
-    outcome = day_choices.try_all(terms, bound.weights, best, effort)
-    best = outcome.counts
-    gap = if outcome.is_lowest { 0.0 } else { terms.penalty(best) - bound.penalty }
-  }
-
+  gap = terms.penalty(best) - bound
   tidied = terms.with_leftovers_shared(terms.without_surplus(best))
   Found {
     counts: no_dearer_than(half_hourly, tidied, terms),
     possible_saving: if gap > negligible { gap } else { 0.0 },
   }
+}
+
+// Returns a penalty that no numbers can get below.
+fn improve(terms: Contracts, edit best: Counts, effort: Size) -> F64 {
+  best = polished(terms, best, effort)
+  if terms.penalty(best) <= tolerance { return 0.0 }
+  bound = day_bound.lower_bound(terms, effort)
+  if terms.penalty(best) - bound.penalty <= tolerance { return bound.penalty }
+
+  rival = polished(terms, traded(terms, best, bound.weights, effort), effort)
+  if terms.penalty(rival) < terms.penalty(best) { best = rival }
+
+  outcome = day_choices.try_all(terms, bound.weights, best, effort)
+  best = outcome.counts
+  if outcome.is_lowest { terms.penalty(best) } else { bound.penalty }
 }
 
 // A lower penalty can come to more once each amount has been rounded.

@@ -12,7 +12,7 @@ import ./report { Report }
 data Options {
   file: cli.File?,                        // the hub's queues and agents (default: standard input)
   json: Bool,                             // print the plan as JSON
-  effort: Size = planner.default_effort,  // how long to search in each half hour
+  effort: Size = planner.default_effort,  // how long to search for the lowest penalty
 }
 
 Options is cli.Cli { file as "FILE" }

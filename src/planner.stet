@@ -29,8 +29,8 @@ pub data HalfHourPlan {
 
 pub const default_effort = 200
 
-// `effort` limits each half hour's search for the overloaded queues that are best to rescue. It
-// only affects the penalty, and every rule holds even with 0.
+// `effort` limits each half hour's search for the overloaded queues that are best to rescue, and
+// the search across the day. It only affects the penalty, and every rule holds even with 0.
 pub fn plan(hub: Hub, effort: Size = default_effort) -> Plan {
   claim if succeeds { rules.has_distinct_names(hub) }
   claim if succeeds {
