@@ -160,3 +160,347 @@ test "damaged input is planned or refused, and never causes a panic" (position: 
   made = planner.plan(supplied) catch _ { return }
   expect Report.new(supplied, made).text().contains("Expected penalty")
 }
+
+// The rest are about promises that are judged by the day.
+
+fn check_output(options: Str, input: Str, stdout: Str) {
+  with_tool(() => {
+    expect run_command(options, input: input) == CommandResult { stdout }
+  })
+}
+
+test "a daily queue lends a speaker whom it can do without" with scenarios {
+  input = `
+    {"queues": [
+      {"name": "Air Dutch", "client": "Air", "language": "nl", "training": ["fares"],
+        "promise": {"percent": 80, "within_seconds": 20, "penalty_per_call": 12,
+          "judged_by": "day"},
+        "handling_seconds": 180,
+        "forecast": {"09:00": {"calls": 10}, "09:30": {"calls": 4}}},
+      {"name": "Bank Dutch", "client": "Bank", "language": "nl", "training": ["banking"],
+        "promise": {"percent": 80, "within_seconds": 20, "penalty_per_call": 5},
+        "handling_seconds": 180,
+        "forecast": {"09:30": {"calls": 2}}}],
+    "agents": [
+      {"name": "Anouk", "languages": ["nl"], "training": ["fares", "banking"],
+        "shifts": [{"from": "09:00", "to": "17:00"}]},
+      {"name": "Bram", "languages": ["nl"], "training": ["fares"],
+        "shifts": [{"from": "09:00", "to": "17:00"}]},
+      {"name": "Carla", "languages": ["nl"], "training": ["fares"],
+        "shifts": [{"from": "09:00", "to": "09:30"}]}]}
+    `
+
+  stdout = """
+    09:00      status  in time  agents
+    Air Dutch  daily    92.72%  Anouk, Bram, Carla
+
+    09:30       status  in time  agents
+    Air Dutch   daily    62.57%  Bram
+    Bank Dutch  kept     81.70%  Anouk
+
+    Every promise is likely to be kept.
+
+    Promises for the day
+    queue      status  in time  promised  penalty
+    Air Dutch  kept     84.10%    80.00%     0.00
+
+    Expected penalty: 0.00
+
+    """
+
+  check_output("", input, stdout)
+}
+
+test "a daily queue goes above its percent to make up for a later half hour" with scenarios {
+  input = `
+    {"queues": [
+      {"name": "Air Dutch", "client": "Air", "language": "nl", "training": [],
+        "promise": {"percent": 80, "within_seconds": 20, "penalty_per_call": 12,
+          "judged_by": "day"},
+        "handling_seconds": 180,
+        "forecast": {"09:00": {"calls": 6}, "09:30": {"calls": 4}}},
+      {"name": "Air German", "client": "Air", "language": "de", "training": [],
+        "promise": {"percent": 80, "within_seconds": 20, "penalty_per_call": 4},
+        "handling_seconds": 180,
+        "forecast": {"09:00": {"calls": 0}, "09:30": {"calls": 0}}}],
+    "agents": [
+      {"name": "Anouk", "languages": ["nl"], "shifts": [{"from": "09:00", "to": "17:00"}]},
+      {"name": "Bram", "languages": ["nl"], "shifts": [{"from": "09:00", "to": "09:30"}]},
+      {"name": "Carla", "languages": ["nl"], "shifts": [{"from": "09:00", "to": "09:30"}]},
+      {"name": "Jonas", "languages": ["de", "nl"], "shifts": [{"from": "09:00", "to": "09:30"}]}]}
+    `
+
+  stdout = """
+    09:00       status  in time  agents
+    Air Dutch   daily    98.11%  Anouk, Bram, Carla
+    Air German  kept    100.00%  (nobody)
+    (spare)                      Jonas
+
+    09:30       status  in time  agents
+    Air Dutch   daily    62.57%  Anouk
+    Air German  kept    100.00%  (nobody)
+
+    Every promise is likely to be kept.
+
+    Promises for the day
+    queue      status  in time  promised  penalty
+    Air Dutch  kept     83.89%    80.00%     0.00
+
+    Expected penalty: 0.00
+
+    """
+
+  check_output("", input, stdout)
+}
+
+test "a missed day is charged once, beside a half-hourly promise" with scenarios {
+  input = `
+    {"queues": [
+      {"name": "Air Dutch", "client": "Air", "language": "nl", "training": [],
+        "promise": {"percent": 80, "within_seconds": 20, "penalty_per_call": 10,
+          "judged_by": "day"},
+        "handling_seconds": 180,
+        "forecast": {"09:00": {"calls": 2}, "09:30": {"calls": 2}, "10:00": {"calls": 18}}},
+      {"name": "Shop English", "client": "Shop", "language": "en", "training": [],
+        "promise": {"percent": 80, "within_seconds": 20, "penalty_per_call": 3},
+        "handling_seconds": 180,
+        "forecast": {"09:00": {"calls": 1}, "09:30": {"calls": 1}, "10:00": {"calls": 1}}}],
+    "agents": [
+      {"name": "Anouk", "languages": ["nl", "en"], "shifts": [{"from": "09:00", "to": "17:00"}]},
+      {"name": "Bram", "languages": ["nl"], "shifts": [{"from": "09:00", "to": "17:00"}]},
+      {"name": "Duarte", "languages": ["en"], "shifts": [{"from": "09:00", "to": "10:00"}]},
+      {"name": "Carla", "languages": ["nl"], "dedicated_to": "Shop",
+        "shifts": [{"from": "09:00", "to": "10:00"}]}]}
+    `
+
+  stdout = """
+    09:00         status  in time  agents
+    Air Dutch     daily    98.51%  Anouk, Bram
+    Shop English  kept     90.95%  Duarte
+    (spare)                        Carla
+
+    09:30         status  in time  agents
+    Air Dutch     daily    98.51%  Anouk, Bram
+    Shop English  kept     90.95%  Duarte
+    (spare)                        Carla
+
+    10:00         status      in time  agents
+    Air Dutch     daily        16.61%  Anouk, Bram
+    Shop English  overloaded    0.00%  (nobody)
+
+    Promises that are likely to be missed
+    at     queue         status      in time  promised  has  needs  penalty
+    10:00  Shop English  overloaded    0.00%    80.00%    0      1     2.40
+
+    Promises for the day
+    queue      status  in time  promised  penalty
+    Air Dutch  missed   31.50%    80.00%   106.70
+
+    Expected penalty: 109.10
+
+    """
+
+  check_output("", input, stdout)
+}
+
+test "an overloaded half hour is listed though its day is kept" with scenarios {
+  input = `
+    {"queues": [
+      {"name": "Shop Dutch", "client": "Shop", "language": "nl", "training": [],
+        "promise": {"percent": 75, "within_seconds": 20, "penalty_per_call": 20,
+          "judged_by": "day"},
+        "handling_seconds": 180,
+        "forecast": {"09:00": {"calls": 2}, "09:30": {"calls": 0.2}, "10:00": {"calls": 2}}},
+      {"name": "Bank Dutch", "client": "Bank", "language": "nl", "training": [],
+        "promise": {"percent": 80, "within_seconds": 20, "penalty_per_call": 2},
+        "handling_seconds": 180,
+        "forecast": {"09:30": {"calls": 1}}}],
+    "agents": [
+      {"name": "Anouk", "languages": ["nl"], "shifts": [{"from": "09:00", "to": "17:00"}]}]}
+    `
+
+  stdout = """
+    09:00       status  in time  agents
+    Shop Dutch  daily    81.70%  Anouk
+
+    09:30       status      in time  agents
+    Shop Dutch  overloaded    0.00%  (nobody)
+    Bank Dutch  kept         90.95%  Anouk
+
+    10:00       status  in time  agents
+    Shop Dutch  daily    81.70%  Anouk
+
+    Promises that are likely to be missed
+    at     queue       status      in time  promised  has  needs  penalty
+    09:30  Shop Dutch  overloaded    0.00%    75.00%    0      1     0.00
+
+    Promises for the day
+    queue       status  in time  promised  penalty
+    Shop Dutch  kept     77.81%    75.00%     0.00
+
+    Expected penalty: 0.00
+
+    """
+
+  check_output("", input, stdout)
+}
+
+test "minimums come before a day's promise" with scenarios {
+  input = `
+    {"queues": [
+      {"name": "Air Dutch", "client": "Air", "language": "nl", "training": [],
+        "promise": {"percent": 80, "within_seconds": 20, "penalty_per_call": 30,
+          "judged_by": "day"},
+        "handling_seconds": 180,
+        "forecast": {"09:00": {"calls": 7}, "09:30": {"calls": 8}}},
+      {"name": "Bank Dutch", "client": "Bank", "language": "nl", "training": ["banking"],
+        "promise": {"percent": 80, "within_seconds": 20, "penalty_per_call": 1,
+          "judged_by": "day"},
+        "handling_seconds": 180, "minimum_agents": 1,
+        "forecast": {"09:00": {"calls": 0}, "09:30": {"calls": 1}}},
+      {"name": "Shop Dutch", "client": "Shop", "language": "nl", "training": ["returns"],
+        "promise": {"percent": 80, "within_seconds": 20, "penalty_per_call": 1},
+        "handling_seconds": 180, "minimum_agents": 2,
+        "forecast": {"09:30": {"calls": 1}}}],
+    "agents": [
+      {"name": "Anouk", "languages": ["nl"], "training": ["banking"],
+        "shifts": [{"from": "09:00", "to": "17:00"}]},
+      {"name": "Bram", "languages": ["nl"], "shifts": [{"from": "09:00", "to": "17:00"}]},
+      {"name": "Carla", "languages": ["nl"], "training": ["returns"],
+        "shifts": [{"from": "09:00", "to": "17:00"}]}]}
+    `
+
+  stdout = """
+    09:00       status  in time  agents
+    Air Dutch   daily    84.29%  Bram, Carla
+    Bank Dutch  daily   100.00%  Anouk
+
+    09:30       status  in time  agents
+    Air Dutch   daily    21.75%  Bram
+    Bank Dutch  daily    90.95%  Anouk
+    Shop Dutch  kept     90.95%  Carla
+
+    Promises for the day
+    queue       status  in time  promised  penalty
+    Air Dutch   missed   50.94%    80.00%   130.77
+    Bank Dutch  kept     90.95%    80.00%     0.00
+
+    Minimums that can't be filled
+    at     queue       has  short by
+    09:30  Shop Dutch    1         1
+
+    Expected penalty: 130.77
+
+    """
+
+  check_output("", input, stdout)
+}
+
+test "a half hour that has reached 99.99% gets nobody more" with scenarios {
+  input = `
+    {"queues": [
+      {"name": "Air Dutch", "client": "Air", "language": "nl", "training": [],
+        "promise": {"percent": 80, "within_seconds": 300, "penalty_per_call": 4,
+          "judged_by": "day"},
+        "handling_seconds": 180,
+        "forecast": {"09:00": {"calls": 1}, "09:30": {"calls": 30}}},
+      {"name": "Air German", "client": "Air", "language": "de", "training": [],
+        "promise": {"percent": 80, "within_seconds": 20, "penalty_per_call": 4,
+          "judged_by": "day"},
+        "handling_seconds": 180,
+        "forecast": {"09:00": {"calls": 0}, "09:30": {"calls": 0}}}],
+    "agents": [
+      {"name": "Anouk", "languages": ["nl"], "shifts": [{"from": "09:00", "to": "17:00"}]},
+      {"name": "Bram", "languages": ["nl"], "shifts": [{"from": "09:00", "to": "09:30"}]},
+      {"name": "Carla", "languages": ["nl"], "shifts": [{"from": "09:00", "to": "09:30"}]},
+      {"name": "Jonas", "languages": ["de", "nl"], "shifts": [{"from": "09:00", "to": "09:30"}]}]}
+    `
+
+  stdout = """
+    09:00       status  in time  agents
+    Air Dutch   daily    99.99%  Anouk, Bram, Carla
+    Air German  daily   100.00%  (nobody)
+    (spare)                      Jonas
+
+    09:30       status      in time  agents
+    Air Dutch   overloaded    0.00%  Anouk
+    Air German  daily       100.00%  (nobody)
+
+    Promises that are likely to be missed
+    at     queue      status      in time  promised  has  needs  penalty
+    09:30  Air Dutch  overloaded    0.00%    80.00%    1      4     0.00
+
+    Promises for the day
+    queue       status  in time  promised  penalty
+    Air Dutch   missed    3.22%    80.00%    95.20
+    Air German  kept    100.00%    80.00%     0.00
+
+    Expected penalty: 95.20
+
+    """
+
+  check_output("", input, stdout)
+}
+
+test "the JSON has an entry for each daily queue that opens" with scenarios {
+  input = `
+    {"queues": [
+      {"name": "Air Dutch", "client": "Air", "language": "nl", "training": [],
+        "promise": {"percent": 80, "within_seconds": 20, "penalty_per_call": 6,
+          "judged_by": "day"},
+        "handling_seconds": 180,
+        "forecast": {"09:00": {"calls": 3}, "09:30": {"calls": 1.5}}},
+      {"name": "Bank Dutch", "client": "Bank", "language": "nl", "training": [],
+        "promise": {"percent": 80, "within_seconds": 20, "penalty_per_call": 6,
+          "judged_by": "day"},
+        "handling_seconds": 180,
+        "forecast": {}},
+      {"name": "Bank German", "client": "Bank", "language": "de", "training": [],
+        "promise": {"percent": 80, "within_seconds": 20, "penalty_per_call": 6,
+          "judged_by": "day"},
+        "handling_seconds": 180,
+        "forecast": {"09:00": {"calls": 0}}},
+      {"name": "Shop English", "client": "Shop", "language": "en", "training": [],
+        "promise": {"percent": 80, "within_seconds": 20, "penalty_per_call": 2.5,
+          "judged_by": "half_hour"},
+        "handling_seconds": 180,
+        "forecast": {"09:30": {"calls": 3}}}],
+    "agents": [
+      {"name": "Anouk", "languages": ["nl"], "shifts": [{"from": "09:00", "to": "17:00"}]},
+      {"name": "Marta", "languages": ["en", "de"], "shifts": [{"from": "09:00", "to": "17:00"}]}]}
+    `
+
+  expected = `
+    {"half_hours":[{"at":"09:00","queues":[{"queue":"Air Dutch","agents":["Anouk"],
+    "status":"daily","answered_in_time":72.24,"penalty":0.00},{"queue":"Bank German","agents":[],
+    "status":"daily","answered_in_time":100.00,"penalty":0.00}],"spare":["Marta"]},{"at":"09:30",
+    "queues":[{"queue":"Air Dutch","agents":["Anouk"],"status":"daily","answered_in_time":86.35,
+    "penalty":0.00},{"queue":"Shop English","agents":["Marta"],"status":"missed",
+    "answered_in_time":72.24,"penalty":0.58}],"spare":[]}],"missed_promises":[{"at":"09:30",
+    "queue":"Shop English","status":"missed","promised":80.00,"answered_in_time":72.24,"agents":1,
+    "agents_needed":2,"penalty":0.58}],"daily_promises":[{"queue":"Air Dutch","status":"missed",
+    "promised":80.00,"answered_in_time":76.94,"penalty":0.82},{"queue":"Bank German",
+    "status":"kept","promised":80.00,"answered_in_time":100.00,"penalty":0.00}],
+    "unfilled_minimums":[],"unmatched_names":[],"penalty":1.40,"possible_saving":0.00}
+    `
+
+  check_output("--json", input, json.pretty(expected.replace("\n", "")) + "\n")
+}
+
+test "a promise can't be judged by the month" with scenarios {
+  input = `
+    {"queues": [
+      {"name": "Air Dutch", "client": "Air", "language": "nl", "training": [],
+        "promise": {"percent": 80, "within_seconds": 20, "penalty_per_call": 6,
+          "judged_by": "month"},
+        "handling_seconds": 180,
+        "forecast": {"09:00": {"calls": 3}}}],
+    "agents": [
+      {"name": "Anouk", "languages": ["nl"], "shifts": [{"from": "09:00", "to": "17:00"}]}]}
+    `
+
+  with_tool(() => {
+    expect run_command("", input: input)
+      == refused(1, `"queues[0].promise.judged_by": must be half_hour or day`)
+  })
+}

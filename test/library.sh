@@ -12,7 +12,7 @@ stet add "$library" lisbon/share_agents
 
 cat > src/main.stet <<'END'
 import io
-import lisbon/share_agents { Agent, Duplicate, Hub, NameUse, Report, Shift, Time }
+import lisbon/share_agents { Agent, DailyPromise, Duplicate, Hub, NameUse, Period, Report, Shift, Time }
 
 fn main() {
   var hub: Hub = share_agents.read_json(io.read_stdin())
@@ -26,6 +26,11 @@ fn main() {
   all_day = Shift { from: Time { half_hours: 0 }, to: Time { half_hours: 48 } }
   hub.agents.push(Agent { name: "Daan", languages: ["nl"], shifts: [all_day] })
   Console.print("with Daan, {share_agents.report(hub).penalty}")
+
+  var by_day = copy hub
+  by_day.queues[0].promise.judged_by = Period.day
+  daily: DailyPromise = share_agents.report(by_day).daily_promises[0]
+  Console.print("{daily.queue}: {daily.status.name} at {daily.answered_in_time}%, {daily.penalty}")
 
   var slipped = copy hub
   slipped.agents[1].languages[0] = "NL"
@@ -43,6 +48,7 @@ Anouk: Airline Dutch
 3 missed, 30.51
 language pt: 5 agents
 with Daan, 27.36
+Airline Dutch: missed at 67.79%, 19.04
 two spellings of one language: "nl" (queue Airline Dutch) and "NL" (agent Bram)
 two agents are named Anouk
 END
