@@ -4,7 +4,7 @@
 import ./allocation { Allocation, Demand }
 import ./day { HalfHour }
 import ./erlang { Calls }
-import ./hub { Money, Promise, Queue }
+import ./hub { Promise, Queue }
 import ./outlook { Tally }
 import ./seating { Seating }
 
@@ -54,10 +54,6 @@ pub fn Slot.new(
 
 pub data Contracts { promises: List<Promise>, slots: List<Slot> }
 
-pub fn Contracts.judged_half_hourly(self, effort: Size) -> Counts {
-  @slots.map(slot => allocation.allocate(slot.empty, slot.demands, effort).counts)
-}
-
 // Divides one half hour's agents, given what a daily queue is taken to pay for an amount that it
 // owes there. Those who would save nothing are left spare.
 pub fn Contracts.allocate(
@@ -99,26 +95,6 @@ pub fn Contracts.stakes(self) -> List<F64> {
   List.filled_by(@promises.size, queue => {
     @slots.sum(slot => F64(slot.services[queue].calls)) * F64(@promises[queue].penalty_per_call)
   })
-}
-
-// Returns the penalty as a plan would round it, or none if it's too large for a plan.
-pub fn Contracts.charge(self, counts: Counts) -> Money? {
-  var amounts = List<F64>(), sum: Money = 0
-  for queue, promise in @promises {
-    if @is_daily(queue) {
-      amounts.push(@tally(counts, queue).penalty(promise))
-    } else {
-      for index, slot in @slots {
-        amounts.push(slot.services[queue].owed[counts[index][queue]])
-      }
-    }
-  }
-
-  for amount in amounts {
-    sum = try sum.checked_add(outlook.as_money(amount) catch _ { return none })
-  }
-
-  sum
 }
 
 fn Contracts.tally(self, counts: Counts, queue: Size) -> Tally {

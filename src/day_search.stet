@@ -17,8 +17,7 @@ pub data Found {
 // in tenfold steps from this one, and only while something may still be saved.
 const first_effort = 200
 
-pub fn search(terms: Contracts, effort: Size) -> Found {
-  half_hourly = terms.judged_half_hourly(effort)
+pub fn search(terms: Contracts, half_hourly: Counts, effort: Size) -> Found {
   var best = copy half_hourly, bound = 0.0, allowed = min(first_effort, effort)
   loop {
     bound = max(bound, improve(terms, edit best, allowed))
@@ -27,9 +26,8 @@ pub fn search(terms: Contracts, effort: Size) -> Found {
   }
 
   gap = terms.penalty(best) - bound
-  tidied = terms.with_leftovers_shared(terms.without_surplus(best))
   Found {
-    counts: no_dearer_than(half_hourly, tidied, terms),
+    counts: terms.with_leftovers_shared(terms.without_surplus(best)),
     possible_saving: if gap > negligible { gap } else { 0.0 },
   }
 }
@@ -47,12 +45,6 @@ fn improve(terms: Contracts, edit best: Counts, effort: Size) -> F64 {
   outcome = day_choices.try_all(terms, bound.weights, best, effort)
   best = outcome.counts
   if outcome.is_lowest { terms.penalty(best) } else { bound.penalty }
-}
-
-// A lower penalty can come to more once each amount has been rounded.
-fn no_dearer_than(take half_hourly: Counts, take found: Counts, terms: Contracts) -> Counts {
-  limit = terms.charge(half_hourly) else return found
-  if terms.charge(found) is some(charge) and charge <= limit { found } else { half_hourly }
 }
 
 // Credit saves nothing by itself. It's given this weight so that agents who are free build it up,

@@ -80,11 +80,14 @@ pub fn plan(hub: Hub, effort: Size = default_effort) -> Plan {
 
   hub.check_names()
   spelling.refuse_second_spellings(hub)
-  if hub.queues.any(queue => queue.is_daily()) {
-    plan_whole_day(hub, effort)
-  } else {
-    plan_half_hours(hub, :search(effort))
-  }
+  half_hourly = seated_half_hourly(hub, effort)
+  if not hub.queues.any(queue => queue.is_daily()) { return half_hourly }
+  plan_whole_day(hub, half_hourly, effort)
+}
+
+// Chooses the seats as if every promise were judged half-hourly, and charges each as it really is.
+internal fn seated_half_hourly(hub: Hub, effort: Size) -> Plan {
+  plan_half_hours(hub, :search(effort))
 }
 
 // Where each half hour's numbers come from: a search of its own, or one across the day. A queue is
@@ -92,26 +95,36 @@ pub fn plan(hub: Hub, effort: Size = default_effort) -> Plan {
 type Source = search(effort: Size) | proposal(counts: Counts, is_behind: List<Bool>)
 
 // The search across the day only proposes numbers, so the rules don't depend on it.
-fn plan_whole_day(hub: Hub, effort: Size) -> Plan {
+fn plan_whole_day(hub: Hub, half_hourly: Plan, effort: Size) -> Plan {
   terms = contracts_of(hub)
-  found = day_search.search(terms, effort)
-  var counts = copy found.counts, is_behind = List.filled(hub.queues.size, false)
+  found = day_search.search(terms, half_hourly.counts(), effort)
+  var made = settled(hub, terms, found.counts)
 
-  // Spare agents may give a queue a surplus, which frees others in turn. This ends, since a promise
-  // that's kept stays kept, and nobody is taken from a half hour that needs them for its percent.
+  // A lower penalty can come to more once each amount has been rounded.
+  if made.penalty > half_hourly.penalty { made = settled(hub, terms, half_hourly.counts()) }
+  if made.penalty > half_hourly.penalty { panic("settling never raises a penalty") }
+
+  // For the same reason, the penalty can be less than the saving, which is rounded whole.
+  made.possible_saving = min(outlook.as_money(found.possible_saving), made.penalty)
+  made
+}
+
+// Seats these numbers, gives spare agents to the queues that want them, and takes back any surplus,
+// which frees others in turn. This ends, since a promise that's kept stays kept, and nobody is
+// taken from a half hour that needs them for its percent.
+fn settled(hub: Hub, terms: Contracts, take counts: Counts) -> Plan {
+  var is_behind = List.filled(hub.queues.size, false)
   loop {
     made = plan_half_hours(hub, :proposal(counts, copy is_behind))
-    seated = made.half_hours.map(each => each.outlooks.map(open => open?.agents else 0))
     is_missed = made.daily_outlooks.map(daily => daily?.status == :missed)
-    counts = terms.without_surplus(seated)
-    if counts == seated and is_missed == is_behind {
-      // The penalty was rounded in parts, so it can be less than the saving, which wasn't.
-      possible_saving = min(outlook.as_money(found.possible_saving), made.penalty)
-      return Plan { ..made, possible_saving }
-    }
-
+    counts = terms.without_surplus(made.counts())
+    if counts == made.counts() and is_missed == is_behind { return made }
     is_behind = is_missed
   }
+}
+
+internal fn Plan.counts(self) -> Counts {
+  @half_hours.map(each => each.outlooks.map(open => open?.agents else 0))
 }
 
 internal fn contracts_of(hub: Hub) -> Contracts {

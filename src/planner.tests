@@ -259,3 +259,13 @@ test "someone whom a safe daily queue doesn't need is placed like any other left
   queues = [daily("Air", "nl", [3, 1, 1, 1, 1]), queue("Bank", "nl", 90)]
   expect staffing(queues, dutch_speakers()[..2]) == "1 daily, 1 overloaded"
 }
+
+test "a lower penalty isn't chosen if rounding makes it cost more than judging half-hourly" {
+  // Anouk can save Air 0.8 of a cent at 09:00, which is only 0.6 over its day. She could save Bank
+  // 0.7 instead, but its 1.28 and 0.58 both round to one cent.
+  air = daily("Air", "nl", [0.01, 0.01])
+  var bank = daily("Bank", "nl", [0.007])
+  bank.forecast[day.Time { half_hours: 20 }] = hub.Forecast { calls: 0.009 }
+  made = plan(Hub { queues: [air, bank], agents: [early_agent("Anouk", ["nl"], half_hours: 2)] })
+  expect made.half_hours[0].seats == [0] and made.penalty == 0.01 and made.possible_saving == 0
+}
