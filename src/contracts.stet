@@ -65,9 +65,11 @@ pub fn Contracts.allocate(
   slot = @slots[index]
   var demands = List<Demand>()
   for queue, demand in slot.demands {
-    var penalties =
+    costs =
       slot.services[queue].owed.map(owed => if @is_daily(queue) { cost(queue, owed) } else { owed })
-    penalties.grow_to(demand.penalties.size, penalties[penalties.size - 1])
+
+    // Nobody saves anything beyond the most that the queue may have.
+    penalties = List.filled_by(demand.penalties.size, agents => costs[min(agents, costs.size - 1)])
     demands.push(Demand { minimum: demand.minimum, penalties })
   }
 

@@ -172,7 +172,9 @@ fn check_hub(hub: Hub) {
   for effort in [0, 1, planner.default_effort] {
     made = planner.plan(hub, effort)
     whole.check_rules(made)
-    expect F64(made.penalty.units) <= whole.cents(whole.counts(planner.plan(half_hourly, effort)))
+    before = whole.counts(planner.plan(half_hourly, effort))
+    expect whole.counts(planner.seated_half_hourly(hub, effort)) == before
+    expect F64(made.penalty.units) <= whole.cents(before)
   }
 }
 

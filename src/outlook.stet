@@ -33,15 +33,17 @@ pub PenaltyTooLarge is Shown {
 pub fn estimate(queue: Queue, forecast: Forecast, agents: Size, hub_size: Size) -> Outlook {
   require agents <= hub_size
   claim if succeeds { rules.is_honest(result, queue, forecast, agents) }
-  claim if succeeds and is_enough(queue, forecast, agents) {
-    rules.reaches(result, queue.promise.percent)
+  claim if succeeds {
+    every percent: Percent {
+      if is_enough(queue, forecast, agents, percent) { rules.reaches(result, percent) }
+    }
   }
 
   workload = queue.workload(forecast)
   levels = workload.service_levels(queue.promise.within_seconds, hub_size)
-  penalty = match queue.promise.judged_by {
-    :half_hour => expected_penalty(queue.promise, F64(forecast.calls), levels[agents])
-    :day => 0.0
+  penalty: Money = match queue.promise.judged_by {
+    :half_hour => as_money(expected_penalty(queue.promise, F64(forecast.calls), levels[agents]))
+    :day => 0
   }
 
   Outlook {
@@ -50,7 +52,7 @@ pub fn estimate(queue: Queue, forecast: Forecast, agents: Size, hub_size: Size) 
     unfilled_minimum: max(queue.minimum(forecast) - agents, 0),
     status: status(queue.promise, workload, agents, levels[agents]),
     answered_in_time: as_percent(levels[agents]),
-    penalty: as_money(penalty),
+    penalty,
   }
 }
 
@@ -70,11 +72,11 @@ fn reaches(percent: Percent, workload: Workload, agents: Size, level: F64) -> Bo
   not workload.overloads(agents) and as_percent(level) >= percent
 }
 
-// With this many agents, the queue's outlook would say that it reaches its percent.
-pub spec fn is_enough(queue: Queue, forecast: Forecast, agents: Size) -> Bool {
+// With this many agents, the queue's outlook would say that it reaches the percent.
+pub spec fn is_enough(queue: Queue, forecast: Forecast, agents: Size, percent: Percent) -> Bool {
   workload = queue.workload(forecast)
   level = workload.level(queue.promise.within_seconds, agents)
-  reaches(queue.promise.percent, workload, agents, level)
+  reaches(percent, workload, agents, level)
 }
 
 // Returns the number of agents from which on the percent is reached, or one more than `levels`

@@ -3,7 +3,7 @@ import ./allocation { Demand }
 import ./contracts { Contracts, Counts, Service, Slot }
 import ./day { HalfHour }
 import ./day_search
-import ./hub { Hub, Money, NameKind, Queue }
+import ./hub { Hub, Money, NameKind, Percent, Queue }
 import ./matching { count_at }
 import ./outlook { DailyOutlook, Outlook, PenaltyTooLarge, Tally }
 import ./rules
@@ -72,11 +72,26 @@ pub fn plan(hub: Hub, effort: Size = default_effort) -> Plan {
     every each in result.half_hours { rules.wastes_nobody(hub, each) }
   }
 
-  // The day's amounts add up those of its half hours.
+  claim if succeeds { rules.helps_missed_days(hub, result) }
+  claim if succeeds { rules.has_honest_days(hub, result.daily_outlooks) }
+
+  // The penalty adds up those of the half hours, and one for each daily queue.
   claim if succeeds {
-    result.penalty.units == result.half_hours.sum(each => rules.cents_due(each.outlooks))
-      and result.possible_saving.units == result.half_hours.sum(each => each.possible_saving.units)
+    result.penalty.units
+      == result.half_hours.sum(each => rules.cents_due(each.outlooks))
+        + rules.cents_due_daily(result.daily_outlooks)
   }
+
+  claim if succeeds {
+    if hub.queues.any(queue => rules.has_a_day(queue)) {
+      result.possible_saving <= result.penalty
+    } else {
+      result.possible_saving.units == result.half_hours.sum(each => each.possible_saving.units)
+    }
+  }
+
+  // Planning for the whole day never costs more. This is checked on every call.
+  claim if succeeds { result.penalty <= seated_half_hourly(hub, effort).penalty }
 
   hub.check_names()
   spelling.refuse_second_spellings(hub)
@@ -96,6 +111,14 @@ type Source = search(effort: Size) | proposal(counts: Counts, is_behind: List<Bo
 
 // The search across the day only proposes numbers, so the rules don't depend on it.
 fn plan_whole_day(hub: Hub, half_hourly: Plan, effort: Size) -> Plan {
+  claim if succeeds {
+    is_sound(hub, result) and rules.helps_missed_days(hub, result)
+  }
+
+  claim if succeeds {
+    result.possible_saving <= result.penalty <= half_hourly.penalty
+  }
+
   terms = contracts_of(hub)
   found = day_search.search(terms, half_hourly.counts(), effort)
   var made = settled(hub, terms, found.counts)
@@ -113,6 +136,10 @@ fn plan_whole_day(hub: Hub, half_hourly: Plan, effort: Size) -> Plan {
 // which frees others in turn. This ends, since a promise that's kept stays kept, and nobody is
 // taken from a half hour that needs them for its percent.
 fn settled(hub: Hub, terms: Contracts, take counts: Counts) -> Plan {
+  claim if succeeds {
+    is_sound(hub, result) and rules.helps_missed_days(hub, result)
+  }
+
   var is_behind = List.filled(hub.queues.size, false)
   loop {
     made = plan_half_hours(hub, :proposal(counts, copy is_behind))
@@ -145,6 +172,15 @@ internal fn contracts_of(hub: Hub) -> Contracts {
 }
 
 fn plan_half_hours(hub: Hub, source: Source) -> Plan {
+  claim if succeeds { is_sound(hub, result) }
+  claim if succeeds {
+    every each in result.half_hours { helps_those_behind(hub, each, source) }
+  }
+
+  claim if succeeds {
+    result.possible_saving.units == result.half_hours.sum(each => each.possible_saving.units)
+  }
+
   var half_hours = List<HalfHourPlan>()
   for index, at in day.half_hours() {
     invariant every earlier: HalfHour {
@@ -158,8 +194,9 @@ fn plan_half_hours(hub: Hub, source: Source) -> Plan {
     half_hours.push(plan_half_hour(hub, at, earlier_seats, source, half_hours.size))
   }
 
-  proof penalties_add_up(half_hours)
   daily_outlooks = judge_days(hub, half_hours)
+  proof penalties_add_up(half_hours)
+  proof daily_penalties_add_up(daily_outlooks)
   penalty = total(
     half_hours.flat_map(each => each.outlooks.filter_map(open => open?.penalty))
       + daily_outlooks.filter_map(daily => daily?.penalty)
@@ -192,6 +229,7 @@ fn plan_half_hour(
 
   claim if succeeds { rules.fills_minimums(hub, at, result.seats) }
   claim if succeeds { rules.wastes_nobody(hub, result) }
+  claim if succeeds { helps_those_behind(hub, result, source) }
 
   var seating = Seating.new(hub.queues.map(queue => candidates(hub, queue, at)), hub.agents.size)
   demands = List.filled_by(hub.queues.size, queue => {
@@ -293,7 +331,10 @@ fn candidates(hub: Hub, queue: Queue, at: HalfHour) -> List<Size> {
 fn demand(queue: Queue, at: HalfHour, candidate_count: Size, is_behind: Bool) -> Demand {
   claim result.minimum == rules.minimum_at(queue, at)
   claim result.penalties.size == if queue.forecast.has(at) { candidate_count + 1 } else { 1 }
-  claim every agents in result.useful..=candidate_count { is_enough_if_open(queue, at, agents) }
+  claim every agents in result.useful..=candidate_count {
+    is_enough_if_open(queue, at, agents, queue.promise.percent)
+      and (not is_behind or is_enough_if_open(queue, at, agents, outlook.ceiling))
+  }
 
   forecast = queue.forecast.get(at) else return Demand { penalties: [0.0] }
   workload = queue.workload(forecast)
@@ -313,8 +354,11 @@ fn outlooks(hub: Hub, at: HalfHour, seating: Seating) -> List<Outlook?> {
   claim if succeeds { rules.has_honest_outlooks(hub, at, seating.seats, result) }
   claim if succeeds {
     every index, queue in hub.queues {
-      if result[index] is some(given) and is_enough_if_open(queue, at, seating.count(index)) {
-        given.status == :kept
+      every percent: Percent {
+        if result[index] is some(given)
+            and is_enough_if_open(queue, at, seating.count(index), percent) {
+          rules.reaches(given, percent)
+        }
       }
     }
   }
@@ -333,6 +377,8 @@ fn outlooks(hub: Hub, at: HalfHour, seating: Seating) -> List<Outlook?> {
 
 // These too come from the final seats alone.
 fn judge_days(hub: Hub, half_hours: [HalfHourPlan]) -> List<DailyOutlook?> {
+  claim if succeeds { rules.has_honest_days(hub, result) }
+
   var all = List<DailyOutlook?>()
   for index, queue in hub.queues {
     if queue.is_daily() {

@@ -6,6 +6,7 @@ import ./hub { Hub, Money, Percent }
 import ./outlook { DailyStatus, Status }
 import ./planner { HalfHourPlan, Plan }
 import ./report_rules
+import ./rules
 import ./spelling { NameUse }
 
 pub data Report {
@@ -69,6 +70,10 @@ pub fn for_hub(hub: Hub, effort: Size = planner.default_effort) -> Report {
   }
 
   claim if succeeds {
+    report_rules.lists_daily_promises(result.daily_promises, hub.queues)
+  }
+
+  claim if succeeds {
     report_rules.shows_plan(result, hub, planner.plan(hub, effort))
   }
 
@@ -92,6 +97,9 @@ pub fn for_hub(hub: Hub, effort: Size = planner.default_effort) -> Report {
 pub fn Report.new(hub: Hub, plan: Plan) -> Report {
   claim report_rules.shows_plan(result, hub, plan)
   claim report_rules.lists_unmatched_names(result.unmatched_names, hub)
+  claim if rules.has_honest_days(hub, plan.daily_outlooks) {
+    report_rules.lists_daily_promises(result.daily_promises, hub.queues)
+  }
 
   Report {
     half_hours: plan.half_hours.map(half_hour => roster(hub, half_hour)),
@@ -159,8 +167,17 @@ fn missed_promises(hub: Hub, half_hour: HalfHourPlan) -> List<MissedPromise> {
 }
 
 fn daily_promises(hub: Hub, plan: Plan) -> List<DailyPromise> {
+  claim report_rules.shows_days(result, hub, plan.daily_outlooks)
+  claim if rules.has_honest_days(hub, plan.daily_outlooks) {
+    report_rules.lists_daily_promises(result, hub.queues)
+  }
+
   var promises = List<DailyPromise>()
   for index, if_daily in plan.daily_outlooks {
+    invariant if rules.has_honest_days(hub, plan.daily_outlooks) {
+      report_rules.lists_daily_promises(promises, hub.queues[..index])
+    }
+
     expected = if_daily else continue
     promises.push(DailyPromise {
       queue: hub.queues[index].name,
@@ -203,6 +220,8 @@ pub fn Report.text(self) -> Text {
   // No table is left out.
   claim every half_hour in @half_hours { result.contains(half_hour.text()) }
   claim result.contains(missed_text(@missed_promises))
+    or (@missed_promises.is_empty() and @daily_promises.any(daily => daily.status == :missed))
+  claim @daily_promises.is_empty() or result.contains(daily_text(@daily_promises))
   claim @unfilled_minimums.is_empty() or result.contains(unfilled_text(@unfilled_minimums))
   claim @unmatched_names.is_empty() or result.contains(unmatched_text(@unmatched_names))
 
@@ -286,6 +305,12 @@ fn missed_text(promises: [MissedPromise]) -> Text {
 }
 
 fn daily_text(promises: [DailyPromise]) -> Text {
+  claim any unicode.format_table(given, _) returned table {
+    result.ends_with(table) and given.size == promises.size + 1 and every i, daily in promises {
+      given[i + 1].first_items(2) == [daily.queue, daily.status.name]
+    }
+  }
+
   var rows: List<List<Text>> = [["queue", "status", "in time", "promised", "penalty"]]
   for daily in promises {
     rows.push([

@@ -2,8 +2,9 @@
 // that they judge.
 import ./day { HalfHour }
 import ./hub { Agent, Forecast, Hub, Name, NameKind, Queue }
+import ./outlook { DailyOutlook }
 import ./planner { HalfHourPlan, Plan }
-import ./report { MissedPromise, Report, Roster, Staffing, UnfilledMinimum }
+import ./report { DailyPromise, MissedPromise, Report, Roster, Staffing, UnfilledMinimum }
 import ./rules
 import ./spelling { NameUse }
 
@@ -25,13 +26,15 @@ pub spec fn covers(report: Report, queue: Queue, at: HalfHour) -> Bool {
 // The status goes by the agents whom the line names.
 pub spec fn has_honest_status(line: Staffing, queue: Queue, forecast: Forecast) -> Bool {
   is_overloaded = rules.has_too_much_work(queue, forecast, line.agents.size)
+  is_daily = queue.promise.judged_by == :day
   (line.status == :overloaded) == is_overloaded
+    and (line.status == :daily) == (is_daily and not is_overloaded)
     and (line.status == :kept)
-      == (not is_overloaded and line.answered_in_time >= queue.promise.percent)
+      == (not is_daily and not is_overloaded and line.answered_in_time >= queue.promise.percent)
 }
 
 pub spec fn warns_of_miss(rows: [MissedPromise], line: Staffing, at: HalfHour) -> Bool {
-  line.status == :kept or any row in rows {
+  line.status is :kept | :daily or any row in rows {
     row.at == at and row.queue == line.queue and row.status == line.status
   }
 }
@@ -44,6 +47,16 @@ pub spec fn warns_of_shortfall(
 ) -> Bool {
   line.agents.size >= minimum or any row in rows {
     row.at == at and row.queue == line.queue and row.short_by == minimum - line.agents.size
+  }
+}
+
+// Each daily queue that opens has one row, in the hub's order, and no other queue has any.
+pub spec fn lists_daily_promises(rows: [DailyPromise], queues: [Queue]) -> Bool {
+  daily = queues.filter(queue => rules.has_a_day(queue))
+  rows.size == daily.size and every i, row in rows {
+    row.queue == daily[i].name
+      and row.promised == daily[i].promise.percent
+      and (row.status == :kept) == (row.answered_in_time >= row.promised)
   }
 }
 
@@ -135,6 +148,7 @@ pub spec fn shows_plan(report: Report, hub: Hub, plan: Plan) -> Bool {
     and every row in report.unfilled_minimums {
       any made in plan.half_hours { is_real_shortfall(row, hub, made) }
     }
+    and shows_days(report.daily_promises, hub, plan.daily_outlooks)
     and report.penalty == plan.penalty
     and report.possible_saving == plan.possible_saving
 }
@@ -196,7 +210,7 @@ pub spec fn spare_names(hub: Hub, made: HalfHourPlan, count: Int) -> List<Text> 
 pub spec fn shows_miss(row: MissedPromise, hub: Hub, made: HalfHourPlan, index: Int) -> Bool {
   hub.queues.get(index) is some(queue)
     and made.outlooks.get(index) is some(some(outlook))
-    and outlook.status != :kept
+    and outlook.status is :missed | :overloaded
     and row.at == made.at
     and row.queue == queue.name
     and row.status == outlook.status
@@ -209,7 +223,7 @@ pub spec fn shows_miss(row: MissedPromise, hub: Hub, made: HalfHourPlan, index: 
 
 pub spec fn has_every_miss(rows: [MissedPromise], hub: Hub, made: HalfHourPlan) -> Bool {
   every queue, open in made.outlooks {
-    if open is some(outlook) and outlook.status != :kept {
+    if open is some(outlook) and outlook.status is :missed | :overloaded {
       any row in rows { shows_miss(row, hub, made, queue) }
     }
   }
@@ -217,6 +231,18 @@ pub spec fn has_every_miss(rows: [MissedPromise], hub: Hub, made: HalfHourPlan) 
 
 pub spec fn is_real_miss(row: MissedPromise, hub: Hub, made: HalfHourPlan) -> Bool {
   any queue in 0..made.outlooks.size { shows_miss(row, hub, made, queue) }
+}
+
+pub spec fn shows_days(rows: [DailyPromise], hub: Hub, outlooks: [DailyOutlook?]) -> Bool {
+  rows.sum(row => row.penalty.units) == rules.cents_due_daily(outlooks) and every row in rows {
+    any index, if_daily in outlooks {
+      if_daily is some(daily)
+        and hub.queues.get(index)?.name == row.queue
+        and row.status == daily.status
+        and row.answered_in_time == daily.answered_in_time
+        and row.penalty == daily.penalty
+    }
+  }
 }
 
 pub spec fn shows_shortfall(

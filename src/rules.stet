@@ -3,8 +3,8 @@
 import ./day { HalfHour }
 import ./hub { Agent, Forecast, Hub, Name, NameKind, Percent, Queue, name_key }
 import ./matching { count_at }
-import ./outlook { Outlook }
-import ./planner { HalfHourPlan }
+import ./outlook { DailyOutlook, Outlook }
+import ./planner { HalfHourPlan, Plan }
 
 pub spec fn is_qualified(agent: Agent, queue: Queue) -> Bool {
   agent.languages.has(queue.language)
@@ -113,11 +113,14 @@ pub spec fn has_too_much_work(queue: Queue, forecast: Forecast, agents: Int) -> 
 
 pub spec fn is_honest(outlook: Outlook, queue: Queue, forecast: Forecast, agents: Int) -> Bool {
   is_overloaded = has_too_much_work(queue, forecast, agents)
+  is_daily = queue.promise.judged_by == :day
   minimum = forecast.minimum_agents else queue.minimum_agents
   outlook.agents == agents
     and (outlook.status == :overloaded) == is_overloaded
+    and (outlook.status == :daily) == (is_daily and not is_overloaded)
     and (outlook.status == :kept)
-      == (not is_overloaded and outlook.answered_in_time >= queue.promise.percent)
+      == (not is_daily and not is_overloaded and outlook.answered_in_time >= queue.promise.percent)
+    and (not is_daily or outlook.penalty == 0)
     and outlook.unfilled_minimum == max(minimum - agents, 0)
 }
 
@@ -151,12 +154,48 @@ pub spec fn cannot_be_helped(hub: Hub, at: HalfHour, seats: [Size?], queue: Int)
   }
 }
 
+// The queue is open in this half hour, and is overloaded or below this percent.
+pub spec fn is_below(plan: HalfHourPlan, queue: Int, percent: Percent) -> Bool {
+  plan.outlooks.get(queue) is some(some(outlook)) and not reaches(outlook, percent)
+}
+
 pub spec fn wastes_nobody(hub: Hub, plan: HalfHourPlan) -> Bool {
-  every queue, open in plan.outlooks {
-    if open is some(outlook) and outlook.status != :kept {
-      cannot_be_helped(hub, plan.at, plan.seats, queue)
+  every index, queue in hub.queues {
+    if is_below(plan, index, queue.promise.percent) {
+      cannot_be_helped(hub, plan.at, plan.seats, index)
     }
   }
+}
+
+// The queue has reached 99.99% in this half hour, or has everyone that it can get.
+pub spec fn has_all_help(hub: Hub, plan: HalfHourPlan, queue: Int) -> Bool {
+  not is_below(plan, queue, 99.99) or cannot_be_helped(hub, plan.at, plan.seats, queue)
+}
+
+pub spec fn helps_missed_days(hub: Hub, plan: Plan) -> Bool {
+  every queue, daily in plan.daily_outlooks {
+    if daily?.status == :missed {
+      every each in plan.half_hours { has_all_help(hub, each, queue) }
+    }
+  }
+}
+
+pub spec fn has_a_day(queue: Queue) -> Bool {
+  queue.promise.judged_by == :day and queue.forecast.size > 0
+}
+
+// Each daily queue that opens has one outlook for its day, and no other queue has any.
+pub spec fn has_honest_days(hub: Hub, outlooks: [DailyOutlook?]) -> Bool {
+  outlooks.size == hub.queues.size and every index, queue in hub.queues {
+    (outlooks[index] is not none) == has_a_day(queue)
+      and if outlooks[index] is some(daily) {
+        (daily.status == :kept) == (daily.answered_in_time >= queue.promise.percent)
+      }
+  }
+}
+
+pub spec fn cents_due_daily(outlooks: [DailyOutlook?]) -> Int {
+  outlooks.sum(if_daily => if if_daily is some(daily) { daily.penalty.units } else { 0 })
 }
 
 pub spec fn cents_due(outlooks: [Outlook?]) -> Int {
@@ -204,8 +243,29 @@ pub proof fn nobody_idles_beside_a_miss(hub: Hub, plan: HalfHourPlan, agent: Siz
   require agent < hub.agents.size,
     queue < hub.queues.size,
     is_allowed(hub.agents[agent], hub.queues[queue], plan.at)
-  require plan.outlooks.get(queue) is some(some(outlook)) and outlook.status != :kept
+  require is_below(plan, queue, hub.queues[queue].promise.percent)
   claim plan.seats[agent] is not none
 
   prove is_allowed_seating(hub, plan.at, plan.seats.with_item_at(agent, some(queue)))
+}
+
+// Nor is a day's promise, unless they'd have almost no call left to answer in time.
+pub proof fn nobody_idles_beside_a_missed_day(
+  hub: Hub,
+  plan: Plan,
+  half_hour: HalfHourPlan,
+  agent: Size,
+  queue: Size,
+) {
+  require helps_missed_days(hub, plan),
+    plan.half_hours.has(half_hour),
+    has_allowed_seats(hub, half_hour)
+  require agent < hub.agents.size,
+    queue < hub.queues.size,
+    is_allowed(hub.agents[agent], hub.queues[queue], half_hour.at)
+  require plan.daily_outlooks.get(queue) is some(some(daily)) and daily.status == :missed
+  require is_below(half_hour, queue, 99.99)
+  claim half_hour.seats[agent] is not none
+
+  prove is_allowed_seating(hub, half_hour.at, half_hour.seats.with_item_at(agent, some(queue)))
 }
