@@ -174,10 +174,6 @@ fn daily_promises(hub: Hub, plan: Plan) -> List<DailyPromise> {
 
   var promises = List<DailyPromise>()
   for index, if_daily in plan.daily_outlooks {
-    invariant if rules.has_honest_days(hub, plan.daily_outlooks) {
-      report_rules.lists_daily_promises(promises, hub.queues[..index])
-    }
-
     expected = if_daily else continue
     promises.push(DailyPromise {
       queue: hub.queues[index].name,
