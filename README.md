@@ -34,7 +34,7 @@ The example has three Dutch speakers, and three clients who want them. Its plan 
 
 It exits with 0 for a plan (even one with missed promises), 1 for a mistake in the hub, 2 for a wrong option or an unreadable file, and 3 if output was lost.
 
-Choosing which overloaded queues to rescue takes a search, which `--effort N` limits (200 by default). If it's cut short, the plan says the most that more effort could save. A day for 300 agents takes up to about a second. With 2,000 agents and 150 queues that are short of staff all day, it takes about 15 seconds, and came within 2% of the lowest penalty in our trials. Smaller hubs can be further off: one with 120 agents and 48 similar queues, many of them overloaded, was 8% above the lowest, and 1% above with `--effort 20000`. So if the possible saving matters, raise the effort.
+Choosing which overloaded queues to rescue takes a search, which `--effort N` limits (200 by default). If it's cut short, the plan says the most that more effort could save. A day for 300 agents takes up to about a second. With 2,000 agents and 150 queues that are short of staff all day, it takes about 15 seconds, and came within 2% of the lowest penalty in our trials. Smaller hubs can be further off: one with 120 agents and 48 similar queues, many of them overloaded, was 8% above the lowest, and 1% above with `--effort 20000`. So if the possible saving matters, raise the effort. Those figures are for half-hourly promises, and [daily ones](#promises-for-the-day) have their own.
 
 ## The hub
 One file is one day, with `queues` and `agents`, as in [examples/lisbon.json](examples/lisbon.json).
@@ -43,7 +43,7 @@ One file is one day, with `queues` and `agents`, as in [examples/lisbon.json](ex
 |-|-|
 | `name`, `client`, `language` | |
 | `training` | The courses that an agent needs, all of them. It may be `[]`. |
-| `promise` | `percent` of calls are answered `within_seconds`. `penalty_per_call` is due for each late call beyond those that this allows. |
+| `promise` | `percent` of calls are answered `within_seconds`. `penalty_per_call` is due for each late call beyond those that this allows. `judged_by` is `"half_hour"` (the default) or `"day"`. |
 | `handling_seconds` | The average for a call. |
 | `minimum_agents` | Optional. It applies whenever the queue is open. |
 | `forecast` | The `calls` in each half hour, which can also have its own `handling_seconds` and `minimum_agents`. The queue is closed in any that's left out. |
@@ -54,6 +54,30 @@ One file is one day, with `queues` and `agents`, as in [examples/lisbon.json](ex
 | `training` | Optional. |
 | `dedicated_to` | Optional. The only client whom they serve. |
 | `shifts` | Each has `from` and `to`, on the hour or half hour, from 00:00 to 24:00. |
+
+### Promises for the day
+With `"judged_by": "day"`, good half hours make up for bad ones. The queue's share is all its calls answered in time over all its calls, and it pays once, for the late calls beyond those that the promise allows over the day. With no calls, it's kept at 100.00%.
+
+Minimums still come first in every half hour. Then the plan seeks the lowest penalty for the whole day, so a daily queue may lend a speaker whom it can do without, or go above its percent to make up for another half hour. Beyond its minimum, it gets nobody more in a half hour that has reached 99.99%.
+
+In a half hour, its status is `daily` or `overloaded`, and its penalty is 0.00. Only its overloaded half hours are listed among the likely misses, where `needs` is what would reach its percent in that half hour. A table follows that list, with a row for each daily queue that opens:
+
+    Promises for the day
+    queue       status  in time  promised  penalty
+    Air Dutch   missed   50.94%    80.00%   130.77
+    Bank Dutch  kept     90.95%    80.00%     0.00
+
+The JSON always has `daily_promises`, whose entries have `queue`, `status`, `promised`, `answered_in_time` and `penalty`.
+
+`--effort` limits this search too, and the possible saving is then for the whole day: no plan saves more than it says, rounding aside. This is how close plans came in our trials on generated hubs, at the default effort:
+
+| Hub | Time | Possible saving, as a share of the penalty |
+|-|-|-|
+| Up to 8 agents, 4 queues and 4 half hours | under a second | none: all 20,000 got the lowest penalty |
+| 300 agents, 75 daily queues, 24 half hours | 1 to 4 seconds, and up to 6 if hopelessly overloaded | under 3% for most, and at most 8%, in 21 hubs |
+| 2,000 agents, 150 daily queues, 48 half hours | about 40 seconds | 1%, in one hub |
+
+The share was largest where the penalty was small, such as 116 of 1,498. It's an upper limit, and a plan may well be closer: `--effort 2000` took nearly ten times as long, and saved less than 1% on each of the 14 hubs of 300 agents that we tried it on. So expect a large plan to say that its search was cut short.
 
 ### Slips in spelling
 Languages, courses and clients match only if they're spelled exactly alike, and nothing is corrected for you. They're three separate kinds, so a course "shop" has nothing to do with a client "Shop". Every queue and agent is checked, even a queue that never opens or an agent with no shift.
@@ -74,7 +98,7 @@ Some slips may still go unnoticed: one that spells another name in use, or a mis
 ## The library
 Add it to your project with `stet add THIS_FOLDER lisbon/share_agents`. [share_agents.stet](share_agents.stet) lists all that it offers.
 
-Build a `Hub` or read one, and pass it to `plan`. Neither touches the outside world. The plan knows agents and queues by their positions, and `Report.new(hub, plan)` puts names to them, given the same hub. `report(hub)` does both steps. A hub with two spellings of one name fails with a `Duplicate`, and the names that match nothing are in the report, not the plan.
+Build a `Hub` or read one, and pass it to `plan`. Neither touches the outside world. The plan knows agents and queues by their positions, and `Report.new(hub, plan)` puts names to them, given the same hub. `report(hub)` does both steps. The plan's `daily_outlooks` has each daily queue's day. If there is one, only the whole plan has a possible saving, and its half hours' are 0. A hub with two spellings of one name fails with a `Duplicate`, and the names that match nothing are in the report, not the plan.
 
 ```stet
 import io
@@ -98,33 +122,39 @@ Proved of every plan that `plan` returns, at any effort ([src/rules.stet](src/ru
 - An agent only serves an open queue, while on shift, and with its language and all of its training.
 - A dedicated agent is never lent to another client.
 - A queue is marked overloaded exactly when it has calls whose work fills or exceeds the time of the agents seated there.
-- A promise is marked kept exactly when its queue isn't overloaded and the estimate reaches it. Whether the estimate is right is only tested.
+- A half-hourly promise is marked kept exactly when its queue isn't overloaded and the estimate reaches it. Whether the estimate is right is only tested.
+- Each daily queue that opens has one outlook for its day, which is marked kept exactly when the share that it gives reaches the promise. Its half hours are marked daily unless they're overloaded, and have no penalty. Whether the day's share and penalty are right is only tested.
 - No allowed seating fills more of the minimums' seats, and each queue's outlook says how far short of its minimum it is.
-- If a promise isn't marked kept, no allowed seating gives its queue another agent without leaving some other queue with fewer. So nobody is spare who could help, even by way of swaps.
-- The day's penalty and possible saving add up those of its half hours.
+- If a queue is overloaded or below its percent in a half hour, daily or not, no allowed seating gives it another agent without leaving some other queue with fewer. So nobody is spare who could help, even by way of swaps.
+- The same goes for a queue whose day is marked missed, in each half hour below 99.99%.
+- The penalty adds up those of the half hours, and one for each daily queue. With no daily queue, the possible saving adds up those of the half hours.
 
 Proved of every report that `report` returns, which is what the command prints ([src/report_rules.stet](src/report_rules.stet)):
-- Each open queue has one line in each half hour. It's marked overloaded or kept by the rules above, going by the agents whom that line names.
-- Every overloaded queue, missed promise and short minimum is in its list, and nothing else is.
+- Each open queue has one line in each half hour. It's marked overloaded, kept or daily by the rules above, going by the agents whom that line names.
+- Every overloaded queue, missed half-hourly promise and short minimum is in its list, and nothing else is.
+- Each daily queue that opens has one row among the promises for the day, in the hub's order, and no other queue has any. It's marked kept exactly when the share in that row reaches the promise.
 - A line only names agents who are allowed to serve that queue, and nobody is named at two queues in one half hour.
 - Its teams, spare agents and numbers are the plan's.
 - Every name that matches nothing is listed once, with all the queues and agents that use it, in the hub's order. No other name is listed.
 
 Proved of the output:
 - The JSON means exactly the report.
-- The text has a table for each half hour, with each queue's status and agents, and who's spare. It has a row with the time, queue and status of each missed promise, a row for each short minimum, and a row with the kind and name of each name that matches nothing. The proof stops at the cells that go to the standard library's `unicode.format_table`.
+- The text has a table for each half hour, with each queue's status and agents, and who's spare. It has a row with the time, queue and status of each likely miss, a row with the queue and status of each promise for the day, a row for each short minimum, and a row with the kind and name of each name that matches nothing. The proof stops at the cells that go to the standard library's `unicode.format_table`.
 - Once it has a report, the command exits with 0 only if it printed all of that text or JSON, and nothing else.
 
 Only tested:
-- The Erlang C estimates, the agents needed and each queue's penalty, against the textbook's formula.
-- That the penalty is the lowest once the minimums are filled, or within the stated saving. Hubs of up to 8 queues and 11 agents are compared with every possible seating.
-- That no queue gets agents beyond its minimum and its promise, and that at any effort those who save nothing couldn't save anything elsewhere.
+- The Erlang C estimates, the agents needed, each day's share and each queue's penalty, against the textbook's formula.
+- That the penalty is the lowest once the minimums are filled, or within the stated saving. Hubs of up to 8 queues and 11 agents are compared with every possible seating. With daily promises, that's hubs of up to 4 queues, 7 agents and 3 half hours.
+- That no queue gets agents beyond its minimum and its promise. For a daily queue, that's the limit of 99.99%, and that a kept day has no agent whom it could lose and still meet its promise, its minimum, and its percent in that half hour.
+- That in a hub with no daily promise, at any effort, those who save nothing couldn't save anything elsewhere.
 - Where leftover agents go, that those with fewer languages are tried first, and that agents keep their queues between half hours.
 - That a valid hub gets a plan, without a panic. The proofs are about the plans that are returned.
 - Reading the hub, and refusing its mistakes, though it's proved that a hub in which two agents or two queues have exactly the same name gets no plan. Catching names that only look alike is tested.
 - That a hub is only refused for two spellings if it has them, and what the message says, against a slow model. The same model checks the order of the names that match nothing.
-- The rest of the text: its layout and headings, how a time is written, which names are put in quotation marks, the other numbers in a missed promise's row, the `used by` column, and the totals.
+- The rest of the text: its layout and headings, how a time is written, which names are put in quotation marks, the other numbers in a missed or daily promise's row, that a missed day leaves out "Every promise is likely to be kept.", the `used by` column, and the totals.
 
 Checked as the program runs: the ranges of a hub's values, such as that calls aren't negative, and that the penalties aren't too large to add up.
+
+Checked on every call: that the plan costs no more than the seats chosen by judging every promise half-hourly, at the same effort, would cost under the same contracts. It's proved that no plan is returned otherwise. That the check always passes, and that it compares with the right seats, is only tested.
 
 [NOTES.md](NOTES.md) has the open questions and the smaller rules.
