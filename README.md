@@ -74,7 +74,7 @@ The JSON always has `daily_promises`, whose entries have `queue`, `status`, `pro
 | Hub | Time | Possible saving, as a share of the penalty |
 |-|-|-|
 | Up to 8 agents, 4 queues and 4 half hours | under a second | none: all 20,000 got the lowest penalty |
-| 300 agents, 75 daily queues, 24 half hours | 1 to 4 seconds, and up to 6 if hopelessly overloaded | under 3% for most, and at most 8%, in 21 hubs |
+| 300 agents, 75 daily queues, 24 half hours | up to 4 seconds, or 6 if hopelessly overloaded | under 3% for most, and at most 8%, in 21 hubs |
 | 2,000 agents, 150 daily queues, 48 half hours | about 40 seconds | 1%, in one hub |
 
 The share was largest where the penalty was small, such as 116 of 1,498. It's an upper limit, and a plan may well be closer: `--effort 2000` took nearly ten times as long, and saved less than 1% on each of the 14 hubs of 300 agents that we tried it on. So expect a large plan to say that its search was cut short.
