@@ -83,6 +83,14 @@ pub fn for_hub(hub: Hub, effort: Size = planner.default_effort) -> Report {
 
   plan = planner.plan(hub, effort)
   report = Report.new(hub, plan)
+
+  // The prover can do without this step, but only after a long search.
+  prove every position, made in plan.half_hours {
+    every index, queue in hub.queues { report_rules.covers(report, queue, made.at) }
+  } by {
+    report_rules.covers_a_half_hour(report, hub, plan, position, index)
+  }
+
   prove every i, each in report.half_hours {
     report_rules.names_only_allowed_agents(each, hub)
       and report_rules.names_nobody_at_two_queues(each)

@@ -272,6 +272,18 @@ pub spec fn is_real_shortfall(row: UnfilledMinimum, hub: Hub, made: HalfHourPlan
   any queue in 0..made.outlooks.size { shows_shortfall(row, hub, made, queue) }
 }
 
+pub proof fn covers_a_half_hour(report: Report, hub: Hub, plan: Plan, position: Size, index: Size) {
+  require shows_plan(report, hub, plan), position < plan.half_hours.size, index < hub.queues.size
+  require rules.has_honest_outlooks(
+    hub,
+    plan.half_hours[position].at,
+    plan.half_hours[position].seats,
+    plan.half_hours[position].outlooks,
+  )
+  require rules.has_allowed_seats(hub, plan.half_hours[position])
+  claim covers(report, hub.queues[index], plan.half_hours[position].at)
+}
+
 pub proof fn roster_keeps_seating_rules(roster: Roster, hub: Hub, made: HalfHourPlan) {
   require shows_roster(roster, hub, made), rules.has_allowed_seats(hub, made)
   require rules.has_distinct_names(hub)
