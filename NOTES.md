@@ -1,7 +1,7 @@
 # Notes
 
 ## Open questions
-None.
+- Should a pin that would break rule 1, 2 or 3 be refused even where its queue is closed? The ticket says that a pin does nothing then, so for now it's accepted, and is only refused on a day when the queue is open at that time.
 
 ## Rules that must always hold
 1. Nobody serves two queues in the same half hour.
@@ -15,17 +15,21 @@ None.
 9. Every language, course or client that matches nothing is reported once, and no other name is.
 10. Each daily queue that opens is reported and charged once for the day, and is marked kept exactly when its day's share reaches the promise.
 11. At any effort, the plan never costs more than the seats chosen by judging every promise half-hourly, at that same effort, would cost under the same contracts.
+12. At any effort, a pinned agent serves their pin's queue in each of its half hours in which that queue is open. Rules 5, 7 and 11 only compare with seats that keep the pins.
+13. Every figure and warning counts pinned agents where they sit.
 
 ## Other rules
+- A pin never overrides rules 1 to 3. The hub gets no plan if keeping a pin would break one of them, even for one half hour, such as a break between two shifts.
+- Only the first pin that can't be kept is reported, in the hub's order, and only if no name is repeated or spelled in two ways.
 - A queue pays a fixed amount for each late call beyond those that its promise allows, half hour by half hour or over the day. Contracts that judge a whole month, or charge a lump sum, aren't modelled.
-- Beyond its minimum, a daily queue gets nobody more in a half hour that has reached 99.99%. The lowest penalty is the lowest within that limit.
-- A queue that keeps its day's promise has no agent whom it could lose and still meet that promise, its minimum, and its percent in that half hour.
+- Beyond its minimum and its pins, a daily queue gets nobody more in a half hour that has reached 99.99%. The lowest penalty is the lowest within that limit.
+- A queue that keeps its day's promise has no unpinned agent whom it could lose and still meet that promise, its minimum, and its percent in that half hour.
 - A queue with no minimum may be left with nobody. It pays its full penalty for as long as it's overloaded, so scarce speakers go where they can save something.
 - Minimums that conflict fill as many seats as they can, and the penalties decide which. The rest are reported, and the plan is still made.
 - The search for the lowest penalty stops at an effort of 200 in each half hour, unless another is given. The same effort limits the search across the day. A plan that's cut short says the most that it may have missed, over the whole day.
 - Waiting is estimated for each half hour separately. Nobody hangs up, and no backlog carries over, so an overloaded queue is taken to answer no call in time.
-- Agents who can't save any penalty go to queues that are below their percent in that half hour: first those with nobody, then those with the most work for each agent. Then they go, in the same order, to queues that miss their day's promise. The rest are spare.
-- Once each queue's number is settled, nobody loses the queue that they had if they could keep it along with all who do keep theirs. That isn't always the fewest moves possible. For a vacancy, dedicated agents are tried first, and then those with the fewest different languages.
+- Agents who can't save any penalty go to queues that are below their percent in that half hour: first those with nobody, then those with the most work for each agent. Then they go, in the same order, to queues that miss their day's promise. A queue's pinned agents count in that order. The rest are spare.
+- Once each queue's number is settled, nobody loses the queue that they had if they could keep it along with all who do keep theirs, even if they only had it by a pin. That isn't always the fewest moves possible. For a vacancy, dedicated agents are tried first, and then those with the fewest different languages.
 - A queue with no calls keeps its promise, and still gets its minimum.
 - A promise has to be above 0% and below 100%, which Erlang C never reaches.
 - Calls and seconds have at most three decimal places, and amounts and percentages two. All amounts are in one currency.
