@@ -20,7 +20,7 @@
 
 ## Other rules
 - A pin never overrides rules 1 to 3. The hub gets no plan if keeping a pin would break one of them, even for one half hour, such as a break between two shifts.
-- Only the first pin that can't be kept is reported, in the hub's order, and only if no name is repeated or spelled in two ways.
+- Only one bad pin is reported, of the first agent who has any, and only if no name is repeated or spelled in two ways.
 - A queue pays a fixed amount for each late call beyond those that its promise allows, half hour by half hour or over the day. Contracts that judge a whole month, or charge a lump sum, aren't modelled.
 - Beyond its minimum and its pins, a daily queue gets nobody more in a half hour that has reached 99.99%. The lowest penalty is the lowest within that limit.
 - A queue that keeps its day's promise has no unpinned agent whom it could lose and still meet that promise, its minimum, and its percent in that half hour.

@@ -7,6 +7,7 @@ import ./src/day
 import ./src/erlang
 import ./src/hub as hubs
 import ./src/outlook
+import ./src/pins
 import ./src/planner
 import ./src/report as reports
 import ./src/spelling
@@ -18,6 +19,7 @@ pub type Promise = hubs.Promise
 pub type Forecast = hubs.Forecast
 pub type Agent = hubs.Agent
 pub type Shift = hubs.Shift
+pub type Pin = hubs.Pin
 
 // The values that those hold.
 pub type Name = hubs.Name
@@ -55,6 +57,8 @@ pub type NameKind = hubs.NameKind
 
 // Why a hub may get no plan.
 pub type Duplicate = hubs.Duplicate
+pub type BadPin = pins.BadPin
+pub type PinProblem = pins.PinProblem
 pub type PenaltyTooLarge = outlook.PenaltyTooLarge
 
 pub const default_effort = planner.default_effort
@@ -64,7 +68,8 @@ pub fn read_json(source: [u8]) -> Hub fails json.Error { hubs.read_json(source) 
 
 // `effort` limits the search in each half hour, and the one across the day. It only affects the
 // penalty.
-pub fn plan(hub: Hub, effort: Size = default_effort) -> Plan fails Duplicate | PenaltyTooLarge {
+pub fn plan(hub: Hub, effort: Size = default_effort) -> Plan
+    fails Duplicate | BadPin | PenaltyTooLarge {
   // So all that's proved of the planner's plans holds for a caller's.
   claim if succeeds { result == planner.plan(hub, effort) }
 
@@ -72,7 +77,8 @@ pub fn plan(hub: Hub, effort: Size = default_effort) -> Plan fails Duplicate | P
 }
 
 // Plans the hub's day, and puts names to the plan.
-pub fn report(hub: Hub, effort: Size = default_effort) -> Report fails Duplicate | PenaltyTooLarge {
+pub fn report(hub: Hub, effort: Size = default_effort) -> Report
+    fails Duplicate | BadPin | PenaltyTooLarge {
   // So all that's proved of the command's reports holds for a caller's.
   claim if succeeds { result == reports.for_hub(hub, effort) }
 

@@ -53,10 +53,15 @@ pub data Agent {
   training: List<Name> = [],
   dedicated_to: Name? = none,  // a client
   shifts: List<Shift>,
+  pins: List<Pin> = [],
 }
 
 pub data Shift { from: Time, to: Time }
   where from.half_hours < to.half_hours, "must end after it starts (split a night shift at 24:00)"
+
+// The agent serves the queue with exactly this name, whenever it's open between these times.
+pub data Pin { queue: Text, from: Time, to: Time }
+  where from.half_hours < to.half_hours, "must end after it starts (split a night pin at 24:00)"
 
 // The names by which agents are matched to queues. Those of different kinds are unrelated.
 pub type NameKind = language | course | client
@@ -116,6 +121,12 @@ fn as_seen(name: Str) -> Text {
 
 internal fn Agent.is_on_shift(self, at: HalfHour) -> Bool {
   @shifts.any(shift => shift.from.half_hours <= at.half_hours < shift.to.half_hours)
+}
+
+// Returns the position of the pin's queue, or none if the pin does nothing in this half hour.
+internal fn Pin.seat(self, queues: [Queue], at: HalfHour) -> Size? {
+  if not (@from.half_hours <= at.half_hours < @to.half_hours) { return none }
+  queues.find_where(queue => queue.name == @queue and queue.forecast.has(at))
 }
 
 // One that's listed twice counts once.

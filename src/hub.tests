@@ -78,6 +78,20 @@ test "a promise can't be judged by anything else" {
   expect refusal("2.5", `2.5, "judged_by": ` + value).contains("judged_by")
 }
 
+fn pin_refusal(pin: Str) -> Text { refusal(`"shifts"`, `"pins": [` + pin + `], "shifts"`) }
+
+test "pins are optional, and their times are checked like a shift's" {
+  pin = `{"queue": "air-nl", "from": "9:00", "to": "24:00"}`
+  expect read_json(source).agents[0].pins.is_empty()
+  expect pin_refusal("") == "accepted" and pin_refusal(pin) == "accepted"
+  expect pin_refusal(pin.replace("24:00", each("09:00", "08:30")))
+    == `"agents[0].pins[0]": must end after it starts (split a night pin at 24:00)`
+  expect pin_refusal(pin.replace("24:00", each("09:15", "24:30")))
+    == `"agents[0].pins[0].to": must be a time on the hour or half hour, such as 09:30`
+  expect pin_refusal(pin.replace(`"queue": "air-nl", `, ""))
+    == `"agents[0].pins[0].queue": is needed`
+}
+
 test "a name can't be used twice, however it's capitalized" {
   hub = read_json(source)
   hub.check_names()

@@ -5,6 +5,7 @@ import json
 import system
 import ./hub { Duplicate }
 import ./outlook { PenaltyTooLarge }
+import ./pins { BadPin }
 import ./planner
 import ./report { Report }
 
@@ -39,7 +40,7 @@ fn main() -> u8 {
   options = cli.read<Options>("share-agents") catch e { return cli.report(e) }
   planned = read_and_plan(options) catch e {
     return match e {
-      json.Error(_) | Duplicate(_) | PenaltyTooLarge(_) => complain(1, "{e}")
+      json.Error(_) | Duplicate(_) | BadPin(_) | PenaltyTooLarge(_) => complain(1, "{e}")
       io.Error(_) => complain(2, "{e}")
     }
   }

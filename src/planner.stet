@@ -6,6 +6,7 @@ import ./day_search
 import ./hub { Hub, Money, NameKind, Percent, Queue }
 import ./matching { count_at }
 import ./outlook { DailyOutlook, Outlook, PenaltyTooLarge, Tally }
+import ./pins
 import ./rules
 import ./seating { Seating }
 import ./spelling
@@ -95,6 +96,7 @@ pub fn plan(hub: Hub, effort: Size = default_effort) -> Plan {
 
   hub.check_names()
   spelling.refuse_second_spellings(hub)
+  pins.refuse_bad_pins(hub)
   half_hourly = seated_half_hourly(hub, effort)
   if not hub.queues.any(queue => queue.is_daily()) { return half_hourly }
   plan_whole_day(hub, half_hourly, effort)

@@ -1,7 +1,7 @@
 // Short ways to build a hub in a test.
 import ./day { Time }
 import ./erlang { Calls }
-import ./hub { Agent, Forecast, Name, Promise, Queue, Rate, Shift }
+import ./hub { Agent, Forecast, Name, Pin, Promise, Queue, Rate, Shift }
 
 pub const nine = Time { half_hours: 18 }
 
@@ -51,4 +51,11 @@ pub fn early_agent(name: Name, languages: List<Name>, half_hours: Size = 1) -> A
 pub fn agent(name: Name, languages: List<Name>, dedicated_to: Name? = none) -> Agent {
   shift = Shift { from: Time { half_hours: 0 }, to: Time { half_hours: 48 } }
   Agent { name, languages, dedicated_to, shifts: [shift] }
+}
+
+pub fn after_nine(half_hours: Int) -> Time { Time { half_hours: nine.half_hours + half_hours } }
+
+// Its times are in half hours from 09:00.
+pub fn pin(name: Text, from: Int, to: Int) -> Pin {
+  Pin { queue: name, from: after_nine(from), to: after_nine(to) }
 }
