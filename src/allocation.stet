@@ -11,7 +11,10 @@ import ./seating { Seating }
 
 part proofs/allocation
 
+// What a queue wants on top of its pinned agents. They're no queue's candidates, and every other
+// number of agents in this module leaves them out.
 pub data Demand {
+  pinned: Size = 0,
   minimum: Size = 0,
   // the agents that would keep the promise, or one more than its candidates if they wouldn't
   useful: Size = 0,
@@ -216,7 +219,8 @@ fn Draft.place_leftovers(edit self, demands: [Demand]) {
 
     wanting.retain(queue => @counts[queue] < demands[queue].useful)
     busiest = wanting.min_by(queue => {
-      (@counts[queue] > 0, -demands[queue].erlangs / F64(max(@counts[queue], 1)))
+      agents = demands[queue].pinned + @counts[queue]
+      (agents > 0, -demands[queue].erlangs / F64(max(agents, 1)))
     }) else return
 
     if not @add_agent(busiest) { wanting.retain(queue => queue != busiest) }

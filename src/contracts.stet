@@ -8,24 +8,26 @@ import ./hub { Promise, Queue }
 import ./outlook { Tally }
 import ./seating { Seating }
 
-// For each half hour in which any queue is open, the number of agents at each queue.
+// For each half hour in which any queue is open, the number of unpinned agents at each queue.
 pub type Counts = List<List<Size>>
 
 // One queue in one half hour. A closed one has no calls.
 pub data Service {
   calls: Calls,
-  levels: List<F64>,  // with no agents, one agent and so on, up to all of the queue's candidates
+  levels: List<F64>,  // with only its pinned agents, one more and so on, up to all its candidates
   // What it adds to the queue's balance, likewise, up to the most agents that the queue may have.
   // It's only negative for a daily queue that's above its percent.
   owed: List<F64>,
 }
 
-pub fn Service.new(queue: Queue, at: HalfHour, candidate_count: Size) -> Service {
+pub fn Service.new(queue: Queue, at: HalfHour, pinned: Size, candidate_count: Size) -> Service {
   forecast = queue.forecast.get(at) else return Service { calls: 0, levels: [1.0], owed: [0.0] }
   (promise, workload, calls) = (queue.promise, queue.workload(forecast), F64(forecast.calls))
-  levels = workload.service_levels(promise.within_seconds, candidate_count)
+  all_levels = workload.service_levels(promise.within_seconds, pinned + candidate_count)
+  levels = all_levels[pinned..]
   goal = if queue.is_daily() { outlook.ceiling } else { promise.percent }
-  most = max(queue.minimum(forecast), outlook.enough_agents(goal, workload, levels))
+  wanted = max(queue.minimum(forecast), outlook.enough_agents(goal, workload, all_levels))
+  most = max(wanted - pinned, 0)
   owed = levels.first_items(min(most, candidate_count) + 1).map(level => match promise.judged_by {
     :half_hour => outlook.expected_penalty(promise, calls, level)
     :day => calls * (F64(promise.percent) / 100.0 - level) * F64(promise.penalty_per_call)

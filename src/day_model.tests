@@ -78,7 +78,10 @@ fn Day.penalty(self, counts: Counts) -> F64 {
 
 fn is_within_limit(known: Model, counts: [Int]) -> Bool {
   for queue, terms in known.terms {
-    if counts[queue] > terms.minimum and terms.level(counts[queue] - 1) >= 0.9999 { return false }
+    if counts[queue] > max(terms.minimum, terms.pinned)
+        and terms.level(counts[queue] - 1) >= 0.9999 {
+      return false
+    }
   }
 
   true
@@ -116,7 +119,7 @@ fn Day.check_staffing(self, counts: Counts, index: Int, queue: Int) {
     expect not @half_hours[index].possible.has(with_one_more(counts[index], queue))
   }
 
-  if agents <= terms.minimum { return }
+  if agents <= max(terms.minimum, terms.pinned) { return }
   expect terms.level(agents - 1) < 0.9999
 
   // Whoever isn't needed for the half hour's percent is needed for the day's.
@@ -179,13 +182,21 @@ fn check_hub(hub: Hub) {
 }
 
 test "a plan with daily promises keeps every rule" (seed: u64) {
-  check_hub(random_hub(seed, each(close_knit, scattered)))
+  check_hub(model.with_and_without_pins(random_hub(seed, each(close_knit, scattered)), seed))
 }
 
 test "the same holds for fixed hubs of each shape" {
   set_time_limit(120s)
   shape = each(close_knit, scattered)
   for seed in 0..200 { check_hub(random_hub(u64(seed), shape)) }
+}
+
+test "and for those hubs with pins" {
+  set_time_limit(120s)
+  shape = each(close_knit, scattered)
+  for seed in 0..200 {
+    check_hub(model.with_pins(random_hub(u64(seed), shape), u64(seed)))
+  }
 }
 
 fn check_penalty(hub: Hub) {
@@ -210,10 +221,17 @@ fn check_penalty(hub: Hub) {
 test "a small hub gets the lowest penalty, or with less effort is within the stated saving" (
   seed: u64,
 ) {
-  check_penalty(random_hub(seed, close_knit))
+  check_penalty(model.with_and_without_pins(random_hub(seed, close_knit), seed))
 }
 
 test "so do a thousand fixed hubs" {
   set_time_limit(120s)
   for seed in 0..1_000 { check_penalty(random_hub(u64(seed), close_knit)) }
+}
+
+test "and so do those hubs with pins" {
+  set_time_limit(120s)
+  for seed in 0..1_000 {
+    check_penalty(model.with_pins(random_hub(u64(seed), close_knit), u64(seed)))
+  }
 }

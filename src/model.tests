@@ -2,10 +2,11 @@
 // calls nothing of the library's.
 import random
 import ./day { Time }
-import ./hub { Agent, Forecast, Hub, Money, Name, Percent, Promise, Queue, Shift }
+import ./hub { Agent, Forecast, Hub, Money, Name, Percent, Pin, Promise, Queue, Shift }
 import ./erlang { HandlingSeconds, Thousandths }
 import ./outlook { Outlook }
 import ./planner { HalfHourPlan, Plan }
+import ./pins
 
 const clients: List<Name> = ["Air", "Bank"]
 const courses: List<Name> = ["fares", "fraud"]
@@ -112,6 +113,46 @@ pub fn random_hub(seed: u64, shape: Shape) -> Hub {
   Hub { queues, agents }
 }
 
+// Pins may overlap, come in any order, and be for any queue while it's closed. Those that would
+// break a rule are left out.
+pub fn with_pins(take hub: Hub, seed: u64) -> Hub {
+  var rng = random.new(seed +% 1)
+  for _ in 0..rng.between(1, 3 * hub.agents.size) {
+    index = rng.below(hub.agents.size)
+    pin = random_pin(edit rng, hub.queues)
+    hub.agents[index].pins.push(pin)
+    if not can_keep_pins(hub, hub.agents[index]) { _ = hub.agents[index].pins.pop() }
+  }
+
+  hub
+}
+
+pub fn with_and_without_pins(hub: Hub, seed: u64) -> Hub {
+  if each(false, true) { with_pins(hub, seed) } else { hub }
+}
+
+fn random_pin(edit rng: random.Rng, queues: [Queue]) -> Pin {
+  opening = queues.flat_map(queue => queue.forecast.keys()).min()?.half_hours else 0
+  from = min(opening + rng.below(span), 47)
+  times = shift(from, min(from + rng.between(1, span), 48))
+  Pin { queue: pick(edit rng, queues).name, from: times.from, to: times.to }
+}
+
+// Returns the open queues that the agent is pinned to.
+fn pinned_queues(hub: Hub, agent: Agent, at: Time) -> List<Size> {
+  names = agent.pins.filter(pin => pin.from <= at and at < pin.to).map(pin => pin.queue)
+  List<Size>
+    .filled_by(hub.queues.size, queue => queue)
+    .filter(queue => names.has(hub.queues[queue].name) and hub.queues[queue].forecast.has(at))
+}
+
+fn can_keep_pins(hub: Hub, agent: Agent) -> Bool {
+  hub.queues.flat_map(queue => queue.forecast.keys()).all(at => {
+    pinned = pinned_queues(hub, agent, at)
+    pinned.size <= 1 and pinned.all(queue => is_allowed(agent, hub.queues[queue], at))
+  })
+}
+
 fn is_allowed(agent: Agent, queue: Queue, at: Time) -> Bool {
   if agent.dedicated_to is some(client) and client != queue.client { return false }
   if queue.training.any(course => not agent.training.has(course)) { return false }
@@ -119,11 +160,16 @@ fn is_allowed(agent: Agent, queue: Queue, at: Time) -> Bool {
   queue.forecast.has(at) and agent.languages.has(queue.language)
 }
 
-// Returns the queues' head counts under every allowed seating.
+// Returns the queues' head counts under every allowed seating that keeps the pins.
 fn possible_counts(hub: Hub, at: Time) -> Set<List<Int>> {
   var possible = Set.of([List.filled(hub.queues.size, 0)])
   for agent in hub.agents {
     without_agent = possible.keys()
+    if pinned_queues(hub, agent, at) is [pinned] {
+      possible = Set.of(without_agent.map(counts => with_one_more(counts, pinned)))
+      continue
+    }
+
     for index, queue in hub.queues {
       if not is_allowed(agent, queue, at) { continue }
       for counts in without_agent { possible.add(with_one_more(counts, index)) }
@@ -140,14 +186,16 @@ pub fn with_one_more(counts: [Int], queue: Int) -> List<Int> {
 }
 
 // One queue in one half hour. A closed one has no calls and no minimum.
-pub data Terms { calls: F64, handling: F64, minimum: Int, promise: Promise }
+pub data Terms { calls: F64, handling: F64, minimum: Int, pinned: Int, promise: Promise }
 
-fn terms_of(queue: Queue, at: Time) -> Terms {
+fn terms_of(hub: Hub, index: Size, at: Time) -> Terms {
+  queue = hub.queues[index]
   forecast = queue.forecast.get(at) else Forecast { calls: 0, minimum_agents: 0 }
   Terms {
     calls: F64(forecast.calls),
     handling: F64(forecast.handling_seconds else queue.handling_seconds),
     minimum: forecast.minimum_agents else queue.minimum_agents,
+    pinned: hub.agents.count(agent => pinned_queues(hub, agent, at).has(index)),
     promise: queue.promise,
   }
 }
@@ -193,7 +241,7 @@ pub fn cost(terms: [Terms], counts: [Int]) -> (Int, F64) {
 pub data Model { terms: List<Terms>, possible: Set<List<Int>>, lowest_cost: (Int, F64) }
 
 pub fn Model.new(hub: Hub, at: Time) -> Model {
-  terms = hub.queues.map(queue => terms_of(queue, at))
+  terms = List.filled_by(hub.queues.size, queue => terms_of(hub, queue, at))
   possible = possible_counts(hub, at)
   lowest_cost = possible.map(counts => cost(terms, counts)).min_by(each => each)
     else panic("nobody has to be seated")
@@ -221,6 +269,7 @@ pub fn head_counts(hub: Hub, made: HalfHourPlan) -> List<Int> {
 pub fn has_allowed_seats(hub: Hub, at: Time, seats: [Size?]) -> Bool {
   for index, agent in hub.agents {
     if seats[index] is some(queue) and not is_allowed(agent, hub.queues[queue], at) { return false }
+    if pinned_queues(hub, agent, at).any(pinned => seats[index] != pinned) { return false }
   }
 
   true
@@ -267,8 +316,8 @@ fn check_half_hour(hub: Hub, model: Model, made: HalfHourPlan) {
     // Nobody who's spare could have helped, even by way of swaps.
     if not terms.is_kept(agents) { expect not model.possible.has(with_one_more(counts, index)) }
 
-    // Whoever isn't needed for a minimum or a promise is spare.
-    if agents > terms.minimum { expect not terms.is_kept(agents - 1) }
+    // Whoever isn't needed for a pin, a minimum or a promise is spare.
+    if agents > max(terms.minimum, terms.pinned) { expect not terms.is_kept(agents - 1) }
   }
 }
 
@@ -277,6 +326,7 @@ pub fn check_moves(hub: Hub, earlier: HalfHourPlan, later: HalfHourPlan) {
   for moved, seat in earlier.seats {
     queue = seat else continue
     if later.seats[moved] == queue { continue }
+    if not pinned_queues(hub, hub.agents[moved], later.at).is_empty() { continue }
     if not is_allowed(hub.agents[moved], hub.queues[queue], later.at) { continue }
     var vacancies = head_counts(hub, later), others = List<Agent>()
     for index, agent in hub.agents {
@@ -327,11 +377,30 @@ fn check_hub(hub: Hub) {
 }
 
 test "the plan keeps every rule, and no other seating is better" (seed: u64) {
-  check_hub(random_hub(seed, each(close_knit, scattered)))
+  check_hub(with_and_without_pins(random_hub(seed, each(close_knit, scattered)), seed))
 }
 
 test "the same holds for a thousand fixed hubs of each shape" {
   set_time_limit(120s)
   shape = each(close_knit, scattered)
   for seed in 0..1_000 { check_hub(random_hub(u64(seed), shape)) }
+}
+
+test "and for those hubs with pins" {
+  set_time_limit(120s)
+  shape = each(close_knit, scattered)
+  for seed in 0..1_000 {
+    check_hub(with_pins(random_hub(u64(seed), shape), u64(seed)))
+  }
+}
+
+test "a pin is refused exactly if keeping it would break a rule" (seed: u64) {
+  var hub = with_pins(random_hub(seed, close_knit), seed), rng = random.new(~seed)
+  pin = random_pin(edit rng, hub.queues)
+  hub.agents[1].pins.push(pin)
+  if can_keep_pins(hub, hub.agents[1]) {
+    check_hub(hub)
+  } else {
+    expect planner.plan(hub) fails pins.BadPin { agent: "agent 1", .. }
+  }
 }

@@ -69,3 +69,16 @@ fn obstacle(agent: Agent, queue: Queue, at: HalfHour) -> PinProblem? {
   if agent.dedicated_to is some(client) and client != queue.client { return :dedicated_to(client) }
   if agent.is_on_shift(at) { none } else { :off_shift(at) }
 }
+
+// Returns each agent's pinned queue, or none if they're to be placed as usual.
+internal fn pinned_seats(hub: Hub, at: HalfHour) -> List<Size?> {
+  hub.agents.map(agent => pinned_seat(agent, hub.queues, at))
+}
+
+fn pinned_seat(agent: Agent, queues: [Queue], at: HalfHour) -> Size? {
+  for pin in agent.pins {
+    if pin.seat(queues, at) is some(queue) { return queue }
+  }
+
+  none
+}

@@ -122,11 +122,12 @@ fn plan_whole_day(hub: Hub, half_hourly: Plan, effort: Size) -> Plan {
   }
 
   terms = contracts_of(hub)
-  found = day_search.search(terms, half_hourly.counts(), effort)
+  start = half_hourly.counts(terms)
+  found = day_search.search(terms, start, effort)
   var made = settled(hub, terms, found.counts)
 
   // A lower penalty can come to more once each amount has been rounded.
-  if made.penalty > half_hourly.penalty { made = settled(hub, terms, half_hourly.counts()) }
+  if made.penalty > half_hourly.penalty { made = settled(hub, terms, start) }
   if made.penalty > half_hourly.penalty { panic("settling never raises a penalty") }
 
   // For the same reason, the penalty can be less than the saving, which is rounded whole.
@@ -146,25 +147,32 @@ fn settled(hub: Hub, terms: Contracts, take counts: Counts) -> Plan {
   loop {
     made = plan_half_hours(hub, :proposal(counts, copy is_behind))
     is_missed = made.daily_outlooks.map(daily => daily?.status == :missed)
-    counts = terms.without_surplus(made.counts())
-    if counts == made.counts() and is_missed == is_behind { return made }
+    counts = terms.without_surplus(made.counts(terms))
+    if counts == made.counts(terms) and is_missed == is_behind { return made }
     is_behind = is_missed
   }
 }
 
-internal fn Plan.counts(self) -> Counts {
-  @half_hours.map(each => each.outlooks.map(open => open?.agents else 0))
+internal fn Plan.counts(self, terms: Contracts) -> Counts {
+  var counts: Counts = @half_hours.map(each => each.outlooks.map(open => open?.agents else 0))
+  for index, slot in terms.slots {
+    for queue, demand in slot.demands { counts[index][queue] -= demand.pinned }
+  }
+
+  counts
 }
 
 internal fn contracts_of(hub: Hub) -> Contracts {
   var slots = List<Slot>()
   for at in day.half_hours() {
     if not hub.queues.any(queue => queue.forecast.has(at)) { continue }
-    empty = Seating.new(hub.queues.map(queue => candidates(hub, queue, at)), hub.agents.size)
+    pinned_seats = pins.pinned_seats(hub, at)
+    empty = empty_seating(hub, at, pinned_seats)
     var demands = List<Demand>(), services = List<Service>()
     for index, queue in hub.queues {
-      demands.push(demand(queue, at, empty.candidates[index].size, is_behind: false))
-      services.push(Service.new(queue, at, empty.candidates[index].size))
+      pinned = pinned_seats.count(seat => seat == index)
+      demands.push(demand(queue, at, pinned, empty.candidates[index].size, is_behind: false))
+      services.push(Service.new(queue, at, pinned, empty.candidates[index].size))
     }
 
     slots.push(Slot.new(empty, demands, services))
@@ -233,14 +241,18 @@ fn plan_half_hour(
   claim if succeeds { rules.wastes_nobody(hub, result) }
   claim if succeeds { helps_those_behind(hub, result, source) }
 
-  var seating = Seating.new(hub.queues.map(queue => candidates(hub, queue, at)), hub.agents.size)
+  // Pinned agents are left out of the seating, so nothing that's done to it can move them.
+  pinned_seats = pins.pinned_seats(hub, at)
+  var seating = empty_seating(hub, at, pinned_seats)
   demands = List.filled_by(hub.queues.size, queue => {
+    pinned = pinned_seats.count(seat => seat == queue)
     candidate_count = seating.candidates[queue].size
     match source {
-      :search(_) => demand(hub.queues[queue], at, candidate_count, is_behind: false)
+      :search(_) => demand(hub.queues[queue], at, pinned, candidate_count, is_behind: false)
       :proposal(counts, is_behind) => demand(
         hub.queues[queue],
         at,
+        pinned,
         candidate_count,
         is_behind[queue],
       ).asking_for(counts[position][queue])
@@ -255,12 +267,13 @@ fn plan_half_hour(
   var first = copy seating
   fill(edit first, allocated.counts, earlier_seats)
   fill(edit seating, allocated.counts, staying.undo_needless_moves(first, earlier_seats))
+  seats = List.filled_by(hub.agents.size, agent => pinned_seats[agent] else seating.seats[agent])
   proof minimums_carry_over(hub, at, seating, demands, allocated.counts)
   proof help_carries_over(hub, at, seating, allocated.counts)
   HalfHourPlan {
     at,
-    seats: seating.seats,
-    outlooks: outlooks(hub, at, seating),
+    seats,
+    outlooks: outlooks(hub, at, seats),
     possible_saving: outlook.as_money(allocated.possible_saving),
   }
 }
@@ -302,8 +315,12 @@ fn fill(edit seating: Seating, counts: [Size], preferred_seats: [Size?]) {
   }
 }
 
+fn empty_seating(hub: Hub, at: HalfHour, pinned_seats: [Size?]) -> Seating {
+  Seating.new(hub.queues.map(queue => candidates(hub, queue, at, pinned_seats)), hub.agents.size)
+}
+
 // Lists the least versatile first, so that those who are left spare can cover the most surprises.
-fn candidates(hub: Hub, queue: Queue, at: HalfHour) -> List<Size> {
+fn candidates(hub: Hub, queue: Queue, at: HalfHour, pinned_seats: [Size?]) -> List<Size> {
   claim every agent in result {
     agent < hub.agents.size and rules.is_allowed(hub.agents[agent], queue, at)
   }
@@ -321,7 +338,7 @@ fn candidates(hub: Hub, queue: Queue, at: HalfHour) -> List<Size> {
 
   var agents = List<Size>()
   for index, agent in hub.agents {
-    if agent.may_serve(queue, at) { agents.push(index) }
+    if agent.may_serve(queue, at) and pinned_seats[index] is none { agents.push(index) }
   }
 
   agents.sort_by(
@@ -330,7 +347,13 @@ fn candidates(hub: Hub, queue: Queue, at: HalfHour) -> List<Size> {
   agents
 }
 
-fn demand(queue: Queue, at: HalfHour, candidate_count: Size, is_behind: Bool) -> Demand {
+fn demand(
+  queue: Queue,
+  at: HalfHour,
+  pinned: Size,
+  candidate_count: Size,
+  is_behind: Bool,
+) -> Demand {
   claim result.minimum == rules.minimum_at(queue, at)
   claim result.penalties.size == if queue.forecast.has(at) { candidate_count + 1 } else { 1 }
   claim every agents in result.useful..=candidate_count {
@@ -341,24 +364,25 @@ fn demand(queue: Queue, at: HalfHour, candidate_count: Size, is_behind: Bool) ->
   forecast = queue.forecast.get(at) else return Demand { penalties: [0.0] }
   workload = queue.workload(forecast)
   calls = F64(forecast.calls)
-  levels = workload.service_levels(queue.promise.within_seconds, candidate_count)
+  levels = workload.service_levels(queue.promise.within_seconds, pinned + candidate_count)
   goal = if is_behind { outlook.ceiling } else { queue.promise.percent }
   Demand {
-    minimum: queue.minimum(forecast),
-    useful: outlook.enough_agents(goal, workload, levels),
+    pinned,
+    minimum: max(queue.minimum(forecast) - pinned, 0),
+    useful: max(outlook.enough_agents(goal, workload, levels) - pinned, 0),
     erlangs: workload.erlangs(),
-    penalties: levels.map(level => outlook.expected_penalty(queue.promise, calls, level)),
+    penalties: levels[pinned..].map(level => outlook.expected_penalty(queue.promise, calls, level)),
   }
 }
 
 // These come from the final seats alone, so they hold however the seats were chosen.
-fn outlooks(hub: Hub, at: HalfHour, seating: Seating) -> List<Outlook?> {
-  claim if succeeds { rules.has_honest_outlooks(hub, at, seating.seats, result) }
+fn outlooks(hub: Hub, at: HalfHour, seats: [Size?]) -> List<Outlook?> {
+  claim if succeeds { rules.has_honest_outlooks(hub, at, seats, result) }
   claim if succeeds {
     every index, queue in hub.queues {
       every percent: Percent {
         if result[index] is some(given)
-            and is_enough_if_open(queue, at, seating.count(index), percent) {
+            and is_enough_if_open(queue, at, seats.count(seat => seat == index), percent) {
           rules.reaches(given, percent)
         }
       }
@@ -368,7 +392,8 @@ fn outlooks(hub: Hub, at: HalfHour, seating: Seating) -> List<Outlook?> {
   var all = List<Outlook?>()
   for index, queue in hub.queues {
     if queue.forecast.get(at) is some(forecast) {
-      all.push(outlook.estimate(queue, forecast, seating.count(index), hub.agents.size))
+      agents = seats.count(seat => seat == index)
+      all.push(outlook.estimate(queue, forecast, agents, hub.agents.size))
     } else {
       all.push(none)
     }

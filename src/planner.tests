@@ -1,6 +1,6 @@
 import ./erlang
 import ./hub { Agent }
-import ./samples { agent, daily, early_agent, half_hourly, nine, queue }
+import ./samples { agent, daily, early_agent, half_hourly, nine, pin, queue }
 
 fn dutch_speakers() -> List<Agent> {
   [agent("Anouk", ["nl"]), agent("Bram", ["nl"]), agent("Carla", ["nl"])]
@@ -268,4 +268,24 @@ test "a lower penalty isn't chosen if rounding makes it cost more than judging h
   bank.forecast[day.Time { half_hours: 20 }] = hub.Forecast { calls: 0.009 }
   made = plan(Hub { queues: [air, bank], agents: [early_agent("Anouk", ["nl"], half_hours: 2)] })
   expect made.half_hours[0].seats == [0] and made.penalty == 0.01 and made.possible_saving == 0
+}
+
+// The agent speaks Dutch, and is pinned to this queue at 09:00.
+fn pinned(name: hub.Name, to: Text) -> Agent {
+  Agent { ..agent(name, ["nl"]), pins: [pin(to, 0, 1)] }
+}
+
+test "pinned agents count when leftovers are placed" {
+  // Bank has the most work for each agent in the first hub, but Air has nobody.
+  agents = [pinned("Daan", "Bank-nl"), pinned("Eva", "Bank-nl")]
+  expect staffing([queue("Air", "nl", 40), queue("Bank", "nl", 90)], agents + dutch_speakers()[..1])
+    == "1 overloaded, 2 overloaded"
+  expect staffing([queue("Air", "nl", 40), queue("Bank", "nl", 70)], agents + dutch_speakers()[..2])
+    == "2 overloaded, 2 overloaded"
+}
+
+test "an agent keeps their queue when their pin ends, if it needs someone" {
+  agents = [agent("Anouk", ["nl"]), pinned("Bram", "Air-nl")]
+  made = plan(Hub { queues: [half_hourly("Air", "nl", [1, 1, 0])], agents })
+  expect made.half_hours.map(each => each.seats) == [[none, 0], [none, 0], [none, none]]
 }

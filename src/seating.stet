@@ -39,8 +39,6 @@ pub spec fn Seating.is_empty(self) -> Bool {
   every seat in @seats { seat is none }
 }
 
-pub fn Seating.count(self, queue: Size) -> Size { @seats.count(seat => seat == queue) }
-
 // Seats a free agent at this queue, or returns false if they may not serve it.
 pub fn Seating.seat(edit self, agent: Size, queue: Size) -> Bool {
   require @seats[agent] is none

@@ -38,7 +38,10 @@ test "an agent is found whenever any arrangement has one" (
     is_possible = can_be_met(skills, counts)
     if not is_possible { counts[queue] -= 1 }
     expect seating.add_agent(queue) == is_possible
-    for other in 0..4 { expect seating.count(other) == counts[other] }
+    for other in 0..4 {
+      expect seating.seats.count(seat => seat == other) == counts[other]
+    }
+
     for agent, seat in seating.seats {
       if seat is some(served) { expect skills[agent][served] }
     }
