@@ -161,7 +161,7 @@ test "damaged input is planned or refused, and never causes a panic" (position: 
   expect Report.new(supplied, made).text().contains("Expected penalty")
 }
 
-// The rest are about promises that are judged by the day.
+// These are about promises that are judged by the day.
 
 fn check_output(options: Str, input: Str, stdout: Str) {
   with_tool(() => {
@@ -502,5 +502,271 @@ test "a promise can't be judged by the month" with scenarios {
   with_tool(() => {
     expect run_command("", input: input)
       == refused(1, `"queues[0].promise.judged_by": must be half_hour or day`)
+  })
+}
+
+// The rest are about pins.
+
+test "a pinned agent isn't moved to save another queue's penalty" with scenarios {
+  input = `
+    {"queues": [
+      {"name": "Air Dutch", "client": "Air", "language": "nl", "training": [],
+        "promise": {"percent": 80, "within_seconds": 20, "penalty_per_call": 12},
+        "handling_seconds": 180, "forecast": {"09:00": {"calls": 6}, "09:30": {"calls": 6}}},
+      {"name": "Shop Dutch", "client": "Shop", "language": "nl", "training": [],
+        "promise": {"percent": 80, "within_seconds": 20, "penalty_per_call": 1},
+        "handling_seconds": 180, "forecast": {"09:00": {"calls": 2}, "09:30": {"calls": 2}}}],
+    "agents": [
+      {"name": "Anouk", "languages": ["nl"], "shifts": [{"from": "09:00", "to": "12:00"}],
+        "pins": [{"queue": "Shop Dutch", "from": "09:00", "to": "09:30"}]},
+      {"name": "Bram", "languages": ["nl"], "shifts": [{"from": "09:00", "to": "12:00"}],
+        "pins": []}]}
+    `
+
+  stdout = """
+    09:00       status  in time  agents
+    Air Dutch   missed   42.60%  Bram
+    Shop Dutch  kept     81.70%  Anouk
+
+    09:30       status      in time  agents
+    Air Dutch   kept         88.14%  Anouk, Bram
+    Shop Dutch  overloaded    0.00%  (nobody)
+
+    Promises that are likely to be missed
+    at     queue       status      in time  promised  has  needs  penalty
+    09:00  Air Dutch   missed       42.60%    80.00%    1      2    26.92
+    09:30  Shop Dutch  overloaded    0.00%    80.00%    0      1     1.60
+
+    Expected penalty: 28.52
+
+    """
+
+  check_output("", input, stdout)
+}
+
+test "no swap moves a pinned agent" with scenarios {
+  input = `
+    {"queues": [
+      {"name": "Air Dutch", "client": "Air", "language": "nl", "training": [],
+        "promise": {"percent": 80, "within_seconds": 20, "penalty_per_call": 12},
+        "handling_seconds": 180, "forecast": {"09:00": {"calls": 2}, "09:30": {"calls": 2}}},
+      {"name": "Shop English", "client": "Shop", "language": "en", "training": [],
+        "promise": {"percent": 80, "within_seconds": 20, "penalty_per_call": 8},
+        "handling_seconds": 180, "forecast": {"09:00": {"calls": 2}, "09:30": {"calls": 2}}}],
+    "agents": [
+      {"name": "Anouk", "languages": ["nl", "en"], "shifts": [{"from": "09:00", "to": "12:00"}],
+        "pins": [{"queue": "Shop English", "from": "09:30", "to": "10:00"}]},
+      {"name": "Duarte", "languages": ["en"], "shifts": [{"from": "09:00", "to": "12:00"}]}]}
+    `
+
+  stdout = """
+    09:00         status  in time  agents
+    Air Dutch     kept     81.70%  Anouk
+    Shop English  kept     81.70%  Duarte
+
+    09:30         status      in time  agents
+    Air Dutch     overloaded    0.00%  (nobody)
+    Shop English  kept         81.70%  Anouk
+    (spare)                            Duarte
+
+    Promises that are likely to be missed
+    at     queue      status      in time  promised  has  needs  penalty
+    09:30  Air Dutch  overloaded    0.00%    80.00%    0      1    19.20
+
+    Expected penalty: 19.20
+
+    """
+
+  check_output("", input, stdout)
+}
+
+test "a pin comes before another queue's minimum" with scenarios {
+  input = `
+    {"queues": [
+      {"name": "Air Dutch", "client": "Air", "language": "nl", "training": [],
+        "promise": {"percent": 80, "within_seconds": 20, "penalty_per_call": 12},
+        "handling_seconds": 180, "forecast": {"09:00": {"calls": 2}, "09:30": {"calls": 2}}},
+      {"name": "Bank Dutch", "client": "Bank", "language": "nl", "training": ["banking"],
+        "promise": {"percent": 80, "within_seconds": 20, "penalty_per_call": 5},
+        "handling_seconds": 180, "forecast": {"09:00": {"calls": 1}, "09:30": {"calls": 1}},
+        "minimum_agents": 1}],
+    "agents": [
+      {"name": "Anouk", "languages": ["nl"], "shifts": [{"from": "09:00", "to": "12:00"}],
+        "training": ["banking"],
+        "pins": [{"queue": "Air Dutch", "from": "09:00", "to": "09:30"},
+          {"queue": "Bank Dutch", "from": "09:30", "to": "10:00"}]},
+      {"name": "Bram", "languages": ["nl"], "shifts": [{"from": "09:00", "to": "12:00"}]}]}
+    `
+
+  expected = `
+    {"half_hours":[{"at":"09:00","queues":[{"queue":"Air Dutch","agents":["Anouk"],"status":"kept",
+    "answered_in_time":81.70,"penalty":0.00},{"queue":"Bank Dutch","agents":[],
+    "status":"overloaded","answered_in_time":0.00,"penalty":4.00}],"spare":["Bram"]},{"at":"09:30",
+    "queues":[{"queue":"Air Dutch","agents":["Bram"],"status":"kept","answered_in_time":81.70,
+    "penalty":0.00},{"queue":"Bank Dutch","agents":["Anouk"],"status":"kept",
+    "answered_in_time":90.95,"penalty":0.00}],"spare":[]}],"missed_promises":[{"at":"09:00",
+    "queue":"Bank Dutch","status":"overloaded","promised":80.00,"answered_in_time":0.00,"agents":0,
+    "agents_needed":1,"penalty":4.00}],"daily_promises":[],"unfilled_minimums":[{"at":"09:00",
+    "queue":"Bank Dutch","agents":0,"short_by":1}],"unmatched_names":[],"penalty":4.00,
+    "possible_saving":0.00}
+    `
+
+  check_output("--json", input, json.pretty(expected.replace("\n", "")) + "\n")
+}
+
+test "a pin holds at a queue with no calls, and does nothing while it's closed" with scenarios {
+  input = `
+    {"queues": [
+      {"name": "Air Dutch", "client": "Air", "language": "nl", "training": [],
+        "promise": {"percent": 80, "within_seconds": 20, "penalty_per_call": 12},
+        "handling_seconds": 180, "forecast": {"09:00": {"calls": 2}, "09:30": {"calls": 2}}},
+      {"name": "Shop Dutch", "client": "Shop", "language": "nl", "training": [],
+        "promise": {"percent": 80, "within_seconds": 20, "penalty_per_call": 1},
+        "handling_seconds": 180, "forecast": {"09:00": {"calls": 0}, "10:00": {"calls": 2}}}],
+    "agents": [
+      {"name": "Anouk", "languages": ["nl"], "shifts": [{"from": "09:00", "to": "12:00"}],
+        "pins": [{"queue": "Shop Dutch", "from": "09:00", "to": "11:00"}]}]}
+    `
+
+  stdout = """
+    09:00       status      in time  agents
+    Air Dutch   overloaded    0.00%  (nobody)
+    Shop Dutch  kept        100.00%  Anouk
+
+    09:30      status  in time  agents
+    Air Dutch  kept     81.70%  Anouk
+
+    10:00       status  in time  agents
+    Shop Dutch  kept     81.70%  Anouk
+
+    Promises that are likely to be missed
+    at     queue      status      in time  promised  has  needs  penalty
+    09:00  Air Dutch  overloaded    0.00%    80.00%    0      1    19.20
+
+    Expected penalty: 19.20
+
+    """
+
+  check_output("", input, stdout)
+}
+
+test "pinned agents count toward a day's promise" with scenarios {
+  input = `
+    {"queues": [
+      {"name": "Air Dutch", "client": "Air", "language": "nl", "training": [],
+        "promise": {"percent": 80, "within_seconds": 20, "penalty_per_call": 3},
+        "handling_seconds": 180, "forecast": {"09:00": {"calls": 6}, "09:30": {"calls": 6}}},
+      {"name": "Bank Dutch", "client": "Bank", "language": "nl", "training": [],
+        "promise": {"percent": 80, "within_seconds": 20, "penalty_per_call": 20,
+          "judged_by": "day"},
+        "handling_seconds": 180, "forecast": {"09:00": {"calls": 8}, "09:30": {"calls": 1}}}],
+    "agents": [
+      {"name": "Anouk", "languages": ["nl"], "shifts": [{"from": "09:00", "to": "12:00"}],
+        "pins": [{"queue": "Bank Dutch", "from": "09:00", "to": "09:30"}]},
+      {"name": "Bram", "languages": ["nl"], "shifts": [{"from": "09:00", "to": "12:00"}],
+        "pins": [{"queue": "Bank Dutch", "from": "09:00", "to": "09:30"}]},
+      {"name": "Carla", "languages": ["nl"], "shifts": [{"from": "09:00", "to": "09:30"}],
+        "pins": [{"queue": "Bank Dutch", "from": "09:00", "to": "09:30"}]}]}
+    `
+
+  stdout = """
+    09:00       status      in time  agents
+    Air Dutch   overloaded    0.00%  (nobody)
+    Bank Dutch  daily        95.92%  Anouk, Bram, Carla
+
+    09:30       status      in time  agents
+    Air Dutch   kept         88.14%  Anouk, Bram
+    Bank Dutch  overloaded    0.00%  (nobody)
+
+    Promises that are likely to be missed
+    at     queue       status      in time  promised  has  needs  penalty
+    09:00  Air Dutch   overloaded    0.00%    80.00%    0      2    14.40
+    09:30  Bank Dutch  overloaded    0.00%    80.00%    0      1     0.00
+
+    Promises for the day
+    queue       status  in time  promised  penalty
+    Bank Dutch  kept     85.26%    80.00%     0.00
+
+    Expected penalty: 14.40
+
+    """
+
+  check_output("", input, stdout)
+}
+
+test "a daily queue keeps pinned agents whom it has no need of" with scenarios {
+  input = `
+    {"queues": [
+      {"name": "Air Dutch", "client": "Air", "language": "nl", "training": [],
+        "promise": {"percent": 80, "within_seconds": 20, "penalty_per_call": 12},
+        "handling_seconds": 180, "forecast": {"09:00": {"calls": 2}, "09:30": {"calls": 2}}},
+      {"name": "Bank Dutch", "client": "Bank", "language": "nl", "training": [],
+        "promise": {"percent": 80, "within_seconds": 20, "penalty_per_call": 5,
+          "judged_by": "day"},
+        "handling_seconds": 180, "forecast": {"09:00": {"calls": 0}, "09:30": {"calls": 1}}}],
+    "agents": [
+      {"name": "Anouk", "languages": ["nl"], "shifts": [{"from": "09:00", "to": "12:00"}],
+        "pins": [{"queue": "Bank Dutch", "from": "09:00", "to": "10:00"}]},
+      {"name": "Bram", "languages": ["nl"], "shifts": [{"from": "09:00", "to": "12:00"}],
+        "dedicated_to": "Bank",
+        "pins": [{"queue": "Bank Dutch", "from": "09:00", "to": "10:00"}]}]}
+    `
+
+  stdout = """
+    09:00       status      in time  agents
+    Air Dutch   overloaded    0.00%  (nobody)
+    Bank Dutch  daily       100.00%  Anouk, Bram
+
+    09:30       status      in time  agents
+    Air Dutch   overloaded    0.00%  (nobody)
+    Bank Dutch  daily        99.61%  Anouk, Bram
+
+    Promises that are likely to be missed
+    at     queue      status      in time  promised  has  needs  penalty
+    09:00  Air Dutch  overloaded    0.00%    80.00%    0      1    19.20
+    09:30  Air Dutch  overloaded    0.00%    80.00%    0      1    19.20
+
+    Promises for the day
+    queue       status  in time  promised  penalty
+    Bank Dutch  kept     99.61%    80.00%     0.00
+
+    Expected penalty: 38.40
+
+    """
+
+  check_output("", input, stdout)
+}
+
+test "a pin that names no queue gets no plan" with scenarios {
+  input = `
+    {"queues": [
+      {"name": "Air Dutch", "client": "Air", "language": "nl", "training": [],
+        "promise": {"percent": 80, "within_seconds": 20, "penalty_per_call": 12},
+        "handling_seconds": 180, "forecast": {"09:00": {"calls": 2}, "09:30": {"calls": 2}}}],
+    "agents": [
+      {"name": "Anouk", "languages": ["nl"], "shifts": [{"from": "09:00", "to": "12:00"}],
+        "pins": [{"queue": "Air Duch", "from": "09:00", "to": "10:00"}]}]}
+    `
+
+  with_tool(() => {
+    expect run_command("", input: input)
+      == refused(1, `Anouk is pinned to "Air Duch", but no queue has that name`)
+  })
+}
+
+test "a pin has to end after it starts" with scenarios {
+  input = `
+    {"queues": [
+      {"name": "Air Dutch", "client": "Air", "language": "nl", "training": [],
+        "promise": {"percent": 80, "within_seconds": 20, "penalty_per_call": 12},
+        "handling_seconds": 180, "forecast": {"09:00": {"calls": 2}, "09:30": {"calls": 2}}}],
+    "agents": [
+      {"name": "Anouk", "languages": ["nl"], "shifts": [{"from": "09:00", "to": "12:00"}],
+        "pins": [{"queue": "Air Dutch", "from": "09:30", "to": "09:30"}]}]}
+    `
+
+  with_tool(() => {
+    expect run_command("", input: input)
+      == refused(1, `"agents[0].pins[0]": must end after it starts (split a night pin at 24:00)`)
   })
 }

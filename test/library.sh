@@ -12,7 +12,9 @@ stet add "$library" lisbon/share_agents
 
 cat > src/main.stet <<'END'
 import io
-import lisbon/share_agents { Agent, DailyPromise, Duplicate, Hub, NameUse, Period, Report, Shift, Time }
+import lisbon/share_agents {
+  Agent, BadPin, DailyPromise, Duplicate, Hub, NameUse, Period, Pin, Report, Shift, Time,
+}
 
 fn main() {
   var hub: Hub = share_agents.read_json(io.read_stdin())
@@ -32,6 +34,13 @@ fn main() {
   daily: DailyPromise = share_agents.report(by_day).daily_promises[0]
   Console.print("{daily.queue}: {daily.status.name} at {daily.answered_in_time}%, {daily.penalty}")
 
+  var pinned = copy hub
+  pinned.agents[0].pins = [Pin { queue: "Shop English", from: all_day.from, to: all_day.to }]
+  seat = share_agents.plan(pinned).half_hours[0].seats[0] else panic("Anouk is pinned")
+  Console.print("pinned: {hub.queues[seat].name}")
+  pinned.agents[0].dedicated_to = "Bank"
+  _ = share_agents.plan(pinned) catch BadPin(bad) { Console.print("{bad}") }
+
   var slipped = copy hub
   slipped.agents[1].languages[0] = "NL"
   _ = share_agents.plan(slipped) catch Duplicate(twice) { Console.print("{twice}") }
@@ -49,6 +58,8 @@ Anouk: Airline Dutch
 language pt: 5 agents
 with Daan, 27.36
 Airline Dutch: missed at 67.79%, 19.04
+pinned: Shop English
+Anouk is pinned to "Shop English", but is dedicated to Bank
 two spellings of one language: "nl" (queue Airline Dutch) and "NL" (agent Bram)
 two agents are named Anouk
 END
