@@ -1,6 +1,6 @@
 #!/usr/bin/env python3
 # Plans a whole day for a very large hub that's short of staff, which is the search's hardest case,
-# and checks the rules against what the built program prints.
+# and checks the rules against what the built program prints. It does so again with many pins.
 import json
 import os
 import random
@@ -52,30 +52,50 @@ def may_serve(agent, queue):
 
 queues = {f"queue {number}": make_queue(f"queue {number}") for number in range(QUEUES)}
 agents = {f"agent {number}": make_agent(f"agent {number}") for number in range(AGENTS)}
-hub = json.dumps({"queues": list(queues.values()), "agents": list(agents.values())})
-printed = subprocess.check_output([os.environ["PROGRAM"], "--json"], input=hub, text=True)
-plan = json.loads(printed, parse_float=Fraction)
+pinned = {}  # the agents who have to be at each time and queue
 
-missed, unfilled = [], []
-assert [roster["at"] for roster in plan["half_hours"]] == TIMES[:48]
-for roster in plan["half_hours"]:
-    at = roster["at"]
-    listed = roster["spare"] + [name for team in roster["queues"] for name in team["agents"]]
-    assert sorted(listed) == sorted(name for name in agents if is_on_shift(agents[name], at)), at
-    assert [team["queue"] for team in roster["queues"]] == list(queues), at
-    for team in roster["queues"]:
-        queue, count, place = queues[team["queue"]], len(team["agents"]), (at, team["queue"])
-        assert all(may_serve(agents[name], queue) for name in team["agents"]), place
-        work = queue["forecast"][at]["calls"] * queue["handling_seconds"]
-        assert (team["status"] == "overloaded") == (work > 0 and work >= count * 1800), place
-        if team["answered_in_time"] < 80:
-            missed.append(place)
-            assert not any(may_serve(agents[name], queue) for name in roster["spare"]), place
-        if count < queue["minimum_agents"]:
-            unfilled.append(place)
 
-assert missed and missed == [(row["at"], row["queue"]) for row in plan["missed_promises"]]
-assert unfilled and unfilled == [(row["at"], row["queue"]) for row in plan["unfilled_minimums"]]
-assert plan["penalty"] == sum(row["penalty"] for row in plan["missed_promises"])
-assert plan["possible_saving"] < plan["penalty"] / 100
-print(f"penalty {float(plan['penalty'])}, at most {float(plan['possible_saving'])} from the best")
+def check_plan():
+    hub = json.dumps({"queues": list(queues.values()), "agents": list(agents.values())})
+    printed = subprocess.check_output([os.environ["PROGRAM"], "--json"], input=hub, text=True)
+    plan = json.loads(printed, parse_float=Fraction)
+
+    missed, unfilled = [], []
+    assert [roster["at"] for roster in plan["half_hours"]] == TIMES[:48]
+    for roster in plan["half_hours"]:
+        at = roster["at"]
+        listed = roster["spare"] + [name for team in roster["queues"] for name in team["agents"]]
+        assert sorted(listed) == sorted(name for name in agents if is_on_shift(agents[name], at)), at
+        assert [team["queue"] for team in roster["queues"]] == list(queues), at
+        for team in roster["queues"]:
+            queue, count, place = queues[team["queue"]], len(team["agents"]), (at, team["queue"])
+            assert all(may_serve(agents[name], queue) for name in team["agents"]), place
+            assert pinned.get(place, set()) <= set(team["agents"]), place
+            work = queue["forecast"][at]["calls"] * queue["handling_seconds"]
+            assert (team["status"] == "overloaded") == (work > 0 and work >= count * 1800), place
+            if team["answered_in_time"] < 80:
+                missed.append(place)
+                assert not any(may_serve(agents[name], queue) for name in roster["spare"]), place
+            if count < queue["minimum_agents"]:
+                unfilled.append(place)
+
+    assert missed and missed == [(row["at"], row["queue"]) for row in plan["missed_promises"]]
+    assert unfilled and unfilled == [(row["at"], row["queue"]) for row in plan["unfilled_minimums"]]
+    assert plan["penalty"] == sum(row["penalty"] for row in plan["missed_promises"])
+    assert plan["possible_saving"] < plan["penalty"] / 100
+    print(f"penalty {float(plan['penalty'])}, at most {float(plan['possible_saving'])} from the best")
+
+
+def add_pins(agent):
+    allowed = [name for name in queues if may_serve(agent, queues[name])]
+    for at, end in zip(TIMES, TIMES[1:]):
+        if allowed and is_on_shift(agent, at) and rng.random() < 0.3:
+            queue = rng.choice(allowed)
+            agent.setdefault("pins", []).append({"queue": queue, "from": at, "to": end})
+            pinned.setdefault((at, queue), set()).add(agent["name"])
+
+
+check_plan()
+for agent in agents.values():
+    add_pins(agent)
+check_plan()
