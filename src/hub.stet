@@ -125,6 +125,12 @@ internal fn Agent.is_on_shift(self, at: HalfHour) -> Bool {
 
 // Returns the position of the pin's queue, or none if the pin does nothing in this half hour.
 internal fn Pin.seat(self, queues: [Queue], at: HalfHour) -> Size? {
+  claim if result is some(index) {
+    index < queues.size and rules.is_in_force(self, queues[index], at)
+  } else {
+    every queue in queues { not rules.is_in_force(self, queue, at) }
+  }
+
   if not (@from.half_hours <= at.half_hours < @to.half_hours) { return none }
   queues.find_where(queue => queue.name == @queue and queue.forecast.has(at))
 }

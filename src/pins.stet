@@ -1,6 +1,7 @@
 // The seats that are settled before the plan is made.
 import ./day { HalfHour }
 import ./hub { Agent, Hub, Pin, Queue }
+import ./rules
 
 pub data BadPin { agent: Text, queue: Text, problem: PinProblem }
 
@@ -30,6 +31,9 @@ pub BadPin is Shown {
 
 // A pin does nothing while its queue is closed, so it can't break a rule then.
 internal fn refuse_bad_pins(hub: Hub) {
+  proved require rules.has_distinct_names(hub)
+  claim succeeds == rules.has_good_pins(hub)
+
   for agent in hub.agents {
     if agent.pins.is_empty() { continue }
     for pin in agent.pins {
@@ -38,13 +42,30 @@ internal fn refuse_bad_pins(hub: Hub) {
       }
     }
 
-    for at in day.half_hours() { check_half_hour(agent, hub.queues, at) }
+    for index, at in day.half_hours() {
+      invariant every earlier: HalfHour {
+        if earlier.half_hours < index { rules.can_keep_pins(agent, hub.queues, earlier) }
+      }
+
+      check_half_hour(agent, hub.queues, at)
+    }
   }
 }
 
 fn check_half_hour(agent: Agent, queues: [Queue], at: HalfHour) {
+  proved require queues.all_distinct(queue => queue.name)
+  claim succeeds == rules.can_keep_pins(agent, queues, at)
+
   var seat: Size? = none
-  for pin in agent.pins {
+  for done, pin in agent.pins {
+    invariant every position, queue in queues {
+      (seat == position) == agent.pins[..done].any(each => rules.is_in_force(each, queue, at))
+    }
+
+    invariant if seat is some(taken) {
+      taken < queues.size and rules.is_allowed(agent, queues[taken], at)
+    }
+
     index = pin.seat(queues, at) else continue
     if obstacle(agent, queues[index], at) is some(problem) { fail BadPin.new(agent, pin, problem) }
     if seat is some(other) and other != index {
@@ -61,6 +82,8 @@ fn BadPin.new(agent: Agent, pin: Pin, take problem: PinProblem) -> BadPin {
 
 // Says why the agent may not serve a queue that's open.
 fn obstacle(agent: Agent, queue: Queue, at: HalfHour) -> PinProblem? {
+  claim if queue.forecast.has(at) { (result is none) == rules.is_allowed(agent, queue, at) }
+
   if not agent.languages.has(queue.language) { return :lacks_language(queue.language) }
   for course in queue.training {
     if not agent.training.has(course) { return :lacks_course(course) }
@@ -76,6 +99,12 @@ internal fn pinned_seats(hub: Hub, at: HalfHour) -> List<Size?> {
 }
 
 fn pinned_seat(agent: Agent, queues: [Queue], at: HalfHour) -> Size? {
+  claim if result is some(index) {
+    index < queues.size and rules.is_pinned(agent, queues[index], at)
+  } else {
+    rules.is_unpinned(agent, queues, at)
+  }
+
   for pin in agent.pins {
     if pin.seat(queues, at) is some(queue) { return queue }
   }

@@ -38,6 +38,13 @@ pub fn plan(hub: Hub, effort: Size = default_effort) -> Plan {
     every kind: NameKind { rules.has_one_spelling_of_each(hub, kind) }
   }
 
+  claim if succeeds { rules.has_good_pins(hub) }
+
+  // A pinned agent is never moved or left spare.
+  claim if succeeds {
+    every each in result.half_hours { rules.keeps_pins(hub, each.at, each.seats) }
+  }
+
   // Each half hour in which a queue is open is planned, and only once.
   claim if succeeds {
     every at: HalfHour {
@@ -104,6 +111,8 @@ pub fn plan(hub: Hub, effort: Size = default_effort) -> Plan {
 
 // Chooses the seats as if every promise were judged half-hourly, and charges each as it really is.
 internal fn seated_half_hourly(hub: Hub, effort: Size) -> Plan {
+  proved require rules.has_good_pins(hub)
+
   plan_half_hours(hub, :search(effort))
 }
 
@@ -113,6 +122,7 @@ type Source = search(effort: Size) | proposal(counts: Counts, is_behind: List<Bo
 
 // The search across the day only proposes numbers, so the rules don't depend on it.
 fn plan_whole_day(hub: Hub, half_hourly: Plan, effort: Size) -> Plan {
+  proved require rules.has_good_pins(hub)
   claim if succeeds {
     is_sound(hub, result) and rules.helps_missed_days(hub, result)
   }
@@ -139,6 +149,7 @@ fn plan_whole_day(hub: Hub, half_hourly: Plan, effort: Size) -> Plan {
 // which frees others in turn. This ends, since a promise that's kept stays kept, and nobody is
 // taken from a half hour that needs them for its percent.
 fn settled(hub: Hub, terms: Contracts, take counts: Counts) -> Plan {
+  proved require rules.has_good_pins(hub)
   claim if succeeds {
     is_sound(hub, result) and rules.helps_missed_days(hub, result)
   }
@@ -182,6 +193,7 @@ internal fn contracts_of(hub: Hub) -> Contracts {
 }
 
 fn plan_half_hours(hub: Hub, source: Source) -> Plan {
+  proved require rules.has_good_pins(hub)
   claim if succeeds { is_sound(hub, result) }
   claim if succeeds {
     every each in result.half_hours { helps_those_behind(hub, each, source) }
@@ -232,6 +244,7 @@ fn plan_half_hour(
   source: Source,
   position: Size,
 ) -> HalfHourPlan {
+  proved require rules.has_good_pins(hub)
   claim if succeeds { result.at == at and rules.has_allowed_seats(hub, result) }
   claim if succeeds {
     rules.has_honest_outlooks(hub, at, result.seats, result.outlooks)
@@ -268,8 +281,9 @@ fn plan_half_hour(
   fill(edit first, allocated.counts, earlier_seats)
   fill(edit seating, allocated.counts, staying.undo_needless_moves(first, earlier_seats))
   seats = List.filled_by(hub.agents.size, agent => pinned_seats[agent] else seating.seats[agent])
-  proof minimums_carry_over(hub, at, seating, demands, allocated.counts)
-  proof help_carries_over(hub, at, seating, allocated.counts)
+  proof seats_carry_over(hub, at, pinned_seats, seating, seats)
+  proof minimums_carry_over(hub, at, pinned_seats, seating, seats, demands, allocated.counts)
+  proof help_carries_over(hub, at, pinned_seats, seating, seats, allocated.counts)
   HalfHourPlan {
     at,
     seats,
@@ -316,17 +330,24 @@ fn fill(edit seating: Seating, counts: [Size], preferred_seats: [Size?]) {
 }
 
 fn empty_seating(hub: Hub, at: HalfHour, pinned_seats: [Size?]) -> Seating {
+  proved require are_the_pins(hub, at, pinned_seats)
+  claim result.is_empty() and result.seats.size == hub.agents.size
+  claim lists_the_unpinned(hub, at, pinned_seats, result.candidates)
+
   Seating.new(hub.queues.map(queue => candidates(hub, queue, at, pinned_seats)), hub.agents.size)
 }
 
 // Lists the least versatile first, so that those who are left spare can cover the most surprises.
 fn candidates(hub: Hub, queue: Queue, at: HalfHour, pinned_seats: [Size?]) -> List<Size> {
+  proved require pinned_seats.size == hub.agents.size
   claim every agent in result {
-    agent < hub.agents.size and rules.is_allowed(hub.agents[agent], queue, at)
+    agent < hub.agents.size
+      and rules.is_allowed(hub.agents[agent], queue, at)
+      and pinned_seats[agent] is none
   }
 
   claim every index, agent in hub.agents {
-    if rules.is_allowed(agent, queue, at) { result.has(index) }
+    if rules.is_allowed(agent, queue, at) and pinned_seats[index] is none { result.has(index) }
   }
 
   // Dedicated agents come before all others.
@@ -354,11 +375,13 @@ fn demand(
   candidate_count: Size,
   is_behind: Bool,
 ) -> Demand {
-  claim result.minimum == rules.minimum_at(queue, at)
+  claim result.minimum == max(rules.minimum_at(queue, at) - pinned, 0)
   claim result.penalties.size == if queue.forecast.has(at) { candidate_count + 1 } else { 1 }
-  claim every agents in result.useful..=candidate_count {
-    is_enough_if_open(queue, at, agents, queue.promise.percent)
-      and (not is_behind or is_enough_if_open(queue, at, agents, outlook.ceiling))
+  claim every agents: Size {
+    if result.useful <= agents - pinned <= candidate_count {
+      is_enough_if_open(queue, at, agents, queue.promise.percent)
+        and (not is_behind or is_enough_if_open(queue, at, agents, outlook.ceiling))
+    }
   }
 
   forecast = queue.forecast.get(at) else return Demand { penalties: [0.0] }

@@ -66,6 +66,7 @@ pub fn for_hub(hub: Hub, effort: Size = planner.default_effort) -> Report {
     every each in result.half_hours {
       report_rules.names_only_allowed_agents(each, hub)
         and report_rules.names_nobody_at_two_queues(each)
+        and report_rules.names_pinned_agents(each, hub)
     }
   }
 
@@ -94,6 +95,7 @@ pub fn for_hub(hub: Hub, effort: Size = planner.default_effort) -> Report {
   prove every i, each in report.half_hours {
     report_rules.names_only_allowed_agents(each, hub)
       and report_rules.names_nobody_at_two_queues(each)
+      and report_rules.names_pinned_agents(each, hub)
   } by {
     report_rules.roster_keeps_seating_rules(each, hub, plan.half_hours[i])
   }

@@ -72,6 +72,18 @@ pub spec fn names_only_allowed_agents(roster: Roster, hub: Hub) -> Bool {
   }
 }
 
+// Whoever is pinned is named on their queue's line, and isn't listed as spare.
+pub spec fn names_pinned_agents(roster: Roster, hub: Hub) -> Bool {
+  every agent in hub.agents {
+    every queue in hub.queues {
+      if rules.is_pinned(agent, queue, roster.at) {
+        not roster.spare.has(agent.name)
+          and any line in roster.queues { line.queue == queue.name and line.agents.has(agent.name) }
+      }
+    }
+  }
+}
+
 pub spec fn names_nobody_at_two_queues(roster: Roster) -> Bool {
   every line in roster.queues {
     every other in roster.queues {
@@ -189,6 +201,12 @@ pub spec fn team_names(hub: Hub, seats: [Size?], queue: Int, count: Int) -> List
     }
   }
 
+  claim every index, agent in hub.agents {
+    if index < count and seats.get(index) is some(some(seat)) and seat == queue {
+      result.has(agent.name)
+    }
+  }
+
   if count <= 0 { return [] }
   earlier = team_names(hub, seats, queue, count - 1)
   agent = hub.agents.get(count - 1) else return earlier
@@ -200,6 +218,10 @@ pub spec fn team_names(hub: Hub, seats: [Size?], queue: Int, count: Int) -> List
 }
 
 pub spec fn spare_names(hub: Hub, made: HalfHourPlan, count: Int) -> List<Text> {
+  claim every name in result {
+    any index, agent in hub.agents { agent.name == name and made.seats.get(index) is some(none) }
+  }
+
   if count <= 0 { return [] }
   earlier = spare_names(hub, made, count - 1)
   agent = hub.agents.get(count - 1) else return earlier
@@ -287,8 +309,10 @@ pub proof fn covers_a_half_hour(report: Report, hub: Hub, plan: Plan, position: 
 pub proof fn roster_keeps_seating_rules(roster: Roster, hub: Hub, made: HalfHourPlan) {
   require shows_roster(roster, hub, made), rules.has_allowed_seats(hub, made)
   require rules.has_distinct_names(hub)
+  require rules.has_honest_outlooks(hub, made.at, made.seats, made.outlooks)
   claim names_only_allowed_agents(roster, hub)
   claim names_nobody_at_two_queues(roster)
+  claim names_pinned_agents(roster, hub)
 }
 
 pub proof fn join_keeps_every_part(parts: [[u8]], separator: [u8]) {

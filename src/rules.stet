@@ -1,7 +1,7 @@
 // The rules that every plan is proved to keep. They're written from the hub's own fields, and call
 // none of the code that they judge, apart from `name_key`.
 import ./day { HalfHour }
-import ./hub { Agent, Forecast, Hub, Name, NameKind, Percent, Queue, name_key }
+import ./hub { Agent, Forecast, Hub, Name, NameKind, Percent, Pin, Queue, name_key }
 import ./matching { count_at }
 import ./outlook { DailyOutlook, Outlook }
 import ./planner { HalfHourPlan, Plan }
@@ -24,6 +24,45 @@ pub spec fn is_allowed(agent: Agent, queue: Queue, at: HalfHour) -> Bool {
     and not is_lent(agent, queue)
     and is_at_work(agent, at)
     and queue.forecast.has(at)
+}
+
+pub spec fn is_in_force(pin: Pin, queue: Queue, at: HalfHour) -> Bool {
+  pin.queue == queue.name
+    and pin.from.half_hours <= at.half_hours < pin.to.half_hours
+    and queue.forecast.has(at)
+}
+
+pub spec fn is_pinned(agent: Agent, queue: Queue, at: HalfHour) -> Bool {
+  any pin in agent.pins { is_in_force(pin, queue, at) }
+}
+
+pub spec fn is_unpinned(agent: Agent, queues: [Queue], at: HalfHour) -> Bool {
+  every queue in queues { not is_pinned(agent, queue, at) }
+}
+
+// The agent is pinned to at most one queue, and is allowed to serve it.
+pub spec fn can_keep_pins(agent: Agent, queues: [Queue], at: HalfHour) -> Bool {
+  every i, queue in queues {
+    if is_pinned(agent, queue, at) {
+      is_allowed(agent, queue, at)
+        and every j, other in queues { i == j or not is_pinned(agent, other, at) }
+    }
+  }
+}
+
+pub spec fn has_good_pins(hub: Hub) -> Bool {
+  every agent in hub.agents {
+    every pin in agent.pins { hub.queues.any(queue => queue.name == pin.queue) }
+      and every at: HalfHour { can_keep_pins(agent, hub.queues, at) }
+  }
+}
+
+pub spec fn keeps_pins(hub: Hub, at: HalfHour, seats: [Size?]) -> Bool {
+  seats.size == hub.agents.size and every index, agent in hub.agents {
+    every position, queue in hub.queues {
+      if is_pinned(agent, queue, at) { seats[index] == position }
+    }
+  }
 }
 
 // A report knows agents and queues only by their names.
@@ -68,13 +107,14 @@ pub spec fn has_one_spelling_of_each(hub: Hub, kind: NameKind) -> Bool {
   }
 }
 
-// Each agent has exactly one entry, which is no queue or one that they're allowed to serve.
+// Each agent has exactly one entry, which is no queue or one that they're allowed to serve. Those
+// who are pinned have their pin's queue.
 pub spec fn has_allowed_seats(hub: Hub, plan: HalfHourPlan) -> Bool {
   is_allowed_seating(hub, plan.at, plan.seats)
 }
 
 pub spec fn is_allowed_seating(hub: Hub, at: HalfHour, seats: [Size?]) -> Bool {
-  seats.size == hub.agents.size and every agent, seat in seats {
+  seats.size == hub.agents.size and keeps_pins(hub, at, seats) and every agent, seat in seats {
     if seat is some(queue) {
       queue < hub.queues.size and is_allowed(hub.agents[agent], hub.queues[queue], at)
     }
@@ -209,7 +249,8 @@ pub proof fn nobody_is_an_overload(outlook: Outlook, queue: Queue, forecast: For
   claim outlook.status == :overloaded
 }
 
-// While a minimum is short, whoever could fill it is needed for a minimum where they are.
+// While a minimum is short, whoever could fill it is pinned, or needed for a minimum where they
+// are.
 pub proof fn nobody_is_kept_from_a_minimum(
   hub: Hub,
   at: HalfHour,
@@ -220,6 +261,7 @@ pub proof fn nobody_is_kept_from_a_minimum(
   require is_allowed_seating(hub, at, seats), fills_minimums(hub, at, seats)
   require agent < hub.agents.size, queue < hub.queues.size
   require short_by(hub, at, seats, queue) > 0, is_allowed(hub.agents[agent], hub.queues[queue], at)
+  require is_unpinned(hub.agents[agent], hub.queues, at)
   claim seats[agent] is some(current)
     and count_at(seats, current) <= minimum_at(hub.queues[current], at)
 
@@ -246,6 +288,7 @@ pub proof fn nobody_idles_beside_a_miss(hub: Hub, plan: HalfHourPlan, agent: Siz
   require is_below(plan, queue, hub.queues[queue].promise.percent)
   claim plan.seats[agent] is not none
 
+  if plan.seats[agent] is not none { return }
   prove is_allowed_seating(hub, plan.at, plan.seats.with_item_at(agent, some(queue)))
 }
 
@@ -267,5 +310,6 @@ pub proof fn nobody_idles_beside_a_missed_day(
   require is_below(half_hour, queue, 99.99)
   claim half_hour.seats[agent] is not none
 
+  if half_hour.seats[agent] is not none { return }
   prove is_allowed_seating(hub, half_hour.at, half_hour.seats.with_item_at(agent, some(queue)))
 }

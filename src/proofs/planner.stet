@@ -35,41 +35,124 @@ spec fn helps_those_behind(hub: Hub, made: HalfHourPlan, source: Source) -> Bool
   }
 }
 
-// Whoever is allowed to serve a queue is among its candidates.
-spec fn lists_everyone(hub: Hub, at: HalfHour, seating: Seating) -> Bool {
-  seating.candidates.size == hub.queues.size and every position, queue in hub.queues {
-    every index, agent in hub.agents {
-      if rules.is_allowed(agent, queue, at) { seating.candidates[position].has(index) }
+spec fn are_the_pins(hub: Hub, at: HalfHour, pinned: [Size?]) -> Bool {
+  pinned.size == hub.agents.size and every index, agent in hub.agents {
+    if pinned[index] is some(queue) {
+      queue < hub.queues.size and rules.is_pinned(agent, hub.queues[queue], at)
+    } else {
+      rules.is_unpinned(agent, hub.queues, at)
     }
   }
+}
+
+// A queue's candidates are those who are allowed to serve it and aren't pinned.
+spec fn lists_the_unpinned(hub: Hub, at: HalfHour, pinned: [Size?], lists: [List<Size>]) -> Bool {
+  are_the_pins(hub, at, pinned)
+    and lists.size == hub.queues.size
+    and every position, queue in hub.queues {
+      every index, agent in hub.agents {
+        lists[position].has(index) == (rules.is_allowed(agent, queue, at) and pinned[index] is none)
+      }
+    }
+}
+
+spec fn without_pinned(seats: [Size?], pinned: [Size?]) -> List<Size?> {
+  claim result.size == seats.size
+  claim every agent, seat in result {
+    seat == if pinned.get(agent) is some(none) { seats[agent] } else { none }
+  }
+
+  range_list(0, seats.size).map(agent => {
+    if pinned.get(agent) is some(none) { seats.get(agent) else none } else { none }
+  })
+}
+
+proof fn counts_add_up(seats: [Size?], pinned: [Size?], rest: [Size?]) {
+  require pinned.size == seats.size, rest.size == seats.size
+  require every agent, seat in seats {
+    if pinned[agent] is none {
+      seat == rest[agent]
+    } else {
+      seat == pinned[agent] and rest[agent] is none
+    }
+  }
+
+  claim every queue: Int {
+    count_at(seats, queue) == count_at(pinned, queue) + count_at(rest, queue)
+  }
+
+  last = seats.size - 1
+  if last >= 0 { counts_add_up(seats[..last], pinned[..last], rest[..last]) }
+}
+
+// Any allowed seating is the pins, and a seating of the candidates.
+proof fn splits_at_pins(
+  hub: Hub,
+  at: HalfHour,
+  pinned: [Size?],
+  lists: [List<Size>],
+  seats: [Size?],
+) {
+  require lists_the_unpinned(hub, at, pinned, lists), rules.is_allowed_seating(hub, at, seats)
+  claim matching.fits(lists, without_pinned(seats, pinned))
+  claim every queue: Int {
+    count_at(seats, queue)
+      == count_at(pinned, queue) + count_at(without_pinned(seats, pinned), queue)
+  }
+
+  counts_add_up(seats, pinned, without_pinned(seats, pinned))
+}
+
+proof fn seats_carry_over(
+  hub: Hub,
+  at: HalfHour,
+  pinned: [Size?],
+  seating: Seating,
+  seats: [Size?],
+) {
+  require rules.has_good_pins(hub), lists_the_unpinned(hub, at, pinned, seating.candidates)
+  require seats.size == hub.agents.size, seating.seats.size == hub.agents.size
+  require every agent, seat in seats { seat == (pinned[agent] else seating.seats[agent]) }
+  claim rules.is_allowed_seating(hub, at, seats)
+  claim every queue: Int {
+    count_at(seats, queue) == count_at(pinned, queue) + count_at(seating.seats, queue)
+  }
+
+  counts_add_up(seats, pinned, seating.seats)
 }
 
 proof fn minimums_carry_over(
   hub: Hub,
   at: HalfHour,
+  pinned: [Size?],
   seating: Seating,
+  seats: [Size?],
   demands: [Demand],
   counts: [Size],
 ) {
-  require lists_everyone(hub, at, seating),
+  require lists_the_unpinned(hub, at, pinned, seating.candidates),
     demands.size == hub.queues.size,
     counts.size == hub.queues.size
   require every index, queue in hub.queues {
-    demands[index].minimum == rules.minimum_at(queue, at)
-      and counts[index] == count_at(seating.seats, index)
+    demands[index].minimum == max(rules.minimum_at(queue, at) - count_at(pinned, index), 0)
+      and count_at(pinned, index) + counts[index] == count_at(seats, index)
   }
 
   require matching.fills_minimums(seating.candidates, allocation.minimums(demands), counts)
-  claim rules.fills_minimums(hub, at, seating.seats)
+  claim rules.fills_minimums(hub, at, seats)
 
   minimums = allocation.minimums(demands)
-  prove rules.unfilled_seats(hub, at, seating.seats) == matching.lacking(minimums, counts)
+  prove rules.unfilled_seats(hub, at, seats) == matching.lacking(minimums, counts)
   prove every other: List<Size?> {
     if rules.is_allowed_seating(hub, at, other) {
-      matching.fits(seating.candidates, other)
-        and rules.unfilled_seats(hub, at, other)
-          == matching.lacking(minimums, matching.counts_of(other, minimums.size))
+      matching.fits(seating.candidates, without_pinned(other, pinned))
+        and rules.unfilled_seats(hub, at, other) == matching.lacking(
+          minimums,
+          matching.counts_of(without_pinned(other, pinned), minimums.size),
+        )
     }
+  } by {
+    splits_at_pins(hub, at, pinned, seating.candidates, other)
   }
 }
 
@@ -78,18 +161,40 @@ spec fn is_enough_if_open(queue: Queue, at: HalfHour, agents: Size, percent: Per
   outlook.is_enough(queue, forecast, agents, percent)
 }
 
-proof fn help_carries_over(hub: Hub, at: HalfHour, seating: Seating, counts: [Size]) {
-  require lists_everyone(hub, at, seating), counts.size == hub.queues.size
-  require every queue, count in counts { count == count_at(seating.seats, queue) }
+proof fn help_carries_over(
+  hub: Hub,
+  at: HalfHour,
+  pinned: [Size?],
+  seating: Seating,
+  seats: [Size?],
+  counts: [Size],
+) {
+  require lists_the_unpinned(hub, at, pinned, seating.candidates), counts.size == hub.queues.size
+  require every queue, count in counts {
+    count == count_at(seating.seats, queue)
+      and count_at(pinned, queue) + count == count_at(seats, queue)
+  }
+
   claim every queue, count in counts {
     count <= seating.candidates[queue].size
       and if matching.is_full(seating.candidates, counts, queue) {
-        rules.cannot_be_helped(hub, at, seating.seats, queue)
+        rules.cannot_be_helped(hub, at, seats, queue)
       }
   }
 
   prove every queue, count in counts { count <= seating.candidates[queue].size } by {
     matching.has_at_most_its_candidates(seating.candidates, seating.seats, queue)
+  }
+
+  prove every other: List<Size?> {
+    if rules.is_allowed_seating(hub, at, other) {
+      matching.fits(seating.candidates, without_pinned(other, pinned)) and every queue: Int {
+        count_at(other, queue)
+          == count_at(pinned, queue) + count_at(without_pinned(other, pinned), queue)
+      }
+    }
+  } by {
+    splits_at_pins(hub, at, pinned, seating.candidates, other)
   }
 }
 
