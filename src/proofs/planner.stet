@@ -117,8 +117,6 @@ proof fn seats_carry_over(
   claim every queue: Int {
     count_at(seats, queue) == count_at(pinned, queue) + count_at(seating.seats, queue)
   }
-
-  counts_add_up(seats, pinned, seating.seats)
 }
 
 proof fn minimums_carry_over(
