@@ -54,11 +54,31 @@ One file is one day, with `queues` and `agents`, as in [examples/lisbon.json](ex
 | `training` | Optional. |
 | `dedicated_to` | Optional. The only client whom they serve. |
 | `shifts` | Each has `from` and `to`, on the hour or half hour, from 00:00 to 24:00. |
+| `pins` | Optional. Each has a `queue`, by its exact name, and `from` and `to` like a shift's. |
+
+### Pins
+A pin settles a seat before the plan is made, such as when a client asks for someone by name:
+
+    "pins": [{"queue": "Shop Dutch", "from": "09:00", "to": "10:30"}]
+
+From `from` until `to`, the agent serves that queue, even if it has no need of them. No swap moves them, nor does another queue's penalty or minimum. In a half hour when the queue is closed, the pin does nothing, and they're placed as usual.
+
+They count toward the queue's minimum and its promise, and everyone else is planned around them: minimums first, and then the lowest penalty. The possible saving only compares with plans that keep the pins, so it doesn't say what a pin costs. The text and the JSON have no mark for a pin.
+
+A hub gets no plan if a pin names no queue. Nor does it if, in any half hour of a pin in which its queue is open, the agent:
+- lacks the queue's language or any of its training;
+- is dedicated to another client;
+- isn't on shift;
+- is also pinned to another open queue. Pins to the same queue may overlap.
+
+The message says which:
+
+    share-agents: Anouk is pinned to "Shop Dutch", but isn't on shift at 09:30
 
 ### Promises for the day
 With `"judged_by": "day"`, good half hours make up for bad ones. The queue's share is all its calls answered in time over all its calls, and it pays once, for the late calls beyond those that the promise allows over the day. With no calls, it's kept at 100.00%.
 
-Minimums still come first in every half hour. Then the plan seeks the lowest penalty for the whole day, so a daily queue may lend a speaker whom it can do without, or go above its percent to make up for another half hour. Beyond its minimum, it gets nobody more in a half hour that has reached 99.99%.
+Minimums still come first in every half hour. Then the plan seeks the lowest penalty for the whole day, so a daily queue may lend a speaker whom it can do without, or go above its percent to make up for another half hour. Beyond its minimum and its pins, it gets nobody more in a half hour that has reached 99.99%.
 
 In a half hour, its status is `daily` or `overloaded`, and its penalty is 0.00. Only its overloaded half hours are listed among the likely misses, where `needs` is what would reach its percent in that half hour. A table follows that list, with a row for each daily queue that opens:
 
@@ -98,7 +118,7 @@ Some slips may still go unnoticed: one that spells another name in use, or a mis
 ## The library
 Add it to your project with `stet add THIS_FOLDER lisbon/share_agents`. [share_agents.stet](share_agents.stet) lists all that it offers.
 
-Build a `Hub` or read one, and pass it to `plan`. Neither touches the outside world. The plan knows agents and queues by their positions, and `Report.new(hub, plan)` puts names to them, given the same hub. `report(hub)` does both steps. The plan's `daily_outlooks` has each daily queue's day. If there is one, only the whole plan has a possible saving, and its half hours' are 0. A hub with two spellings of one name fails with a `Duplicate`, and the names that match nothing are in the report, not the plan.
+Build a `Hub` or read one, and pass it to `plan`. Neither touches the outside world. The plan knows agents and queues by their positions, and `Report.new(hub, plan)` puts names to them, given the same hub. `report(hub)` does both steps. The plan's `daily_outlooks` has each daily queue's day. If there is one, only the whole plan has a possible saving, and its half hours' are 0. A hub with two spellings of one name fails with a `Duplicate`, and the names that match nothing are in the report, not the plan. A `Pin` that can't be accepted fails with a `BadPin`, which has the `agent`, the `queue` and the `problem`.
 
 ```stet
 import io
@@ -121,6 +141,7 @@ Proved of every plan that `plan` returns, at any effort ([src/rules.stet](src/ru
 - Each half hour with an open queue is planned once, and gives each agent at most one queue.
 - An agent only serves an open queue, while on shift, and with its language and all of its training.
 - A dedicated agent is never lent to another client.
+- Each pin names a queue, and its agent is seated there in each of its half hours in which that queue is open. An "allowed seating" below keeps the pins too.
 - A queue is marked overloaded exactly when it has calls whose work fills or exceeds the time of the agents seated there.
 - A half-hourly promise is marked kept exactly when its queue isn't overloaded and the estimate reaches it. Whether the estimate is right is only tested.
 - Each daily queue that opens has one outlook for its day, which is marked kept exactly when the share that it gives reaches the promise. Its half hours are marked daily unless they're overloaded, and have no penalty. Whether the day's share and penalty are right is only tested.
@@ -134,6 +155,7 @@ Proved of every report that `report` returns, which is what the command prints (
 - Every overloaded queue, missed half-hourly promise and short minimum is in its list, and nothing else is.
 - Each daily queue that opens has one row among the promises for the day, in the hub's order, and no other queue has any. It's marked kept exactly when the share in that row reaches the promise.
 - A line only names agents who are allowed to serve that queue, and nobody is named at two queues in one half hour.
+- A pinned agent is named on their queue's line while it's open, and isn't listed as spare then.
 - Its teams, spare agents and numbers are the plan's.
 - Every name that matches nothing is listed once, with all the queues and agents that use it, in the hub's order. No other name is listed.
 
@@ -143,13 +165,14 @@ Proved of the output:
 - Once it has a report, the command exits with 0 only if it printed all of that text or JSON, and nothing else.
 
 Only tested:
-- The Erlang C estimates, the agents needed, each day's share and each queue's penalty, against the textbook's formula.
-- That the penalty is the lowest once the minimums are filled, or within the stated saving. Hubs of up to 8 queues and 11 agents are compared with every possible seating. With daily promises, that's hubs of up to 4 queues, 7 agents and 3 half hours.
-- That no queue gets agents beyond its minimum and its promise. For a daily queue, that's the limit of 99.99%, and that a kept day has no agent whom it could lose and still meet its promise, its minimum, and its percent in that half hour.
+- The Erlang C estimates, the agents needed, each day's share and each queue's penalty, against the textbook's formula. That includes that the estimates, shares and penalties count pinned agents.
+- That the penalty is the lowest once the minimums are filled, or within the stated saving. Hubs of up to 8 queues and 11 agents are compared with every possible seating, with and without pins. With daily promises, that's hubs of up to 4 queues, 7 agents and 3 half hours.
+- That no queue gets agents beyond its pins, its minimum and its promise. For a daily queue, that's the limit of 99.99%, and that a kept day has no unpinned agent whom it could lose and still meet its promise, its minimum, and its percent in that half hour.
 - That in a hub with no daily promise, at any effort, those who save nothing couldn't save anything elsewhere.
 - Where leftover agents go, that those with fewer languages are tried first, and that agents keep their queues between half hours.
 - That a valid hub gets a plan, without a panic. The proofs are about the plans that are returned.
 - Reading the hub, and refusing its mistakes, though it's proved that a hub in which two agents or two queues have exactly the same name gets no plan. Catching names that only look alike is tested.
+- What the message about a pin says. It's proved that the check of the pins refuses a hub exactly for the reasons [above](#pins).
 - That a hub is only refused for two spellings if it has them, and what the message says, against a slow model. The same model checks the order of the names that match nothing.
 - The rest of the text: its layout and headings, how a time is written, which names are put in quotation marks, the other numbers in a missed or daily promise's row, that a missed day leaves out "Every promise is likely to be kept.", the `used by` column, and the totals.
 
