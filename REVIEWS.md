@@ -1,0 +1,75 @@
+# Reviews
+
+## 2027-01-07, after pins were added
+Two bugs were found. Both are rare, break a rule in NOTES.md about who sits where, and need no pin. Neither changes the penalty or hides a warning.
+
+### Bug 1: a queue is left with nobody, while its only speaker saves nothing at a daily queue
+```json
+{"queues": [
+  {"name": "Air English", "client": "Air", "language": "en", "training": [], "handling_seconds": 180,
+    "promise": {"percent": 80, "within_seconds": 20, "penalty_per_call": 1, "judged_by": "day"},
+    "forecast": {"09:00": {"calls": 8}, "09:30": {"calls": 1}}},
+  {"name": "Bank English", "client": "Bank", "language": "en", "training": [], "handling_seconds": 180,
+    "promise": {"percent": 80, "within_seconds": 20, "penalty_per_call": 1, "judged_by": "day"},
+    "forecast": {"09:30": {"calls": 12}}},
+  {"name": "Shop Dutch", "client": "Shop", "language": "nl", "training": [], "handling_seconds": 180,
+    "promise": {"percent": 80, "within_seconds": 20, "penalty_per_call": 1, "judged_by": "day"},
+    "forecast": {"09:00": {"calls": 10}, "10:00": {"calls": 1}}}
+], "agents": [
+  {"name": "Anouk", "languages": ["en", "nl"], "shifts": [{"from": "09:00", "to": "17:00"}]},
+  {"name": "Bram", "languages": ["en", "nl"], "shifts": [{"from": "09:30", "to": "17:00"}]},
+  {"name": "Carla", "languages": ["en"], "shifts": [{"from": "09:00", "to": "17:00"}]},
+  {"name": "Duarte", "languages": ["en"], "shifts": [{"from": "09:00", "to": "17:00"}]}
+]}
+```
+**The right answer:** at 09:00, Anouk serves Shop Dutch. Air English keeps its day without her, at 81.21%, so she saves nothing there. NOTES.md says that agents who can't save any penalty go first to the queues with nobody. Pinning her to Shop Dutch until 09:30 gives such a plan, at the same penalty of 7.80.
+
+**What the program did:** it made her the third agent at Air English, and left Shop Dutch's ten calls with nobody to answer them. It stated no possible saving.
+
+    09:00        status      in time  agents
+    Air English  daily        95.92%  Anouk, Carla, Duarte
+    Shop Dutch   overloaded    0.00%  (nobody)
+
+The rule's next step, "those with the most work for each agent", was also broken in some hubs with daily promises. One step or the other failed in about 1 in 1,000 generated hubs of 8 to 40 agents.
+
+### Bug 2: a vacancy passes over a dedicated agent, who is left spare
+```json
+{"queues": [
+  {"name": "Air English", "client": "Air", "language": "en", "training": [], "handling_seconds": 180,
+    "promise": {"percent": 80, "within_seconds": 20, "penalty_per_call": 1},
+    "forecast": {"09:30": {"calls": 4}}},
+  {"name": "Shop Sales", "client": "Shop", "language": "nl", "training": [], "handling_seconds": 180,
+    "promise": {"percent": 80, "within_seconds": 20, "penalty_per_call": 1},
+    "forecast": {"09:00": {"calls": 4}, "09:30": {"calls": 1}}},
+  {"name": "Shop Returns", "client": "Shop", "language": "nl", "training": [], "handling_seconds": 180,
+    "promise": {"percent": 80, "within_seconds": 20, "penalty_per_call": 1},
+    "forecast": {"09:30": {"calls": 1}}}
+], "agents": [
+  {"name": "Anouk", "languages": ["en", "nl"], "shifts": [{"from": "09:00", "to": "17:00"}]},
+  {"name": "Bram", "languages": ["nl"], "shifts": [{"from": "09:30", "to": "17:00"}]},
+  {"name": "Carla", "languages": ["nl"], "shifts": [{"from": "09:00", "to": "17:00"}]},
+  {"name": "Daan", "languages": ["nl"], "dedicated_to": "Shop", "shifts": [{"from": "09:30", "to": "17:00"}]}
+]}
+```
+**The right answer:** at 09:30, Daan serves Shop Returns, and Bram is spare. Both have just come on shift, so neither has a queue to keep, and NOTES.md says that for a vacancy, dedicated agents are tried first.
+
+**What the program did:** it seated Bram, and left Daan spare, so the one person in reserve can't cover for any other client.
+
+The rule's next step, "those with the fewest different languages", was also broken: of two agents who had been spare, the bilingual one got the vacancy, and the one with a single language stayed spare. One step or the other failed in about 1 in 1,000 generated hubs of 8 to 40 agents.
+
+### For the owner to decide
+These are all as README.md or NOTES.md describes, but could hurt a user. Each was tried.
+1. **A pin at the wrong hours does nothing, with no warning.** A Dutch speaker pinned at 09:00 to a German queue that only opens at 10:00 was accepted, and seated elsewhere. Should a pin that never takes effect be listed, as names that match nothing are?
+2. **A pin across a lunch break gets no plan.** A pin from 09:00 to 17:00 was refused for someone who's off from 12:00 to 13:00. It has to be written as two pins.
+3. **A hub with a few large daily queues can be well above the lowest penalty.** One with 50 agents, 3 queues and 8 half hours cost 180.35 at the default effort, and 116.56 with `--effort 2000`. The plan did say that it was cut short, but README.md's table has no such hub.
+4. **The possible saving can be far too high to go by.** With 2,000 agents and 2 daily queues, it was 92,965.62 of 128,922.59, where a separate calculation shows that no plan saves more than 2,840. More effort can raise it: another hub's was 11,870.51 at an effort of 20, and 25,235.52 at 20,000, for the same penalty.
+5. **When minimums conflict, one client can bear all of the shortfall.** Given two agents, and minimums of 2 and 1, the first queue got both, and the second nobody. That's reported.
+6. **A daily queue with no minimum can be left with nobody for a half hour, and still be marked kept.** The half hour is reported as overloaded, but its callers aren't carried over into the next one, so the day's share may be too hopeful.
+7. **A client that's misspelled on one queue of several isn't noticed.** With "Shop" on one queue and "Shpo" on another, Shop's dedicated agent was spare while the second was overloaded, and no name was listed.
+
+### What was tried, with no other bug found
+- About 187,000 generated hubs of up to 70 agents, 12 queues and 24 half hours, with pins, daily promises, ties and extreme values, at efforts from 0 to 200. A separate model checked the seats, shares, penalties, warnings and surplus agents, and who keeps their queue. It also tried every seating of the small ones, and the stated saving always covered the gap.
+- About 179,000 more for the order of leftovers and vacancies, which found the two bugs. Of those, 12,000 were planned again, shuffled and with their own seats pinned, and the penalties agreed within the stated savings.
+- Pins with blank, long or look-alike queue names, bad times, missing fields and two queues at once. Names with control characters, the largest numbers, and a half hour that's given twice.
+- Input that's empty, cut short, doubled or reached through a link, the program's own output as input, a full disk, and the library from another project.
+- Days of 48 half hours. The slowest took 22 seconds for 300 agents (100 overloaded queues, half of them daily), and 30 seconds for 2,000.
