@@ -136,45 +136,48 @@ fn main() {
 ```
 
 ## What's proved, and what's tested
+The proofs start from the hub as it was read, and take each share answered in time, and each queue's penalty, as the plan gives it. Reading the hub and working out those figures are only tested. So a wrong estimate could make a missed promise look kept, but it couldn't hide an overload.
+
 Proved of every plan that `plan` returns, at any effort ([src/rules.stet](src/rules.stet)):
 - Its hub doesn't have two spellings of one language, course or client. Which spellings count as one name is only tested.
 - Each half hour with an open queue is planned once, and gives each agent at most one queue.
 - An agent only serves an open queue, while on shift, and with its language and all of its training.
 - A dedicated agent is never lent to another client.
-- Each pin names a queue, and its agent is seated there in each of its half hours in which that queue is open. An "allowed seating" below keeps the pins too.
+- Each pin names a queue, and its agent is seated there in each of its half hours in which that queue is open.
 - A queue is marked overloaded exactly when it has calls whose work fills or exceeds the time of the agents seated there.
-- A half-hourly promise is marked kept exactly when its queue isn't overloaded and the estimate reaches it. Whether the estimate is right is only tested.
-- Each daily queue that opens has one outlook for its day, which is marked kept exactly when the share that it gives reaches the promise. Its half hours are marked daily unless they're overloaded, and have no penalty. Whether the day's share and penalty are right is only tested.
-- No allowed seating fills more of the minimums' seats, and each queue's outlook says how far short of its minimum it is.
-- If a queue is overloaded or below its percent in a half hour, daily or not, no allowed seating gives it another agent without leaving some other queue with fewer. So nobody is spare who could help, even by way of swaps.
+- A half-hourly promise is marked kept exactly when its queue isn't overloaded and its share reaches the promise.
+- Each daily queue that opens is judged once for its day, and is marked kept exactly when the day's share reaches the promise. Its half hours are marked daily unless they're overloaded, and have no penalty.
+- In each half hour, it fills as many of the minimums' seats as the rules above allow, and says how far short of its minimum each queue is.
+- Nobody is spare who could help a queue that's overloaded or below its percent in that half hour, daily or not, even by way of swaps that keep the pins.
 - The same goes for a queue whose day is marked missed, in each half hour below 99.99%.
-- The penalty adds up those of the half hours, and one for each daily queue. With no daily queue, the possible saving adds up those of the half hours.
+- The total penalty is the sum of the half hours' penalties and the daily queues' penalties. With no daily queue, the possible saving is the sum of the half hours' possible savings.
 
 Proved of every report that `report` returns, which is what the command prints ([src/report_rules.stet](src/report_rules.stet)):
 - Each open queue has one line in each half hour. It's marked overloaded, kept or daily by the rules above, going by the agents whom that line names.
-- Every overloaded queue, missed half-hourly promise and short minimum is in its list, and nothing else is.
+- The likely misses are exactly the overloaded queues and the missed half-hourly promises. A minimum is listed as unfilled exactly when it's short.
 - Each daily queue that opens has one row among the promises for the day, in the hub's order, and no other queue has any. It's marked kept exactly when the share in that row reaches the promise.
 - A line only names agents who are allowed to serve that queue, and nobody is named at two queues in one half hour.
 - A pinned agent is named on their queue's line while it's open, and isn't listed as spare then.
 - Its teams, spare agents and numbers are the plan's.
-- Every name that matches nothing is listed once, with all the queues and agents that use it, in the hub's order. No other name is listed.
+- Every name that matches nothing is listed once, and no other name is. Each comes with all the queues and agents that use it.
 
 Proved of the output:
-- The JSON means exactly the report.
-- The text has a table for each half hour, with each queue's status and agents, and who's spare. It has a row with the time, queue and status of each likely miss, a row with the queue and status of each promise for the day, a row for each short minimum, and a row with the kind and name of each name that matches nothing. The proof stops at the cells that go to the standard library's `unicode.format_table`.
+- The JSON holds the whole report, with every value unchanged.
+- The text has a table for each half hour, with each queue's status and agents, and who's spare. It has a row with the time, queue and status of each likely miss, a row with the queue and status of each promise for the day, a row for each short minimum, and a row with the kind and name of each name that matches nothing. It isn't proved that those cells are laid out correctly, or that the text says nothing more.
 - Once it has a report, the command exits with 0 only if it printed all of that text or JSON, and nothing else.
 
 Only tested:
 - The Erlang C estimates, the agents needed, each day's share and each queue's penalty, against the textbook's formula. That includes that the estimates, shares and penalties count pinned agents.
 - That the penalty is the lowest once the minimums are filled, or within the stated saving. Hubs of up to 8 queues and 11 agents are compared with every possible seating, with and without pins. With daily promises, that's hubs of up to 4 queues, 7 agents and 3 half hours.
 - That no queue gets agents beyond its pins, its minimum and its promise. For a daily queue, that's the limit of 99.99%, and that a kept day has no unpinned agent whom it could lose and still meet its promise, its minimum, and its percent in that half hour.
-- That in a hub with no daily promise, at any effort, those who save nothing couldn't save anything elsewhere.
-- Where leftover agents go, that those with fewer languages are tried first, and that agents keep their queues between half hours.
+- That in a hub with no daily promise, at any effort, an agent who isn't pinned, fills no minimum and saves no penalty couldn't save any at another queue.
+- That agents keep their queues between half hours.
+- Where agents who save no penalty go, and who is tried first for a vacancy. Each of these has a known bug, in [REVIEWS.md](REVIEWS.md).
 - That a valid hub gets a plan, without a panic. The proofs are about the plans that are returned.
 - Reading the hub, and refusing its mistakes, though it's proved that a hub in which two agents or two queues have exactly the same name gets no plan. Catching names that only look alike is tested.
 - What the message about a pin says. It's proved that the check of the pins refuses a hub exactly for the reasons [above](#pins).
 - That a hub is only refused for two spellings if it has them, and what the message says, against a slow model. The same model checks the order of the names that match nothing.
-- The rest of the text: its layout and headings, how a time is written, which names are put in quotation marks, the other numbers in a missed or daily promise's row, that a missed day leaves out "Every promise is likely to be kept.", the `used by` column, and the totals.
+- The rest of the text: its layout and headings, how a time is written, which names are put in quotation marks, the other numbers in a missed or daily promise's row, that a queue with no agents shows "(nobody)", that "Every promise is likely to be kept." only appears when nothing is missed, the `used by` column, and the totals.
 
 Checked as the program runs: the ranges of a hub's values, such as that calls aren't negative, and that the penalties aren't too large to add up.
 
