@@ -73,3 +73,77 @@ These are all as README.md or NOTES.md describes, but could hurt a user. Each wa
 - Pins with blank, long or look-alike queue names, bad times, missing fields and two queues at once. Names with control characters, the largest numbers, and a half hour that's given twice.
 - Input that's empty, cut short, doubled or reached through a link, the program's own output as input, a full disk, and the library from another project.
 - Days of 48 half hours. The slowest took 22 seconds for 300 agents (100 overloaded queues, half of them daily), and 30 seconds for 2,000.
+
+## 2027-01-07, a second review, of what the first left out
+The code is the same. Two more bugs were found, and neither needs a pin.
+
+### Bug 3: a Turkish name that's listed twice, once in capitals, is seated at two queues at once
+```json
+{"queues": [
+  {"name": "Bank Turkish", "client": "Yıldız", "language": "tr", "training": [], "handling_seconds": 180,
+    "promise": {"percent": 80, "within_seconds": 20, "penalty_per_call": 10},
+    "forecast": {"09:00": {"calls": 2}}},
+  {"name": "Shop Turkish", "client": "Shop", "language": "tr", "training": [], "handling_seconds": 180,
+    "promise": {"percent": 80, "within_seconds": 20, "penalty_per_call": 10},
+    "forecast": {"09:00": {"calls": 2}}}
+], "agents": [
+  {"name": "Ayşe Yılmaz", "languages": ["tr"], "shifts": [{"from": "09:00", "to": "17:00"}]},
+  {"name": "AYŞE YILMAZ", "languages": ["tr"], "shifts": [{"from": "09:00", "to": "17:00"}]}
+]}
+```
+**The right answer:** no plan, exit code 1, and "two agents are named AYŞE YILMAZ". NOTES.md says that two agents can't have names that differ only in case, and the capital of "ı" is "I". The same hub with "Ayşe Öztürk" and "AYŞE ÖZTÜRK" is refused that way.
+
+**What the program did:** it exited with 0 and no warning, though one of the queues will have nobody.
+
+    09:00         status  in time  agents
+    Bank Turkish  kept     81.70%  Ayşe Yılmaz
+    Shop Turkish  kept     81.70%  AYŞE YILMAZ
+
+    Every promise is likely to be kept.
+
+"Ali" and "ALİ" are accepted too. So is an agent who's dedicated to "YILDIZ", where README.md refuses two spellings of a client that differ only in case. That agent is left spare, though the name is listed as matching nothing.
+
+### Bug 4: a short-staffed hub whose agents share a language takes minutes, where README.md gives seconds
+This script prints a hub, given its agents, queues, half hours, calls and `judged_by`:
+```python
+import json, sys
+agents, queues, half_hours, calls = map(int, sys.argv[1:5])
+print(json.dumps({
+  "queues": [{"name": f"Queue {q}", "client": f"Client {q}", "language": "en", "training": [],
+    "handling_seconds": 180,
+    "promise": {"percent": 80, "within_seconds": 20, "penalty_per_call": 5, "judged_by": sys.argv[5]},
+    "forecast": {f"{t // 2:02}:{t % 2 * 30:02}": {"calls": calls} for t in range(half_hours)}}
+    for q in range(queues)],
+  "agents": [{"name": f"Agent {a}", "languages": ["en"], "shifts": [{"from": "00:00", "to": "24:00"}]}
+    for a in range(agents)]}))
+```
+**The right answer** is a plan in about the time that's given for a hub of its size. **What the program did** was timed at the default effort, one run at a time:
+
+| Arguments | The time that's given | It took |
+|-|-|-|
+| `2000 150 48 120 day` | about 40 seconds, in README.md's one trial | 447 seconds |
+| `300 75 24 48 day` | up to 6 seconds in README.md, and the ticket for daily promises asked for under ten | 11 to 12 seconds |
+| `2000 150 48 120 half_hour` | about 15 seconds | 51 seconds |
+| `300 75 48 48 half_hour` | up to about a second | 3.5 seconds |
+
+The wait bought little: with `--effort 0`, the first hub took 10 seconds, and cost 320,067.25 against 320,008.17.
+
+It doesn't take identical queues. With 2,000 agents and 150 daily queues of varied calls, handling times and penalties, a day took 173 seconds with one language, and 121 with three. The same queues with twelve languages took 29 seconds, for the same penalty. In the last two, each agent had two languages. Those three runs shared the machine.
+
+### For the owner to decide
+Each was tried.
+
+8. **A percent written as a fraction hides missed promises.** `"percent": 0.8` is taken as 0.8%, so a queue at 70.17% was marked kept. The text doesn't show what was promised for a half-hourly promise that's kept. Should a promise below 1% be refused, or listed?
+9. **A mistake in a forecast doesn't name its half hour.** The message is like `"queues[0].forecast.*.calls": must have at most 3 digits after the point`, which leaves up to 48 entries to look through.
+10. **A half hour with 0 calls and a `handling_seconds` of 0 gets no plan.** An export of past averages could well have one.
+11. **"Anna Weiß" and "Anna Weiss" can't both be agents.** They count as one name, though they may be two people, and the message gives only the second spelling.
+12. **More effort can be slow even for a tiny hub with daily promises.** One with 5 agents, 3 queues and 48 half hours took 0.3 seconds, and said that more effort could save at most 26.80. `--effort 20000` took 109 seconds, for the same penalty and the same message.
+
+### What was tried, with no other bug found
+- The ticket's rule that a hub with no pins is planned as before, against a build from before pins. On 20,000 hubs the text or JSON was the same byte for byte, and the total time was within 2%.
+- Whole days of 16 to 48 half hours: 20,000 hubs of up to 30 agents, with pins, daily promises, ties, and penalties from 0 to 100,000,000 a call. None panicked or took a second. Of those cut short, 45 were planned again at efforts of 2,000 and 20,000, and none saved more than was stated.
+- About 5,900 whole days with two daily queues, against a separate search for the lowest penalty. The stated saving always covered the gap, rounding aside, and only 8 were more than 1% above.
+- 5,000 hubs made by joining 2 to 20 small ones that share no language, against the sum of their own plans. The stated saving always covered the gap, which was at most 10%, for 20 copies of one hub.
+- About 540 hubs of 300 to 2,000 agents, for time, which found bug 4.
+- From another project, 2,000 hubs and their reports were written as JSON and read back. All were unchanged, and their text was the command's.
+- Names in Turkish, German, Greek, Vietnamese, Korean, Arabic and Hebrew. Numbers with exponents, in quotation marks or null, a field repeated under an escaped name, a byte-order mark, UTF-16 and Latin-1, and odd options.
