@@ -1,7 +1,7 @@
 # Notes
 
 ## Open questions
-- Should a pin that would break rule 1, 2 or 3 be refused even where its queue is closed? The ticket says that a pin does nothing then, so for now it's accepted, and is only refused on a day when the queue is open at that time.
+None.
 
 ## Rules that must always hold
 1. Nobody serves two queues in the same half hour.
@@ -19,7 +19,7 @@
 13. Every figure and warning counts pinned agents where they sit.
 
 ## Other rules
-- A pin never overrides rules 1 to 3. The hub gets no plan if keeping a pin would break one of them, even for one half hour, such as a break between two shifts.
+- A pin never overrides rules 1 to 3. The hub gets no plan if keeping a pin would break one of them, even for one half hour, such as a break between two shifts. While its queue is closed, a pin does nothing, and isn't refused for breaking a rule.
 - Only one bad pin is reported, of the first agent who has any, and only if no name is repeated or spelled in two ways.
 - A queue pays a fixed amount for each late call beyond those that its promise allows, half hour by half hour or over the day. Contracts that judge a whole month, or charge a lump sum, aren't modelled.
 - Beyond its minimum and its pins, a daily queue gets nobody more in a half hour that has reached 99.99%. The lowest penalty is the lowest within that limit.

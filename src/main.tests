@@ -770,3 +770,35 @@ test "a pin has to end after it starts" with scenarios {
       == refused(1, `"agents[0].pins[0]": must end after it starts (split a night pin at 24:00)`)
   })
 }
+
+test "a pin to a closed queue isn't refused, though the agent lacks its language" with scenarios {
+  input = `
+    {"queues": [
+      {"name": "Air Dutch", "client": "Air", "language": "nl", "training": [],
+        "promise": {"percent": 80, "within_seconds": 20, "penalty_per_call": 1},
+        "handling_seconds": 180, "forecast": {"09:00": {"calls": 2}}},
+      {"name": "Shop German", "client": "Shop", "language": "de", "training": [],
+        "promise": {"percent": 80, "within_seconds": 20, "penalty_per_call": 1},
+        "handling_seconds": 180, "forecast": {"10:00": {"calls": 2}}}],
+    "agents": [
+      {"name": "Anouk", "languages": ["nl"], "shifts": [{"from": "09:00", "to": "17:00"}],
+        "pins": [{"queue": "Shop German", "from": "09:00", "to": "09:30"}]},
+      {"name": "Marta", "languages": ["de"], "shifts": [{"from": "10:00", "to": "17:00"}]}]}
+    `
+
+  stdout = """
+    09:00      status  in time  agents
+    Air Dutch  kept     81.70%  Anouk
+
+    10:00        status  in time  agents
+    Shop German  kept     81.70%  Marta
+    (spare)                       Anouk
+
+    Every promise is likely to be kept.
+
+    Expected penalty: 0.00
+
+    """
+
+  check_output("", input, stdout)
+}
