@@ -802,3 +802,43 @@ test "a pin to a closed queue isn't refused, though the agent lacks its language
 
   check_output("", input, stdout)
 }
+
+// These are about names with a Turkish i.
+
+fn turkish_hub(take agents: List<hub.Agent>) -> Text {
+  bank = hub.Queue { ..queue("Yıldız", "tr", 2, penalty: 10), name: "Bank Turkish" }
+  shop = hub.Queue { ..queue("Shop", "tr", 2, penalty: 10), name: "Shop Turkish" }
+  json.encode(hub.Hub { queues: [bank, shop], agents })
+}
+
+test "a Turkish name that's listed again in capitals gets no plan" with scenarios {
+  (name, capitals) = each(("Ayşe Yılmaz", "AYŞE YILMAZ"), ("Ali", "ALİ"))
+  with_tool(() => {
+    expect run_command("", input: turkish_hub([agent(name, ["tr"]), agent(capitals, ["tr"])]))
+      == refused(1, "two agents are named {capitals}")
+  })
+}
+
+test "so does a Turkish client that's also spelled in capitals" with scenarios {
+  spellings = `"Yıldız" (queue Bank Turkish) and "YILDIZ" (agent Ali)`
+  with_tool(() => {
+    expect run_command("", input: turkish_hub([agent("Ali", ["tr"], dedicated_to: "YILDIZ")]))
+      == refused(1, "two spellings of one client: {spellings}")
+  })
+}
+
+test "other Turkish accents still tell two agents apart" with scenarios {
+  input = turkish_hub([agent("Şule", ["tr"]), agent("Sule", ["tr"], dedicated_to: "Shop")])
+  stdout = """
+    09:00         status  in time  agents
+    Bank Turkish  kept     81.70%  Şule
+    Shop Turkish  kept     81.70%  Sule
+
+    Every promise is likely to be kept.
+
+    Expected penalty: 0.00
+
+    """
+
+  check_output("", input, stdout)
+}
