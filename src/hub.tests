@@ -134,3 +134,50 @@ test "names that look different may both be used" {
   (name, other) = each(("Ana Maria", "Anamaria"), ("Inês", "Ines"), ("line 1 2", "line 12"))
   expect is_refused_as_twin(name, other) == (false, false)
 }
+
+test "no change of case makes another name, by the usual rules or by Turkish ones" {
+  for code in unicode.case_pairs() {
+    letter = Char.of(u32(code)) else panic("a letter is a character")
+    name = "a{letter}b"
+    for recased in [
+      unicode.upper(name),
+      unicode.lower(name),
+      unicode.upper(name.replace("i", "İ")),
+      unicode.lower(name.replace("I", "ı").replace("İ", "i")),
+    ] {
+      expect name_key(recased) == name_key(name)
+      expect name_key(unicode.nfd(recased)) == name_key(name)
+    }
+  }
+}
+
+// The dot may be a character of its own, as it is once İ has been put in lower case.
+const ways_to_type_i: List<Text> = [
+  "i",
+  "ı",
+  "I",
+  "İ",
+  "I\u{307}",
+  "i\u{307}",
+  "ı\u{307}",
+  "I\u{200d}\u{307}",
+]
+
+// No accent, an acute, a circumflex, a dot below and an ogonek.
+const accents: List<Text> = ["", "\u{301}", "\u{302}", "\u{323}", "\u{328}"]
+
+test "every i is one letter, and its other accents still count" {
+  (accent, other_accent) = (each(accents), each(accents))
+  for letter in ways_to_type_i {
+    for other in ways_to_type_i {
+      is_twin = accent == other_accent
+      expect is_refused_as_twin("Al{letter}{accent}n", unicode.nfc("Al{other}{other_accent}n"))
+        == (is_twin, is_twin)
+    }
+  }
+}
+
+test "a dot still counts on any other letter, even next to an i" {
+  (name, other) = each(("Iża", "Iza"), ("Eglė", "Egle"), ("Iėva", "Ieva"), ("Żi", "Zi"))
+  expect is_refused_as_twin(name, other) == (false, false)
+}

@@ -13,6 +13,7 @@ const spellings: List<List<Name>> = [
   ["shpo", "sh\u{ad}po"],
   ["português", "PORTUGUÊS", "portugue\u{302}s"],
   ["portugues"],
+  ["yıldız", "YILDIZ", "yildiz", "YİLDI\u{307}Z"],
 ]
 
 fn random_name(edit rng: random.Rng, slips: F64) -> Name {
