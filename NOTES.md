@@ -36,7 +36,7 @@ None.
 - The share answered in time is rounded down. Each queue's penalty is rounded to the cent in each half hour, or once if it's judged by the day, and the total adds those up.
 - A hub gets no plan if its penalties are too large to add up, even if that's only so for the seats that judging every promise half-hourly would choose.
 - An agent who's dedicated to a client with no open queue is spare.
-- Two agents, or two queues, can't have names that differ only in case, in invisible marks, or in the kind or number of spaces around their words. A name with nothing else in it is blank. An accented letter is the same whether it was typed as one character or two, but "Inês" and "Ines" differ.
+- Two agents, or two queues, can't have names that differ only in case, in invisible marks, or in the kind or number of spaces around their words. A name with nothing else in it is blank. An accented letter is the same whether it was typed as one character or two, but "Inês" and "Ines" differ. The letters i, ı, I and İ count as one, however İ was typed, so a dot above an i never counts.
 - In the text, an agent's name is put in quotation marks if it has a comma or a quotation mark, which is then doubled, or if it starts with a parenthesis.
 - An unknown or repeated field is refused.
 - A shift can't cross midnight, so a night shift is split between two days' files. A day always has 48 half hours, even when the clocks change.

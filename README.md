@@ -106,6 +106,8 @@ A hub gets no plan if two names of one kind aren't exactly alike, but would coun
 
     share-agents: two spellings of one language: "nl" (queue Airline Dutch) and "NL" (agent Bram)
 
+Whenever names are compared in this way, those of agents and queues too, the letters i, ı, I and İ count as one. So "Ayşe Yılmaz" and "AYŞE YILMAZ" are the same name, and so are "Ali" and "ALİ". Other accents still count, so "Şule" and "Sule" differ. Two real names that differ only in those four letters, such as "Sıla" and "Sila", must be told apart by the planner, say with a surname.
+
 Any other hub is planned, and its report lists the names that match nothing, since they may be slips:
 - each language or course that an agent has and no queue asks for;
 - each language or course that a queue asks for and no agent has;

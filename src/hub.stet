@@ -107,7 +107,21 @@ fn repeated(names: [Name]) -> Text? {
 }
 
 // Names with the same key count as one name.
-internal fn name_key(name: Str) -> Text { unicode.name_key(as_seen(name)) }
+internal fn name_key(name: Str) -> Text { with_one_i(unicode.name_key(as_seen(name))) }
+
+const dot_above = '\u{307}'
+
+// Turkish pairs i with İ and ı with I, where other languages pair i with I. A name doesn't say
+// which language it's in, so all four are one letter. In lower case, İ is an i with a dot above.
+fn with_one_i(lower_case: Str) -> Text {
+  var key = "", is_on_i = false
+  for char in unicode.nfd(lower_case.replace("ı", "i")).chars {
+    if unicode.category(char) != :nonspacing_mark { is_on_i = char == 'i' }
+    if not (is_on_i and char == dot_above) { key.push_char(char) }
+  }
+
+  key
+}
 
 // Pasted text often has marks that print as nothing, and spaces of other kinds or numbers.
 fn as_seen(name: Str) -> Text {
