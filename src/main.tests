@@ -842,3 +842,75 @@ test "other Turkish accents still tell two agents apart" with scenarios {
 
   check_output("", input, stdout)
 }
+
+// These are about who sits where, when it makes no difference to the penalty.
+
+test "a vacancy goes to a dedicated agent, even after a swap" with scenarios {
+  input = `
+    {"queues": [
+      {"name": "Air English", "client": "Air", "language": "en", "training": [],
+        "promise": {"percent": 80, "within_seconds": 20, "penalty_per_call": 1},
+        "handling_seconds": 180, "forecast": {"09:30": {"calls": 4}}},
+      {"name": "Shop Sales", "client": "Shop", "language": "nl", "training": [],
+        "promise": {"percent": 80, "within_seconds": 20, "penalty_per_call": 1},
+        "handling_seconds": 180, "forecast": {"09:00": {"calls": 4}, "09:30": {"calls": 1}}},
+      {"name": "Shop Returns", "client": "Shop", "language": "nl", "training": [],
+        "promise": {"percent": 80, "within_seconds": 20, "penalty_per_call": 1},
+        "handling_seconds": 180, "forecast": {"09:30": {"calls": 1}}}],
+    "agents": [
+      {"name": "Anouk", "languages": ["en", "nl"], "shifts": [{"from": "09:00", "to": "17:00"}]},
+      {"name": "Bram", "languages": ["nl"], "shifts": [{"from": "09:30", "to": "17:00"}]},
+      {"name": "Carla", "languages": ["nl"], "shifts": [{"from": "09:00", "to": "17:00"}]},
+      {"name": "Daan", "languages": ["nl"], "shifts": [{"from": "09:30", "to": "17:00"}],
+        "dedicated_to": "Shop"}]}
+    `
+
+  stdout = """
+    09:00       status  in time  agents
+    Shop Sales  kept     94.41%  Anouk, Carla
+
+    09:30         status  in time  agents
+    Air English   missed   62.57%  Anouk
+    Shop Sales    kept     90.95%  Carla
+    Shop Returns  kept     90.95%  Daan
+    (spare)                        Bram
+
+    Promises that are likely to be missed
+    at     queue        status  in time  promised  has  needs  penalty
+    09:30  Air English  missed   62.57%    80.00%    1      2     0.70
+
+    Expected penalty: 0.70
+
+    """
+
+  check_output("", input, stdout)
+}
+
+test "an agent keeps their queue though a dedicated agent is spare" with scenarios {
+  input = `
+    {"queues": [
+      {"name": "Shop Dutch", "client": "Shop", "language": "nl", "training": [],
+        "promise": {"percent": 80, "within_seconds": 20, "penalty_per_call": 1},
+        "handling_seconds": 180, "forecast": {"09:00": {"calls": 1}, "09:30": {"calls": 1}}}],
+    "agents": [
+      {"name": "Bram", "languages": ["nl"], "shifts": [{"from": "09:00", "to": "17:00"}]},
+      {"name": "Daan", "languages": ["nl"], "shifts": [{"from": "09:30", "to": "17:00"}],
+        "dedicated_to": "Shop"}]}
+    `
+
+  stdout = """
+    09:00       status  in time  agents
+    Shop Dutch  kept     90.95%  Bram
+
+    09:30       status  in time  agents
+    Shop Dutch  kept     90.95%  Bram
+    (spare)                      Daan
+
+    Every promise is likely to be kept.
+
+    Expected penalty: 0.00
+
+    """
+
+  check_output("", input, stdout)
+}
