@@ -34,9 +34,9 @@ pub const scattered = Shape {
 // A hub is open for this many half hours at most.
 const span = 3
 
-fn pick<T: Copy>(edit rng: random.Rng, items: [T]) -> T { items[rng.below(items.size)] }
+pub fn pick<T: Copy>(edit rng: random.Rng, items: [T]) -> T { items[rng.below(items.size)] }
 
-fn some_of(edit rng: random.Rng, names: [Name], chance: F64) -> List<Name> {
+pub fn some_of(edit rng: random.Rng, names: [Name], chance: F64) -> List<Name> {
   var chosen = List<Name>()
   for name in names {
     if rng.chance(chance) { chosen.push(name) }
@@ -139,7 +139,7 @@ fn random_pin(edit rng: random.Rng, queues: [Queue]) -> Pin {
 }
 
 // Returns the open queues that the agent is pinned to.
-fn pinned_queues(hub: Hub, agent: Agent, at: Time) -> List<Size> {
+pub fn pinned_queues(hub: Hub, agent: Agent, at: Time) -> List<Size> {
   names = agent.pins.filter(pin => pin.from <= at and at < pin.to).map(pin => pin.queue)
   List<Size>
     .filled_by(hub.queues.size, queue => queue)
@@ -153,7 +153,7 @@ fn can_keep_pins(hub: Hub, agent: Agent) -> Bool {
   })
 }
 
-fn is_allowed(agent: Agent, queue: Queue, at: Time) -> Bool {
+pub fn is_allowed(agent: Agent, queue: Queue, at: Time) -> Bool {
   if agent.dedicated_to is some(client) and client != queue.client { return false }
   if queue.training.any(course => not agent.training.has(course)) { return false }
   if agent.shifts.all(each => at < each.from or at >= each.to) { return false }
