@@ -275,11 +275,12 @@ fn plan_half_hour(
   effort = if source is :search(limit) { limit } else { 0 }
   allocated = allocation.allocate(seating, demands, effort)
 
-  // The first seating's swaps may move people needlessly. The seats that undo this are only a
-  // proposal, so the rules don't depend on them.
+  // The first seating's swaps may move people needlessly, or pass someone over. The seats that undo
+  // this are only a proposal, so the rules don't depend on them.
   var first = copy seating
   fill(edit first, allocated.counts, earlier_seats)
-  fill(edit seating, allocated.counts, staying.undo_needless_moves(first, earlier_seats))
+  versatilities = hub.agents.map(agent => agent.versatility())
+  fill(edit seating, allocated.counts, staying.tidied(first, earlier_seats, versatilities))
   seats = List.filled_by(hub.agents.size, agent => pinned_seats[agent] else seating.seats[agent])
   proof seats_carry_over(hub, at, pinned_seats, seating, seats)
   proof minimums_carry_over(hub, at, pinned_seats, seating, seats, demands, allocated.counts)
@@ -337,7 +338,7 @@ fn empty_seating(hub: Hub, at: HalfHour, pinned_seats: [Size?]) -> Seating {
   Seating.new(hub.queues.map(queue => candidates(hub, queue, at, pinned_seats)), hub.agents.size)
 }
 
-// Lists the least versatile first, so that those who are left spare can cover the most surprises.
+// Lists the least versatile first.
 fn candidates(hub: Hub, queue: Queue, at: HalfHour, pinned_seats: [Size?]) -> List<Size> {
   proved require pinned_seats.size == hub.agents.size
   claim every agent in result {
@@ -362,9 +363,7 @@ fn candidates(hub: Hub, queue: Queue, at: HalfHour, pinned_seats: [Size?]) -> Li
     if agent.may_serve(queue, at) and pinned_seats[index] is none { agents.push(index) }
   }
 
-  agents.sort_by(
-    index => (hub.agents[index].dedicated_to is none, hub.agents[index].language_count())
-  )
+  agents.sort_by(index => hub.agents[index].versatility())
   agents
 }
 
