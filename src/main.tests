@@ -914,3 +914,56 @@ test "an agent keeps their queue though a dedicated agent is spare" with scenari
 
   check_output("", input, stdout)
 }
+
+test "a speaker who saves nothing at a daily queue goes to a queue with nobody" with scenarios {
+  input = `
+    {"queues": [
+      {"name": "Air English", "client": "Air", "language": "en", "training": [],
+        "promise": {"percent": 80, "within_seconds": 20, "penalty_per_call": 1,
+          "judged_by": "day"},
+        "handling_seconds": 180, "forecast": {"09:00": {"calls": 8}, "09:30": {"calls": 1}}},
+      {"name": "Bank English", "client": "Bank", "language": "en", "training": [],
+        "promise": {"percent": 80, "within_seconds": 20, "penalty_per_call": 1,
+          "judged_by": "day"},
+        "handling_seconds": 180, "forecast": {"09:30": {"calls": 12}}},
+      {"name": "Shop Dutch", "client": "Shop", "language": "nl", "training": [],
+        "promise": {"percent": 80, "within_seconds": 20, "penalty_per_call": 1,
+          "judged_by": "day"},
+        "handling_seconds": 180, "forecast": {"09:00": {"calls": 10}, "10:00": {"calls": 1}}}],
+    "agents": [
+      {"name": "Anouk", "languages": ["en", "nl"], "shifts": [{"from": "09:00", "to": "17:00"}]},
+      {"name": "Bram", "languages": ["en", "nl"], "shifts": [{"from": "09:30", "to": "17:00"}]},
+      {"name": "Carla", "languages": ["en"], "shifts": [{"from": "09:00", "to": "17:00"}]},
+      {"name": "Duarte", "languages": ["en"], "shifts": [{"from": "09:00", "to": "09:30"}]},
+      {"name": "Eva", "languages": ["en"], "shifts": [{"from": "09:30", "to": "17:00"}]}]}
+    `
+
+  stdout = """
+    09:00        status      in time  agents
+    Air English  daily        79.99%  Carla, Duarte
+    Shop Dutch   overloaded    0.00%  Anouk
+
+    09:30         status  in time  agents
+    Air English   daily    90.95%  Carla
+    Bank English  daily    88.44%  Anouk, Bram, Eva
+
+    10:00       status  in time  agents
+    Shop Dutch  daily    99.61%  Anouk, Bram
+    (spare)                      Carla, Eva
+
+    Promises that are likely to be missed
+    at     queue       status      in time  promised  has  needs  penalty
+    09:00  Shop Dutch  overloaded    0.00%    80.00%    1      3     0.00
+
+    Promises for the day
+    queue         status  in time  promised  penalty
+    Air English   kept     81.21%    80.00%     0.00
+    Bank English  kept     88.44%    80.00%     0.00
+    Shop Dutch    missed    9.05%    80.00%     7.80
+
+    Expected penalty: 7.80
+
+    """
+
+  check_output("", input, stdout)
+}
