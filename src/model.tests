@@ -188,7 +188,7 @@ pub fn with_one_more(counts: [Int], queue: Int) -> List<Int> {
 // One queue in one half hour. A closed one has no calls and no minimum.
 pub data Terms { calls: F64, handling: F64, minimum: Int, pinned: Int, promise: Promise }
 
-fn terms_of(hub: Hub, index: Size, at: Time) -> Terms {
+pub fn terms_of(hub: Hub, index: Size, at: Time) -> Terms {
   queue = hub.queues[index]
   forecast = queue.forecast.get(at) else Forecast { calls: 0, minimum_agents: 0 }
   Terms {

@@ -2,25 +2,27 @@
 // hubs are too large to try every seating, since it takes several swaps to upset an order.
 import random
 import ./erlang { Thousandths }
-import ./hub { Agent, Forecast, Hub, Money, Name, Queue, Shift }
-import ./model { is_allowed, pick }
+import ./hub { Agent, Forecast, Hub, Money, Name, Percent, Queue, Shift }
+import ./model { Terms, is_allowed, pick }
 import ./planner { HalfHourPlan }
 import ./samples { after_nine }
 
-const languages: List<Name> = ["nl", "en", "pt", "de"]
+const languages: List<Name> = ["nl", "en", "pt"]
 const clients: List<Name> = ["Air", "Bank"]
 const span = 8  // in half hours
 
-// Most half hours are quiet, so that agents are spare and days are kept. A few are hopeless.
+// There are about enough agents, so that some are spare and some days are kept with little to
+// spare.
 fn random_queue(edit rng: random.Rng, name: Name, daily_chance: F64) -> Queue {
   var made = samples.half_hourly(pick(edit rng, clients), pick(edit rng, languages), [])
   made.name = name
+  made.promise.percent = Percent.units(pick(edit rng, [5_000, 8_000]))
   made.promise.penalty_per_call = Money.units(pick(edit rng, [0, 100, 100, 500]))
   made.minimum_agents = pick(edit rng, [0, 0, 0, 0, 0, 1])
   if rng.chance(daily_chance) { made.promise.judged_by = :day }
   for half_hours in 0..span {
     if rng.chance(0.2) { continue }
-    calls = Thousandths.units(1_000 * rng.below(pick(edit rng, [3, 3, 3, 12, 12, 12, 60])))
+    calls = Thousandths.units(1_000 * rng.below(pick(edit rng, [4, 12, 12, 25, 25])))
     made.forecast[after_nine(half_hours)] = Forecast { calls }
   }
 
@@ -31,7 +33,7 @@ fn random_agent(edit rng: random.Rng, name: Name) -> Agent {
   from = rng.below(span / 2)
   Agent {
     name,
-    languages: model.some_of(edit rng, languages, 0.45),
+    languages: model.some_of(edit rng, languages, 0.6),
     dedicated_to: if rng.chance(0.25) { pick(edit rng, clients) } else { none },
     shifts: [Shift { from: after_nine(from), to: after_nine(rng.between(span / 2, span)) }],
   }
@@ -39,7 +41,7 @@ fn random_agent(edit rng: random.Rng, name: Name) -> Agent {
 
 fn random_hub(seed: u64) -> Hub {
   var rng = random.new(seed), made = Hub { queues: [], agents: [] }
-  daily_chance = pick(edit rng, [0.0, 0.6, 1.0])
+  daily_chance = pick(edit rng, [0.0, 0.7, 1.0, 1.0])
   for index in 0..rng.between(3, 8) {
     made.queues.push(random_queue(edit rng, "queue {index}", daily_chance))
   }
@@ -70,10 +72,81 @@ fn check_vacancies(hub: Hub, earlier_seats: [Size?], made: HalfHourPlan) {
   }
 }
 
+// One queue's terms and number of agents in each half hour.
+data Team { terms: List<Terms>, counts: List<Int> }
+
+fn Team.is_daily(self) -> Bool { @terms[0].promise.judged_by == :day }
+
+// Counts the late calls beyond those that the promise allows, in the period that has this half
+// hour.
+fn Team.excess(self, index: Size) -> F64 {
+  var excess = 0.0
+  for each, terms in @terms {
+    if each != index and not @is_daily() { continue }
+    excess += terms.calls * (F64(terms.promise.percent) / 100.0 - terms.level(@counts[each]))
+  }
+
+  max(excess, 0.0)
+}
+
+fn Team.penalty(self, index: Size) -> F64 {
+  @excess(index) * F64(@terms[index].promise.penalty_per_call)
+}
+
+// The queue's place in line for an agent who saves nothing, or none if it wants nobody.
+fn Team.place(self, index: Size) -> (Bool, Bool, F64)? {
+  (terms, agents) = (@terms[index], @counts[index])
+  is_behind = @is_daily() and @excess(index) > 0.0 and terms.level(agents) < 0.9999
+  if terms.is_kept(agents) and not is_behind { return none }
+  (terms.is_kept(agents), agents > 0, -terms.calls * terms.handling / F64(max(agents, 1)))
+}
+
+// Returns the queues that could have one of this queue's agents, even by way of swaps.
+fn within_reach(hub: Hub, made: HalfHourPlan, from: Size) -> List<Size> {
+  var reached: List<Size> = [from], searched = 0
+  while reached.get(searched) is some(losing) {
+    searched += 1
+    for index, agent in hub.agents {
+      if made.seats[index] != losing { continue }
+      if not model.pinned_queues(hub, agent, made.at).is_empty() { continue }
+      for position, queue in hub.queues {
+        if is_allowed(agent, queue, made.at) { reached.push_unique(position) }
+      }
+    }
+  }
+
+  reached[1..]
+}
+
+// Nobody who fills no minimum and saves no penalty could go to a queue that's ahead of their own.
+fn check_leftovers(hub: Hub, teams: [Team], index: Size, made: HalfHourPlan) {
+  for queue, team in teams {
+    if team.counts[index] <= max(team.terms[index].minimum, team.terms[index].pinned) { continue }
+    var without = copy team
+    without.counts[index] -= 1
+    if without.penalty(index) > team.penalty(index) { continue }
+    own = without.place(index)
+    expect own is not none
+    for other in within_reach(hub, made, queue) {
+      place = teams[other].place(index) else continue
+
+      // A day that's kept isn't given up for one that's missed.
+      if place.0 and team.excess(index) == 0.0 { continue }
+      expect own is some(ahead) and ahead <= place
+    }
+  }
+}
+
 fn check_orders(hub: Hub) {
   for effort in [0, 1, 5] {
     made = planner.plan(hub, effort)
+    teams = List.filled_by(hub.queues.size, queue => Team {
+      terms: made.half_hours.map(each => model.terms_of(hub, queue, each.at)),
+      counts: made.half_hours.map(each => each.seats.count(seat => seat == queue)),
+    })
+
     for index, half_hour in made.half_hours {
+      check_leftovers(hub, teams, index, half_hour)
       check_vacancies(hub, made.half_hours.get(index - 1)?.seats else [], half_hour)
     }
   }
