@@ -111,6 +111,12 @@ fn Contracts.tally(self, counts: Counts, queue: Size) -> Tally {
   sum
 }
 
+// Returns what the queue is charged for its day, or for this half hour if that's judged alone.
+fn Contracts.charge(self, counts: Counts, index: Size, queue: Size) -> F64 {
+  if @is_daily(queue) { return @tally(counts, queue).penalty(@promises[queue]) }
+  @slots[index].services[queue].owed[counts[index][queue]]
+}
+
 // Frees the agents whom a daily queue can lose and still meet its promise, its minimum, and its
 // percent in that half hour.
 pub fn Contracts.without_surplus(self, take counts: Counts) -> Counts {
@@ -131,8 +137,14 @@ pub fn Contracts.without_surplus(self, take counts: Counts) -> Counts {
 pub fn Contracts.with_leftovers_shared(self, take counts: Counts) -> Counts {
   for index, slot in @slots {
     for queue, demand in slot.demands {
-      due = max(@balance(counts, queue), 0.0)
-      release(edit counts, index, queue, demand.minimum, fewer => @balance(fewer, queue) <= due)
+      due = @charge(counts, index, queue)
+      release(
+        edit counts,
+        index,
+        queue,
+        demand.minimum,
+        fewer => @charge(fewer, index, queue) <= due,
+      )
     }
 
     asked = List.filled_by(
@@ -143,6 +155,16 @@ pub fn Contracts.with_leftovers_shared(self, take counts: Counts) -> Counts {
   }
 
   counts
+}
+
+pub fn has_any_gain(before: Counts, after: Counts) -> Bool {
+  for index, counts in after {
+    for queue, count in counts {
+      if count > before[index][queue] { return true }
+    }
+  }
+
+  false
 }
 
 // Takes agents from one queue in one half hour, for as long as that's harmless.

@@ -145,10 +145,26 @@ fn plan_whole_day(hub: Hub, half_hourly: Plan, effort: Size) -> Plan {
   made
 }
 
+// Whoever a daily queue gains in one half hour may leave someone saving nothing in another, so the
+// leftovers are shared again until none of them goes elsewhere. This ends, since they only ever
+// move up the order of the queues that are below their percent.
+fn settled(hub: Hub, terms: Contracts, take counts: Counts) -> Plan {
+  proved require rules.has_good_pins(hub)
+  claim if succeeds {
+    is_sound(hub, result) and rules.helps_missed_days(hub, result)
+  }
+
+  loop {
+    made = topped_up(hub, terms, counts)
+    counts = terms.with_leftovers_shared(made.counts(terms))
+    if not contracts.has_any_gain(made.counts(terms), counts) { return made }
+  }
+}
+
 // Seats these numbers, gives spare agents to the queues that want them, and takes back any surplus,
 // which frees others in turn. This ends, since a promise that's kept stays kept, and nobody is
 // taken from a half hour that needs them for its percent.
-fn settled(hub: Hub, terms: Contracts, take counts: Counts) -> Plan {
+fn topped_up(hub: Hub, terms: Contracts, take counts: Counts) -> Plan {
   proved require rules.has_good_pins(hub)
   claim if succeeds {
     is_sound(hub, result) and rules.helps_missed_days(hub, result)
