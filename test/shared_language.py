@@ -3,6 +3,7 @@
 # agent is a candidate for every queue.
 import json
 import os
+import random
 import resource
 import subprocess
 
@@ -29,6 +30,27 @@ def uniform_hub(agents, queues, half_hours, calls, judged_by):
     }
 
 
+# Few queues have the same calls or the same candidates, and some agents are of no use to any.
+def varied_hub(agents, queues, half_hours, judged_by):
+    rng = random.Random(agents)
+    hub = uniform_hub(agents, queues, half_hours, 0, judged_by)
+    for queue in hub["queues"]:
+        queue["handling_seconds"] = rng.randint(120, 600)
+        queue["minimum_agents"] = rng.choice([0, 0, 0, 1, 2])
+        queue["promise"]["penalty_per_call"] = rng.randint(0, 20)
+        queue["training"] = [queue["client"]] if rng.random() < 0.3 else []
+        erlangs = 0.8 * agents / queues * rng.lognormvariate(0, 0.6)
+        for forecast in queue["forecast"].values():
+            forecast["calls"] = round(erlangs * rng.uniform(0.6, 1.4) * 1800 / queue["handling_seconds"])
+    courses = [course for queue in hub["queues"] for course in queue["training"]]
+    for agent in hub["agents"]:
+        agent["training"] = [course for course in courses if rng.random() < 0.8]
+        agent["shifts"] = [{"from": rng.choice(TIMES[:4]), "to": TIMES[half_hours - rng.randrange(4)]}]
+        if rng.random() < 0.15:
+            agent["dedicated_to"] = f"client {rng.randrange(queues + 5)}"
+    return hub
+
+
 # The limit is on processor time, since other scripts run alongside this one.
 def plan(hub, seconds):
     printed = subprocess.check_output(
@@ -41,3 +63,7 @@ def plan(hub, seconds):
 assert plan(uniform_hub(300, 75, 24, 48, "day"), seconds=6)["penalty"] <= 152_008.24 * 1.001
 assert plan(uniform_hub(2000, 150, 48, 120, "day"), seconds=60)["penalty"] <= 320_008.17 * 1.001
 plan(uniform_hub(2000, 150, 48, 120, "half_hour"), seconds=15)
+
+plan(varied_hub(300, 75, 24, "day"), seconds=6)
+plan(varied_hub(2000, 150, 48, "day"), seconds=60)
+plan(varied_hub(2000, 150, 48, "half_hour"), seconds=15)
