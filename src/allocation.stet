@@ -57,6 +57,7 @@ fn Demand.steps(self, priority: Priority, queue: Size, start: Size, end: Size) -
   }
 
   var steps = List<Step>(), from = start
+  if start >= end { return steps }
   first_saving = @first_saving()
   while from < end {
     invariant start <= from <= max(start, end)
@@ -65,11 +66,11 @@ fn Demand.steps(self, priority: Priority, queue: Size, start: Size, end: Size) -
     }
 
     // An overloaded queue gains nothing from one agent, so it bids for the group that pays best.
+    // Once the average has stopped rising, it only falls.
     var to = from + 1
-    if from < first_saving {
-      for further in from + 2..=end {
-        if @average_saving(from, further) > @average_saving(from, to) { to = further }
-      }
+    if from < first_saving <= end {
+      to = first_saving
+      while to < end and @average_saving(from, to + 1) > @average_saving(from, to) { to += 1 }
     }
 
     saving = @average_saving(from, to)

@@ -3,7 +3,7 @@ import ./allocation { Demand }
 import ./contracts { Contracts, Counts, Service, Slot }
 import ./day { HalfHour }
 import ./day_search
-import ./hub { Hub, Money, NameKind, Percent, Queue }
+import ./hub { Agent, Hub, Money, NameKind, Percent, Queue }
 import ./matching { count_at }
 import ./outlook { DailyOutlook, Outlook, PenaltyTooLarge, Tally }
 import ./pins
@@ -350,13 +350,34 @@ fn empty_seating(hub: Hub, at: HalfHour, pinned_seats: [Size?]) -> Seating {
   proved require are_the_pins(hub, at, pinned_seats)
   claim result.is_empty() and result.seats.size == hub.agents.size
   claim lists_the_unpinned(hub, at, pinned_seats, result.candidates)
+  claim every index, queue in hub.queues {
+    queue.forecast.has(at) or result.candidates[index].size == 0
+  }
 
-  Seating.new(hub.queues.map(queue => candidates(hub, queue, at, pinned_seats)), hub.agents.size)
+  line = in_line(hub.agents)
+  Seating.new(hub.queues.map(queue => candidates(hub, line, queue, at, pinned_seats)), line)
 }
 
 // Lists the least versatile first.
-fn candidates(hub: Hub, queue: Queue, at: HalfHour, pinned_seats: [Size?]) -> List<Size> {
+fn in_line(agents: [Agent]) -> List<Size> {
+  claim result.size == agents.size
+  claim every index: Size { result.has(index) == (index < agents.size) }
+  claim has_dedicated_first(agents, result)
+
+  versatilities = agents.map(agent => agent.versatility())
+  List<Size>.filled_by(agents.size, index => index).sorted_by(index => versatilities[index])
+}
+
+fn candidates(
+  hub: Hub,
+  line: [Size],
+  queue: Queue,
+  at: HalfHour,
+  pinned_seats: [Size?],
+) -> List<Size> {
   proved require pinned_seats.size == hub.agents.size
+  proved require every index: Size { line.has(index) == (index < hub.agents.size) }
+  proved require has_dedicated_first(hub.agents, line)
   claim every agent in result {
     agent < hub.agents.size
       and rules.is_allowed(hub.agents[agent], queue, at)
@@ -367,20 +388,10 @@ fn candidates(hub: Hub, queue: Queue, at: HalfHour, pinned_seats: [Size?]) -> Li
     if rules.is_allowed(agent, queue, at) and pinned_seats[index] is none { result.has(index) }
   }
 
-  // Dedicated agents come before all others.
-  claim every j in 0..result.size {
-    every i in 0..j {
-      hub.agents[result[i]].dedicated_to is not none or hub.agents[result[j]].dedicated_to is none
-    }
-  }
+  claim has_dedicated_first(hub.agents, result)
+  claim queue.forecast.has(at) or result.is_empty()
 
-  var agents = List<Size>()
-  for index, agent in hub.agents {
-    if agent.may_serve(queue, at) and pinned_seats[index] is none { agents.push(index) }
-  }
-
-  agents.sort_by(index => hub.agents[index].versatility())
-  agents
+  line.filter(index => hub.agents[index].may_serve(queue, at) and pinned_seats[index] is none)
 }
 
 fn demand(

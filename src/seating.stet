@@ -1,38 +1,79 @@
 // Who sits at which queue in one half hour. Agents and queues are known by their positions.
 import ./matching { count_at, counts_of, fits, is_closed, is_full }
+import ./places { Places }
 
 part proofs/seating
 
 // Each agent has one seat, so nobody can be at two queues.
 pub type Seating {
-  // For each queue, the agents who may serve it, in the order in which to try them.
-  pub readonly candidates: List<List<Size>>,
+  // For each queue, the agents who may serve it. A search copies a seating many times, so the
+  // copies share what never changes.
+  pub readonly candidates: Frozen<List<List<Size>>>,
+  // All the agents, in the order in which to try them.
+  line: Frozen<List<Size>>,
+  // For each queue, its candidates' places in the line. Where most agents may serve most queues,
+  // these let a search pass over 64 at a time.
+  places: Frozen<List<Places>>,
   // For each agent, their queue, or none if they're free.
   pub readonly seats: List<Size?>,
-  // For each queue, how many of its first candidates are known to be seated. Nobody is ever
-  // unseated.
+  // The places of those who aren't yet known to be seated. Nobody is ever unseated.
+  untaken: Places,
+  // The places of those who aren't seated at an exhausted queue.
+  movable: Places,
+  // For each queue, the place before which all of its candidates are known to be seated.
   taken: List<Size>,
   // For each queue, whether it's known that no swaps can bring it another agent, now or later.
   pub readonly is_exhausted: List<Bool>,
 }
   claim fits(@candidates, @seats)
   claim is_closed(@candidates, @seats, @is_exhausted)
-  claim @taken.size == @candidates.size and every queue, agents in @candidates {
-    every rank, agent in agents {
-      if rank < @taken[queue] { @seats.get(agent) is some(some(_)) }
-    }
+  claim @places.size == @candidates.size
+    and every queue, agents in @candidates { are_places_of(@places[queue], agents, @line) }
+
+  claim every place, agent in @line {
+    (@untaken.has(place) or is_seated(@seats, agent))
+      and (@movable.has(place) or is_seated_within(@seats, agent, @is_exhausted))
+  }
+
+  claim @taken.size == @places.size and every queue, places in @places {
+    every place in 0..@taken[queue] { not (places.has(place) and @untaken.has(place)) }
   }
 
 // Sends one of a queue's candidates to that queue.
 data Move { agent: Size, queue: Size }
 
-pub fn Seating.new(take candidates: List<List<Size>>, agent_count: Size) -> Seating {
-  Seating {
-    seats: List.filled(agent_count, none),
-    taken: List.filled(candidates.size, 0),
-    is_exhausted: List.filled(candidates.size, false),
-    candidates,
+pub fn Seating.new(take candidates: List<List<Size>>, take line: List<Size>) -> Seating {
+  proved require every agents in candidates {
+    every agent in agents { line.has(agent) }
   }
+
+  everyone = Places.of(List.filled(line.size, true))
+  Seating {
+    places: Frozen.of(candidates.map(agents => places_of(agents, line))),
+    seats: List.filled(line.size, none),
+    untaken: everyone,
+    taken: List.filled(candidates.size, 0),
+    movable: everyone,
+    is_exhausted: List.filled(candidates.size, false),
+    candidates: Frozen.of(candidates),
+    line: Frozen.of(line),
+  }
+}
+
+fn places_of(agents: [Size], line: [Size]) -> Places {
+  claim every place: Int {
+    result.has(place) == (0 <= place < line.size and agents.has(line[place]))
+  }
+
+  var is_listed = List.filled(line.size, false)
+  for done, agent in agents {
+    invariant is_listed.size == line.size
+    invariant every each, is_marked in is_listed { is_marked == agents[..done].has(each) }
+
+    is_listed[agent] = true
+  }
+
+  Places.of(line.map(agent => is_listed[agent]))
 }
 
 pub spec fn Seating.is_empty(self) -> Bool {
@@ -101,17 +142,20 @@ fn Seating.find_moves(edit self, wanting: Size) -> List<Move>? {
   // For each queue that's been reached, the move that would take one of its agents away.
   var departures = List<Move?>.filled(@candidates.size, none)
   var reached: List<Size> = [wanting], searched = 0
+  var unseen = copy @movable
   while searched < reached.size {
-    invariant @is_search(wanting, reached, departures)
-    invariant every i in 0..searched {
-      @leads_within(reached[i], @candidates[reached[i]].size, reached)
-    }
+    invariant @is_search(wanting, reached, departures) and @leads_within(unseen, reached)
+    invariant every i in 0..searched { @has_seen(reached[i], @line.size, unseen) }
 
     queue = reached[searched]
-    for rank in 0..@candidates[queue].size {
-      invariant @leads_within(queue, rank, reached)
+    var from: Size = 0
+    while @places[queue].first_shared(unseen, from) is some(place) {
+      invariant @leads_within(unseen, reached) and @has_seen(queue, from, unseen)
+      invariant every i in 0..searched { @has_seen(reached[i], @line.size, unseen) }
 
-      agent = @candidates[queue][rank]
+      from = place + 1
+      unseen.remove(place)
+      agent = @line[place]
       current = @seats[agent] else panic("a reached queue has nobody free")
       if departures[current] is not none or @is_exhausted[current] or current == wanting {
         continue
@@ -139,6 +183,7 @@ fn Seating.find_moves(edit self, wanting: Size) -> List<Move>? {
     @is_exhausted[queue] = true
   }
 
+  @movable = unseen
   none
 }
 
@@ -148,10 +193,14 @@ fn Seating.free_candidate(edit self, queue: Size) -> Move? {
     and @is_exhausted == old @is_exhausted
   claim if result is some(move) { move.queue == queue and @can_make(move, none) }
 
-  while @candidates[queue].get(@taken[queue]) is some(agent) {
+  while @places[queue].first_shared(@untaken, @taken[queue]) is some(place) {
+    @taken[queue] = place
+    agent = @line[place]
     if @seats[agent] is none { return Move { agent, queue } }
-    @taken[queue] += 1
+    @untaken.remove(place)
   }
+
+  @taken[queue] = @line.size
 
   none
 }

@@ -1,6 +1,18 @@
 // The terms and lemmas that the proof of the swap search uses.
 part of seating
 
+spec fn are_places_of(places: Places, agents: [Size], line: [Size]) -> Bool {
+  every place: Int {
+    places.has(place) == (0 <= place < line.size and agents.has(line[place]))
+  } and every agent in agents { line.has(agent) }
+}
+
+spec fn is_seated(seats: [Size?], agent: Size) -> Bool { seats.get(agent) is some(some(_)) }
+
+spec fn is_seated_within(seats: [Size?], agent: Size, group: [Bool]) -> Bool {
+  seats.get(agent) is some(seat) and matching.is_within(seat, group)
+}
+
 // The move is allowed, and takes its agent from this queue, or takes a free one if that's none.
 spec fn Seating.can_make(self, move: Move, from: Size?) -> Bool {
   move.queue < @candidates.size
@@ -40,15 +52,19 @@ spec fn Seating.is_search(self, wanting: Size, reached: [Size], departures: [Mov
     }
 }
 
-// The queue's first candidates are all seated at queues that have been reached or are exhausted.
-spec fn Seating.leads_within(self, queue: Size, count: Int, reached: [Size]) -> Bool {
-  agents = @candidates.get(queue) else return false
-  every rank, agent in agents {
-    if rank < count {
-      @seats.get(agent) is some(some(seat))
-        and (reached.has(seat) or @is_exhausted.get(seat) == true)
-    }
+// Whoever has been seen is seated at a queue that has been reached or is exhausted.
+spec fn Seating.leads_within(self, unseen: Places, reached: [Size]) -> Bool {
+  every place, agent in @line {
+    unseen.has(place)
+      or (@seats.get(agent) is some(some(seat))
+        and (reached.has(seat) or @is_exhausted.get(seat) == true))
   }
+}
+
+// The queue's candidates have been seen, up to this place in the line.
+spec fn Seating.has_seen(self, queue: Size, end: Int, unseen: Places) -> Bool {
+  places = @places.get(queue) else return false
+  every place in 0..end { not (places.has(place) and unseen.has(place)) }
 }
 
 // Each move is the departure from the queue before it, up to a queue that has none.
