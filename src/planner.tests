@@ -270,6 +270,18 @@ test "a lower penalty isn't chosen if rounding makes it cost more than judging h
   expect made.half_hours[0].seats == [0] and made.penalty == 0.01 and made.possible_saving == 0
 }
 
+test "a few large daily queues get the lowest penalty" {
+  queues = [
+    daily("Air", "en", [110, 110], penalty: 5),
+    daily("Bank", "en", [70, 120], penalty: 5),
+    daily("Shop", "en", [80, 120], penalty: 5),
+  ]
+  made = plan(Hub { queues, agents: List.filled_by(40, number => agent("agent {number}", ["en"])) })
+  expect made.penalty == 275.14 and made.possible_saving == 0
+  expect made.half_hours.map(each => each.outlooks.filter_map(open => open?.agents))
+    == [[16, 11, 13], [12, 14, 14]]
+}
+
 // The agent speaks Dutch, and is pinned to this queue at 09:00.
 fn pinned(name: hub.Name, to: Text) -> Agent {
   Agent { ..agent(name, ["nl"]), pins: [pin(to, 0, 1)] }
