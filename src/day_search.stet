@@ -2,7 +2,8 @@
 //
 // It starts from the numbers that judging every promise half-hourly would give, and divides each
 // half hour again in the light of what the others leave each queue owing. If that's above the lower
-// bound, queues then trade agents across half hours. Last, a small hub has all its choices tried.
+// bound, queues then trade agents across half hours. Last, a hub with few queues has its choices
+// tried in turn.
 import ./allocation { negligible }
 import ./contracts { Contracts, Counts }
 import ./day_bound
@@ -44,7 +45,7 @@ fn improve(terms: Contracts, edit best: Counts, effort: Size) -> F64 {
 
   outcome = day_choices.try_all(terms, bound.weights, best, effort)
   best = outcome.counts
-  if outcome.is_lowest { terms.penalty(best) } else { bound.penalty }
+  max(bound.penalty, outcome.bound)
 }
 
 // Credit saves nothing by itself. It's given this weight so that agents who are free build it up,
