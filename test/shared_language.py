@@ -6,6 +6,7 @@ import os
 import random
 import resource
 import subprocess
+import sys
 
 TIMES = [f"{half_hours // 2:02}:{half_hours % 2 * 30:02}" for half_hours in range(49)]
 
@@ -65,5 +66,6 @@ assert plan(uniform_hub(2000, 150, 48, 120, "day"), seconds=60)["penalty"] <= 32
 plan(uniform_hub(2000, 150, 48, 120, "half_hour"), seconds=15)
 
 plan(varied_hub(300, 75, 24, "day"), seconds=6)
-plan(varied_hub(2000, 150, 48, "day"), seconds=60)
 plan(varied_hub(2000, 150, 48, "half_hour"), seconds=15)
+if "--all" in sys.argv:
+    plan(varied_hub(2000, 150, 48, "day"), seconds=60)
