@@ -137,8 +137,8 @@ fn check_leftovers(hub: Hub, teams: [Team], index: Size, made: HalfHourPlan) {
   }
 }
 
-fn check_orders(hub: Hub) {
-  for effort in [0, 1, 5] {
+fn check_orders(hub: Hub, efforts: [Size]) {
+  for effort in efforts {
     made = planner.plan(hub, effort)
     teams = List.filled_by(hub.queues.size, queue => Team {
       terms: made.half_hours.map(each => model.terms_of(hub, queue, each.at)),
@@ -152,9 +152,18 @@ fn check_orders(hub: Hub) {
   }
 }
 
-test "the orders for seats hold at any effort" (seed: u64) { check_orders(random_hub(seed)) }
+test "the orders for seats hold at any effort" (seed: u64) {
+  check_orders(random_hub(seed), [0, 1, 5])
+}
 
 test "they hold for a thousand fixed hubs" {
   set_time_limit(120s)
-  for seed in 0..1_000 { check_orders(random_hub(u64(seed))) }
+  for seed in 0..1_000 { check_orders(random_hub(u64(seed)), [0, 1, 5]) }
+}
+
+test "and for forty more at the default effort" {
+  set_time_limit(120s)
+  for seed in 1_000..1_040 {
+    check_orders(random_hub(u64(seed)), [planner.default_effort])
+  }
 }
