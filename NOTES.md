@@ -28,7 +28,7 @@ None.
 - Minimums that conflict fill as many seats as they can, and the penalties decide which. The rest are reported, and the plan is still made.
 - The search for the lowest penalty stops at an effort of 200 in each half hour, unless another is given. The same effort limits the search across the day. A plan that's cut short says the most that it may have missed, over the whole day.
 - Waiting is estimated for each half hour separately. Nobody hangs up, and no backlog carries over, so an overloaded queue is taken to answer no call in time.
-- At any effort, and with daily promises too, unpinned agents who fill no minimum and save no penalty go to queues that are below their percent in that half hour: first those with nobody, then those with the most work for each agent. Then they go, in the same order, to queues that miss their day's promise, though never from a day that they keep. So a daily queue with no penalty may miss its day for the sake of another queue's half hour. A queue's pinned agents count in that order. The rest are spare.
+- At any effort, and with daily promises too, unpinned agents who fill no minimum and save no penalty go to queues that are below their percent in that half hour: first those with nobody, then those with the most work for each agent. Then they go, in the same order, to queues that miss their day's promise, though never from a day that they keep. So a daily queue with no penalty may miss its day for the sake of another queue's half hour. A queue's pinned agents count in that order. The rest are spare. Any saving counts, even one of less than a cent.
 - Once each queue's number is settled, nobody loses the queue that they had if they could keep it along with all who do keep theirs, even if they only had it by a pin. That isn't always the fewest moves possible.
 - At any effort, no unpinned agent takes a new queue while someone spare who may serve it comes first: dedicated agents, and then those with fewer different languages. Keeping one's queue outranks that.
 - A queue with no calls keeps its promise, and still gets its minimum.

@@ -34,7 +34,7 @@ The example has three Dutch speakers, and three clients who want them. Its plan 
 
 It exits with 0 for a plan (even one with missed promises), 1 for a mistake in the hub, 2 for a wrong option or an unreadable file, and 3 if output was lost.
 
-Choosing which overloaded queues to rescue takes a search, which `--effort N` limits (200 by default). If it's cut short, the plan says the most that more effort could save. A day for 300 agents takes up to about a second. With 2,000 agents and 150 queues that are short of staff all day, it takes about 15 seconds, and came within 2% of the lowest penalty in our trials. Smaller hubs can be further off: one with 120 agents and 48 similar queues, many of them overloaded, was 8% above the lowest, and 1% above with `--effort 20000`. So if the possible saving matters, raise the effort. Those figures are for half-hourly promises, and [daily ones](#promises-for-the-day) have their own.
+Choosing which overloaded queues to rescue takes a search, which `--effort N` limits (200 by default). If it's cut short, the plan says the most that more effort could save. A day for 300 agents takes up to about a second. With 2,000 agents and 150 queues that are short of staff all day, it takes up to about 4 seconds, even if everyone shares a language, and came within 5% of the lowest penalty in our trials. Smaller hubs can be further off: one with 120 agents and 48 similar queues, many of them overloaded, was 8% above the lowest, and 1% above with `--effort 20000`. So if the possible saving matters, raise the effort. Those figures are for half-hourly promises, and [daily ones](#promises-for-the-day) have their own.
 
 ## The hub
 One file is one day, with `queues` and `agents`, as in [examples/lisbon.json](examples/lisbon.json).
@@ -94,10 +94,15 @@ The JSON always has `daily_promises`, whose entries have `queue`, `status`, `pro
 | Hub | Time | Possible saving, as a share of the penalty |
 |-|-|-|
 | Up to 8 agents, 4 queues and 4 half hours | under a second | none: all 20,000 got the lowest penalty |
-| 300 agents, 75 daily queues, 24 half hours | up to 4 seconds, or 6 if hopelessly overloaded | under 3% for most, and at most 8%, in 21 hubs |
-| 2,000 agents, 150 daily queues, 48 half hours | about 40 seconds | 1%, in one hub |
+| 30 to 50 agents, 3 daily queues, 8 half hours | under a second | none in 3,999 of 4,000 hubs, and all of 0.84 in the other |
+| 100 agents, 5 daily queues, 8 half hours | up to about a second | none in 42 of 50 hubs, under 4% in two, and most or all of it in six |
+| 100 agents, 5 daily queues, 24 half hours | up to 3 seconds | none in 18 of 20 hubs, and 1% and 42% in the others |
+| 300 agents, 75 daily queues, 24 half hours | up to about 2 seconds | under 5% for all but one of 23 hubs, which had 10% |
+| 2,000 agents, 150 daily queues, 48 half hours | 10 to 25 seconds | under 5% in 5 hubs, and 13% and 16% in two with dedicated agents |
 
-The share was largest where the penalty was small, such as 116 of 1,498. It's an upper limit, and a plan may well be closer: `--effort 2000` took nearly ten times as long, and saved less than 1% on each of the 14 hubs of 300 agents that we tried it on. So expect a large plan to say that its search was cut short.
+The times cover short-staffed hubs where everyone shares a language, as in all the hubs of 30 to 100 agents, 9 of those of 300, and 5 of those of 2,000. A day of 48 half hours with only a few queues can take up to about 5 seconds.
+
+The share is an upper limit, and a plan may well be closer. `--effort 2000` took nearly ten times as long, and saved less than 1% on each of the 21 hubs of 300 agents that we tried it on. On the hubs of 100 agents it saved at most 3%, though one that costs 66.60 is known to have a plan for 33.55. So expect a large plan to say that its search was cut short.
 
 ### Slips in spelling
 Languages, courses and clients match only if they're spelled exactly alike, and nothing is corrected for you. They're three separate kinds, so a course "shop" has nothing to do with a client "Shop". Every queue and agent is checked, even a queue that never opens or an agent with no shift.
@@ -170,11 +175,12 @@ Proved of the output:
 
 Only tested:
 - The Erlang C estimates, the agents needed, each day's share and each queue's penalty, against the textbook's formula. That includes that the estimates, shares and penalties count pinned agents.
-- That the penalty is the lowest once the minimums are filled, or within the stated saving. Hubs of up to 8 queues and 11 agents are compared with every possible seating, with and without pins. With daily promises, that's hubs of up to 4 queues, 7 agents and 3 half hours.
+- That the penalty is the lowest once the minimums are filled, or within the stated saving. Hubs of up to 8 queues and 11 agents are compared with every possible seating, with and without pins. With daily promises, that's hubs of up to 4 queues, 7 agents and 3 half hours. Hubs of 30 to 50 agents and three daily queues are compared with the best plans known for them.
 - That no queue gets agents beyond its pins, its minimum and its promise. For a daily queue, that's the limit of 99.99%, and that a kept day has no unpinned agent whom it could lose and still meet its promise, its minimum, and its percent in that half hour.
 - That in a hub with no daily promise, at any effort, an agent who isn't pinned, fills no minimum and saves no penalty couldn't save any at another queue.
 - That agents keep their queues between half hours.
-- Where agents who save no penalty go, and who is tried first for a vacancy. Each of these has a known bug, in [REVIEWS.md](REVIEWS.md).
+- Where agents who save no penalty go, and who gets a vacancy, on hubs of up to 8 queues, 25 agents and 8 half hours, at several efforts.
+- The times above, on a few hubs of those sizes.
 - That a valid hub gets a plan, without a panic. The proofs are about the plans that are returned.
 - Reading the hub, and refusing its mistakes, though it's proved that a hub in which two agents or two queues have exactly the same name gets no plan. Catching names that only look alike is tested.
 - What the message about a pin says. It's proved that the check of the pins refuses a hub exactly for the reasons [above](#pins).

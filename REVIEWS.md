@@ -1,4 +1,5 @@
 # Reviews
+Bugs 1 to 4 and point 3 below have since been fixed.
 
 ## 2027-01-07, after pins were added
 Two bugs were found. Both are rare, break a rule in NOTES.md about who sits where, and need no pin. Neither changes the penalty or hides a warning.
