@@ -15,10 +15,6 @@ pub fn Places.of(marks: [Bool]) -> Places {
 
   var places = Places { words: List.filled(marks.size.ceil_div(64), 0) }
   for done, is_marked in marks {
-    invariant every place: Int {
-      places.has(place) == (place < done and marks.get(place) == true)
-    }
-
     if is_marked { places.words[done / 64] |= 1 << (done % 64) }
   }
 

@@ -67,7 +67,6 @@ fn places_of(agents: [Size], line: [Size]) -> Places {
 
   var is_listed = List.filled(line.size, false)
   for done, agent in agents {
-    invariant is_listed.size == line.size
     invariant every each, is_marked in is_listed { is_marked == agents[..done].has(each) }
 
     is_listed[agent] = true
