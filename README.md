@@ -180,7 +180,7 @@ Only tested:
 - That in a hub with no daily promise, at any effort, an agent who isn't pinned, fills no minimum and saves no penalty couldn't save any at another queue.
 - That agents keep their queues between half hours.
 - Where agents who save no penalty go, and who gets a vacancy, on hubs of up to 8 queues, 25 agents and 8 half hours, at several efforts.
-- The times above, on a few hubs of those sizes.
+- How long a plan takes, on a few hubs, with looser limits than the times above.
 - That a valid hub gets a plan, without a panic. The proofs are about the plans that are returned.
 - Reading the hub, and refusing its mistakes, though it's proved that a hub in which two agents or two queues have exactly the same name gets no plan. Catching names that only look alike is tested.
 - What the message about a pin says. It's proved that the check of the pins refuses a hub exactly for the reasons [above](#pins).

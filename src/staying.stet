@@ -3,7 +3,8 @@
 import ./hub { Versatility }
 import ./seating { Seating }
 
-// Each agent's queue in this half hour and in the one before. The first has no earlier seats.
+// Each agent's queue in this half hour and in the one before. The first has no earlier seats. Each
+// queue's candidates come least versatile first.
 type Change { seats: List<Size?>, earlier_seats: [Size?], candidates: [List<Size>] }
 
 // Returns seats with as many agents at each queue, in which nobody could go back to their earlier
