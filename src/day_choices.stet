@@ -59,10 +59,10 @@ pub fn try_all(terms: Contracts, weights: [F64], take best: Counts, effort: Size
     width *= 2
   }
 
-  Outcome {
-    counts: search.best,
-    bound: min(bound, search.least_weighted() + least_excess_left_out),
-  }
+  bound = min(bound, search.least_weighted() + least_excess_left_out)
+
+  // Floors are added up in another order, so a bound can be a last digit above the penalty.
+  Outcome { counts: search.best, bound: min(bound, search.lowest) }
 }
 
 // One way to divide a half hour, and what it adds to each queue's balance.

@@ -8,7 +8,7 @@ import ./samples
 import ./erlang
 import ./hub
 
-test "the lowest penalty is found with any weights" (seed: u64) {
+fn check_any_weights(seed: u64) {
   hub = model.with_and_without_pins(day_model.random_hub(seed, model.close_knit), seed)
   var rng = random.new(seed), weights = List<F64>()
   for _ in hub.queues { weights.push(F64(rng.below(5)) / 4.0) }
@@ -17,6 +17,12 @@ test "the lowest penalty is found with any weights" (seed: u64) {
   outcome = try_all(terms, weights, start, planner.default_effort)
   expect outcome.bound == terms.penalty(outcome.counts)
   expect (terms.penalty(outcome.counts) - Day.new(hub).lowest_penalty()).abs() <= 2.0 * tolerance
+}
+
+test "the lowest penalty is found with any weights" (seed: u64) { check_any_weights(seed) }
+
+test "the bound isn't above the penalty, even by a last digit" {
+  check_any_weights(274_877_972_481)
 }
 
 test "a long day of two queues takes little effort, even with no weights" {
