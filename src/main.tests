@@ -1,6 +1,6 @@
 // These tests run the real main on a simulated machine.
 import server/scenarios { CommandResult, run_command }
-import ./samples { agent, queue }
+import ./end_to_end/inputs { agent, daily, hub_json, pin, queue }
 
 const lisbon: [u8] = embed "../examples/lisbon.json"
 
@@ -12,6 +12,23 @@ fn with_tool(scene: fn()) {
 
 fn refused(exit_code: u8, message: Str) -> CommandResult {
   CommandResult { exit_code, stderr: "share-agents: {message}\n" }
+}
+
+fn check_text(input: Str, stdout: Str, options: Str = "") {
+  with_tool(() => {
+    expect run_command(options, input: input) == CommandResult { stdout }
+  })
+}
+
+// The expected JSON may be wrapped anywhere, and is laid out here as the command prints it.
+fn check_json(input: Str, expected: Str) {
+  check_text(input, json.pretty(expected.replace("\n", "")) + "\n", "--json")
+}
+
+fn check_refusal(input: Str, message: Str, options: Str = "") {
+  with_tool(() => {
+    expect run_command(options, input: input) == refused(1, message)
+  })
 }
 
 test "plans the Lisbon hub, from a file or from standard input" with scenarios {
@@ -95,22 +112,19 @@ test "a name that's spelled in two ways gets no plan" with scenarios {
     ),
   )
 
-  with_tool(() => {
-    expect run_command(each("", "--json"), input: lisbon_with(before, after))
-      == refused(1, "two spellings of one {spellings}")
-  })
+  options = each("", "--json")
+  check_refusal(lisbon_with(before, after), "two spellings of one {spellings}", options)
 }
 
 test "a queue that never opens can have the second spelling, with an invisible mark"
     with scenarios {
-  dutch = hub.Queue { ..queue("Air", "nl", 1), training: ["fares"] }
-  german = hub.Queue { ..queue("Air", "de", 1), training: ["fares \u{200e}"], forecast: Map() }
-  anouk = hub.Agent { ..agent("Anouk", ["nl"]), training: ["fares"] }
-  input = json.encode(hub.Hub { queues: [dutch, german], agents: [anouk] })
-  spellings = `"fares" (queue Air-nl) and "fares \xe2\x80\x8e" (queue Air-de)`
-  with_tool(() => {
-    expect run_command("", input: input) == refused(1, "two spellings of one course: {spellings}")
-  })
+  queues = [
+    queue("Air Dutch", [("09:00", 1)], training: ["fares"]),
+    queue("Air German", [], training: ["fares \u{200e}"]),
+  ]
+  input = hub_json(queues, [agent("Anouk", ["nl"], training: ["fares"])])
+  spellings = `"fares" (queue Air Dutch) and "fares \xe2\x80\x8e" (queue Air German)`
+  check_refusal(input, "two spellings of one course: {spellings}")
 }
 
 test "a course that's misspelled is listed, with the languages that no queue asks for"
@@ -147,9 +161,7 @@ test "a course that's misspelled is listed, with the languages that no queue ask
 
     """
 
-  with_tool(() => {
-    expect run_command("", input: input) == CommandResult { stdout }
-  })
+  check_text(input, stdout)
 }
 
 test "damaged input is planned or refused, and never causes a panic" (position: u16, byte: u8?) {
@@ -163,32 +175,16 @@ test "damaged input is planned or refused, and never causes a panic" (position: 
 
 // These are about promises that are judged by the day.
 
-fn check_output(options: Str, input: Str, stdout: Str) {
-  with_tool(() => {
-    expect run_command(options, input: input) == CommandResult { stdout }
-  })
-}
-
 test "a daily queue lends a speaker whom it can do without" with scenarios {
-  input = `
-    {"queues": [
-      {"name": "Air Dutch", "client": "Air", "language": "nl", "training": ["fares"],
-        "promise": {"percent": 80, "within_seconds": 20, "penalty_per_call": 12,
-          "judged_by": "day"},
-        "handling_seconds": 180,
-        "forecast": {"09:00": {"calls": 10}, "09:30": {"calls": 4}}},
-      {"name": "Bank Dutch", "client": "Bank", "language": "nl", "training": ["banking"],
-        "promise": {"percent": 80, "within_seconds": 20, "penalty_per_call": 5},
-        "handling_seconds": 180,
-        "forecast": {"09:30": {"calls": 2}}}],
-    "agents": [
-      {"name": "Anouk", "languages": ["nl"], "training": ["fares", "banking"],
-        "shifts": [{"from": "09:00", "to": "17:00"}]},
-      {"name": "Bram", "languages": ["nl"], "training": ["fares"],
-        "shifts": [{"from": "09:00", "to": "17:00"}]},
-      {"name": "Carla", "languages": ["nl"], "training": ["fares"],
-        "shifts": [{"from": "09:00", "to": "09:30"}]}]}
-    `
+  queues = [
+    daily(queue("Air Dutch", [("09:00", 10), ("09:30", 4)], penalty: 12, training: ["fares"])),
+    queue("Bank Dutch", [("09:30", 2)], penalty: 5, training: ["banking"]),
+  ]
+  agents = [
+    agent("Anouk", ["nl"], training: ["fares", "banking"]),
+    agent("Bram", ["nl"], training: ["fares"]),
+    agent("Carla", ["nl"], to: "09:30", training: ["fares"]),
+  ]
 
   stdout = """
     09:00      status  in time  agents
@@ -208,27 +204,20 @@ test "a daily queue lends a speaker whom it can do without" with scenarios {
 
     """
 
-  check_output("", input, stdout)
+  check_text(hub_json(queues, agents), stdout)
 }
 
 test "a daily queue goes above its percent to make up for a later half hour" with scenarios {
-  input = `
-    {"queues": [
-      {"name": "Air Dutch", "client": "Air", "language": "nl", "training": [],
-        "promise": {"percent": 80, "within_seconds": 20, "penalty_per_call": 12,
-          "judged_by": "day"},
-        "handling_seconds": 180,
-        "forecast": {"09:00": {"calls": 6}, "09:30": {"calls": 4}}},
-      {"name": "Air German", "client": "Air", "language": "de", "training": [],
-        "promise": {"percent": 80, "within_seconds": 20, "penalty_per_call": 4},
-        "handling_seconds": 180,
-        "forecast": {"09:00": {"calls": 0}, "09:30": {"calls": 0}}}],
-    "agents": [
-      {"name": "Anouk", "languages": ["nl"], "shifts": [{"from": "09:00", "to": "17:00"}]},
-      {"name": "Bram", "languages": ["nl"], "shifts": [{"from": "09:00", "to": "09:30"}]},
-      {"name": "Carla", "languages": ["nl"], "shifts": [{"from": "09:00", "to": "09:30"}]},
-      {"name": "Jonas", "languages": ["de", "nl"], "shifts": [{"from": "09:00", "to": "09:30"}]}]}
-    `
+  queues = [
+    daily(queue("Air Dutch", [("09:00", 6), ("09:30", 4)], penalty: 12)),
+    queue("Air German", [("09:00", 0), ("09:30", 0)], penalty: 4),
+  ]
+  agents = [
+    agent("Anouk", ["nl"]),
+    agent("Bram", ["nl"], to: "09:30"),
+    agent("Carla", ["nl"], to: "09:30"),
+    agent("Jonas", ["de", "nl"], to: "09:30"),
+  ]
 
   stdout = """
     09:00       status  in time  agents
@@ -250,28 +239,20 @@ test "a daily queue goes above its percent to make up for a later half hour" wit
 
     """
 
-  check_output("", input, stdout)
+  check_text(hub_json(queues, agents), stdout)
 }
 
 test "a missed day is charged once, beside a half-hourly promise" with scenarios {
-  input = `
-    {"queues": [
-      {"name": "Air Dutch", "client": "Air", "language": "nl", "training": [],
-        "promise": {"percent": 80, "within_seconds": 20, "penalty_per_call": 10,
-          "judged_by": "day"},
-        "handling_seconds": 180,
-        "forecast": {"09:00": {"calls": 2}, "09:30": {"calls": 2}, "10:00": {"calls": 18}}},
-      {"name": "Shop English", "client": "Shop", "language": "en", "training": [],
-        "promise": {"percent": 80, "within_seconds": 20, "penalty_per_call": 3},
-        "handling_seconds": 180,
-        "forecast": {"09:00": {"calls": 1}, "09:30": {"calls": 1}, "10:00": {"calls": 1}}}],
-    "agents": [
-      {"name": "Anouk", "languages": ["nl", "en"], "shifts": [{"from": "09:00", "to": "17:00"}]},
-      {"name": "Bram", "languages": ["nl"], "shifts": [{"from": "09:00", "to": "17:00"}]},
-      {"name": "Duarte", "languages": ["en"], "shifts": [{"from": "09:00", "to": "10:00"}]},
-      {"name": "Carla", "languages": ["nl"], "dedicated_to": "Shop",
-        "shifts": [{"from": "09:00", "to": "10:00"}]}]}
-    `
+  queues = [
+    daily(queue("Air Dutch", [("09:00", 2), ("09:30", 2), ("10:00", 18)], penalty: 10)),
+    queue("Shop English", [("09:00", 1), ("09:30", 1), ("10:00", 1)], penalty: 3),
+  ]
+  agents = [
+    agent("Anouk", ["nl", "en"]),
+    agent("Bram", ["nl"]),
+    agent("Duarte", ["en"], to: "10:00"),
+    agent("Carla", ["nl"], to: "10:00", dedicated_to: "Shop"),
+  ]
 
   stdout = """
     09:00         status  in time  agents
@@ -300,24 +281,17 @@ test "a missed day is charged once, beside a half-hourly promise" with scenarios
 
     """
 
-  check_output("", input, stdout)
+  check_text(hub_json(queues, agents), stdout)
 }
 
 test "an overloaded half hour is listed though its day is kept" with scenarios {
-  input = `
-    {"queues": [
-      {"name": "Shop Dutch", "client": "Shop", "language": "nl", "training": [],
-        "promise": {"percent": 75, "within_seconds": 20, "penalty_per_call": 20,
-          "judged_by": "day"},
-        "handling_seconds": 180,
-        "forecast": {"09:00": {"calls": 2}, "09:30": {"calls": 0.2}, "10:00": {"calls": 2}}},
-      {"name": "Bank Dutch", "client": "Bank", "language": "nl", "training": [],
-        "promise": {"percent": 80, "within_seconds": 20, "penalty_per_call": 2},
-        "handling_seconds": 180,
-        "forecast": {"09:30": {"calls": 1}}}],
-    "agents": [
-      {"name": "Anouk", "languages": ["nl"], "shifts": [{"from": "09:00", "to": "17:00"}]}]}
-    `
+  queues = [
+    daily(
+      queue("Shop Dutch", [("09:00", 2), ("09:30", 0.2), ("10:00", 2)], percent: 75, penalty: 20)
+    ),
+    queue("Bank Dutch", [("09:30", 1)], penalty: 2),
+  ]
+  agents = [agent("Anouk", ["nl"])]
 
   stdout = """
     09:00       status  in time  agents
@@ -342,33 +316,20 @@ test "an overloaded half hour is listed though its day is kept" with scenarios {
 
     """
 
-  check_output("", input, stdout)
+  check_text(hub_json(queues, agents), stdout)
 }
 
 test "minimums come before a day's promise" with scenarios {
-  input = `
-    {"queues": [
-      {"name": "Air Dutch", "client": "Air", "language": "nl", "training": [],
-        "promise": {"percent": 80, "within_seconds": 20, "penalty_per_call": 30,
-          "judged_by": "day"},
-        "handling_seconds": 180,
-        "forecast": {"09:00": {"calls": 7}, "09:30": {"calls": 8}}},
-      {"name": "Bank Dutch", "client": "Bank", "language": "nl", "training": ["banking"],
-        "promise": {"percent": 80, "within_seconds": 20, "penalty_per_call": 1,
-          "judged_by": "day"},
-        "handling_seconds": 180, "minimum_agents": 1,
-        "forecast": {"09:00": {"calls": 0}, "09:30": {"calls": 1}}},
-      {"name": "Shop Dutch", "client": "Shop", "language": "nl", "training": ["returns"],
-        "promise": {"percent": 80, "within_seconds": 20, "penalty_per_call": 1},
-        "handling_seconds": 180, "minimum_agents": 2,
-        "forecast": {"09:30": {"calls": 1}}}],
-    "agents": [
-      {"name": "Anouk", "languages": ["nl"], "training": ["banking"],
-        "shifts": [{"from": "09:00", "to": "17:00"}]},
-      {"name": "Bram", "languages": ["nl"], "shifts": [{"from": "09:00", "to": "17:00"}]},
-      {"name": "Carla", "languages": ["nl"], "training": ["returns"],
-        "shifts": [{"from": "09:00", "to": "17:00"}]}]}
-    `
+  queues = [
+    daily(queue("Air Dutch", [("09:00", 7), ("09:30", 8)], penalty: 30)),
+    daily(queue("Bank Dutch", [("09:00", 0), ("09:30", 1)], minimum: 1, training: ["banking"])),
+    queue("Shop Dutch", [("09:30", 1)], minimum: 2, training: ["returns"]),
+  ]
+  agents = [
+    agent("Anouk", ["nl"], training: ["banking"]),
+    agent("Bram", ["nl"]),
+    agent("Carla", ["nl"], training: ["returns"]),
+  ]
 
   stdout = """
     09:00       status  in time  agents
@@ -393,28 +354,20 @@ test "minimums come before a day's promise" with scenarios {
 
     """
 
-  check_output("", input, stdout)
+  check_text(hub_json(queues, agents), stdout)
 }
 
 test "a half hour that has reached 99.99% gets nobody more" with scenarios {
-  input = `
-    {"queues": [
-      {"name": "Air Dutch", "client": "Air", "language": "nl", "training": [],
-        "promise": {"percent": 80, "within_seconds": 300, "penalty_per_call": 4,
-          "judged_by": "day"},
-        "handling_seconds": 180,
-        "forecast": {"09:00": {"calls": 1}, "09:30": {"calls": 30}}},
-      {"name": "Air German", "client": "Air", "language": "de", "training": [],
-        "promise": {"percent": 80, "within_seconds": 20, "penalty_per_call": 4,
-          "judged_by": "day"},
-        "handling_seconds": 180,
-        "forecast": {"09:00": {"calls": 0}, "09:30": {"calls": 0}}}],
-    "agents": [
-      {"name": "Anouk", "languages": ["nl"], "shifts": [{"from": "09:00", "to": "17:00"}]},
-      {"name": "Bram", "languages": ["nl"], "shifts": [{"from": "09:00", "to": "09:30"}]},
-      {"name": "Carla", "languages": ["nl"], "shifts": [{"from": "09:00", "to": "09:30"}]},
-      {"name": "Jonas", "languages": ["de", "nl"], "shifts": [{"from": "09:00", "to": "09:30"}]}]}
-    `
+  queues = [
+    daily(queue("Air Dutch", [("09:00", 1), ("09:30", 30)], within_seconds: 300, penalty: 4)),
+    daily(queue("Air German", [("09:00", 0), ("09:30", 0)], penalty: 4)),
+  ]
+  agents = [
+    agent("Anouk", ["nl"]),
+    agent("Bram", ["nl"], to: "09:30"),
+    agent("Carla", ["nl"], to: "09:30"),
+    agent("Jonas", ["de", "nl"], to: "09:30"),
+  ]
 
   stdout = """
     09:00       status  in time  agents
@@ -439,36 +392,17 @@ test "a half hour that has reached 99.99% gets nobody more" with scenarios {
 
     """
 
-  check_output("", input, stdout)
+  check_text(hub_json(queues, agents), stdout)
 }
 
 test "the JSON has an entry for each daily queue that opens" with scenarios {
-  input = `
-    {"queues": [
-      {"name": "Air Dutch", "client": "Air", "language": "nl", "training": [],
-        "promise": {"percent": 80, "within_seconds": 20, "penalty_per_call": 6,
-          "judged_by": "day"},
-        "handling_seconds": 180,
-        "forecast": {"09:00": {"calls": 3}, "09:30": {"calls": 1.5}}},
-      {"name": "Bank Dutch", "client": "Bank", "language": "nl", "training": [],
-        "promise": {"percent": 80, "within_seconds": 20, "penalty_per_call": 6,
-          "judged_by": "day"},
-        "handling_seconds": 180,
-        "forecast": {}},
-      {"name": "Bank German", "client": "Bank", "language": "de", "training": [],
-        "promise": {"percent": 80, "within_seconds": 20, "penalty_per_call": 6,
-          "judged_by": "day"},
-        "handling_seconds": 180,
-        "forecast": {"09:00": {"calls": 0}}},
-      {"name": "Shop English", "client": "Shop", "language": "en", "training": [],
-        "promise": {"percent": 80, "within_seconds": 20, "penalty_per_call": 2.5,
-          "judged_by": "half_hour"},
-        "handling_seconds": 180,
-        "forecast": {"09:30": {"calls": 3}}}],
-    "agents": [
-      {"name": "Anouk", "languages": ["nl"], "shifts": [{"from": "09:00", "to": "17:00"}]},
-      {"name": "Marta", "languages": ["en", "de"], "shifts": [{"from": "09:00", "to": "17:00"}]}]}
-    `
+  queues = [
+    daily(queue("Air Dutch", [("09:00", 3), ("09:30", 1.5)], penalty: 6)),
+    daily(queue("Bank Dutch", [], penalty: 6)),
+    daily(queue("Bank German", [("09:00", 0)], penalty: 6)),
+    queue("Shop English", [("09:30", 3)], penalty: 2.5),
+  ]
+  agents = [agent("Anouk", ["nl"]), agent("Marta", ["en", "de"])]
 
   expected = `
     {"half_hours":[{"at":"09:00","queues":[{"queue":"Air Dutch","agents":["Anouk"],
@@ -484,44 +418,27 @@ test "the JSON has an entry for each daily queue that opens" with scenarios {
     "unfilled_minimums":[],"unmatched_names":[],"penalty":1.40,"possible_saving":0.00}
     `
 
-  check_output("--json", input, json.pretty(expected.replace("\n", "")) + "\n")
+  check_json(hub_json(queues, agents), expected)
 }
 
 test "a promise can't be judged by the month" with scenarios {
-  input = `
-    {"queues": [
-      {"name": "Air Dutch", "client": "Air", "language": "nl", "training": [],
-        "promise": {"percent": 80, "within_seconds": 20, "penalty_per_call": 6,
-          "judged_by": "month"},
-        "handling_seconds": 180,
-        "forecast": {"09:00": {"calls": 3}}}],
-    "agents": [
-      {"name": "Anouk", "languages": ["nl"], "shifts": [{"from": "09:00", "to": "17:00"}]}]}
-    `
-
-  with_tool(() => {
-    expect run_command("", input: input)
-      == refused(1, `"queues[0].promise.judged_by": must be half_hour or day`)
-  })
+  queues = [daily(queue("Air Dutch", [("09:00", 3)], penalty: 6))]
+  agents = [agent("Anouk", ["nl"])]
+  input = hub_json(queues, agents).replace(`"day"`, `"month"`)
+  check_refusal(input, `"queues[0].promise.judged_by": must be half_hour or day`)
 }
 
 // The rest are about pins.
 
 test "a pinned agent isn't moved to save another queue's penalty" with scenarios {
-  input = `
-    {"queues": [
-      {"name": "Air Dutch", "client": "Air", "language": "nl", "training": [],
-        "promise": {"percent": 80, "within_seconds": 20, "penalty_per_call": 12},
-        "handling_seconds": 180, "forecast": {"09:00": {"calls": 6}, "09:30": {"calls": 6}}},
-      {"name": "Shop Dutch", "client": "Shop", "language": "nl", "training": [],
-        "promise": {"percent": 80, "within_seconds": 20, "penalty_per_call": 1},
-        "handling_seconds": 180, "forecast": {"09:00": {"calls": 2}, "09:30": {"calls": 2}}}],
-    "agents": [
-      {"name": "Anouk", "languages": ["nl"], "shifts": [{"from": "09:00", "to": "12:00"}],
-        "pins": [{"queue": "Shop Dutch", "from": "09:00", "to": "09:30"}]},
-      {"name": "Bram", "languages": ["nl"], "shifts": [{"from": "09:00", "to": "12:00"}],
-        "pins": []}]}
-    `
+  queues = [
+    queue("Air Dutch", [("09:00", 6), ("09:30", 6)], penalty: 12),
+    queue("Shop Dutch", [("09:00", 2), ("09:30", 2)]),
+  ]
+  agents = [
+    agent("Anouk", ["nl"], to: "12:00", pins: [pin("Shop Dutch", "09:00", "09:30")]),
+    agent("Bram", ["nl"], to: "12:00"),
+  ]
 
   stdout = """
     09:00       status  in time  agents
@@ -541,23 +458,18 @@ test "a pinned agent isn't moved to save another queue's penalty" with scenarios
 
     """
 
-  check_output("", input, stdout)
+  check_text(hub_json(queues, agents), stdout)
 }
 
 test "no swap moves a pinned agent" with scenarios {
-  input = `
-    {"queues": [
-      {"name": "Air Dutch", "client": "Air", "language": "nl", "training": [],
-        "promise": {"percent": 80, "within_seconds": 20, "penalty_per_call": 12},
-        "handling_seconds": 180, "forecast": {"09:00": {"calls": 2}, "09:30": {"calls": 2}}},
-      {"name": "Shop English", "client": "Shop", "language": "en", "training": [],
-        "promise": {"percent": 80, "within_seconds": 20, "penalty_per_call": 8},
-        "handling_seconds": 180, "forecast": {"09:00": {"calls": 2}, "09:30": {"calls": 2}}}],
-    "agents": [
-      {"name": "Anouk", "languages": ["nl", "en"], "shifts": [{"from": "09:00", "to": "12:00"}],
-        "pins": [{"queue": "Shop English", "from": "09:30", "to": "10:00"}]},
-      {"name": "Duarte", "languages": ["en"], "shifts": [{"from": "09:00", "to": "12:00"}]}]}
-    `
+  queues = [
+    queue("Air Dutch", [("09:00", 2), ("09:30", 2)], penalty: 12),
+    queue("Shop English", [("09:00", 2), ("09:30", 2)], penalty: 8),
+  ]
+  agents = [
+    agent("Anouk", ["nl", "en"], to: "12:00", pins: [pin("Shop English", "09:30", "10:00")]),
+    agent("Duarte", ["en"], to: "12:00"),
+  ]
 
   stdout = """
     09:00         status  in time  agents
@@ -577,26 +489,23 @@ test "no swap moves a pinned agent" with scenarios {
 
     """
 
-  check_output("", input, stdout)
+  check_text(hub_json(queues, agents), stdout)
 }
 
 test "a pin comes before another queue's minimum" with scenarios {
-  input = `
-    {"queues": [
-      {"name": "Air Dutch", "client": "Air", "language": "nl", "training": [],
-        "promise": {"percent": 80, "within_seconds": 20, "penalty_per_call": 12},
-        "handling_seconds": 180, "forecast": {"09:00": {"calls": 2}, "09:30": {"calls": 2}}},
-      {"name": "Bank Dutch", "client": "Bank", "language": "nl", "training": ["banking"],
-        "promise": {"percent": 80, "within_seconds": 20, "penalty_per_call": 5},
-        "handling_seconds": 180, "forecast": {"09:00": {"calls": 1}, "09:30": {"calls": 1}},
-        "minimum_agents": 1}],
-    "agents": [
-      {"name": "Anouk", "languages": ["nl"], "shifts": [{"from": "09:00", "to": "12:00"}],
-        "training": ["banking"],
-        "pins": [{"queue": "Air Dutch", "from": "09:00", "to": "09:30"},
-          {"queue": "Bank Dutch", "from": "09:30", "to": "10:00"}]},
-      {"name": "Bram", "languages": ["nl"], "shifts": [{"from": "09:00", "to": "12:00"}]}]}
-    `
+  queues = [
+    queue("Air Dutch", [("09:00", 2), ("09:30", 2)], penalty: 12),
+    queue("Bank Dutch", [("09:00", 1), ("09:30", 1)], penalty: 5, minimum: 1, training: [
+      "banking",
+    ]),
+  ]
+  agents = [
+    agent("Anouk", ["nl"], to: "12:00", training: ["banking"], pins: [
+      pin("Air Dutch", "09:00", "09:30"),
+      pin("Bank Dutch", "09:30", "10:00"),
+    ]),
+    agent("Bram", ["nl"], to: "12:00"),
+  ]
 
   expected = `
     {"half_hours":[{"at":"09:00","queues":[{"queue":"Air Dutch","agents":["Anouk"],"status":"kept",
@@ -611,22 +520,15 @@ test "a pin comes before another queue's minimum" with scenarios {
     "possible_saving":0.00}
     `
 
-  check_output("--json", input, json.pretty(expected.replace("\n", "")) + "\n")
+  check_json(hub_json(queues, agents), expected)
 }
 
 test "a pin holds at a queue with no calls, and does nothing while it's closed" with scenarios {
-  input = `
-    {"queues": [
-      {"name": "Air Dutch", "client": "Air", "language": "nl", "training": [],
-        "promise": {"percent": 80, "within_seconds": 20, "penalty_per_call": 12},
-        "handling_seconds": 180, "forecast": {"09:00": {"calls": 2}, "09:30": {"calls": 2}}},
-      {"name": "Shop Dutch", "client": "Shop", "language": "nl", "training": [],
-        "promise": {"percent": 80, "within_seconds": 20, "penalty_per_call": 1},
-        "handling_seconds": 180, "forecast": {"09:00": {"calls": 0}, "10:00": {"calls": 2}}}],
-    "agents": [
-      {"name": "Anouk", "languages": ["nl"], "shifts": [{"from": "09:00", "to": "12:00"}],
-        "pins": [{"queue": "Shop Dutch", "from": "09:00", "to": "11:00"}]}]}
-    `
+  queues = [
+    queue("Air Dutch", [("09:00", 2), ("09:30", 2)], penalty: 12),
+    queue("Shop Dutch", [("09:00", 0), ("10:00", 2)]),
+  ]
+  agents = [agent("Anouk", ["nl"], to: "12:00", pins: [pin("Shop Dutch", "09:00", "11:00")])]
 
   stdout = """
     09:00       status      in time  agents
@@ -647,27 +549,19 @@ test "a pin holds at a queue with no calls, and does nothing while it's closed" 
 
     """
 
-  check_output("", input, stdout)
+  check_text(hub_json(queues, agents), stdout)
 }
 
 test "pinned agents count toward a day's promise" with scenarios {
-  input = `
-    {"queues": [
-      {"name": "Air Dutch", "client": "Air", "language": "nl", "training": [],
-        "promise": {"percent": 80, "within_seconds": 20, "penalty_per_call": 3},
-        "handling_seconds": 180, "forecast": {"09:00": {"calls": 6}, "09:30": {"calls": 6}}},
-      {"name": "Bank Dutch", "client": "Bank", "language": "nl", "training": [],
-        "promise": {"percent": 80, "within_seconds": 20, "penalty_per_call": 20,
-          "judged_by": "day"},
-        "handling_seconds": 180, "forecast": {"09:00": {"calls": 8}, "09:30": {"calls": 1}}}],
-    "agents": [
-      {"name": "Anouk", "languages": ["nl"], "shifts": [{"from": "09:00", "to": "12:00"}],
-        "pins": [{"queue": "Bank Dutch", "from": "09:00", "to": "09:30"}]},
-      {"name": "Bram", "languages": ["nl"], "shifts": [{"from": "09:00", "to": "12:00"}],
-        "pins": [{"queue": "Bank Dutch", "from": "09:00", "to": "09:30"}]},
-      {"name": "Carla", "languages": ["nl"], "shifts": [{"from": "09:00", "to": "09:30"}],
-        "pins": [{"queue": "Bank Dutch", "from": "09:00", "to": "09:30"}]}]}
-    `
+  queues = [
+    queue("Air Dutch", [("09:00", 6), ("09:30", 6)], penalty: 3),
+    daily(queue("Bank Dutch", [("09:00", 8), ("09:30", 1)], penalty: 20)),
+  ]
+  agents = [
+    agent("Anouk", ["nl"], to: "12:00", pins: [pin("Bank Dutch", "09:00", "09:30")]),
+    agent("Bram", ["nl"], to: "12:00", pins: [pin("Bank Dutch", "09:00", "09:30")]),
+    agent("Carla", ["nl"], to: "09:30", pins: [pin("Bank Dutch", "09:00", "09:30")]),
+  ]
 
   stdout = """
     09:00       status      in time  agents
@@ -691,26 +585,20 @@ test "pinned agents count toward a day's promise" with scenarios {
 
     """
 
-  check_output("", input, stdout)
+  check_text(hub_json(queues, agents), stdout)
 }
 
 test "a daily queue keeps pinned agents whom it has no need of" with scenarios {
-  input = `
-    {"queues": [
-      {"name": "Air Dutch", "client": "Air", "language": "nl", "training": [],
-        "promise": {"percent": 80, "within_seconds": 20, "penalty_per_call": 12},
-        "handling_seconds": 180, "forecast": {"09:00": {"calls": 2}, "09:30": {"calls": 2}}},
-      {"name": "Bank Dutch", "client": "Bank", "language": "nl", "training": [],
-        "promise": {"percent": 80, "within_seconds": 20, "penalty_per_call": 5,
-          "judged_by": "day"},
-        "handling_seconds": 180, "forecast": {"09:00": {"calls": 0}, "09:30": {"calls": 1}}}],
-    "agents": [
-      {"name": "Anouk", "languages": ["nl"], "shifts": [{"from": "09:00", "to": "12:00"}],
-        "pins": [{"queue": "Bank Dutch", "from": "09:00", "to": "10:00"}]},
-      {"name": "Bram", "languages": ["nl"], "shifts": [{"from": "09:00", "to": "12:00"}],
-        "dedicated_to": "Bank",
-        "pins": [{"queue": "Bank Dutch", "from": "09:00", "to": "10:00"}]}]}
-    `
+  queues = [
+    queue("Air Dutch", [("09:00", 2), ("09:30", 2)], penalty: 12),
+    daily(queue("Bank Dutch", [("09:00", 0), ("09:30", 1)], penalty: 5)),
+  ]
+  agents = [
+    agent("Anouk", ["nl"], to: "12:00", pins: [pin("Bank Dutch", "09:00", "10:00")]),
+    agent("Bram", ["nl"], to: "12:00", dedicated_to: "Bank", pins: [
+      pin("Bank Dutch", "09:00", "10:00"),
+    ]),
+  ]
 
   stdout = """
     09:00       status      in time  agents
@@ -734,57 +622,29 @@ test "a daily queue keeps pinned agents whom it has no need of" with scenarios {
 
     """
 
-  check_output("", input, stdout)
+  check_text(hub_json(queues, agents), stdout)
 }
 
 test "a pin that names no queue gets no plan" with scenarios {
-  input = `
-    {"queues": [
-      {"name": "Air Dutch", "client": "Air", "language": "nl", "training": [],
-        "promise": {"percent": 80, "within_seconds": 20, "penalty_per_call": 12},
-        "handling_seconds": 180, "forecast": {"09:00": {"calls": 2}, "09:30": {"calls": 2}}}],
-    "agents": [
-      {"name": "Anouk", "languages": ["nl"], "shifts": [{"from": "09:00", "to": "12:00"}],
-        "pins": [{"queue": "Air Duch", "from": "09:00", "to": "10:00"}]}]}
-    `
-
-  with_tool(() => {
-    expect run_command("", input: input)
-      == refused(1, `Anouk is pinned to "Air Duch", but no queue has that name`)
-  })
+  queues = [queue("Air Dutch", [("09:00", 2), ("09:30", 2)], penalty: 12)]
+  agents = [agent("Anouk", ["nl"], to: "12:00", pins: [pin("Air Duch", "09:00", "10:00")])]
+  input = hub_json(queues, agents)
+  check_refusal(input, `Anouk is pinned to "Air Duch", but no queue has that name`)
 }
 
 test "a pin has to end after it starts" with scenarios {
-  input = `
-    {"queues": [
-      {"name": "Air Dutch", "client": "Air", "language": "nl", "training": [],
-        "promise": {"percent": 80, "within_seconds": 20, "penalty_per_call": 12},
-        "handling_seconds": 180, "forecast": {"09:00": {"calls": 2}, "09:30": {"calls": 2}}}],
-    "agents": [
-      {"name": "Anouk", "languages": ["nl"], "shifts": [{"from": "09:00", "to": "12:00"}],
-        "pins": [{"queue": "Air Dutch", "from": "09:30", "to": "09:30"}]}]}
-    `
-
-  with_tool(() => {
-    expect run_command("", input: input)
-      == refused(1, `"agents[0].pins[0]": must end after it starts (split a night pin at 24:00)`)
-  })
+  queues = [queue("Air Dutch", [("09:00", 2), ("09:30", 2)], penalty: 12)]
+  agents = [agent("Anouk", ["nl"], to: "12:00", pins: [pin("Air Dutch", "09:30", "10:00")])]
+  input = hub_json(queues, agents).replace("10:00", "09:30")
+  check_refusal(input, `"agents[0].pins[0]": must end after it starts (split a night pin at 24:00)`)
 }
 
 test "a pin to a closed queue isn't refused, though the agent lacks its language" with scenarios {
-  input = `
-    {"queues": [
-      {"name": "Air Dutch", "client": "Air", "language": "nl", "training": [],
-        "promise": {"percent": 80, "within_seconds": 20, "penalty_per_call": 1},
-        "handling_seconds": 180, "forecast": {"09:00": {"calls": 2}}},
-      {"name": "Shop German", "client": "Shop", "language": "de", "training": [],
-        "promise": {"percent": 80, "within_seconds": 20, "penalty_per_call": 1},
-        "handling_seconds": 180, "forecast": {"10:00": {"calls": 2}}}],
-    "agents": [
-      {"name": "Anouk", "languages": ["nl"], "shifts": [{"from": "09:00", "to": "17:00"}],
-        "pins": [{"queue": "Shop German", "from": "09:00", "to": "09:30"}]},
-      {"name": "Marta", "languages": ["de"], "shifts": [{"from": "10:00", "to": "17:00"}]}]}
-    `
+  queues = [queue("Air Dutch", [("09:00", 2)]), queue("Shop German", [("10:00", 2)])]
+  agents = [
+    agent("Anouk", ["nl"], pins: [pin("Shop German", "09:00", "09:30")]),
+    agent("Marta", ["de"], from: "10:00"),
+  ]
 
   stdout = """
     09:00      status  in time  agents
@@ -800,31 +660,26 @@ test "a pin to a closed queue isn't refused, though the agent lacks its language
 
     """
 
-  check_output("", input, stdout)
+  check_text(hub_json(queues, agents), stdout)
 }
 
 // These are about names with a Turkish i.
 
 fn turkish_hub(take agents: List<hub.Agent>) -> Text {
-  bank = hub.Queue { ..queue("Yıldız", "tr", 2, penalty: 10), name: "Bank Turkish" }
-  shop = hub.Queue { ..queue("Shop", "tr", 2, penalty: 10), name: "Shop Turkish" }
-  json.encode(hub.Hub { queues: [bank, shop], agents })
+  bank = hub.Queue { ..queue("Bank Turkish", [("09:00", 2)], penalty: 10), client: "Yıldız" }
+  hub_json([bank, queue("Shop Turkish", [("09:00", 2)], penalty: 10)], agents)
 }
 
 test "a Turkish name that's listed again in capitals gets no plan" with scenarios {
   (name, capitals) = each(("Ayşe Yılmaz", "AYŞE YILMAZ"), ("Ali", "ALİ"))
-  with_tool(() => {
-    expect run_command("", input: turkish_hub([agent(name, ["tr"]), agent(capitals, ["tr"])]))
-      == refused(1, "two agents are named {capitals}")
-  })
+  input = turkish_hub([agent(name, ["tr"]), agent(capitals, ["tr"])])
+  check_refusal(input, "two agents are named {capitals}")
 }
 
 test "so does a Turkish client that's also spelled in capitals" with scenarios {
   spellings = `"Yıldız" (queue Bank Turkish) and "YILDIZ" (agent Ali)`
-  with_tool(() => {
-    expect run_command("", input: turkish_hub([agent("Ali", ["tr"], dedicated_to: "YILDIZ")]))
-      == refused(1, "two spellings of one client: {spellings}")
-  })
+  input = turkish_hub([agent("Ali", ["tr"], dedicated_to: "YILDIZ")])
+  check_refusal(input, "two spellings of one client: {spellings}")
 }
 
 test "other Turkish accents still tell two agents apart" with scenarios {
@@ -840,30 +695,23 @@ test "other Turkish accents still tell two agents apart" with scenarios {
 
     """
 
-  check_output("", input, stdout)
+  check_text(input, stdout)
 }
 
 // These are about who sits where, when it makes no difference to the penalty.
 
 test "a vacancy goes to a dedicated agent, even after a swap" with scenarios {
-  input = `
-    {"queues": [
-      {"name": "Air English", "client": "Air", "language": "en", "training": [],
-        "promise": {"percent": 80, "within_seconds": 20, "penalty_per_call": 1},
-        "handling_seconds": 180, "forecast": {"09:30": {"calls": 4}}},
-      {"name": "Shop Sales", "client": "Shop", "language": "nl", "training": [],
-        "promise": {"percent": 80, "within_seconds": 20, "penalty_per_call": 1},
-        "handling_seconds": 180, "forecast": {"09:00": {"calls": 4}, "09:30": {"calls": 1}}},
-      {"name": "Shop Returns", "client": "Shop", "language": "nl", "training": [],
-        "promise": {"percent": 80, "within_seconds": 20, "penalty_per_call": 1},
-        "handling_seconds": 180, "forecast": {"09:30": {"calls": 1}}}],
-    "agents": [
-      {"name": "Anouk", "languages": ["en", "nl"], "shifts": [{"from": "09:00", "to": "17:00"}]},
-      {"name": "Bram", "languages": ["nl"], "shifts": [{"from": "09:30", "to": "17:00"}]},
-      {"name": "Carla", "languages": ["nl"], "shifts": [{"from": "09:00", "to": "17:00"}]},
-      {"name": "Daan", "languages": ["nl"], "shifts": [{"from": "09:30", "to": "17:00"}],
-        "dedicated_to": "Shop"}]}
-    `
+  queues = [
+    queue("Air English", [("09:30", 4)]),
+    hub.Queue { ..queue("Shop Dutch", [("09:00", 4), ("09:30", 1)]), name: "Shop Sales" },
+    hub.Queue { ..queue("Shop Dutch", [("09:30", 1)]), name: "Shop Returns" },
+  ]
+  agents = [
+    agent("Anouk", ["en", "nl"]),
+    agent("Bram", ["nl"], from: "09:30"),
+    agent("Carla", ["nl"]),
+    agent("Daan", ["nl"], from: "09:30", dedicated_to: "Shop"),
+  ]
 
   stdout = """
     09:00       status  in time  agents
@@ -883,20 +731,12 @@ test "a vacancy goes to a dedicated agent, even after a swap" with scenarios {
 
     """
 
-  check_output("", input, stdout)
+  check_text(hub_json(queues, agents), stdout)
 }
 
 test "an agent keeps their queue though a dedicated agent is spare" with scenarios {
-  input = `
-    {"queues": [
-      {"name": "Shop Dutch", "client": "Shop", "language": "nl", "training": [],
-        "promise": {"percent": 80, "within_seconds": 20, "penalty_per_call": 1},
-        "handling_seconds": 180, "forecast": {"09:00": {"calls": 1}, "09:30": {"calls": 1}}}],
-    "agents": [
-      {"name": "Bram", "languages": ["nl"], "shifts": [{"from": "09:00", "to": "17:00"}]},
-      {"name": "Daan", "languages": ["nl"], "shifts": [{"from": "09:30", "to": "17:00"}],
-        "dedicated_to": "Shop"}]}
-    `
+  queues = [queue("Shop Dutch", [("09:00", 1), ("09:30", 1)])]
+  agents = [agent("Bram", ["nl"]), agent("Daan", ["nl"], from: "09:30", dedicated_to: "Shop")]
 
   stdout = """
     09:00       status  in time  agents
@@ -912,31 +752,22 @@ test "an agent keeps their queue though a dedicated agent is spare" with scenari
 
     """
 
-  check_output("", input, stdout)
+  check_text(hub_json(queues, agents), stdout)
 }
 
 test "a speaker who saves nothing at a daily queue goes to a queue with nobody" with scenarios {
-  input = `
-    {"queues": [
-      {"name": "Air English", "client": "Air", "language": "en", "training": [],
-        "promise": {"percent": 80, "within_seconds": 20, "penalty_per_call": 1,
-          "judged_by": "day"},
-        "handling_seconds": 180, "forecast": {"09:00": {"calls": 8}, "09:30": {"calls": 1}}},
-      {"name": "Bank English", "client": "Bank", "language": "en", "training": [],
-        "promise": {"percent": 80, "within_seconds": 20, "penalty_per_call": 1,
-          "judged_by": "day"},
-        "handling_seconds": 180, "forecast": {"09:30": {"calls": 12}}},
-      {"name": "Shop Dutch", "client": "Shop", "language": "nl", "training": [],
-        "promise": {"percent": 80, "within_seconds": 20, "penalty_per_call": 1,
-          "judged_by": "day"},
-        "handling_seconds": 180, "forecast": {"09:00": {"calls": 10}, "10:00": {"calls": 1}}}],
-    "agents": [
-      {"name": "Anouk", "languages": ["en", "nl"], "shifts": [{"from": "09:00", "to": "17:00"}]},
-      {"name": "Bram", "languages": ["en", "nl"], "shifts": [{"from": "09:30", "to": "17:00"}]},
-      {"name": "Carla", "languages": ["en"], "shifts": [{"from": "09:00", "to": "17:00"}]},
-      {"name": "Duarte", "languages": ["en"], "shifts": [{"from": "09:00", "to": "09:30"}]},
-      {"name": "Eva", "languages": ["en"], "shifts": [{"from": "09:30", "to": "17:00"}]}]}
-    `
+  queues = [
+    daily(queue("Air English", [("09:00", 8), ("09:30", 1)])),
+    daily(queue("Bank English", [("09:30", 12)])),
+    daily(queue("Shop Dutch", [("09:00", 10), ("10:00", 1)])),
+  ]
+  agents = [
+    agent("Anouk", ["en", "nl"]),
+    agent("Bram", ["en", "nl"], from: "09:30"),
+    agent("Carla", ["en"]),
+    agent("Duarte", ["en"], to: "09:30"),
+    agent("Eva", ["en"], from: "09:30"),
+  ]
 
   stdout = """
     09:00        status      in time  agents
@@ -965,5 +796,5 @@ test "a speaker who saves nothing at a daily queue goes to a queue with nobody" 
 
     """
 
-  check_output("", input, stdout)
+  check_text(hub_json(queues, agents), stdout)
 }
