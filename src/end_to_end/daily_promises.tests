@@ -223,6 +223,40 @@ test "a half hour that has reached 99.99% gets nobody more" with scenarios {
   check_text(hub_json(queues, agents), stdout)
 }
 
+test "a daily queue with no penalty may miss its day for another's half hour" with scenarios {
+  queues = [
+    daily(queue("Air Dutch", [("09:00", 6), ("09:30", 4)], penalty: 0)),
+    queue("Shop English", [("09:00", 10)]),
+  ]
+  agents = [
+    agent("Anouk", ["nl"]),
+    agent("Bram", ["nl"], to: "09:30"),
+    agent("Carla", ["nl", "en"], to: "09:30"),
+  ]
+
+  stdout = """
+    09:00         status      in time  agents
+    Air Dutch     daily        88.14%  Anouk, Bram
+    Shop English  overloaded    0.00%  Carla
+
+    09:30      status  in time  agents
+    Air Dutch  daily    62.57%  Anouk
+
+    Promises that are likely to be missed
+    at     queue         status      in time  promised  has  needs  penalty
+    09:00  Shop English  overloaded    0.00%    80.00%    1      3     8.00
+
+    Promises for the day
+    queue      status  in time  promised  penalty
+    Air Dutch  missed   77.92%    80.00%     0.00
+
+    Expected penalty: 8.00
+
+    """
+
+  check_text(hub_json(queues, agents), stdout)
+}
+
 test "the JSON has an entry for each daily queue that opens" with scenarios {
   queues = [
     daily(queue("Air Dutch", [("09:00", 3), ("09:30", 1.5)], penalty: 6)),

@@ -1,7 +1,8 @@
 // What the command prints for a hub with pins.
 import server/scenarios
+import ../hub { Pin }
 import ./command { check_json, check_refusal, check_text }
-import ./inputs { agent, daily, hub_json, pin, queue }
+import ./inputs { agent, daily, hub_json, pin, queue, shift }
 
 test "a pinned agent isn't moved to save another queue's penalty" with scenarios {
   queues = [
@@ -196,6 +197,50 @@ test "a daily queue keeps pinned agents whom it has no need of" with scenarios {
     """
 
   check_text(hub_json(queues, agents), stdout)
+}
+
+// Anouk is off from 12:00 to 13:00, while Shop Dutch is open.
+fn hub_with_break(take pins: List<Pin>) -> Text {
+  queues = [
+    queue("Air Dutch", [("11:30", 2), ("13:00", 2)], penalty: 10),
+    queue("Shop Dutch", [("11:30", 1), ("12:00", 1), ("13:00", 1)]),
+  ]
+  var anouk = agent("Anouk", ["nl"], pins: pins)
+  anouk.shifts = [shift("09:00", "12:00"), shift("13:00", "17:00")]
+  hub_json(queues, [anouk])
+}
+
+test "one pin across a break gets no plan" with scenarios {
+  input = hub_with_break([pin("Shop Dutch", "09:00", "17:00")])
+  check_refusal(input, `Anouk is pinned to "Shop Dutch", but isn't on shift at 12:00`)
+}
+
+test "a pin on each side of a break is kept" with scenarios {
+  pins = [pin("Shop Dutch", "09:00", "12:00"), pin("Shop Dutch", "13:00", "17:00")]
+
+  stdout = """
+    11:30       status      in time  agents
+    Air Dutch   overloaded    0.00%  (nobody)
+    Shop Dutch  kept         90.95%  Anouk
+
+    12:00       status      in time  agents
+    Shop Dutch  overloaded    0.00%  (nobody)
+
+    13:00       status      in time  agents
+    Air Dutch   overloaded    0.00%  (nobody)
+    Shop Dutch  kept         90.95%  Anouk
+
+    Promises that are likely to be missed
+    at     queue       status      in time  promised  has  needs  penalty
+    11:30  Air Dutch   overloaded    0.00%    80.00%    0      1    16.00
+    12:00  Shop Dutch  overloaded    0.00%    80.00%    0      1     0.80
+    13:00  Air Dutch   overloaded    0.00%    80.00%    0      1    16.00
+
+    Expected penalty: 32.80
+
+    """
+
+  check_text(hub_with_break(pins), stdout)
 }
 
 test "a pin that names no queue gets no plan" with scenarios {
