@@ -35,7 +35,7 @@ test "every time reads back from its text" {
 
 expect Time.read("9:30") == Time { half_hours: 19 }
 
-test "other times are refused" {
+test "text that isn't a time on the hour or half hour is refused" {
   expect Time.read(each("", "9", "09:15", "24:30", "25:00", "-1:00", "009:00", "9:3", ":00"))
     is none
 }

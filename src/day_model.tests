@@ -185,13 +185,13 @@ test "a plan with daily promises keeps every rule" (seed: u64) {
   check_hub(model.with_and_without_pins(random_hub(seed, each(close_knit, scattered)), seed))
 }
 
-test "the same holds for fixed hubs of each shape" {
+test "fixed hubs with daily promises keep every rule" {
   set_time_limit(120s)
   shape = each(close_knit, scattered)
   for seed in 0..200 { check_hub(random_hub(u64(seed), shape)) }
 }
 
-test "and for those hubs with pins" {
+test "fixed hubs with daily promises and pins keep every rule" {
   set_time_limit(120s)
   shape = each(close_knit, scattered)
   for seed in 0..200 {
@@ -224,12 +224,12 @@ test "a small hub gets the lowest penalty, or with less effort is within the sta
   check_penalty(model.with_and_without_pins(random_hub(seed, close_knit), seed))
 }
 
-test "so do a thousand fixed hubs" {
+test "a thousand fixed hubs with daily promises get the lowest penalty" {
   set_time_limit(120s)
   for seed in 0..1_000 { check_penalty(random_hub(u64(seed), close_knit)) }
 }
 
-test "and so do those hubs with pins" {
+test "a thousand fixed hubs with daily promises and pins get the lowest penalty" {
   set_time_limit(120s)
   for seed in 0..1_000 {
     check_penalty(model.with_pins(random_hub(u64(seed), close_knit), u64(seed)))

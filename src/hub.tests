@@ -73,7 +73,7 @@ test "a promise is judged by the half hour, unless it says by the day" {
   expect read_json(changed).queues[0].promise.judged_by == period
 }
 
-test "a promise can't be judged by anything else" {
+test "a promise can only be judged by the half hour or by the day" {
   value = each(`"month"`, `"Day"`, `""`, "null", "1", "true", `["day"]`, `{"day": []}`)
   expect refusal("2.5", `2.5, "judged_by": ` + value).contains("judged_by")
 }
@@ -177,7 +177,7 @@ test "every i is one letter, and its other accents still count" {
   }
 }
 
-test "a dot still counts on any other letter, even next to an i" {
+test "a dot counts on any letter but i, even next to an i" {
   (name, other) = each(("Iża", "Iza"), ("Eglė", "Egle"), ("Iėva", "Ieva"), ("Żi", "Zi"))
   expect is_refused_as_twin(name, other) == (false, false)
 }

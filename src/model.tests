@@ -380,13 +380,13 @@ test "the plan keeps every rule, and no other seating is better" (seed: u64) {
   check_hub(with_and_without_pins(random_hub(seed, each(close_knit, scattered)), seed))
 }
 
-test "the same holds for a thousand fixed hubs of each shape" {
+test "a thousand fixed hubs of each shape keep every rule, at the lowest penalty" {
   set_time_limit(120s)
   shape = each(close_knit, scattered)
   for seed in 0..1_000 { check_hub(random_hub(u64(seed), shape)) }
 }
 
-test "and for those hubs with pins" {
+test "a thousand fixed hubs of each shape, with pins, keep every rule at the lowest penalty" {
   set_time_limit(120s)
   shape = each(close_knit, scattered)
   for seed in 0..1_000 {

@@ -35,7 +35,7 @@ test "the text has the roster, and then what's likely to go wrong" {
     """
 }
 
-test "the JSON has the same, with null for a need that's beyond the hub" {
+test "the JSON has the roster and the warnings, with null for a need that's beyond the hub" {
   expected = `
     {"half_hours":[{"at":"09:00","queues":[
     {"queue":"Air-nl","agents":["Anouk"],"status":"missed","answered_in_time":52.70,"penalty":1.36},

@@ -152,16 +152,16 @@ fn check_orders(hub: Hub, efforts: [Size]) {
   }
 }
 
-test "the orders for seats hold at any effort" (seed: u64) {
+test "leftovers and vacancies go in order at any effort" (seed: u64) {
   check_orders(random_hub(seed), [0, 1, 5])
 }
 
-test "they hold for a thousand fixed hubs" {
+test "leftovers and vacancies go in order in a thousand fixed hubs, at low efforts" {
   set_time_limit(120s)
   for seed in 0..1_000 { check_orders(random_hub(u64(seed)), [0, 1, 5]) }
 }
 
-test "and for forty more at the default effort" {
+test "leftovers and vacancies go in order in forty fixed hubs, at the default effort" {
   set_time_limit(120s)
   for seed in 1_000..1_040 {
     check_orders(random_hub(u64(seed)), [planner.default_effort])

@@ -158,7 +158,7 @@ test "a hub is refused exactly when it has two spellings of one name" (seed: u64
   check_refusal(random_hub(seed, each(0.1, 0.5)))
 }
 
-test "both hold for a thousand fixed hubs" {
+test "unmatched names are listed, and second spellings refused, in a thousand fixed hubs" {
   for seed in 0..1_000 {
     check_unmatched(random_hub(u64(seed), 0.0))
     check_refusal(random_hub(u64(seed), 0.2))

@@ -81,13 +81,13 @@ test "a Turkish name that's listed again in capitals gets no plan" with scenario
   check_refusal(input, "two agents are named {capitals}")
 }
 
-test "so does a Turkish client that's also spelled in capitals" with scenarios {
+test "a Turkish client that's also spelled in capitals gets no plan" with scenarios {
   spellings = `"Yıldız" (queue Bank Turkish) and "YILDIZ" (agent Ali)`
   input = turkish_hub([agent("Ali", ["tr"], dedicated_to: "YILDIZ")])
   check_refusal(input, "two spellings of one client: {spellings}")
 }
 
-test "other Turkish accents still tell two agents apart" with scenarios {
+test "a Turkish accent on a letter other than i tells two agents apart" with scenarios {
   input = turkish_hub([agent("Şule", ["tr"]), agent("Sule", ["tr"], dedicated_to: "Shop")])
   stdout = """
     09:00         status  in time  agents
