@@ -1,48 +1,40 @@
 #!/usr/bin/env python3
 # Plans a day of 300 agents, 75 daily queues and 24 half hours on the built program, and works out
 # the day's figures again from the seats that it prints.
-import json
 import math
-import os
 import random
-import resource
-import subprocess
+
+from harness import draw_languages, plan, times
 
 AGENTS, QUEUES = 300, 75
-LANGUAGES = {"en": 30, "es": 15, "fr": 12, "de": 12, "pt": 12, "it": 6, "nl": 3, "sv": 2, "da": 1}
-TIMES = [f"{half_hours // 2:02}:{half_hours % 2 * 30:02}" for half_hours in range(16, 41)]
+OPEN = times("08:00", "19:30")
 rng = random.Random(1)
-
-
-def languages(count):
-    return rng.choices(list(LANGUAGES), list(LANGUAGES.values()), k=count)
 
 
 def make_queue(name):
     handling = rng.randint(120, 600)
     usual_calls = 0.5 * AGENTS / QUEUES * rng.lognormvariate(0, 0.6) * 1800 / handling
     return {
-        "name": name, "client": "Air", "language": languages(1)[0], "training": [],
+        "name": name, "client": "Air", "language": draw_languages(rng, 1)[0], "training": [],
         "promise": {"percent": 80, "within_seconds": 20, "penalty_per_call": rng.randint(0, 20)},
         "handling_seconds": handling, "minimum_agents": rng.choice([0, 0, 0, 1, 2]),
-        "forecast": {at: {"calls": round(usual_calls * rng.uniform(0.6, 1.4))} for at in TIMES[:24]},
+        "forecast": {at: {"calls": round(usual_calls * rng.uniform(0.6, 1.4))} for at in OPEN},
     }
 
 
 def make_agent(name):
-    shift = {"from": rng.choice(TIMES[:4]), "to": rng.choice(TIMES[21:])}
-    return {"name": name, "languages": languages(3), "shifts": [shift]}
+    shift = {"from": rng.choice(times("08:00", "09:30")), "to": rng.choice(times("18:30", "20:00"))}
+    return {"name": name, "languages": draw_languages(rng, 3), "shifts": [shift]}
 
 
 queues = [make_queue(f"queue {number}") for number in range(QUEUES)]
 agents = [make_agent(f"agent {number}") for number in range(AGENTS)]
 
 
-def plan(judged_by):
+def hub(judged_by):
     for queue in queues:
         queue["promise"]["judged_by"] = judged_by
-    hub = json.dumps({"queues": queues, "agents": agents})
-    return json.loads(subprocess.check_output([os.environ["PROGRAM"], "--json"], input=hub, text=True))
+    return {"queues": queues, "agents": agents}
 
 
 def level(calls, handling, count):
@@ -63,11 +55,7 @@ def share_and_penalty(report, index):
     return 100 * answered / total, max(0.8 * total - answered, 0) * queue["promise"]["penalty_per_call"]
 
 
-daily = plan("day")
-
-# This is processor time, since other scripts run alongside this one.
-seconds = resource.getrusage(resource.RUSAGE_CHILDREN).ru_utime
-assert seconds < 10, seconds
+daily = plan(hub("day"), cpu_seconds=10)
 
 assert [row["queue"] for row in daily["daily_promises"]] == [queue["name"] for queue in queues]
 for index, row in enumerate(daily["daily_promises"]):
@@ -79,7 +67,7 @@ for index, row in enumerate(daily["daily_promises"]):
 assert daily["penalty"] == round(sum(row["penalty"] for row in daily["daily_promises"]), 2)
 assert daily["possible_saving"] < daily["penalty"] * 0.04
 
-half_hourly = plan("half_hour")
+half_hourly = plan(hub("half_hour"))
 before = sum(round(share_and_penalty(half_hourly, index)[1], 2) for index in range(QUEUES))
 assert daily["penalty"] < before
 print(f"penalty {daily['penalty']} for {before:.2f}, at most {daily['possible_saving']} from the best")

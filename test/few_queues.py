@@ -1,13 +1,9 @@
 #!/usr/bin/env python3
 # Plans 150 hubs of 30 to 50 agents, three daily queues and 8 half hours on the built program. With
 # queues this large, the best plan often gives up a whole half hour to rescue another.
-import json
-import os
 import random
-import resource
-import subprocess
 
-TIMES = [f"{half_hours // 2:02}:{half_hours % 2 * 30:02}" for half_hours in range(18, 27)]
+from harness import plan, times
 
 # What each hub's plan cost with --effort 2000, under an earlier search that went depth first.
 KNOWN_PENALTIES = [
@@ -35,12 +31,13 @@ def make_hub(seed):
         lambda: rng.randint(4, 15) * 10,
     ][seed % 4]
     promise = {"percent": 80, "within_seconds": 20, "penalty_per_call": 5, "judged_by": "day"}
-    shift = {"from": TIMES[0], "to": TIMES[8]}
+    shift = {"from": "09:00", "to": "13:00"}
     return {
         "queues": [
             {
                 "name": name, "client": name, "language": "en", "training": [], "promise": promise,
-                "handling_seconds": 180, "forecast": {at: {"calls": draw_calls()} for at in TIMES[:8]},
+                "handling_seconds": 180,
+                "forecast": {at: {"calls": draw_calls()} for at in times("09:00", "12:30")},
             }
             for name in ["Air", "Bank", "Shop"]
         ],
@@ -50,18 +47,9 @@ def make_hub(seed):
     }
 
 
-# The limit is on processor time, since other scripts run alongside this one.
-def plan(hub):
-    printed = subprocess.check_output(
-        [os.environ["PROGRAM"], "--json"], input=json.dumps(hub), text=True,
-        preexec_fn=lambda: resource.setrlimit(resource.RLIMIT_CPU, (3, 3)),
-    )
-    return json.loads(printed)
-
-
 dear = []
 for seed, known in enumerate(KNOWN_PENALTIES):
-    made = plan(make_hub(seed))
+    made = plan(make_hub(seed), cpu_seconds=3)
     if made["penalty"] > known * 1.01:
         dear.append((seed, made["penalty"], known))
 

@@ -1,28 +1,21 @@
 #!/usr/bin/env python3
 # Plans a whole day for a very large hub that's short of staff, which is the search's hardest case,
 # and checks the rules against what the built program prints. It does so again with many pins.
-import json
-import os
 import random
-import subprocess
 from fractions import Fraction
 
+from harness import TIMES, draw_languages, plan
+
 AGENTS, QUEUES = 2000, 150
-LANGUAGES = {"en": 30, "es": 15, "fr": 12, "de": 12, "pt": 12, "it": 6, "nl": 3, "sv": 2, "da": 1}
 CLIENTS = [f"client {number}" for number in range(30)]
-TIMES = [f"{half_hours // 2:02}:{half_hours % 2 * 30:02}" for half_hours in range(49)]
 rng = random.Random(1)
-
-
-def languages(count):
-    return rng.choices(list(LANGUAGES), list(LANGUAGES.values()), k=count)
 
 
 def make_queue(name):
     client, handling = rng.choice(CLIENTS), rng.randint(120, 600)
     usual_calls = 0.8 * AGENTS / QUEUES * rng.lognormvariate(0, 0.8) * 1800 / handling
     return {
-        "name": name, "client": client, "language": languages(1)[0], "training": [client],
+        "name": name, "client": client, "language": draw_languages(rng, 1)[0], "training": [client],
         "promise": {"percent": 80, "within_seconds": 20, "penalty_per_call": rng.randint(0, 20)},
         "handling_seconds": handling, "minimum_agents": rng.choice([0, 0, 1, 2, 20]),
         "forecast": {at: {"calls": round(usual_calls * rng.uniform(0.6, 1.4))} for at in TIMES[:48]},
@@ -32,7 +25,7 @@ def make_queue(name):
 def make_agent(name):
     training = rng.sample(CLIENTS, 10)
     return {
-        "name": name, "languages": languages(3), "training": training,
+        "name": name, "languages": draw_languages(rng, 3), "training": training,
         "dedicated_to": training[0] if rng.random() < 0.15 else None,
         "shifts": [{"from": rng.choice(TIMES[:6]), "to": rng.choice(TIMES[43:])}],
     }
@@ -56,13 +49,12 @@ pinned = {}  # the agents who have to be at each time and queue
 
 
 def check_plan():
-    hub = json.dumps({"queues": list(queues.values()), "agents": list(agents.values())})
-    printed = subprocess.check_output([os.environ["PROGRAM"], "--json"], input=hub, text=True)
-    plan = json.loads(printed, parse_float=Fraction)
+    hub = {"queues": list(queues.values()), "agents": list(agents.values())}
+    made = plan(hub, parse_float=Fraction)
 
     missed, unfilled = [], []
-    assert [roster["at"] for roster in plan["half_hours"]] == TIMES[:48]
-    for roster in plan["half_hours"]:
+    assert [roster["at"] for roster in made["half_hours"]] == TIMES[:48]
+    for roster in made["half_hours"]:
         at = roster["at"]
         listed = roster["spare"] + [name for team in roster["queues"] for name in team["agents"]]
         assert sorted(listed) == sorted(name for name in agents if is_on_shift(agents[name], at)), at
@@ -79,11 +71,11 @@ def check_plan():
             if count < queue["minimum_agents"]:
                 unfilled.append(place)
 
-    assert missed and missed == [(row["at"], row["queue"]) for row in plan["missed_promises"]]
-    assert unfilled and unfilled == [(row["at"], row["queue"]) for row in plan["unfilled_minimums"]]
-    assert plan["penalty"] == sum(row["penalty"] for row in plan["missed_promises"])
-    assert plan["possible_saving"] < plan["penalty"] / 100
-    print(f"penalty {float(plan['penalty'])}, at most {float(plan['possible_saving'])} from the best")
+    assert missed and missed == [(row["at"], row["queue"]) for row in made["missed_promises"]]
+    assert unfilled and unfilled == [(row["at"], row["queue"]) for row in made["unfilled_minimums"]]
+    assert made["penalty"] == sum(row["penalty"] for row in made["missed_promises"])
+    assert made["possible_saving"] < made["penalty"] / 100
+    print(f"penalty {float(made['penalty'])}, at most {float(made['possible_saving'])} from the best")
 
 
 def add_pins(agent):

@@ -1,9 +1,7 @@
 #!/usr/bin/env python3
 # Gives the built program 200,000 different courses. Comparing each with every other would take
 # minutes.
-import json
-import os
-import subprocess
+from harness import plan, run
 
 queue = {
     "name": "Dutch", "client": "Air", "language": "nl", "training": [],
@@ -17,12 +15,7 @@ agents = [
     }
     for number in range(20_000)
 ]
-
-
-def run(*options):
-    hub = json.dumps({"queues": [queue], "agents": agents})
-    command = [os.environ["PROGRAM"], *options]
-    return subprocess.run(command, input=hub, text=True, capture_output=True, timeout=30)
+hub = {"queues": [queue], "agents": agents}
 
 
 def entry(kind, name, users):
@@ -31,10 +24,10 @@ def entry(kind, name, users):
 
 expected = [entry("language", "pt", agents)]
 expected += [entry("course", course, [agent]) for agent in agents for course in agent["training"]]
-assert json.loads(run("--json").stdout)["unmatched_names"] == expected
-assert "agent agent 0 and 19999 more\n" in run().stdout
+assert plan(hub, wall_seconds=30)["unmatched_names"] == expected
+assert "agent agent 0 and 19999 more\n" in run(hub, wall_seconds=30).stdout
 
 agents[-1]["training"].append("Course 0.0")
-refused = run()
+refused = run(hub, wall_seconds=30)
 assert (refused.returncode, refused.stdout) == (1, "")
 assert '"course 0.0" (agent agent 0) and "Course 0.0" (agent agent 19999)' in refused.stderr

@@ -1,14 +1,10 @@
 #!/usr/bin/env python3
 # Times the built program on short-staffed hubs where everyone speaks English, so that nearly every
 # agent is a candidate for every queue.
-import json
-import os
 import random
-import resource
-import subprocess
 import sys
 
-TIMES = [f"{half_hours // 2:02}:{half_hours % 2 * 30:02}" for half_hours in range(49)]
+from harness import TIMES, plan
 
 
 def uniform_hub(agents, queues, half_hours, calls, judged_by):
@@ -52,20 +48,11 @@ def varied_hub(agents, queues, half_hours, judged_by):
     return hub
 
 
-# The limit is on processor time, since other scripts run alongside this one.
-def plan(hub, seconds):
-    printed = subprocess.check_output(
-        [os.environ["PROGRAM"], "--json"], input=json.dumps(hub), text=True,
-        preexec_fn=lambda: resource.setrlimit(resource.RLIMIT_CPU, (seconds, seconds)),
-    )
-    return json.loads(printed)
+assert plan(uniform_hub(300, 75, 24, 48, "day"), cpu_seconds=6)["penalty"] <= 152_008.24 * 1.001
+assert plan(uniform_hub(2000, 150, 48, 120, "day"), cpu_seconds=60)["penalty"] <= 320_008.17 * 1.001
+plan(uniform_hub(2000, 150, 48, 120, "half_hour"), cpu_seconds=15)
 
-
-assert plan(uniform_hub(300, 75, 24, 48, "day"), seconds=6)["penalty"] <= 152_008.24 * 1.001
-assert plan(uniform_hub(2000, 150, 48, 120, "day"), seconds=60)["penalty"] <= 320_008.17 * 1.001
-plan(uniform_hub(2000, 150, 48, 120, "half_hour"), seconds=15)
-
-plan(varied_hub(300, 75, 24, "day"), seconds=6)
-plan(varied_hub(2000, 150, 48, "half_hour"), seconds=15)
+plan(varied_hub(300, 75, 24, "day"), cpu_seconds=6)
+plan(varied_hub(2000, 150, 48, "half_hour"), cpu_seconds=15)
 if "--all" in sys.argv:
-    plan(varied_hub(2000, 150, 48, "day"), seconds=60)
+    plan(varied_hub(2000, 150, 48, "day"), cpu_seconds=60)
