@@ -56,7 +56,7 @@ pub type NameUse = spelling.NameUse
 pub type NameKind = hubs.NameKind
 
 // Why a hub may get no plan.
-pub type Duplicate = hubs.Duplicate
+pub type Duplicate = spelling.Duplicate
 pub type BadPin = pins.BadPin
 pub type PinProblem = pins.PinProblem
 pub type PenaltyTooLarge = outlook.PenaltyTooLarge

@@ -1,12 +1,11 @@
 // What the planner supplies for one day, and who may serve which queue.
 import json { Json }
-import unicode
 import ./day { HalfHour, Time }
 import ./erlang { Calls, HandlingSeconds, Seconds, Workload }
+import ./names
 import ./rules
-import ./spelling { NameUse }
 
-pub type Name = Text where not as_seen(it).is_empty(), "can't be blank"
+pub type Name = Text where not names.is_blank(it), "can't be blank"
 pub type Money = Decimal(2)
 pub type Rate = Money where it >= 0, "can't be negative"
 pub type Percent = Decimal(2)
@@ -71,67 +70,6 @@ pub Hub is Json
 // A misspelled field is refused, since skipping one such as `dedicated_to` would lend the agent
 // out.
 pub fn read_json(source: [u8]) -> Hub { json.decode_strict<Hub>(source) }
-
-pub type Duplicate = agent(Text) | queue(Text) | spelling(first: NameUse, second: NameUse)
-
-pub Duplicate is Shown {
-  fn text(self) -> Text {
-    match self {
-      :agent(name) => "two agents are named {name}"
-      :queue(name) => "two queues are named {name}"
-      :spelling(first, second) => "two spellings of one {first.kind.name}: "
-        + "{first.with_first_user()} and {second.with_first_user()}"
-    }
-  }
-}
-
-// Someone who's listed twice could be given two queues at once.
-internal fn Hub.check_names(self) {
-  claim if succeeds { rules.has_distinct_names(self) }
-
-  if repeated(@agents.map(agent => agent.name)) is some(name) { fail Duplicate.agent(name) }
-  if repeated(@queues.map(queue => queue.name)) is some(name) { fail Duplicate.queue(name) }
-}
-
-fn repeated(names: [Name]) -> Text? {
-  claim if result is none { names.all_distinct(name => name) }
-
-  var seen = Set<Text>()
-  for name in names {
-    key = name_key(name)
-    if seen.has(key) { return name }
-    seen.add(key)
-  }
-
-  none
-}
-
-// Names with the same key count as one name.
-internal fn name_key(name: Str) -> Text { with_one_i(unicode.name_key(as_seen(name))) }
-
-const dot_above = '\u{307}'
-
-// Turkish pairs i with İ and ı with I, where other languages pair i with I. A name doesn't say
-// which language it's in, so all four are one letter. In lower case, İ is an i with a dot above.
-fn with_one_i(lower_case: Str) -> Text {
-  var key = "", is_on_i = false
-  for char in unicode.nfd(lower_case.replace("ı", "i")).chars {
-    if unicode.category(char) != :nonspacing_mark { is_on_i = char == 'i' }
-    if not (is_on_i and char == dot_above) { key.push_char(char) }
-  }
-
-  key
-}
-
-// Pasted text often has marks that print as nothing, and spaces of other kinds or numbers.
-fn as_seen(name: Str) -> Text {
-  var visible = ""
-  for char in name.chars {
-    if not unicode.is_default_ignorable(char) { visible.push_char(char) }
-  }
-
-  unicode.words(visible).join(" ")
-}
 
 internal fn Agent.is_on_shift(self, at: HalfHour) -> Bool {
   @shifts.any(shift => shift.from.half_hours <= at.half_hours < shift.to.half_hours)

@@ -91,93 +91,3 @@ test "pins are optional, and their times are checked like a shift's" {
   expect pin_refusal(pin.replace(`"queue": "air-nl", `, ""))
     == `"agents[0].pins[0].queue": is needed`
 }
-
-test "a name can't be used twice, however it's capitalized" {
-  hub = read_json(source)
-  hub.check_names()
-  twin = Agent { ..hub.agents[0], name: "ANOUK " }
-  expect Hub { ..hub, agents: hub.agents + [twin] }.check_names() fails :agent("ANOUK ")
-  expect Hub { ..hub, queues: hub.queues + hub.queues }.check_names() fails :queue("air-nl")
-}
-
-test "a name that was pasted with an invisible mark is still the same name" {
-  hub = read_json(source)
-  twin = Agent { ..hub.agents[0], name: "Anouk\u{200e}" }
-  expect Hub { ..hub, agents: hub.agents + [twin] }.check_names() fails :agent("Anouk\u{200e}")
-}
-
-// Says whether two agents with these names are refused, and whether two queues are.
-fn is_refused_as_twin(name: Name, other: Name) -> (Bool, Bool) {
-  hub = read_json(source)
-  agents = [Agent { ..hub.agents[0], name }, Agent { ..hub.agents[0], name: other }]
-  queues = [Queue { ..hub.queues[0], name }, Queue { ..hub.queues[0], name: other }]
-  (has_twins(Hub { ..hub, agents }), has_twins(Hub { ..hub, queues }))
-}
-
-fn has_twins(hub: Hub) -> Bool {
-  hub.check_names() catch _ { return true }
-  false
-}
-
-// Direction marks, joiners, a soft hyphen, a byte-order mark, a variation selector and spaces.
-const unseen = "\u{200e}\u{200f}\u{61c}\u{202a}\u{2069}\u{200b}\u{200d}\u{2060}\u{ad}\u{feff}"
-  + "\u{fe0f} \u{a0}\u{202f}\t"
-
-test "nothing that a reader would overlook makes a second agent or queue, or a name" {
-  mark = "{each(unseen.char_list())}"
-  twin: Name = each("{mark}Ana Silva", "Ana{mark} Silva", "Ana {mark}Silva", "Ana Silva{mark}")
-  expect is_refused_as_twin("Ana Silva", twin) == (true, true)
-  expect refusal("Anouk", json.encode(mark).trim_chars(`"`)) == `"agents[0].name": can't be blank`
-}
-
-test "names that look different may both be used" {
-  (name, other) = each(("Ana Maria", "Anamaria"), ("Inês", "Ines"), ("line 1 2", "line 12"))
-  expect is_refused_as_twin(name, other) == (false, false)
-}
-
-test "no change of case makes another name, by the usual rules or by Turkish ones" {
-  for code in unicode.case_pairs() {
-    letter = Char.of(u32(code)) else panic("a letter is a character")
-    name = "a{letter}b"
-    for recased in [
-      unicode.upper(name),
-      unicode.lower(name),
-      unicode.upper(name.replace("i", "İ")),
-      unicode.lower(name.replace("I", "ı").replace("İ", "i")),
-    ] {
-      expect name_key(recased) == name_key(name)
-      expect name_key(unicode.nfd(recased)) == name_key(name)
-    }
-  }
-}
-
-// The dot may be a character of its own, as it is once İ has been put in lower case.
-const ways_to_type_i: List<Text> = [
-  "i",
-  "ı",
-  "I",
-  "İ",
-  "I\u{307}",
-  "i\u{307}",
-  "ı\u{307}",
-  "I\u{200d}\u{307}",
-]
-
-// No accent, an acute, a circumflex, a dot below and an ogonek.
-const accents: List<Text> = ["", "\u{301}", "\u{302}", "\u{323}", "\u{328}"]
-
-test "every i is one letter, and its other accents still count" {
-  (accent, other_accent) = (each(accents), each(accents))
-  for letter in ways_to_type_i {
-    for other in ways_to_type_i {
-      is_twin = accent == other_accent
-      expect is_refused_as_twin("Al{letter}{accent}n", unicode.nfc("Al{other}{other_accent}n"))
-        == (is_twin, is_twin)
-    }
-  }
-}
-
-test "a dot counts on any letter but i, even next to an i" {
-  (name, other) = each(("Iża", "Iza"), ("Eglė", "Egle"), ("Iėva", "Ieva"), ("Żi", "Zi"))
-  expect is_refused_as_twin(name, other) == (false, false)
-}

@@ -3,11 +3,12 @@ import cli
 import io
 import json
 import system
-import ./hub { Duplicate }
+import ./hub
 import ./outlook { PenaltyTooLarge }
 import ./pins { BadPin }
 import ./planner
 import ./report { Report }
+import ./spelling { Duplicate }
 
 // Divides a support hub's agents among its clients' language queues.
 data Options {

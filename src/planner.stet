@@ -101,7 +101,7 @@ pub fn plan(hub: Hub, effort: Size = default_effort) -> Plan {
   // Planning for the whole day never costs more. This is checked on every call.
   claim if succeeds { result.penalty <= seated_half_hourly(hub, effort).penalty }
 
-  hub.check_names()
+  spelling.refuse_repeated_names(hub)
   spelling.refuse_second_spellings(hub)
   pins.refuse_bad_pins(hub)
   half_hourly = seated_half_hourly(hub, effort)

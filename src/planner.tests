@@ -170,7 +170,7 @@ test "an agent who's listed twice is refused" {
   expect plan(Hub {
     queues: [],
     agents: dutch_speakers() + dutch_speakers(),
-  }) fails hub.Duplicate.agent("Anouk")
+  }) fails spelling.Duplicate.agent("Anouk")
 }
 
 test "penalties that no amount can hold are refused" {

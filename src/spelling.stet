@@ -1,6 +1,8 @@
-// Finds slips in the spelling of a hub's languages, courses and clients. Every queue and agent
-// counts, even a queue that never opens or an agent with no shift.
-import ./hub { Agent, Duplicate, Hub, Name, NameKind, Queue, name_key }
+// Finds slips in a hub's names: an agent or a queue that's listed twice, and a language, course or
+// client that's spelled in two ways or matches nothing. Every queue and agent counts, even a queue
+// that never opens or an agent with no shift.
+import ./hub { Agent, Hub, Name, NameKind, Queue }
+import ./names { first_alike }
 import ./report_rules
 import ./rules
 
@@ -14,26 +16,42 @@ internal fn NameUse.with_first_user(self) -> Text {
   "\"{@name}\" ({user})"
 }
 
+pub type Duplicate = agent(Text) | queue(Text) | spelling(first: NameUse, second: NameUse)
+
+pub Duplicate is Shown {
+  fn text(self) -> Text {
+    match self {
+      :agent(name) => "two agents are named {name}"
+      :queue(name) => "two queues are named {name}"
+      :spelling(first, second) => "two spellings of one {first.kind.name}: "
+        + "{first.with_first_user()} and {second.with_first_user()}"
+    }
+  }
+}
+
+// Someone who's listed twice could be given two queues at once.
+internal fn refuse_repeated_names(hub: Hub) {
+  claim if succeeds { rules.has_distinct_names(hub) }
+
+  if first_alike(hub.agents, agent => agent.name) is some((_, second)) {
+    fail Duplicate.agent(hub.agents[second].name)
+  }
+
+  if first_alike(hub.queues, queue => queue.name) is some((_, second)) {
+    fail Duplicate.queue(hub.queues[second].name)
+  }
+}
+
 // An agent whose language is "NL" would never be given a queue that asks for "nl".
 internal fn refuse_second_spellings(hub: Hub) {
   claim if succeeds {
     every kind: NameKind { rules.has_one_spelling_of_each(hub, kind) }
   }
 
-  for kind in NameKind.all { refuse_alike(name_uses(hub, kind)) }
-}
-
-fn refuse_alike(all: [NameUse]) {
-  claim succeeds == all.all_distinct(use => name_key(use.name))
-
-  var first_with_key = Map<Text, Size>()
-  for index, use in all {
-    invariant every key, first in first_with_key {
-      first < index and name_key(all[first].name) == key
-    }
-
-    if first_with_key.put(name_key(use.name), index) is some(first) {
-      fail Duplicate.spelling(all[first], use)
+  for kind in NameKind.all {
+    all = name_uses(hub, kind)
+    if first_alike(all, use => use.name) is some((first, second)) {
+      fail Duplicate.spelling(all[first], all[second])
     }
   }
 }
