@@ -3,7 +3,7 @@
 pub module
 
 import json
-import ./src/day
+import ./src/clock
 import ./src/erlang
 import ./src/hub as hubs
 import ./src/outlook
@@ -28,8 +28,8 @@ pub type Rate = hubs.Rate
 pub type Percent = hubs.Percent
 pub type Target = hubs.Target
 pub type Period = hubs.Period
-pub type Time = day.Time
-pub type HalfHour = day.HalfHour
+pub type Time = clock.Time
+pub type HalfHour = clock.HalfHour
 pub type Thousandths = erlang.Thousandths
 pub type Calls = erlang.Calls
 pub type Seconds = erlang.Seconds

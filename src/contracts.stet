@@ -2,7 +2,7 @@
 //
 // Each half hour adds to a queue's balance, and the queue pays that if it ends the day above 0.
 import ./allocation { Allocation, Demand }
-import ./day { HalfHour }
+import ./clock { HalfHour }
 import ./erlang { Calls }
 import ./hub { Promise, Queue }
 import ./outlook { Tally }

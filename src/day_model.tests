@@ -5,7 +5,7 @@ import ./hub { Hub, Money }
 import ./model { Model, Shape, close_knit, head_counts, scattered, with_one_more }
 import ./planner { Plan }
 import ./erlang
-import ./day
+import ./clock
 
 // For each half hour, each queue's head count.
 type Counts = List<List<Int>>
@@ -27,7 +27,7 @@ pub fn random_hub(seed: u64, shape: Shape) -> Hub {
 pub data Day { hub: Hub, half_hours: List<Model> }
 
 pub fn Day.new(hub: Hub) -> Day {
-  times = day.half_hours().filter(at => hub.queues.any(queue => queue.forecast.has(at)))
+  times = clock.half_hours().filter(at => hub.queues.any(queue => queue.forecast.has(at)))
   Day { hub, half_hours: times.map(at => Model.new(hub, at)) }
 }
 

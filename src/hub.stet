@@ -1,6 +1,6 @@
 // What the planner supplies for one day, and who may serve which queue.
 import json { Json }
-import ./day { HalfHour, Time }
+import ./clock { HalfHour, Time }
 import ./erlang { Calls, HandlingSeconds, Seconds, Workload }
 import ./names
 import ./rules

@@ -13,7 +13,7 @@ fn at(text: Str) -> HalfHour { Time.read(text) else panic("that's a time") }
 
 fn served_times(changed: Str) -> Text {
   hub = read_json(changed)
-  times = day.half_hours().filter(time => hub.agents[0].may_serve(hub.queues[0], time))
+  times = clock.half_hours().filter(time => hub.agents[0].may_serve(hub.queues[0], time))
   times.map(time => "{time}").join(" ")
 }
 

@@ -1,7 +1,7 @@
 // Compares the planner with a slow model, which tries every way to seat a small hub. The model
 // calls nothing of the library's.
 import random
-import ./day { Time }
+import ./clock { Time }
 import ./hub { Agent, Forecast, Hub, Money, Name, Percent, Pin, Promise, Queue, Shift }
 import ./erlang { HandlingSeconds, Thousandths }
 import ./outlook { Outlook }
@@ -56,7 +56,7 @@ fn random_forecast(edit rng: random.Rng) -> Forecast {
 }
 
 fn random_queue(edit rng: random.Rng, name: Name, shape: Shape, opening: Int) -> Queue {
-  var forecast = Map<day.HalfHour, Forecast>()
+  var forecast = Map<clock.HalfHour, Forecast>()
   for half_hours in reverse opening..opening + span {
     if rng.chance(0.9) { forecast[Time { half_hours }] = random_forecast(edit rng) }
   }

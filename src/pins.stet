@@ -1,5 +1,5 @@
 // The seats that are settled before the plan is made.
-import ./day { HalfHour }
+import ./clock { HalfHour }
 import ./hub { Agent, Hub, Pin, Queue }
 import ./rules
 
@@ -42,7 +42,7 @@ internal fn refuse_bad_pins(hub: Hub) {
       }
     }
 
-    for index, at in day.half_hours() {
+    for index, at in clock.half_hours() {
       invariant every earlier: HalfHour {
         if earlier.half_hours < index { rules.can_keep_pins(agent, hub.queues, earlier) }
       }

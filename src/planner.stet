@@ -1,7 +1,7 @@
 // Turns a hub's day into a plan. Agents and queues are known by their positions in the hub's lists.
 import ./allocation { Demand }
 import ./contracts { Contracts, Counts, Service, Slot }
-import ./day { HalfHour }
+import ./clock { HalfHour }
 import ./day_search
 import ./hub { Agent, Hub, Money, NameKind, Percent, Queue }
 import ./matching { count_at }
@@ -191,7 +191,7 @@ internal fn Plan.counts(self, terms: Contracts) -> Counts {
 
 internal fn contracts_of(hub: Hub) -> Contracts {
   var slots = List<Slot>()
-  for at in day.half_hours() {
+  for at in clock.half_hours() {
     if not hub.queues.any(queue => queue.forecast.has(at)) { continue }
     pinned_seats = pins.pinned_seats(hub, at)
     empty = empty_seating(hub, at, pinned_seats)
@@ -220,7 +220,7 @@ fn plan_half_hours(hub: Hub, source: Source) -> Plan {
   }
 
   var half_hours = List<HalfHourPlan>()
-  for index, at in day.half_hours() {
+  for index, at in clock.half_hours() {
     invariant every earlier: HalfHour {
       if earlier.half_hours < index and hub.queues.any(queue => queue.forecast.has(earlier)) {
         half_hours.any(each => each.at == earlier)

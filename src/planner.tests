@@ -118,7 +118,7 @@ test "a dedicated agent is tried first, even if they speak more languages" {
 }
 
 test "an agent stays at their queue when another opens, unless they're needed there" {
-  eight = day.Time { half_hours: 16 }
+  eight = clock.Time { half_hours: 16 }
   var early = queue("Bank", "en", 1)
   early.forecast[eight] = hub.Forecast { calls: 1 }
   agents = [agent("Anouk", ["en", "nl"]), agent("Ed", ["en", "pt"])]
@@ -130,7 +130,7 @@ test "an agent stays at their queue when another opens, unless they're needed th
 
 test "a swap doesn't take an agent from their queue when those without one would do" {
   var early = queue("Air", "de", 1)
-  early.forecast[day.Time { half_hours: 16 }] = hub.Forecast { calls: 1 }
+  early.forecast[clock.Time { half_hours: 16 }] = hub.Forecast { calls: 1 }
   agents = [
     agent("Anouk", ["de", "nl"]),
     agent("Bram", ["en", "nl"]),
@@ -143,7 +143,7 @@ test "a swap doesn't take an agent from their queue when those without one would
 }
 
 test "half hours are planned in order, and only while a queue is open" {
-  eight = day.Time { half_hours: 16 }
+  eight = clock.Time { half_hours: 16 }
   var early = queue("Bank", "nl", 10)
   early.forecast[eight] = hub.Forecast { calls: 5 }
   made = plan(Hub { queues: [queue("Air", "nl", 20), early], agents: [] })
@@ -155,7 +155,7 @@ test "half hours are planned in order, and only while a queue is open" {
 test "the day's possible saving adds up those of its half hours" {
   // Air needs all three speakers and the minimum has one, so two thirds of its penalty is in doubt.
   var air = queue("Air", "nl", 25), bank = queue("Bank", "nl", 0, minimum: 1)
-  eight = day.Time { half_hours: 16 }
+  eight = clock.Time { half_hours: 16 }
   air.forecast[eight] = hub.Forecast { calls: 21 }
   bank.forecast[eight] = hub.Forecast { calls: 0 }
   made = plan(Hub { queues: [air, bank], agents: dutch_speakers() }, effort: 0)
@@ -265,7 +265,7 @@ test "a lower penalty isn't chosen if rounding makes it cost more than judging h
   // 0.7 instead, but its 1.28 and 0.58 both round to one cent.
   air = daily("Air", "nl", [0.01, 0.01])
   var bank = daily("Bank", "nl", [0.007])
-  bank.forecast[day.Time { half_hours: 20 }] = hub.Forecast { calls: 0.009 }
+  bank.forecast[clock.Time { half_hours: 20 }] = hub.Forecast { calls: 0.009 }
   made = plan(Hub { queues: [air, bank], agents: [early_agent("Anouk", ["nl"], half_hours: 2)] })
   expect made.half_hours[0].seats == [0] and made.penalty == 0.01 and made.possible_saving == 0
 }

@@ -1,7 +1,7 @@
 // A plan with names in place of positions, and what's likely to go wrong, as text or as JSON.
 import json { Json }
 import unicode
-import ./day { HalfHour }
+import ./clock { HalfHour }
 import ./hub { Hub, Money, Percent }
 import ./outlook { DailyStatus, Status }
 import ./planner { HalfHourPlan, Plan }

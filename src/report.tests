@@ -273,7 +273,11 @@ test "in the JSON, the day's promises follow the missed ones" {
 
 test "a daily queue's overloaded half hours are listed, and no others, though its day is kept" {
   var air = daily("Air", "nl", [3, 1, 1, 1, 1])
-  air.forecast[day.Time { half_hours: 23 }] = hub.Forecast { calls: 0.1, handling_seconds: 18_000 }
+  air.forecast[clock.Time { half_hours: 23 }] = hub.Forecast {
+    calls: 0.1,
+    handling_seconds: 18_000,
+  }
+
   report = for_hub(Hub { queues: [air], agents: [agent("Anouk", ["nl"])] })
   expect report.daily_promises.map(promise => promise.status) == [:kept]
   expect report.missed_promises.map(row => ("{row.at}", row.status, row.penalty))

@@ -1,6 +1,6 @@
 // The rules that every report is proved to keep. Like those for plans, they call none of the code
 // that they judge.
-import ./day { HalfHour }
+import ./clock { HalfHour }
 import ./hub { Agent, Forecast, Hub, Name, NameKind, Queue }
 import ./outlook { DailyOutlook }
 import ./planner { HalfHourPlan, Plan }

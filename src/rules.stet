@@ -1,6 +1,6 @@
 // The rules that every plan is proved to keep. They're written from the hub's own fields, and call
 // none of the code that they judge, apart from `name_key`.
-import ./day { HalfHour }
+import ./clock { HalfHour }
 import ./hub { Agent, Forecast, Hub, Name, NameKind, Percent, Pin, Queue }
 import ./matching { count_at }
 import ./names { name_key }

@@ -1,5 +1,5 @@
 // Short ways to build a hub in a test.
-import ./day { Time }
+import ./clock { Time }
 import ./erlang { Calls }
 import ./hub { Agent, Forecast, Name, Pin, Promise, Queue, Rate, Shift }
 

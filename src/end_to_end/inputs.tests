@@ -1,6 +1,6 @@
 // Short ways to write the command's input, so that a test only shows what it varies.
 import json
-import ../day { HalfHour, Time }
+import ../clock { HalfHour, Time }
 import ../erlang { Calls, Seconds }
 import ../hub { Agent, Forecast, Hub, Name, Pin, Promise, Queue, Rate, Shift, Target }
 
