@@ -2,7 +2,7 @@
 import ./allocation { Demand }
 import ./contracts { Contracts, Counts, Service, Slot }
 import ./clock { HalfHour }
-import ./day_search
+import ./day_search/search
 import ./hub { Agent, Hub, Money, NameKind, Percent, Queue }
 import ./matching { count_at }
 import ./outlook { DailyOutlook, Outlook, PenaltyTooLarge, Tally }
@@ -133,7 +133,7 @@ fn plan_whole_day(hub: Hub, half_hourly: Plan, effort: Size) -> Plan {
 
   terms = contracts_of(hub)
   start = half_hourly.counts(terms)
-  found = day_search.search(terms, start, effort)
+  found = search.best_counts(terms, start, effort)
   var made = settled(hub, terms, found.counts)
 
   // A lower penalty can come to more once each amount has been rounded.

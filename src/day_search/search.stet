@@ -1,13 +1,17 @@
 // Seeks the lowest penalty for a day in which some promises span several half hours.
 //
-// It starts from the numbers that judging every promise half-hourly would give, and divides each
-// half hour again in the light of what the others leave each queue owing. If that's above the lower
-// bound, queues then trade agents across half hours. Last, a hub with few queues has its choices
-// tried in turn.
-import ./allocation { negligible }
-import ./contracts { Contracts, Counts }
-import ./day_bound
-import ./day_choices { tolerance }
+// It starts from the numbers that judging every promise half-hourly would give, and goes through
+// these stages until nothing more can be saved:
+// 1. Polishing divides each half hour again, in the light of what the others leave each queue
+//    owing.
+// 2. relaxation.stet finds a lower bound, and a weight for each queue.
+// 3. Trading lets queues exchange agents across half hours.
+// 4. beam.stet builds whole days afresh, if there are few enough queues. It takes each half hour's
+//    ways from ways.stet, and drops hopeless days by the bounds in floors.stet.
+import ../allocation { negligible }
+import ../contracts { Contracts, Counts }
+import ./relaxation
+import ./beam { tolerance }
 
 pub data Found {
   counts: Counts,
@@ -18,10 +22,10 @@ pub data Found {
 // in tenfold steps from this one, and only while something may still be saved.
 const first_effort = 200
 
-pub fn search(terms: Contracts, half_hourly: Counts, effort: Size) -> Found {
+pub fn best_counts(terms: Contracts, half_hourly: Counts, effort: Size) -> Found {
   var best = copy half_hourly, bound = 0.0, allowed = min(first_effort, effort)
   loop {
-    bound = max(bound, improve(terms, edit best, allowed))
+    bound = max(bound, run_stages(terms, edit best, allowed))
     if allowed == effort or terms.penalty(best) - bound <= negligible { break }
     allowed = min(allowed * 10, effort)
   }
@@ -34,16 +38,16 @@ pub fn search(terms: Contracts, half_hourly: Counts, effort: Size) -> Found {
 }
 
 // Returns a penalty that no numbers can get below.
-fn improve(terms: Contracts, edit best: Counts, effort: Size) -> F64 {
+fn run_stages(terms: Contracts, edit best: Counts, effort: Size) -> F64 {
   best = polished(terms, best, effort)
   if terms.penalty(best) <= tolerance { return 0.0 }
-  bound = day_bound.lower_bound(terms, effort)
+  bound = relaxation.lower_bound(terms, effort)
   if terms.penalty(best) - bound.penalty <= tolerance { return bound.penalty }
 
   rival = polished(terms, traded(terms, best, bound.weights, effort), effort)
   if terms.penalty(rival) < terms.penalty(best) { best = rival }
 
-  outcome = day_choices.try_all(terms, bound.weights, best, effort)
+  outcome = beam.improve(terms, bound.weights, best, effort)
   best = outcome.counts
   max(bound.penalty, outcome.bound)
 }

@@ -1,9 +1,9 @@
 // Bounds the penalty of a day whose half hours are only partly settled.
 //
-// Any weights give a bound, as in day_bound, but the best ones change with each thing that's
+// Any weights give a bound, as in relaxation.stet, but the best ones change with each thing that's
 // settled. So this keeps track of many sets of weights, called views, and takes the highest bound.
 import random
-import ./contracts { Contracts }
+import ../contracts { Contracts }
 
 // These were chosen by trial on hubs of three to five large queues.
 const view_count = 64
@@ -11,7 +11,11 @@ const least_spread = 0.15  // how far a view's weights may stray, as a power of 
 const most_spread = 3.0
 
 // The first view is the weights themselves, and each later one strays further from them.
-pub fn views_around(terms: Contracts, weights: [F64], edit rng: random.Rng) -> List<List<F64>> {
+internal fn views_around(
+  terms: Contracts,
+  weights: [F64],
+  edit rng: random.Rng,
+) -> List<List<F64>> {
   heaviest = weights.max_by(weight => weight) else 0.0
   var views: List<List<F64>> = [copy weights]
   for index in 1..view_count {
@@ -31,7 +35,7 @@ pub fn views_around(terms: Contracts, weights: [F64], edit rng: random.Rng) -> L
   views
 }
 
-pub fn weighted_sum(amounts: [F64], weights: [F64]) -> F64 {
+internal fn weighted_sum(amounts: [F64], weights: [F64]) -> F64 {
   var sum = 0.0
   for queue, amount in amounts { sum += weights[queue] * amount }
   sum
@@ -39,37 +43,37 @@ pub fn weighted_sum(amounts: [F64], weights: [F64]) -> F64 {
 
 // The least that some half hours add to the weighted sum of the balances in each view, then to each
 // queue's debt, and then to each queue's credit.
-pub type Floors { amounts: List<F64> }
+internal type Floors { amounts: List<F64> }
 
 // How many amounts they have.
-pub fn size(weights: [F64]) -> Int { view_count + 2 * weights.size }
+internal fn size(weights: [F64]) -> Int { view_count + 2 * weights.size }
 
 // Takes what one way to divide a half hour adds to each balance.
-pub fn Floors.new(owed: [F64], views: [List<F64>]) -> Floors {
+internal fn Floors.new(owed: [F64], views: [List<F64>]) -> Floors {
   sums = views.map(view => weighted_sum(owed, view))
   Floors { amounts: sums + owed + owed.map(amount => -amount) }
 }
 
 // Allows for another way to divide the same half hour.
-pub fn Floors.lower_to(edit self, other: Floors) {
+internal fn Floors.lower_to(edit self, other: Floors) {
   for index, amount in other.amounts { @amounts[index] = min(@amounts[index], amount) }
 }
 
-pub fn Floors.plus(self, other: Floors) -> Floors {
+internal fn Floors.plus(self, other: Floors) -> Floors {
   Floors { amounts: List.filled_by(@amounts.size, index => @amounts[index] + other.amounts[index]) }
 }
 
-pub fn Floors.minus(self, other: Floors) -> Floors {
+internal fn Floors.minus(self, other: Floors) -> Floors {
   Floors { amounts: List.filled_by(@amounts.size, index => @amounts[index] - other.amounts[index]) }
 }
 
 // In the first view.
-pub fn Floors.weighted(self) -> F64 { @amounts[0] }
+internal fn Floors.weighted(self) -> F64 { @amounts[0] }
 
 // No day that's made of these half hours and the others costs less than this. In the first view, a
 // queue pays its weighted balance, and more if it's sure to end in debt or in credit. So once every
 // number is settled, it's the exact penalty.
-pub fn Floors.bound_with(self, others: Floors, weights: [F64]) -> F64 {
+internal fn Floors.bound_with(self, others: Floors, weights: [F64]) -> F64 {
   var bound = @weighted() + others.weighted()
   for queue, weight in weights {
     (debt, credit) = (view_count + queue, view_count + weights.size + queue)

@@ -3,12 +3,12 @@
 // A daily queue pays at least its balance times any weight from 0 to 1. If it paid just that, the
 // half hours would have nothing to do with each other, and each could be given its own lowest cost.
 // So any weights give a bound (a Lagrangian relaxation), and the rest is to find good ones.
-import ./contracts { Contracts, Counts }
+import ../contracts { Contracts, Counts }
 
-pub data Bound { penalty: F64, weights: List<F64> }
+internal data Bound { penalty: F64, weights: List<F64> }
 
 // `effort` limits how many sets of weights are tried, and each half hour's search under the best.
-pub fn lower_bound(terms: Contracts, effort: Size) -> Bound {
+internal fn lower_bound(terms: Contracts, effort: Size) -> Bound {
   var weights = List.filled(terms.promises.size, 1.0)
   var best = Bound { penalty: -F64.infinity(), weights }
   var swings = List.filled(weights.size, 0.0)  // how large each queue's balance has been lately

@@ -1,12 +1,12 @@
 // The earlier parts of the search seldom leave a small hub anything to find, so these tests start
 // from the numbers that judging half-hourly gives.
 import random
-import ./day_model { Day }
-import ./planner
-import ./model
-import ./samples
-import ./erlang
-import ./hub
+import ../day_model { Day }
+import ../planner
+import ../model
+import ../samples
+import ../erlang
+import ../hub
 
 fn check_any_weights(seed: u64) {
   hub = model.with_and_without_pins(day_model.random_hub(seed, model.close_knit), seed)
@@ -14,7 +14,7 @@ fn check_any_weights(seed: u64) {
   for _ in hub.queues { weights.push(F64(rng.below(5)) / 4.0) }
   terms = planner.contracts_of(hub)
   start = planner.seated_half_hourly(hub, effort: 0).counts(terms)
-  outcome = try_all(terms, weights, start, planner.default_effort)
+  outcome = improve(terms, weights, start, planner.default_effort)
   expect outcome.bound == terms.penalty(outcome.counts)
   expect (terms.penalty(outcome.counts) - Day.new(hub).lowest_penalty()).abs() <= 2.0 * tolerance
 }
@@ -33,7 +33,7 @@ test "a long day of two queues takes little effort, even with no weights" {
   queues = [samples.daily("Air", "nl", calls), samples.daily("Bank", "nl", calls)]
   terms = planner.contracts_of(hub.Hub { queues, agents })
   start = planner.seated_half_hourly(hub.Hub { queues, agents }, effort: 0).counts(terms)
-  outcome = try_all(terms, [0.0, 0.0], start, effort: 1)
+  outcome = improve(terms, [0.0, 0.0], start, effort: 1)
   expect outcome.bound == terms.penalty(outcome.counts) and (outcome.bound - lowest).abs() < 0.005
 }
 
@@ -57,7 +57,7 @@ fn large_queues(seed: u64, agent_count: Size, half_hours: Size) -> hub.Hub {
 fn tried(given: hub.Hub, effort: Size) -> (F64, F64) {
   terms = planner.contracts_of(given)
   start = planner.seated_half_hourly(given, effort: 0).counts(terms)
-  outcome = try_all(terms, [0.1, 1.0, 0.4], start, effort)
+  outcome = improve(terms, [0.1, 1.0, 0.4], start, effort)
   (outcome.bound, terms.penalty(outcome.counts))
 }
 

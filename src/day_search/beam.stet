@@ -1,12 +1,12 @@
-// Seeks the lowest penalty of a hub with few queues, by trying each way to divide a half hour with
-// each way to divide the others.
+// Seeks the lowest penalty of a hub with few queues, by putting days together from the ways to
+// divide each half hour.
 //
 // It first settles which queues are given up in each half hour, and only then the numbers, since a
 // bound is loose while it can count on rescuing part of a queue. It works on many unfinished days
 // side by side, and drops those that can no longer beat the best so far. If too many are left, it
 // keeps the most hopeful, and tries again with room for more (a beam search).
 import random
-import ./contracts { Contracts, Counts, Slot }
+import ../contracts { Contracts, Counts, Slot }
 import ./floors { Floors }
 import ./ways
 
@@ -20,15 +20,15 @@ const additions_per_effort = 2_000_000
 const widest_beam = 1 << 16
 
 // Penalties that are this close count as the same, so that ties aren't searched.
-pub const tolerance = 1e-6
+internal const tolerance = 1e-6
 
-pub data Outcome {
+internal data Outcome {
   counts: Counts,
   bound: F64,  // No numbers cost less.
 }
 
 // Any weights from 0 to 1 will do, but those of a good lower bound let it skip the most.
-pub fn try_all(terms: Contracts, weights: [F64], take best: Counts, effort: Size) -> Outcome {
+internal fn improve(terms: Contracts, weights: [F64], take best: Counts, effort: Size) -> Outcome {
   var shortlists = List<List<Way>>(), least_excess_left_out = F64.infinity()
   for slot in terms.slots {
     found = ways.worth_trying(slot, i128(effort) * steps_per_effort)

@@ -1,12 +1,12 @@
 // Lists the ways to divide one half hour's agents that a day's lowest penalty could need.
-import ./contracts { Slot }
-import ./seating { Seating }
+import ../contracts { Slot }
+import ../seating { Seating }
 
 // Returns the numbers that fill the most of the minimums, in which each queue's last agent is of
 // some use, and no queue could have another who is. Those are enough to try, since another agent
 // never costs anything. Returns none if that takes more steps than the limit, where a step is about
 // the work of seating one agent.
-pub fn worth_trying(slot: Slot, limit: i128) -> List<List<Size>>? {
+internal fn worth_trying(slot: Slot, limit: i128) -> List<List<Size>>? {
   var listing = Listing { slot, counts: List.filled(slot.demands.size, 0), steps_left: limit }
   listing.continue_from(0, slot.empty)
   if listing.steps_left < 0 { none } else { listing.found }
