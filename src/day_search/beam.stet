@@ -127,12 +127,12 @@ type Search {
   additions_left: i128,
 }
 
-// Making a list of floors takes about as long as adding up this many.
+// Making one Floors takes about as long as adding up this many.
 const cost_of_making = 8
 
 // Returns false if the effort has run out.
-fn Search.spend(edit self, floor_lists: Size) -> Bool {
-  @additions_left -= i128(floor_lists) * floors.size(@weights)
+fn Search.spend(edit self, floors_added: Size) -> Bool {
+  @additions_left -= i128(floors_added) * floors.amount_count(@weights.size)
   @additions_left >= 0
 }
 

@@ -2,6 +2,7 @@
 //
 // Any weights give a bound, as in relaxation.stet, but the best ones change with each thing that's
 // settled. So this keeps track of many sets of weights, called views, and takes the highest bound.
+import arrays
 import random
 import ../contracts { Contracts }
 
@@ -41,34 +42,49 @@ internal fn weighted_sum(amounts: [F64], weights: [F64]) -> F64 {
   sum
 }
 
-// The least that some half hours add to the weighted sum of the balances in each view, then to each
-// queue's debt, and then to each queue's credit.
-internal type Floors { amounts: List<F64> }
+// The least that some half hours can add to the weighted sum of the balances in each view, and to
+// each queue's own balance.
+internal type Floors { by_view: [F64; view_count], by_queue: List<QueueFloors> }
 
-// How many amounts they have.
-internal fn size(weights: [F64]) -> Int { view_count + 2 * weights.size }
+// Credit is debt with the opposite sign, so these two bound a balance from both sides.
+data QueueFloors { debt: F64, credit: F64 }
+
+// How many amounts one Floors holds, which measures the work of adding two.
+internal fn amount_count(queue_count: Size) -> Int { view_count + 2 * queue_count }
 
 // Takes what one way to divide a half hour adds to each balance.
 internal fn Floors.new(owed: [F64], views: [List<F64>]) -> Floors {
-  sums = views.map(view => weighted_sum(owed, view))
-  Floors { amounts: sums + owed + owed.map(amount => -amount) }
+  Floors {
+    by_view: arrays.filled_by(view => weighted_sum(owed, views[view])),
+    by_queue: owed.map(amount => QueueFloors { debt: amount, credit: -amount }),
+  }
 }
+
+fn Floors.combined(self, other: Floors, combine: fn(F64, F64) -> F64) -> Floors {
+  Floors {
+    by_view: arrays.filled_by(view => combine(@by_view[view], other.by_view[view])),
+    by_queue: List.filled_by(@by_queue.size, queue => QueueFloors {
+      debt: combine(@by_queue[queue].debt, other.by_queue[queue].debt),
+      credit: combine(@by_queue[queue].credit, other.by_queue[queue].credit),
+    }),
+  }
+}
+
+internal fn Floors.plus(self, other: Floors) -> Floors { @combined(other, (a, b) => a + b) }
+
+internal fn Floors.minus(self, other: Floors) -> Floors { @combined(other, (a, b) => a - b) }
 
 // Allows for another way to divide the same half hour.
 internal fn Floors.lower_to(edit self, other: Floors) {
-  for index, amount in other.amounts { @amounts[index] = min(@amounts[index], amount) }
-}
-
-internal fn Floors.plus(self, other: Floors) -> Floors {
-  Floors { amounts: List.filled_by(@amounts.size, index => @amounts[index] + other.amounts[index]) }
-}
-
-internal fn Floors.minus(self, other: Floors) -> Floors {
-  Floors { amounts: List.filled_by(@amounts.size, index => @amounts[index] - other.amounts[index]) }
+  for view, edit least in @by_view { least = min(least, other.by_view[view]) }
+  for queue, edit least in @by_queue {
+    least.debt = min(least.debt, other.by_queue[queue].debt)
+    least.credit = min(least.credit, other.by_queue[queue].credit)
+  }
 }
 
 // In the first view.
-internal fn Floors.weighted(self) -> F64 { @amounts[0] }
+internal fn Floors.weighted(self) -> F64 { @by_view[0] }
 
 // No day that's made of these half hours and the others costs less than this. In the first view, a
 // queue pays its weighted balance, and more if it's sure to end in debt or in credit. So once every
@@ -76,11 +92,11 @@ internal fn Floors.weighted(self) -> F64 { @amounts[0] }
 internal fn Floors.bound_with(self, others: Floors, weights: [F64]) -> F64 {
   var bound = @weighted() + others.weighted()
   for queue, weight in weights {
-    (debt, credit) = (view_count + queue, view_count + weights.size + queue)
-    bound += (1.0 - weight) * max(@amounts[debt] + others.amounts[debt], 0.0)
-      + weight * max(@amounts[credit] + others.amounts[credit], 0.0)
+    debt = @by_queue[queue].debt + others.by_queue[queue].debt
+    credit = @by_queue[queue].credit + others.by_queue[queue].credit
+    bound += (1.0 - weight) * max(debt, 0.0) + weight * max(credit, 0.0)
   }
 
-  for view in 1..view_count { bound = max(bound, @amounts[view] + others.amounts[view]) }
+  for view in 1..view_count { bound = max(bound, @by_view[view] + others.by_view[view]) }
   bound
 }
