@@ -40,6 +40,7 @@ internal fn improve(terms: Contracts, weights: [F64], take best: Counts, effort:
       least_excess_left_out = min(least_excess_left_out, left_out.weighted - ranked[0].weighted)
     }
 
+    // Truncating would hold on to the whole list's memory.
     shortlists.push(copy ranked[..kept])
   }
 
@@ -54,8 +55,8 @@ internal fn improve(terms: Contracts, weights: [F64], take best: Counts, effort:
 
   var bound = 0.0, width: Size = 1, rng = random.new(0)
   while bound < search.lowest and width <= widest_beam {
-    half_hours = search.choices(floors.views_around(terms, weights, edit rng)) else break
-    bound = max(bound, search.sweep(half_hours, width) else break)
+    menus = search.menus(floors.views_around(terms, weights, edit rng)) else break
+    bound = max(bound, search.sweep(menus, width) else break)
     width *= 2
   }
 
@@ -75,44 +76,64 @@ fn Way.new(slot: Slot, take counts: List<Size>, weights: [F64]) -> Way {
   Way { counts, is_given_up, owed, weighted: floors.weighted_sum(owed, weights) }
 }
 
-// Some of a half hour's ways: all of them, those that give up the same queues, or just one, which
-// has counts in place of parts. The part with the lowest weighted sum comes first.
-data Choice { floors: Floors, parts: List<Choice> = [], counts: List<Size> = [] }
+// Something that a day has to settle. Each option has its floors, with the lowest weighted sum
+// first, and `least` allows for them all.
+data Decision { options: List<Floors>, least: Floors }
 
-fn Choice.among(shortlist: [Way], views: [List<F64>]) -> Choice {
-  groups = shortlist.group_by(way => way.is_given_up).values()
-  Choice.between(groups.map(group => {
-    Choice.between(group.map(way => Choice {
-      floors: Floors.new(way.owed, views),
-      counts: way.counts,
-    }))
-  }))
+fn Decision.new(take options: List<Floors>) -> Decision {
+  var least = copy options[0]
+  for option in options { least.lower_to(option) }
+  Decision { options, least }
 }
 
-fn Choice.between(take parts: List<Choice>) -> Choice {
-  var least = copy parts[0].floors
-  for part in parts { least.lower_to(part.floors) }
-  Choice { floors: least, parts }
+// The ways to divide a half hour that give up the same queues.
+data Group { which_way: Decision, counts_by_way: List<List<Size>> }
+
+fn Group.new(alike: [Way], views: [List<F64>]) -> Group {
+  Group {
+    which_way: Decision.new(alike.map(way => Floors.new(way.owed, views))),
+    counts_by_way: alike.map(way => way.counts),
+  }
 }
 
-// An unfinished day, which picks a part of each half hour in turn, and then a part of each of
-// those.
-data Day { picks: List<Size>, floors: Floors }
+// All that a day may pick from in one half hour.
+data Menu { which_group: Decision, groups: List<Group> }
 
-fn Day.next_choice(self, half_hours: [Choice]) -> read Choice {
-  index = @picks.size % half_hours.size
-  if @picks.size == index { half_hours[index] } else { half_hours[index].parts[@picks[index]] }
+fn Menu.new(shortlist: [Way], views: [List<F64>]) -> Menu {
+  groups = shortlist.group_by(way => way.is_given_up).values().map(alike => Group.new(alike, views))
+  Menu { which_group: Decision.new(groups.map(group => group.which_way.least)), groups }
 }
 
-fn Day.with_pick(self, half_hours: [Choice], pick: Size) -> Day {
-  whole = @next_choice(half_hours)
-  Day { picks: @picks + [pick], floors: @floors.minus(whole.floors).plus(whole.parts[pick].floors) }
+// An unfinished day. It picks a group for each half hour in turn, and then a way from each of those
+// groups.
+data Day { group_picks: List<Size>, way_picks: List<Size>, floors: Floors }
+
+fn Day.group(self, menus: [Menu], index: Size) -> read Group {
+  menus[index].groups[@group_picks[index]]
 }
 
-fn Day.counts(self, half_hours: [Choice]) -> Counts {
-  List.filled_by(half_hours.size, index => {
-    half_hours[index].parts[@picks[index]].parts[@picks[half_hours.size + index]].counts
-  })
+fn Day.has_its_groups(self, menus: [Menu]) -> Bool { @group_picks.size == menus.size }
+
+fn Day.next_decision(self, menus: [Menu]) -> read Decision {
+  if @has_its_groups(menus) {
+    @group(menus, @way_picks.size).which_way
+  } else {
+    menus[@group_picks.size].which_group
+  }
+}
+
+fn Day.with_pick(self, menus: [Menu], pick: Size) -> Day {
+  decision = @next_decision(menus)
+  raised = @floors.minus(decision.least).plus(decision.options[pick])
+  if @has_its_groups(menus) {
+    Day { group_picks: @group_picks, way_picks: @way_picks + [pick], floors: raised }
+  } else {
+    Day { group_picks: @group_picks + [pick], way_picks: [], floors: raised }
+  }
+}
+
+fn Day.counts(self, menus: [Menu]) -> Counts {
+  List.filled_by(menus.size, index => @group(menus, index).counts_by_way[@way_picks[index]])
 }
 
 // One more pick for the day at this position.
@@ -139,7 +160,7 @@ fn Search.spend(edit self, floors_added: Size) -> Bool {
 fn Search.least_weighted(self) -> F64 { @shortlists.sum(shortlist => shortlist[0].weighted) }
 
 // Returns each half hour's ways that could be part of a better day, or none if the effort runs out.
-fn Search.choices(edit self, views: [List<F64>]) -> List<Choice>? {
+fn Search.menus(edit self, views: [List<F64>]) -> List<Menu>? {
   slack = max(@lowest - @least_weighted(), 0.0)
   for edit shortlist in @shortlists {
     most = shortlist[0].weighted + slack
@@ -148,22 +169,24 @@ fn Search.choices(edit self, views: [List<F64>]) -> List<Choice>? {
 
   way_count = @shortlists.sum(shortlist => shortlist.size)
   if not @spend(way_count * (cost_of_making + @weights.size)) { return none }
-  @shortlists.map(shortlist => Choice.among(shortlist, views))
+  @shortlists.map(shortlist => Menu.new(shortlist, views))
 }
 
-// Returns a penalty that none of these choices can get below, or none if the effort runs out.
-fn Search.sweep(edit self, half_hours: [Choice], width: Size) -> F64? {
-  var total = copy half_hours[0].floors, least_dropped = F64.infinity()
-  for half_hour in half_hours[1..] { total = total.plus(half_hour.floors) }
-  var days: List<Day> = [Day { picks: [], floors: total }]
-  for _ in 0..2 * half_hours.size {
-    beam = try @most_hopeful(half_hours, days, width + 1)
+// Returns a penalty that no day from these menus can get below, or none if the effort runs out.
+fn Search.sweep(edit self, menus: [Menu], width: Size) -> F64? {
+  var total = copy menus[0].which_group.least, least_dropped = F64.infinity()
+  for menu in menus[1..] { total = total.plus(menu.which_group.least) }
+  var days: List<Day> = [Day { group_picks: [], way_picks: [], floors: total }]
+
+  // Each half hour takes two decisions.
+  for _ in 0..2 * menus.size {
+    beam = try @most_hopeful(menus, days, width + 1)
     if beam.get(width) is some(dropped) { least_dropped = min(least_dropped, dropped.bound) }
-    days = beam.first_items(width).map(next => days[next.position].with_pick(half_hours, next.pick))
+    days = beam.first_items(width).map(next => days[next.position].with_pick(menus, next.pick))
   }
 
-  if days.first() is some(day) and @terms.penalty(day.counts(half_hours)) < @lowest {
-    @best = day.counts(half_hours)
+  if days.first() is some(day) and @terms.penalty(day.counts(menus)) < @lowest {
+    @best = day.counts(menus)
     @lowest = @terms.penalty(@best)
   }
 
@@ -172,21 +195,16 @@ fn Search.sweep(edit self, half_hours: [Choice], width: Size) -> F64? {
 
 // Returns the extensions that could beat the best so far, with the lowest bound first. Beyond the
 // first `count`, any may be left out.
-fn Search.most_hopeful(
-  edit self,
-  half_hours: [Choice],
-  days: [Day],
-  count: Size,
-) -> List<Extension>? {
+fn Search.most_hopeful(edit self, menus: [Menu], days: [Day], count: Size) -> List<Extension>? {
   var beam = List<Extension>(), cutoff = @lowest - tolerance
   for position, day in days {
-    whole = day.next_choice(half_hours)
-    rest = day.floors.minus(whole.floors)
+    decision = day.next_decision(menus)
+    rest = day.floors.minus(decision.least)
     var tried: Size = 0
-    for pick, part in whole.parts {
-      if rest.weighted() + part.floors.weighted() >= cutoff { break }
+    for pick, option in decision.options {
+      if rest.weighted() + option.weighted() >= cutoff { break }
       tried += 1
-      bound = rest.bound_with(part.floors, @weights)
+      bound = rest.bound_with(option, @weights)
       if bound >= cutoff { continue }
       beam.push(Extension { position, pick, bound })
       if beam.size == 2 * count {
