@@ -7,12 +7,11 @@ import ../contracts { Contracts, Counts }
 
 internal data Bound { penalty: F64, weights: List<F64> }
 
-// `effort` limits how many sets of weights are tried, and each half hour's search under the best.
-internal fn lower_bound(terms: Contracts, effort: Size) -> Bound {
+// Each round tries one set of weights, and `effort` limits each half hour's search under the best.
+internal fn lower_bound(terms: Contracts, rounds: Size, effort: Size) -> Bound {
   var weights = List.filled(terms.promises.size, 1.0)
   var best = Bound { penalty: -F64.infinity(), weights }
   var swings = List.filled(weights.size, 0.0)  // how large each queue's balance has been lately
-  rounds = effort.ceil_div(2)
   for round in 0..rounds {
     (penalty, balances) = relax(terms, weights, effort: 0)
     if penalty > best.penalty { best = Bound { penalty, weights: copy weights } }

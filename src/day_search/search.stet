@@ -10,8 +10,8 @@
 //    ways from ways.stet, and drops hopeless days by the bounds in floors.stet.
 import ../allocation { negligible }
 import ../contracts { Contracts, Counts }
-import ./relaxation
 import ./beam { tolerance }
+import ./relaxation
 
 pub data Found {
   counts: Counts,
@@ -21,6 +21,15 @@ pub data Found {
 // Trading and the lower bound use all the effort that they're given. So a large effort is reached
 // in tenfold steps from this one, and only while something may still be saved.
 const first_effort = 200
+
+// A round of any stage divides every half hour once, and those that search harder as they do so are
+// charged more effort. The exact figures only trade time for closeness, but they do affect plans.
+const effort_per_bounding_round = 2  // It doesn't search within a half hour at all.
+const effort_per_trading_round = 3   // It searches each one briefly.
+
+// Polishing searches each half hour further as its rounds increase, so its work can grow with their
+// square. It also runs twice.
+const effort_per_polishing_round = 20
 
 pub fn best_counts(terms: Contracts, half_hourly: Counts, effort: Size) -> Found {
   var best = copy half_hourly, bound = 0.0, allowed = min(first_effort, effort)
@@ -41,7 +50,7 @@ pub fn best_counts(terms: Contracts, half_hourly: Counts, effort: Size) -> Found
 fn run_stages(terms: Contracts, edit best: Counts, effort: Size) -> F64 {
   best = polished(terms, best, effort)
   if terms.penalty(best) <= tolerance { return 0.0 }
-  bound = relaxation.lower_bound(terms, effort)
+  bound = relaxation.lower_bound(terms, effort.ceil_div(effort_per_bounding_round), effort)
   if terms.penalty(best) - bound.penalty <= tolerance { return bound.penalty }
 
   rival = polished(terms, traded(terms, best, bound.weights, effort), effort)
@@ -61,7 +70,9 @@ fn strain(balance: F64) -> F64 { max(balance, 0.0) + credit_weight * balance }
 // Changes one half hour at a time, for as long as that helps.
 fn polished(terms: Contracts, start: Counts, effort: Size) -> Counts {
   var counts = copy start
-  limit = effort.ceil_div(20)  // for the rounds, and for each half hour's search
+
+  // This limits both the rounds and each half hour's search.
+  limit = effort.ceil_div(effort_per_polishing_round)
   for _ in 0..=limit {
     var is_settled = true
     for index in 0..counts.size {
@@ -87,7 +98,7 @@ fn polished(terms: Contracts, start: Counts, effort: Size) -> Counts {
 fn traded(terms: Contracts, take counts: Counts, take weights: List<F64>, effort: Size) -> Counts {
   stakes = terms.stakes()
   var best = copy counts
-  rounds = effort.ceil_div(3)
+  rounds = effort.ceil_div(effort_per_trading_round)
   for round in 0..rounds {
     softness = softest * (sharpest / softest).pow(F64(round) / F64(rounds))
     for index in 0..counts.size {
