@@ -1,7 +1,9 @@
+import ./samples { empty_seating }
+
 // Divides a pool of agents who may all serve every queue.
 fn search(agent_count: Size, demands: [Demand], effort: Size) -> Allocation {
   everyone = List<Size>.filled_by(agent_count, agent => agent)
-  allocate(Seating.new(List.filled(demands.size, everyone), everyone), demands, effort)
+  allocate(empty_seating(List.filled(demands.size, everyone), everyone), demands, effort)
 }
 
 fn share(agent_count: Size, demands: [Demand]) -> List<Size> {
@@ -33,7 +35,7 @@ test "an overloaded queue gets a whole group, though its first agents save nothi
 }
 
 test "the rare speaker is freed even though the common queue chose first" {
-  empty = Seating.new([[0, 1], [0]], [0, 1])
+  empty = empty_seating([[0, 1], [0]], [0, 1])
   expect allocate(empty, [costing([90.0, 1.0, 0.0]), costing([10.0, 0.0])], effort: 0).counts
     == [1, 1]
 }

@@ -87,22 +87,6 @@ internal fn Pin.seat(self, queues: [Queue], at: HalfHour) -> Size? {
   queues.find_where(queue => queue.name == @queue and queue.forecast.has(at))
 }
 
-// Whether an agent may serve any client, and how many languages they have. The least versatile is
-// first in line for a vacancy, so that those who are left spare can cover the most surprises.
-internal type Versatility = (Bool, Size)
-
-internal fn Agent.versatility(self) -> Versatility { (@dedicated_to is none, @language_count()) }
-
-// One that's listed twice counts once.
-fn Agent.language_count(self) -> Size {
-  var count: Size = 0
-  for index, language in @languages {
-    if not @languages[..index].has(language) { count += 1 }
-  }
-
-  count
-}
-
 internal fn Agent.may_serve(self, queue: Queue, at: HalfHour) -> Bool {
   queue.forecast.has(at)
     and @is_on_shift(at)

@@ -3,18 +3,17 @@ import unicode
 
 internal fn is_blank(name: Str) -> Bool { as_seen(name).is_empty() }
 
-// Finds the first item whose name counts as an earlier one's, and returns the positions of both.
-internal fn first_alike<T>(items: [T], name_of: fn(T) -> Text) -> (Size, Size)? {
-  claim (result is none) == items.all_distinct(item => name_key(name_of(item)))
-  claim if result is some((first, second)) { first < second < items.size }
+// Finds the first name that counts as an earlier one, and returns the positions of both.
+internal fn first_alike(names: [Text]) -> (Size, Size)? {
+  claim (result is none) == names.all_distinct(name => name_key(name))
+  claim if result is some((first, second)) { first < second < names.size }
 
   var first_with_key = Map<Text, Size>()
-  for index, item in items {
-    invariant every key, first in first_with_key {
-      first < index and name_key(name_of(items[first])) == key
-    }
+  for index, name in names {
+    invariant every key, first in first_with_key { first < index and name_key(names[first]) == key }
+    invariant every earlier in 0..index { first_with_key.get(name_key(names[earlier])) == earlier }
 
-    if first_with_key.put(name_key(name_of(item)), index) is some(first) { return (first, index) }
+    if first_with_key.put(name_key(name), index) is some(first) { return (first, index) }
   }
 
   none

@@ -4,13 +4,14 @@ import ./contracts { Contracts, Counts, Service, Slot }
 import ./clock { HalfHour }
 import ./day_search/search
 import ./hub { Agent, Hub, Money, NameKind, Percent, Queue }
+import ./line { Line, has_dedicated_first }
 import ./matching { count_at }
 import ./outlook { DailyOutlook, Outlook, PenaltyTooLarge, Tally }
 import ./pins
+import ./preferences
 import ./rules
 import ./seating { Seating }
 import ./spelling
-import ./staying
 
 part proofs/planner
 
@@ -295,8 +296,7 @@ fn plan_half_hour(
   // this are only a proposal, so the rules don't depend on them.
   var first = copy seating
   fill(edit first, allocated.counts, earlier_seats)
-  versatilities = hub.agents.map(agent => agent.versatility())
-  fill(edit seating, allocated.counts, staying.tidied(first, earlier_seats, versatilities))
+  fill(edit seating, allocated.counts, preferences.preferred_seats(first, earlier_seats))
   seats = List.filled_by(hub.agents.size, agent => pinned_seats[agent] else seating.seats[agent])
   proof seats_carry_over(hub, at, pinned_seats, seating, seats)
   proof minimums_carry_over(hub, at, pinned_seats, seating, seats, demands, allocated.counts)
@@ -354,44 +354,11 @@ fn empty_seating(hub: Hub, at: HalfHour, pinned_seats: [Size?]) -> Seating {
     queue.forecast.has(at) or result.candidates[index].size == 0
   }
 
-  line = in_line(hub.agents)
-  Seating.new(hub.queues.map(queue => candidates(hub, line, queue, at, pinned_seats)), line)
-}
+  claim every agents in result.candidates { has_dedicated_first(hub.agents, agents) }
 
-// Lists the least versatile first.
-fn in_line(agents: [Agent]) -> List<Size> {
-  claim result.size == agents.size
-  claim every index: Size { result.has(index) == (index < agents.size) }
-  claim has_dedicated_first(agents, result)
-
-  versatilities = agents.map(agent => agent.versatility())
-  List<Size>.filled_by(agents.size, index => index).sorted_by(index => versatilities[index])
-}
-
-fn candidates(
-  hub: Hub,
-  line: [Size],
-  queue: Queue,
-  at: HalfHour,
-  pinned_seats: [Size?],
-) -> List<Size> {
-  proved require pinned_seats.size == hub.agents.size
-  proved require every index: Size { line.has(index) == (index < hub.agents.size) }
-  proved require has_dedicated_first(hub.agents, line)
-  claim every agent in result {
-    agent < hub.agents.size
-      and rules.is_allowed(hub.agents[agent], queue, at)
-      and pinned_seats[agent] is none
-  }
-
-  claim every index, agent in hub.agents {
-    if rules.is_allowed(agent, queue, at) and pinned_seats[index] is none { result.has(index) }
-  }
-
-  claim has_dedicated_first(hub.agents, result)
-  claim queue.forecast.has(at) or result.is_empty()
-
-  line.filter(index => hub.agents[index].may_serve(queue, at) and pinned_seats[index] is none)
+  Seating.new(Line.of(hub.agents), hub.queues.size, (agent, queue) => {
+    hub.agents[agent].may_serve(hub.queues[queue], at) and pinned_seats[agent] is none
+  })
 }
 
 fn demand(

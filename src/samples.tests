@@ -2,6 +2,8 @@
 import ./clock { Time }
 import ./erlang { Calls }
 import ./hub { Agent, Forecast, Name, Pin, Promise, Queue, Rate, Shift }
+import ./line { Line }
+import ./seating { Seating }
 
 pub const nine = Time { half_hours: 18 }
 
@@ -58,4 +60,13 @@ pub fn after_nine(half_hours: Int) -> Time { Time { half_hours: nine.half_hours 
 // Its times are in half hours from 09:00.
 pub fn pin(name: Text, from: Int, to: Int) -> Pin {
   Pin { queue: name, from: after_nine(from), to: after_nine(to) }
+}
+
+// Takes each queue's candidates, and all the agents in the order in which to try them.
+pub fn empty_seating(candidates: [List<Size>], order: [Size]) -> Seating {
+  ranked = Line.new(List.filled_by(order.size, agent => {
+    (true, order.find(agent) else panic("everyone is in line"))
+  }))
+
+  Seating.new(ranked, candidates.size, (agent, queue) => candidates[queue].has(agent))
 }

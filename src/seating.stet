@@ -1,4 +1,5 @@
 // Who sits at which queue in one half hour. Agents and queues are known by their positions.
+import ./line { Line }
 import ./matching { count_at, counts_of, fits, is_closed, is_full }
 import ./places { Places }
 
@@ -6,53 +7,63 @@ part proofs/seating
 
 // Each agent has one seat, so nobody can be at two queues.
 pub type Seating {
-  // For each queue, the agents who may serve it. A search copies a seating many times, so the
+  // All the agents, in the order in which to try them. A search copies a seating many times, so the
   // copies share what never changes.
+  pub readonly line: Frozen<Line>,
+  // For each queue, the line without those who may not serve it.
   pub readonly candidates: Frozen<List<List<Size>>>,
-  // All the agents, in the order in which to try them.
-  line: Frozen<List<Size>>,
   // For each queue, its candidates' places in the line. Where most agents may serve most queues,
   // these let a search pass over 64 at a time.
   places: Frozen<List<Places>>,
   // For each agent, their queue, or none if they're free.
   pub readonly seats: List<Size?>,
   // The places of those who aren't yet known to be seated. Nobody is ever unseated.
-  untaken: Places,
+  maybe_free: Places,
   // The places of those who aren't seated at an exhausted queue.
   movable: Places,
-  // For each queue, the place before which all of its candidates are known to be seated.
-  taken: List<Size>,
+  // For each queue, the place from which to look for a free candidate. All before it are seated.
+  scan_from: List<Size>,
   // For each queue, whether it's known that no swaps can bring it another agent, now or later.
   pub readonly is_exhausted: List<Bool>,
 }
+  claim every agents in @candidates { @line.is_in_order(agents) }
   claim fits(@candidates, @seats)
   claim is_closed(@candidates, @seats, @is_exhausted)
   claim @places.size == @candidates.size
-    and every queue, agents in @candidates { are_places_of(@places[queue], agents, @line) }
+    and every queue, agents in @candidates { are_places_of(@places[queue], agents, @line.agents) }
 
-  claim every place, agent in @line {
-    (@untaken.has(place) or is_seated(@seats, agent))
+  claim every place, agent in @line.agents {
+    (@maybe_free.has(place) or is_seated(@seats, agent))
       and (@movable.has(place) or is_seated_within(@seats, agent, @is_exhausted))
   }
 
-  claim @taken.size == @places.size and every queue, places in @places {
-    every place in 0..@taken[queue] { not (places.has(place) and @untaken.has(place)) }
+  claim @scan_from.size == @places.size and every queue, places in @places {
+    every place in 0..@scan_from[queue] { not (places.has(place) and @maybe_free.has(place)) }
   }
 
 // Sends one of a queue's candidates to that queue.
 data Move { agent: Size, queue: Size }
 
-pub fn Seating.new(take candidates: List<List<Size>>, take line: List<Size>) -> Seating {
-  proved require every agents in candidates {
-    every agent in agents { line.has(agent) }
+// Nobody is seated yet. `may_serve` takes an agent and a queue.
+pub fn Seating.new(
+  take line: Line,
+  queue_count: Size,
+  may_serve: fn(Size, Size) -> Bool,
+) -> Seating {
+  claim result.is_empty() and result.seats.size == line.agents.size
+  claim result.candidates.size == queue_count
+  claim every queue, agents in result.candidates {
+    every agent in 0..line.agents.size { agents.has(agent) == may_serve(agent, queue) }
   }
 
-  everyone = Places.of(List.filled(line.size, true))
+  candidates =
+    List.filled_by(queue_count, queue => line.agents.filter(agent => may_serve(agent, queue)))
+  everyone = Places.of(List.filled(line.agents.size, true))
   Seating {
-    places: Frozen.of(candidates.map(agents => places_of(agents, line))),
-    seats: List.filled(line.size, none),
-    untaken: everyone,
-    taken: List.filled(candidates.size, 0),
+    places: Frozen.of(candidates.map(agents => places_of(agents, line.agents))),
+    seats: List.filled(line.agents.size, none),
+    maybe_free: everyone,
+    scan_from: List.filled(candidates.size, 0),
     movable: everyone,
     is_exhausted: List.filled(candidates.size, false),
     candidates: Frozen.of(candidates),
@@ -144,17 +155,17 @@ fn Seating.find_moves(edit self, wanting: Size) -> List<Move>? {
   var unseen = copy @movable
   while searched < reached.size {
     invariant @is_search(wanting, reached, departures) and @leads_within(unseen, reached)
-    invariant every i in 0..searched { @has_seen(reached[i], @line.size, unseen) }
+    invariant every i in 0..searched { @has_seen(reached[i], @line.agents.size, unseen) }
 
     queue = reached[searched]
     var from: Size = 0
     while @places[queue].first_shared(unseen, from) is some(place) {
       invariant @leads_within(unseen, reached) and @has_seen(queue, from, unseen)
-      invariant every i in 0..searched { @has_seen(reached[i], @line.size, unseen) }
+      invariant every i in 0..searched { @has_seen(reached[i], @line.agents.size, unseen) }
 
       from = place + 1
       unseen.remove(place)
-      agent = @line[place]
+      agent = @line.agents[place]
       current = @seats[agent] else panic("a reached queue has nobody free")
       if departures[current] is not none or @is_exhausted[current] or current == wanting {
         continue
@@ -192,14 +203,14 @@ fn Seating.free_candidate(edit self, queue: Size) -> Move? {
     and @is_exhausted == old @is_exhausted
   claim if result is some(move) { move.queue == queue and @can_make(move, none) }
 
-  while @places[queue].first_shared(@untaken, @taken[queue]) is some(place) {
-    @taken[queue] = place
-    agent = @line[place]
+  while @places[queue].first_shared(@maybe_free, @scan_from[queue]) is some(place) {
+    @scan_from[queue] = place
+    agent = @line.agents[place]
     if @seats[agent] is none { return Move { agent, queue } }
-    @untaken.remove(place)
+    @maybe_free.remove(place)
   }
 
-  @taken[queue] = @line.size
+  @scan_from[queue] = @line.agents.size
 
   none
 }

@@ -1,6 +1,8 @@
+import ./samples { empty_seating }
+
 test "a swap frees the only Dutch speaker" {
   // Agent 0 speaks English and Dutch, and agent 1 only English.
-  var seating = Seating.new([[0, 1], [0]], [0, 1])
+  var seating = empty_seating([[0, 1], [0]], [0, 1])
   expect seating.add_agent(0) and seating.seats == [0, none]
   expect seating.add_agent(1) and seating.seats == [1, 0]
 }
@@ -8,13 +10,13 @@ test "a swap frees the only Dutch speaker" {
 test "a chain of swaps can be any length" {
   last = 500
   line = List<Size>.filled_by(last + 1, agent => agent)
-  var seating = Seating.new(List.filled_by(last, queue => [queue, queue + 1]) + [[0]], line)
+  var seating = empty_seating(List.filled_by(last, queue => [queue, queue + 1]) + [[0]], line)
   for queue in 0..=last { expect seating.add_agent(queue) }
   expect seating.seats[0] == last and seating.seats[last] == last - 1
 }
 
 test "agents are tried in the line's order" {
-  var seating = Seating.new([[0, 1, 2]], [2, 0, 1])
+  var seating = empty_seating([[0, 1, 2]], [2, 0, 1])
   expect seating.add_agent(0) and seating.seats == [none, none, 0]
   expect seating.add_agent(0) and seating.seats == [0, none, 0]
 }
@@ -39,7 +41,7 @@ test "an agent is found whenever any arrangement has one" (
 ) {
   agents = List<Size>.filled_by(skills.size, agent => agent)
   candidates = List.filled_by(4, queue => agents.filter(agent => skills[agent][queue]))
-  var seating = Seating.new(candidates, agents.reversed()), counts = [0; 4]
+  var seating = empty_seating(candidates, agents.reversed()), counts = [0; 4]
   for queue in requests {
     counts[queue] += 1
     is_possible = can_be_met(skills, counts)

@@ -2,7 +2,7 @@
 // client that's spelled in two ways or matches nothing. Every queue and agent counts, even a queue
 // that never opens or an agent with no shift.
 import ./hub { Agent, Hub, Name, NameKind, Queue }
-import ./names { first_alike }
+import ./names { first_alike, name_key }
 import ./report_rules
 import ./rules
 
@@ -33,11 +33,11 @@ pub Duplicate is Shown {
 internal fn refuse_repeated_names(hub: Hub) {
   claim if succeeds { rules.has_distinct_names(hub) }
 
-  if first_alike(hub.agents, agent => agent.name) is some((_, second)) {
+  if first_alike(hub.agents.map(agent => agent.name)) is some((_, second)) {
     fail Duplicate.agent(hub.agents[second].name)
   }
 
-  if first_alike(hub.queues, queue => queue.name) is some((_, second)) {
+  if first_alike(hub.queues.map(queue => queue.name)) is some((_, second)) {
     fail Duplicate.queue(hub.queues[second].name)
   }
 }
@@ -48,11 +48,14 @@ internal fn refuse_second_spellings(hub: Hub) {
     every kind: NameKind { rules.has_one_spelling_of_each(hub, kind) }
   }
 
-  for kind in NameKind.all {
-    all = name_uses(hub, kind)
-    if first_alike(all, use => use.name) is some((first, second)) {
-      fail Duplicate.spelling(all[first], all[second])
-    }
+  for kind in NameKind.all { refuse_second_spelling(name_uses(hub, kind)) }
+}
+
+fn refuse_second_spelling(all: [NameUse]) {
+  claim succeeds == all.all_distinct(use => name_key(use.name))
+
+  if first_alike(all.map(use => use.name)) is some((first, second)) {
+    fail Duplicate.spelling(all[first], all[second])
   }
 }
 

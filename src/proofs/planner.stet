@@ -35,15 +35,6 @@ spec fn helps_those_behind(hub: Hub, made: HalfHourPlan, source: Source) -> Bool
   }
 }
 
-// Dedicated agents come before all others.
-spec fn has_dedicated_first(agents: [Agent], order: [Size]) -> Bool {
-  every j in 0..order.size {
-    every i in 0..j {
-      agents.get(order[i])?.dedicated_to is not none or agents.get(order[j])?.dedicated_to is none
-    }
-  }
-}
-
 spec fn are_the_pins(hub: Hub, at: HalfHour, pinned: [Size?]) -> Bool {
   pinned.size == hub.agents.size and every index, agent in hub.agents {
     if pinned[index] is some(queue) {

@@ -54,7 +54,7 @@ spec fn Seating.is_search(self, wanting: Size, reached: [Size], departures: [Mov
 
 // Whoever has been seen is seated at a queue that has been reached or is exhausted.
 spec fn Seating.leads_within(self, unseen: Places, reached: [Size]) -> Bool {
-  every place, agent in @line {
+  every place, agent in @line.agents {
     unseen.has(place)
       or (@seats.get(agent) is some(some(seat))
         and (reached.has(seat) or @is_exhausted.get(seat) == true))

@@ -1,33 +1,35 @@
-// Keeps agents at the queues that they had, once each queue's number is settled, and gives the
-// other seats to those who are first in line.
-import ./hub { Versatility }
+// Decides who sits where, once each queue's number is settled. Agents keep the queues that they
+// had, and the other seats go to those who are first in line.
 import ./seating { Seating }
 
-// Each agent's queue in this half hour and in the one before. The first has no earlier seats. Each
-// queue's candidates come least versatile first.
-type Change { seats: List<Size?>, earlier_seats: [Size?], candidates: [List<Size>] }
+// Each agent's queue in this half hour and in the one before. The first has no earlier seats. Only
+// `seats` is rearranged, and `start` says who may serve each queue, and who comes first.
+type Change { start: read Seating, seats: List<Size?>, earlier_seats: [Size?] }
 
-// Returns seats with as many agents at each queue, in which nobody could go back to their earlier
-// queue without moving someone who has stayed at theirs. Nor has anyone a new queue that someone
-// spare and less versatile may serve.
-internal fn tidied(
-  seating: Seating,
-  earlier_seats: [Size?],
-  versatilities: [Versatility],
-) -> List<Size?> {
-  var change = Change { seats: seating.seats, earlier_seats, candidates: seating.candidates }
-  for agent, earlier in earlier_seats {
+// Returns seats with as many agents at each queue as `start` has.
+internal fn preferred_seats(start: Seating, earlier_seats: [Size?]) -> List<Size?> {
+  var change = Change { start, seats: start.seats, earlier_seats }
+  change.restore_earlier_queues()
+  change.give_vacancies_in_order()
+  change.seats
+}
+
+// Afterwards, nobody could go back to their earlier queue without moving someone who has stayed at
+// theirs.
+fn Change.restore_earlier_queues(edit self) {
+  for agent, earlier in @earlier_seats {
     home = earlier else continue
-    if not change.has_stayed(agent) and seating.candidates[home].has(agent) {
-      change.bring_back(agent, home)
-    }
+    if not @has_stayed(agent) and @start.candidates[home].has(agent) { @bring_back(agent, home) }
   }
+}
 
+// Afterwards, nobody has a new queue that someone spare who outranks them may serve.
+fn Change.give_vacancies_in_order(edit self) {
   // Whoever is replaced becomes spare, and may be first in line at another queue.
   loop {
-    before = copy change.seats
-    for queue in 0..seating.candidates.size { change.replace_newcomers(queue, versatilities) }
-    if change.seats == before { return change.seats }
+    before = copy @seats
+    for queue in 0..@start.candidates.size { @replace_newcomers(queue) }
+    if @seats == before { return }
   }
 }
 
@@ -37,15 +39,14 @@ fn Change.has_stayed(self, agent: Size) -> Bool {
 
 // Returns the queue's last choice among those who have just come to it.
 fn Change.last_newcomer(self, queue: Size) -> Size? {
-  @candidates[queue].last_where(each => @seats[each] == queue and not @has_stayed(each))
+  @start.candidates[queue].last_where(each => @seats[each] == queue and not @has_stayed(each))
 }
 
-fn Change.replace_newcomers(edit self, queue: Size, versatilities: [Versatility]) {
-  candidates = @candidates
-  for agent in candidates[queue] {
+fn Change.replace_newcomers(edit self, queue: Size) {
+  for agent in @start.candidates[queue] {
     if @seats[agent] is not none { continue }
     newcomer = @last_newcomer(queue) else return
-    if versatilities[agent] >= versatilities[newcomer] { return }
+    if not @start.line.outranks(agent, newcomer) { return }
     @seats.swap(agent, newcomer)
   }
 }
@@ -61,7 +62,7 @@ fn Change.bring_back(edit self, agent: Size, home: Size) {
   while leavers.get(searched) is some(leaver) {
     searched += 1
     takers: List<Size> = if @seats[leaver] is some(queue) {
-      @candidates[queue]
+      @start.candidates[queue]
     } else {
       [last_choice]
     }
