@@ -9,6 +9,7 @@ import ./src/hub as hubs
 import ./src/outlook
 import ./src/pins
 import ./src/planner
+import ./src/plans
 import ./src/report as reports
 import ./src/spelling
 
@@ -36,8 +37,8 @@ pub type Seconds = erlang.Seconds
 pub type HandlingSeconds = erlang.HandlingSeconds
 
 // A plan knows agents and queues by their positions in the hub's lists.
-pub type Plan = planner.Plan
-pub type HalfHourPlan = planner.HalfHourPlan
+pub type Plan = plans.Plan
+pub type HalfHourPlan = plans.HalfHourPlan
 pub type Outlook = outlook.Outlook
 pub type Status = outlook.Status
 pub type DailyOutlook = outlook.DailyOutlook

@@ -6,6 +6,7 @@ import ./clock { HalfHour }
 import ./erlang { Calls }
 import ./hub { Promise, Queue }
 import ./outlook { Tally }
+import ./plans { Plan }
 import ./seating { Seating }
 
 // For each half hour in which any queue is open, the number of unpinned agents at each queue.
@@ -55,6 +56,16 @@ pub fn Slot.new(
 }
 
 pub data Contracts { promises: List<Promise>, slots: List<Slot> }
+
+// A plan's outlooks count the pinned agents too, so this takes them off.
+pub fn Contracts.unpinned_counts(self, made: Plan) -> Counts {
+  var counts: Counts = made.half_hours.map(each => each.outlooks.map(open => open?.agents else 0))
+  for index, slot in @slots {
+    for queue, demand in slot.demands { counts[index][queue] -= demand.pinned }
+  }
+
+  counts
+}
 
 // Divides one half hour's agents, given what a daily queue is taken to pay for an amount that it
 // owes there. Those who would save nothing are left spare.

@@ -3,7 +3,8 @@
 import random
 import ./hub { Hub, Money }
 import ./model { Model, Shape, close_knit, head_counts, scattered, with_one_more }
-import ./planner { Plan }
+import ./planner
+import ./plans { Plan }
 import ./erlang
 import ./clock
 

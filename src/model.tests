@@ -5,7 +5,8 @@ import ./clock { Time }
 import ./hub { Agent, Forecast, Hub, Money, Name, Percent, Pin, Promise, Queue, Shift }
 import ./erlang { HandlingSeconds, Thousandths }
 import ./outlook { Outlook }
-import ./planner { HalfHourPlan, Plan }
+import ./planner
+import ./plans { HalfHourPlan, Plan }
 import ./pins
 
 const clients: List<Name> = ["Air", "Bank"]

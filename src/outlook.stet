@@ -1,4 +1,5 @@
 // What a queue can expect of one half hour or of its day, given how many agents it has.
+import ./clock { HalfHour }
 import ./erlang { Calls, Workload }
 import ./hub { Forecast, Money, Percent, Promise, Queue }
 import ./rules
@@ -77,6 +78,11 @@ pub spec fn is_enough(queue: Queue, forecast: Forecast, agents: Size, percent: P
   workload = queue.workload(forecast)
   level = workload.level(queue.promise.within_seconds, agents)
   reaches(percent, workload, agents, level)
+}
+
+pub spec fn is_enough_if_open(queue: Queue, at: HalfHour, agents: Size, percent: Percent) -> Bool {
+  forecast = queue.forecast.get(at) else return true
+  is_enough(queue, forecast, agents, percent)
 }
 
 // Returns the number of agents from which on the percent is reached, or one more than `levels`

@@ -3,31 +3,18 @@ import ./allocation { Demand }
 import ./contracts { Contracts, Counts, Service, Slot }
 import ./clock { HalfHour }
 import ./day_search/search
-import ./hub { Agent, Hub, Money, NameKind, Percent, Queue }
+import ./hub { Hub, NameKind, Queue }
 import ./line { Line, has_dedicated_first }
 import ./matching { count_at }
-import ./outlook { DailyOutlook, Outlook, PenaltyTooLarge, Tally }
+import ./outlook { is_enough_if_open }
 import ./pins
+import ./plans { HalfHourPlan, Plan }
 import ./preferences
 import ./rules
 import ./seating { Seating }
 import ./spelling
 
 part proofs/planner
-
-pub data Plan {
-  half_hours: List<HalfHourPlan>,            // those in which any queue is open, in order
-  daily_outlooks: List<DailyOutlook?> = [],  // each queue's, or none unless it's daily and opens
-  penalty: Money,
-  possible_saving: Money,  // the most that more effort could save, which is 0 if this is the best
-}
-
-pub data HalfHourPlan {
-  at: HalfHour,
-  seats: List<Size?>,        // each agent's queue, or none if they're spare or off shift
-  outlooks: List<Outlook?>,  // each queue's outlook, or none if it's closed
-  possible_saving: Money,    // 0 if the hub has a daily queue, since only the day then has one
-}
 
 pub const default_effort = 200
 
@@ -133,7 +120,7 @@ fn plan_whole_day(hub: Hub, half_hourly: Plan, effort: Size) -> Plan {
   }
 
   terms = contracts_of(hub)
-  start = half_hourly.counts(terms)
+  start = terms.unpinned_counts(half_hourly)
   found = search.best_counts(terms, start, effort)
   var made = settled(hub, terms, found.counts)
 
@@ -157,8 +144,8 @@ fn settled(hub: Hub, terms: Contracts, take counts: Counts) -> Plan {
 
   loop {
     made = topped_up(hub, terms, counts)
-    counts = terms.with_leftovers_shared(made.counts(terms))
-    if not contracts.has_any_gain(made.counts(terms), counts) { return made }
+    counts = terms.with_leftovers_shared(terms.unpinned_counts(made))
+    if not contracts.has_any_gain(terms.unpinned_counts(made), counts) { return made }
   }
 }
 
@@ -175,19 +162,10 @@ fn topped_up(hub: Hub, terms: Contracts, take counts: Counts) -> Plan {
   loop {
     made = plan_half_hours(hub, :proposal(counts, copy is_behind))
     is_missed = made.daily_outlooks.map(daily => daily?.status == :missed)
-    counts = terms.without_surplus(made.counts(terms))
-    if counts == made.counts(terms) and is_missed == is_behind { return made }
+    counts = terms.without_surplus(terms.unpinned_counts(made))
+    if counts == terms.unpinned_counts(made) and is_missed == is_behind { return made }
     is_behind = is_missed
   }
-}
-
-internal fn Plan.counts(self, terms: Contracts) -> Counts {
-  var counts: Counts = @half_hours.map(each => each.outlooks.map(open => open?.agents else 0))
-  for index, slot in terms.slots {
-    for queue, demand in slot.demands { counts[index][queue] -= demand.pinned }
-  }
-
-  counts
 }
 
 internal fn contracts_of(hub: Hub) -> Contracts {
@@ -233,24 +211,7 @@ fn plan_half_hours(hub: Hub, source: Source) -> Plan {
     half_hours.push(plan_half_hour(hub, at, earlier_seats, source, half_hours.size))
   }
 
-  daily_outlooks = judge_days(hub, half_hours)
-  proof penalties_add_up(half_hours)
-  proof daily_penalties_add_up(daily_outlooks)
-  penalty = total(
-    half_hours.flat_map(each => each.outlooks.filter_map(open => open?.penalty))
-      + daily_outlooks.filter_map(daily => daily?.penalty)
-  )
-
-  possible_saving = total(half_hours.map(each => each.possible_saving))
-  Plan { half_hours, daily_outlooks, penalty, possible_saving }
-}
-
-fn total(amounts: [Money]) -> Money {
-  claim if succeeds { result.units == amounts.sum(amount => amount.units) }
-
-  var sum: Money = 0
-  for amount in amounts { sum = sum.checked_add(amount) else fail PenaltyTooLarge {} }
-  sum
+  plans.whole_day(hub, half_hours)
 }
 
 // `position` is this half hour's place in the plan.
@@ -304,7 +265,7 @@ fn plan_half_hour(
   HalfHourPlan {
     at,
     seats,
-    outlooks: outlooks(hub, at, seats),
+    outlooks: plans.outlooks(hub, at, seats),
     possible_saving: outlook.as_money(allocated.possible_saving),
   }
 }
@@ -389,59 +350,4 @@ fn demand(
     erlangs: workload.erlangs(),
     penalties: levels[pinned..].map(level => outlook.expected_penalty(queue.promise, calls, level)),
   }
-}
-
-// These come from the final seats alone, so they hold however the seats were chosen.
-fn outlooks(hub: Hub, at: HalfHour, seats: [Size?]) -> List<Outlook?> {
-  claim if succeeds { rules.has_honest_outlooks(hub, at, seats, result) }
-  claim if succeeds {
-    every index, queue in hub.queues {
-      every percent: Percent {
-        if result[index] is some(given)
-            and is_enough_if_open(queue, at, seats.count(seat => seat == index), percent) {
-          rules.reaches(given, percent)
-        }
-      }
-    }
-  }
-
-  var all = List<Outlook?>()
-  for index, queue in hub.queues {
-    if queue.forecast.get(at) is some(forecast) {
-      agents = seats.count(seat => seat == index)
-      all.push(outlook.estimate(queue, forecast, agents, hub.agents.size))
-    } else {
-      all.push(none)
-    }
-  }
-
-  all
-}
-
-// These too come from the final seats alone.
-fn judge_days(hub: Hub, half_hours: [HalfHourPlan]) -> List<DailyOutlook?> {
-  claim if succeeds { rules.has_honest_days(hub, result) }
-
-  var all = List<DailyOutlook?>()
-  for index, queue in hub.queues {
-    if queue.is_daily() {
-      all.push(tally(queue, index, half_hours).outlook(queue.promise))
-    } else {
-      all.push(none)
-    }
-  }
-
-  all
-}
-
-fn tally(queue: Queue, index: Size, half_hours: [HalfHourPlan]) -> Tally {
-  var sum = Tally.new()
-  for half_hour in half_hours {
-    forecast = queue.forecast.get(half_hour.at) else continue
-    agents = half_hour.seats.count(seat => seat == index)
-    levels = queue.workload(forecast).service_levels(queue.promise.within_seconds, agents)
-    sum.add(forecast.calls, levels[agents])
-  }
-
-  sum
 }

@@ -1,5 +1,6 @@
 import ./erlang
 import ./hub { Agent }
+import ./outlook { DailyOutlook, PenaltyTooLarge }
 import ./samples { agent, daily, early_agent, half_hourly, nine, pin, queue }
 
 fn dutch_speakers() -> List<Agent> {

@@ -4,7 +4,8 @@ import unicode
 import ./clock { HalfHour }
 import ./hub { Hub, Money, Percent }
 import ./outlook { DailyStatus, Status }
-import ./planner { HalfHourPlan, Plan }
+import ./planner
+import ./plans { HalfHourPlan, Plan }
 import ./report_rules
 import ./rules
 import ./spelling { NameUse }

@@ -3,7 +3,7 @@
 import ./clock { HalfHour }
 import ./hub { Agent, Forecast, Hub, Name, NameKind, Queue }
 import ./outlook { DailyOutlook }
-import ./planner { HalfHourPlan, Plan }
+import ./plans { HalfHourPlan, Plan }
 import ./report { DailyPromise, MissedPromise, Report, Roster, Staffing, UnfilledMinimum }
 import ./rules
 import ./spelling { NameUse }

@@ -5,7 +5,7 @@ import ./hub { Agent, Forecast, Hub, Name, NameKind, Percent, Pin, Queue }
 import ./matching { count_at }
 import ./names { name_key }
 import ./outlook { DailyOutlook, Outlook }
-import ./planner { HalfHourPlan, Plan }
+import ./plans { HalfHourPlan, Plan }
 
 pub spec fn is_qualified(agent: Agent, queue: Queue) -> Bool {
   agent.languages.has(queue.language)

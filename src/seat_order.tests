@@ -4,7 +4,8 @@ import random
 import ./erlang { Thousandths }
 import ./hub { Agent, Forecast, Hub, Money, Name, Percent, Queue, Shift }
 import ./model { Terms, is_allowed, pick }
-import ./planner { HalfHourPlan }
+import ./planner
+import ./plans { HalfHourPlan }
 import ./samples { after_nine }
 
 const languages: List<Name> = ["nl", "en", "pt"]

@@ -154,11 +154,6 @@ proof fn minimums_carry_over(
   }
 }
 
-spec fn is_enough_if_open(queue: Queue, at: HalfHour, agents: Size, percent: Percent) -> Bool {
-  forecast = queue.forecast.get(at) else return true
-  outlook.is_enough(queue, forecast, agents, percent)
-}
-
 proof fn help_carries_over(
   hub: Hub,
   at: HalfHour,
@@ -200,29 +195,4 @@ proof fn help_carries_over(
 spec fn still_vacant(vacancies: [Size], queue: Int, current: Int, added: Int) -> Int {
   if queue < current { return 0 }
   (vacancies.get(queue) else 0) - if queue == current { added } else { 0 }
-}
-
-proof fn penalties_add_up(half_hours: [HalfHourPlan]) {
-  claim half_hours
-      .flat_map(each => each.outlooks.filter_map(open => open?.penalty))
-      .sum(amount => amount.units)
-    == half_hours.sum(each => rules.cents_due(each.outlooks))
-
-  last = half_hours.last() else return
-  penalties_add_up(half_hours[..half_hours.size - 1])
-  open_penalties_add_up(last.outlooks)
-}
-
-proof fn open_penalties_add_up(outlooks: [Outlook?]) {
-  claim outlooks.filter_map(open => open?.penalty).sum(amount => amount.units)
-    == rules.cents_due(outlooks)
-
-  if outlooks.size > 0 { open_penalties_add_up(outlooks[..outlooks.size - 1]) }
-}
-
-proof fn daily_penalties_add_up(outlooks: [DailyOutlook?]) {
-  claim outlooks.filter_map(daily => daily?.penalty).sum(amount => amount.units)
-    == rules.cents_due_daily(outlooks)
-
-  if outlooks.size > 0 { daily_penalties_add_up(outlooks[..outlooks.size - 1]) }
 }
