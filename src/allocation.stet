@@ -11,28 +11,21 @@ import ./seating { Seating }
 
 part proofs/allocation
 
-// What a queue wants on top of its pinned agents. They're no queue's candidates, and every other
-// number of agents in this module leaves them out.
+// A number of agents on top of a queue's pinned ones. Every search works in these terms, and only a
+// plan's seats and outlooks count everyone.
+pub type Unpinned = Size
+
+// What a queue asks of one allocation. Apart from `pinned`, every number of agents in this module
+// leaves the pinned ones out.
 pub data Demand {
   pinned: Size = 0,
-  minimum: Size = 0,
-  // the agents that would keep the promise, or one more than its candidates if they wouldn't
-  useful: Size = 0,
+  minimum: Unpinned = 0,
+  useful: Unpinned = 0,  // It takes agents who save nothing until it has this many.
   erlangs: F64 = 0.0,
   // The expected penalty with no agents, one agent and so on, up to all of the queue's candidates.
   // It's flat while the queue is overloaded. After its first drop, each agent saves less than the
   // one before.
   penalties: List<F64>,
-}
-
-// Returns a demand that saves as much by each agent up to this number, and nothing by any more. If
-// the numbers that all queues ask for can be seated and fill the minimums, it takes no search to
-// meet them.
-pub fn Demand.asking_for(self, agents: Size) -> Demand {
-  Demand {
-    ..self,
-    penalties: List.filled_by(@penalties.size, count => F64(max(agents - count, 0))),
-  }
 }
 
 fn Demand.most(self) -> Size { @penalties.size - 1 }
@@ -335,8 +328,8 @@ fn without_futile_groups(empty: Seating, demands: [Demand], counts: [Size]) -> D
 }
 
 pub data Allocation {
-  counts: List<Size>,    // the number of agents for each queue
-  possible_saving: F64,  // the most that a longer search could save, which is 0 if it finished
+  counts: List<Unpinned>,  // the number of agents for each queue
+  possible_saving: F64,    // the most that a longer search could save, which is 0 if it finished
 }
 
 // A saving of less than half a cent isn't searched for.

@@ -1,67 +1,29 @@
 // What a day costs, given how many agents each queue has in each half hour.
 //
 // Each half hour adds to a queue's balance, and the queue pays that if it ends the day above 0.
-import ./allocation { Allocation, Demand }
-import ./clock { HalfHour }
-import ./erlang { Calls }
-import ./hub { Promise, Queue }
+import ./allocation { Allocation, Unpinned }
+import ./hub { Hub, Promise }
 import ./outlook { Tally }
 import ./plans { Plan }
-import ./seating { Seating }
+import ./slot { Slot }
 
 // For each half hour in which any queue is open, the number of unpinned agents at each queue.
-pub type Counts = List<List<Size>>
-
-// One queue in one half hour. A closed one has no calls.
-pub data Service {
-  calls: Calls,
-  levels: List<F64>,  // with only its pinned agents, one more and so on, up to all its candidates
-  // What it adds to the queue's balance, likewise, up to the most agents that the queue may have.
-  // It's only negative for a daily queue that's above its percent.
-  owed: List<F64>,
-}
-
-pub fn Service.new(queue: Queue, at: HalfHour, pinned: Size, candidate_count: Size) -> Service {
-  forecast = queue.forecast.get(at) else return Service { calls: 0, levels: [1.0], owed: [0.0] }
-  (promise, workload, calls) = (queue.promise, queue.workload(forecast), F64(forecast.calls))
-  all_levels = workload.service_levels(promise.within_seconds, pinned + candidate_count)
-  levels = all_levels[pinned..]
-  goal = if queue.is_daily() { outlook.ceiling } else { promise.percent }
-  wanted = max(queue.minimum(forecast), outlook.enough_agents(goal, workload, all_levels))
-  most = max(wanted - pinned, 0)
-  owed = levels.first_items(min(most, candidate_count) + 1).map(level => match promise.judged_by {
-    :half_hour => outlook.expected_penalty(promise, calls, level)
-    :day => calls * (F64(promise.percent) / 100.0 - level) * F64(promise.penalty_per_call)
-  })
-
-  Service { calls: forecast.calls, levels, owed }
-}
-
-// One half hour, with the demands that its queues would make if all were judged half-hourly.
-pub type Slot {
-  pub readonly empty: Seating,
-  pub readonly demands: List<Demand>,
-  pub readonly services: List<Service>,
-}
-  claim allocation.describes(@demands, @empty)
-
-pub fn Slot.new(
-  take empty: Seating,
-  take demands: List<Demand>,
-  take services: List<Service>,
-) -> Slot {
-  proved require allocation.describes(demands, empty)
-
-  Slot { empty, demands, services }
-}
+pub type Counts = List<List<Unpinned>>
 
 pub data Contracts { promises: List<Promise>, slots: List<Slot> }
+
+pub fn Contracts.new(hub: Hub) -> Contracts {
+  Contracts {
+    promises: hub.queues.map(queue => queue.promise),
+    slots: hub.open_half_hours().map(at => Slot.new(hub, at)),
+  }
+}
 
 // A plan's outlooks count the pinned agents too, so this takes them off.
 pub fn Contracts.unpinned_counts(self, made: Plan) -> Counts {
   var counts: Counts = made.half_hours.map(each => each.outlooks.map(open => open?.agents else 0))
   for index, slot in @slots {
-    for queue, demand in slot.demands { counts[index][queue] -= demand.pinned }
+    for queue, service in slot.services { counts[index][queue] -= service.pinned }
   }
 
   counts
@@ -76,15 +38,9 @@ pub fn Contracts.allocate(
   cost: fn(Size, F64) -> F64,
 ) -> Allocation {
   slot = @slots[index]
-  var demands = List<Demand>()
-  for queue, demand in slot.demands {
-    costs =
-      slot.services[queue].owed.map(owed => if @is_daily(queue) { cost(queue, owed) } else { owed })
-
-    // Nobody saves anything beyond the most that the queue may have.
-    penalties = List.filled_by(demand.penalties.size, agents => costs[min(agents, costs.size - 1)])
-    demands.push(Demand { minimum: demand.minimum, penalties })
-  }
+  demands = List.filled_by(slot.services.size, queue => {
+    slot.services[queue].costing(owed => if @is_daily(queue) { cost(queue, owed) } else { owed })
+  })
 
   allocation.allocate(slot.empty, demands, effort)
 }
@@ -134,7 +90,7 @@ pub fn Contracts.without_surplus(self, take counts: Counts) -> Counts {
   for queue, promise in @promises {
     if not @is_daily(queue) { continue }
     for index, slot in reverse @slots {
-      fewest = max(slot.demands[queue].minimum, slot.demands[queue].useful)
+      fewest = max(slot.services[queue].minimum, slot.services[queue].needed_for_percent)
       release(edit counts, index, queue, fewest, fewer => @tally(fewer, queue).keeps(promise))
     }
   }
@@ -146,23 +102,20 @@ pub fn Contracts.without_surplus(self, take counts: Counts) -> Counts {
 // half hour is done before the next, so that a queue's credit isn't spent on freeing someone who
 // would come straight back.
 pub fn Contracts.with_leftovers_shared(self, take counts: Counts) -> Counts {
+  none_behind = List.filled(@promises.size, false)
   for index, slot in @slots {
-    for queue, demand in slot.demands {
+    for queue, service in slot.services {
       due = @charge(counts, index, queue)
       release(
         edit counts,
         index,
         queue,
-        demand.minimum,
+        service.minimum,
         fewer => @charge(fewer, index, queue) <= due,
       )
     }
 
-    asked = List.filled_by(
-      slot.demands.size,
-      queue => slot.demands[queue].asking_for(counts[index][queue]),
-    )
-    counts[index] = allocation.allocate(slot.empty, asked, effort: 0).counts
+    counts[index] = slot.top_up(counts[index], none_behind).counts
   }
 
   counts

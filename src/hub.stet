@@ -71,6 +71,11 @@ pub Hub is Json
 // out.
 pub fn read_json(source: [u8]) -> Hub { json.decode_strict<Hub>(source) }
 
+// Returns the half hours in which any queue is open, in order.
+internal fn Hub.open_half_hours(self) -> List<HalfHour> {
+  clock.half_hours().filter(at => @queues.any(queue => queue.forecast.has(at)))
+}
+
 internal fn Agent.is_on_shift(self, at: HalfHour) -> Bool {
   @shifts.any(shift => shift.from.half_hours <= at.half_hours < shift.to.half_hours)
 }

@@ -9,7 +9,7 @@ pub type Status = kept | missed | overloaded | daily
 pub type DailyStatus = kept | missed
 
 pub data Outlook {
-  agents: Size,
+  agents: Size,          // all who are seated there, pinned or not
   agents_needed: Size?,  // to keep the promise. It's none if the whole hub would be too few.
   unfilled_minimum: Size,
   status: Status,

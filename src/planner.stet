@@ -1,17 +1,16 @@
 // Turns a hub's day into a plan. Agents and queues are known by their positions in the hub's lists.
-import ./allocation { Demand }
-import ./contracts { Contracts, Counts, Service, Slot }
+import ./contracts { Contracts, Counts }
 import ./clock { HalfHour }
 import ./day_search/search
-import ./hub { Hub, NameKind, Queue }
-import ./line { Line, has_dedicated_first }
+import ./hub { Hub, NameKind }
 import ./matching { count_at }
-import ./outlook { is_enough_if_open }
+import ./outlook
 import ./pins
 import ./plans { HalfHourPlan, Plan }
 import ./preferences
 import ./rules
 import ./seating { Seating }
+import ./slot { Slot, lists_the_unpinned }
 import ./spelling
 
 part proofs/planner
@@ -119,7 +118,7 @@ fn plan_whole_day(hub: Hub, half_hourly: Plan, effort: Size) -> Plan {
     result.possible_saving <= result.penalty <= half_hourly.penalty
   }
 
-  terms = contracts_of(hub)
+  terms = Contracts.new(hub)
   start = terms.unpinned_counts(half_hourly)
   found = search.best_counts(terms, start, effort)
   var made = settled(hub, terms, found.counts)
@@ -168,25 +167,6 @@ fn topped_up(hub: Hub, terms: Contracts, take counts: Counts) -> Plan {
   }
 }
 
-internal fn contracts_of(hub: Hub) -> Contracts {
-  var slots = List<Slot>()
-  for at in clock.half_hours() {
-    if not hub.queues.any(queue => queue.forecast.has(at)) { continue }
-    pinned_seats = pins.pinned_seats(hub, at)
-    empty = empty_seating(hub, at, pinned_seats)
-    var demands = List<Demand>(), services = List<Service>()
-    for index, queue in hub.queues {
-      pinned = pinned_seats.count(seat => seat == index)
-      demands.push(demand(queue, at, pinned, empty.candidates[index].size, is_behind: false))
-      services.push(Service.new(queue, at, pinned, empty.candidates[index].size))
-    }
-
-    slots.push(Slot.new(empty, demands, services))
-  }
-
-  Contracts { promises: hub.queues.map(queue => queue.promise), slots }
-}
-
 fn plan_half_hours(hub: Hub, source: Source) -> Plan {
   proved require rules.has_good_pins(hub)
   claim if succeeds { is_sound(hub, result) }
@@ -232,35 +212,29 @@ fn plan_half_hour(
   claim if succeeds { rules.wastes_nobody(hub, result) }
   claim if succeeds { helps_those_behind(hub, result, source) }
 
-  // Pinned agents are left out of the seating, so nothing that's done to it can move them.
-  pinned_seats = pins.pinned_seats(hub, at)
-  var seating = empty_seating(hub, at, pinned_seats)
-  demands = List.filled_by(hub.queues.size, queue => {
-    pinned = pinned_seats.count(seat => seat == queue)
-    candidate_count = seating.candidates[queue].size
-    match source {
-      :search(_) => demand(hub.queues[queue], at, pinned, candidate_count, is_behind: false)
-      :proposal(counts, is_behind) => demand(
-        hub.queues[queue],
-        at,
-        pinned,
-        candidate_count,
-        is_behind[queue],
-      ).asking_for(counts[position][queue])
-    }
-  })
-
-  effort = if source is :search(limit) { limit } else { 0 }
-  allocated = allocation.allocate(seating, demands, effort)
+  slot = Slot.new(hub, at)
+  allocated = match source {
+    :search(effort) => slot.search_alone(hub.queues, effort)
+    :proposal(counts, is_behind) => slot.top_up(counts[position], is_behind)
+  }
 
   // The first seating's swaps may move people needlessly, or pass someone over. The seats that undo
   // this are only a proposal, so the rules don't depend on them.
-  var first = copy seating
+  var first = copy slot.empty, seating = copy slot.empty
   fill(edit first, allocated.counts, earlier_seats)
   fill(edit seating, allocated.counts, preferences.preferred_seats(first, earlier_seats))
+  pinned_seats = slot.pinned_seats
   seats = List.filled_by(hub.agents.size, agent => pinned_seats[agent] else seating.seats[agent])
   proof seats_carry_over(hub, at, pinned_seats, seating, seats)
-  proof minimums_carry_over(hub, at, pinned_seats, seating, seats, demands, allocated.counts)
+  proof minimums_carry_over(
+    hub,
+    at,
+    pinned_seats,
+    seating,
+    seats,
+    slot.minimums(),
+    allocated.counts,
+  )
   proof help_carries_over(hub, at, pinned_seats, seating, seats, allocated.counts)
   HalfHourPlan {
     at,
@@ -304,50 +278,5 @@ fn fill(edit seating: Seating, counts: [Size], preferred_seats: [Size?]) {
         }
       }
     }
-  }
-}
-
-fn empty_seating(hub: Hub, at: HalfHour, pinned_seats: [Size?]) -> Seating {
-  proved require are_the_pins(hub, at, pinned_seats)
-  claim result.is_empty() and result.seats.size == hub.agents.size
-  claim lists_the_unpinned(hub, at, pinned_seats, result.candidates)
-  claim every index, queue in hub.queues {
-    queue.forecast.has(at) or result.candidates[index].size == 0
-  }
-
-  claim every agents in result.candidates { has_dedicated_first(hub.agents, agents) }
-
-  Seating.new(Line.of(hub.agents), hub.queues.size, (agent, queue) => {
-    hub.agents[agent].may_serve(hub.queues[queue], at) and pinned_seats[agent] is none
-  })
-}
-
-fn demand(
-  queue: Queue,
-  at: HalfHour,
-  pinned: Size,
-  candidate_count: Size,
-  is_behind: Bool,
-) -> Demand {
-  claim result.minimum == max(rules.minimum_at(queue, at) - pinned, 0)
-  claim result.penalties.size == if queue.forecast.has(at) { candidate_count + 1 } else { 1 }
-  claim every agents: Size {
-    if result.useful <= agents - pinned <= candidate_count {
-      is_enough_if_open(queue, at, agents, queue.promise.percent)
-        and (not is_behind or is_enough_if_open(queue, at, agents, outlook.ceiling))
-    }
-  }
-
-  forecast = queue.forecast.get(at) else return Demand { penalties: [0.0] }
-  workload = queue.workload(forecast)
-  calls = F64(forecast.calls)
-  levels = workload.service_levels(queue.promise.within_seconds, pinned + candidate_count)
-  goal = if is_behind { outlook.ceiling } else { queue.promise.percent }
-  Demand {
-    pinned,
-    minimum: max(queue.minimum(forecast) - pinned, 0),
-    useful: max(outlook.enough_agents(goal, workload, levels) - pinned, 0),
-    erlangs: workload.erlangs(),
-    penalties: levels[pinned..].map(level => outlook.expected_penalty(queue.promise, calls, level)),
   }
 }

@@ -1,5 +1,5 @@
 import ./erlang
-import ./hub { Agent }
+import ./hub { Agent, Queue }
 import ./outlook { DailyOutlook, PenaltyTooLarge }
 import ./samples { agent, daily, early_agent, half_hourly, nine, pin, queue }
 

@@ -6,7 +6,8 @@
 // side by side, and drops those that can no longer beat the best so far. If too many are left, it
 // keeps the most hopeful, and tries again with room for more (a beam search).
 import random
-import ../contracts { Contracts, Counts, Slot }
+import ../contracts { Contracts, Counts }
+import ../slot { Slot }
 import ./floors { Floors }
 import ./ways
 

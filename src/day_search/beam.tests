@@ -12,7 +12,7 @@ fn check_any_weights(seed: u64) {
   hub = model.with_and_without_pins(day_model.random_hub(seed, model.close_knit), seed)
   var rng = random.new(seed), weights = List<F64>()
   for _ in hub.queues { weights.push(F64(rng.below(5)) / 4.0) }
-  terms = planner.contracts_of(hub)
+  terms = Contracts.new(hub)
   start = terms.unpinned_counts(planner.seated_half_hourly(hub, effort: 0))
   outcome = improve(terms, weights, start, planner.default_effort)
   expect outcome.bound == terms.penalty(outcome.counts)
@@ -31,7 +31,7 @@ test "a long day of two queues takes little effort, even with no weights" {
   agents = List.filled_by(agent_count, number => samples.agent("agent {number}", ["nl"]))
   calls = List<erlang.Calls>.filled(24, 8)
   queues = [samples.daily("Air", "nl", calls), samples.daily("Bank", "nl", calls)]
-  terms = planner.contracts_of(hub.Hub { queues, agents })
+  terms = Contracts.new(hub.Hub { queues, agents })
   start = terms.unpinned_counts(planner.seated_half_hourly(hub.Hub { queues, agents }, effort: 0))
   outcome = improve(terms, [0.0, 0.0], start, effort: 1)
   expect outcome.bound == terms.penalty(outcome.counts) and (outcome.bound - lowest).abs() < 0.005
@@ -55,7 +55,7 @@ fn large_queues(seed: u64, agent_count: Size, half_hours: Size) -> hub.Hub {
 
 // Starts from a poor plan and poor weights, so that a low effort cuts the search short.
 fn tried(given: hub.Hub, effort: Size) -> (F64, F64) {
-  terms = planner.contracts_of(given)
+  terms = Contracts.new(given)
   start = terms.unpinned_counts(planner.seated_half_hourly(given, effort: 0))
   outcome = improve(terms, [0.1, 1.0, 0.4], start, effort)
   (outcome.bound, terms.penalty(outcome.counts))

@@ -1,13 +1,13 @@
 // Lists the ways to divide one half hour's agents that a day's lowest penalty could need.
-import ../contracts { Slot }
 import ../seating { Seating }
+import ../slot { Slot }
 
 // Returns the numbers that fill the most of the minimums, in which each queue's last agent is of
 // some use, and no queue could have another who is. Those are enough to try, since another agent
 // never costs anything. Returns none if that takes more steps than the limit, where a step is about
 // the work of seating one agent.
 internal fn worth_trying(slot: Slot, limit: i128) -> List<List<Size>>? {
-  var listing = Listing { slot, counts: List.filled(slot.demands.size, 0), steps_left: limit }
+  var listing = Listing { slot, counts: List.filled(slot.services.size, 0), steps_left: limit }
   listing.continue_from(0, slot.empty)
   if listing.steps_left < 0 { none } else { listing.found }
 }
@@ -23,7 +23,7 @@ type Listing {
 // The agent who brings the queue to this number fills its minimum, or lowers what it owes.
 fn Listing.is_of_use(self, queue: Size, count: Size) -> Bool {
   owed = @slot.services[queue].owed
-  count < owed.size and (count <= @slot.demands[queue].minimum or owed[count] < owed[count - 1])
+  count < owed.size and (count <= @slot.services[queue].minimum or owed[count] < owed[count - 1])
 }
 
 // The queues before this one have been seated, and the others have nobody yet.
@@ -58,7 +58,7 @@ fn Listing.finish(edit self, take seating: Seating) {
   var filled = 0
   for queue, count in @counts[..] {
     if @is_of_use(queue, count + 1) and seating.add_agent(queue) { return }
-    filled += min(count, @slot.demands[queue].minimum)
+    filled += min(count, @slot.services[queue].minimum)
   }
 
   if filled > @most_filled {

@@ -35,27 +35,6 @@ spec fn helps_those_behind(hub: Hub, made: HalfHourPlan, source: Source) -> Bool
   }
 }
 
-spec fn are_the_pins(hub: Hub, at: HalfHour, pinned: [Size?]) -> Bool {
-  pinned.size == hub.agents.size and every index, agent in hub.agents {
-    if pinned[index] is some(queue) {
-      queue < hub.queues.size and rules.is_pinned(agent, hub.queues[queue], at)
-    } else {
-      rules.is_unpinned(agent, hub.queues, at)
-    }
-  }
-}
-
-// A queue's candidates are those who are allowed to serve it and aren't pinned.
-spec fn lists_the_unpinned(hub: Hub, at: HalfHour, pinned: [Size?], lists: [List<Size>]) -> Bool {
-  are_the_pins(hub, at, pinned)
-    and lists.size == hub.queues.size
-    and every position, queue in hub.queues {
-      every index, agent in hub.agents {
-        lists[position].has(index) == (rules.is_allowed(agent, queue, at) and pinned[index] is none)
-      }
-    }
-}
-
 spec fn without_pinned(seats: [Size?], pinned: [Size?]) -> List<Size?> {
   claim result.size == seats.size
   claim every agent, seat in result {
@@ -125,21 +104,20 @@ proof fn minimums_carry_over(
   pinned: [Size?],
   seating: Seating,
   seats: [Size?],
-  demands: [Demand],
+  minimums: [Int],
   counts: [Size],
 ) {
   require lists_the_unpinned(hub, at, pinned, seating.candidates),
-    demands.size == hub.queues.size,
+    minimums.size == hub.queues.size,
     counts.size == hub.queues.size
   require every index, queue in hub.queues {
-    demands[index].minimum == max(rules.minimum_at(queue, at) - count_at(pinned, index), 0)
+    minimums[index] == max(rules.minimum_at(queue, at) - count_at(pinned, index), 0)
       and count_at(pinned, index) + counts[index] == count_at(seats, index)
   }
 
-  require matching.fills_minimums(seating.candidates, allocation.minimums(demands), counts)
+  require matching.fills_minimums(seating.candidates, minimums, counts)
   claim rules.fills_minimums(hub, at, seats)
 
-  minimums = allocation.minimums(demands)
   prove rules.unfilled_seats(hub, at, seats) == matching.lacking(minimums, counts)
   prove every other: List<Size?> {
     if rules.is_allowed_seating(hub, at, other) {
