@@ -13,10 +13,17 @@ pub type Counts = List<List<Unpinned>>
 pub data Contracts { promises: List<Promise>, slots: List<Slot> }
 
 pub fn Contracts.new(hub: Hub) -> Contracts {
+  claim result.describes(hub)
+
   Contracts {
     promises: hub.queues.map(queue => queue.promise),
     slots: hub.open_half_hours().map(at => Slot.new(hub, at)),
   }
+}
+
+pub spec fn Contracts.describes(self, hub: Hub) -> Bool {
+  @slots.map(slot => slot.at) == hub.open_half_hours()
+    and every slot in @slots { slot.describes(hub) }
 }
 
 // A plan's outlooks count the pinned agents too, so this takes them off.

@@ -1,19 +1,15 @@
 // Turns a hub's day into a plan. Agents and queues are known by their positions in the hub's lists.
-import ./contracts { Contracts, Counts }
 import ./clock { HalfHour }
+import ./contracts { Contracts, Counts }
 import ./day_search/search
 import ./hub { Hub, NameKind }
-import ./matching { count_at }
 import ./outlook
 import ./pins
-import ./plans { HalfHourPlan, Plan }
-import ./preferences
+import ./placement
+import ./plans { HalfHourPlan, Plan, is_sound }
 import ./rules
-import ./seating { Seating }
-import ./slot { Slot, lists_the_unpinned }
+import ./slot { Slot }
 import ./spelling
-
-part proofs/planner
 
 pub const default_effort = 200
 
@@ -99,13 +95,20 @@ pub fn plan(hub: Hub, effort: Size = default_effort) -> Plan {
 // Chooses the seats as if every promise were judged half-hourly, and charges each as it really is.
 internal fn seated_half_hourly(hub: Hub, effort: Size) -> Plan {
   proved require rules.has_good_pins(hub)
+  claim if succeeds { is_sound(hub, result) }
+  claim if succeeds {
+    result.possible_saving.units == result.half_hours.sum(each => each.possible_saving.units)
+  }
 
-  plan_half_hours(hub, :search(effort))
+  // Unlike a search across the day, this only needs one slot in memory at a time.
+  var half_hours = List<HalfHourPlan>()
+  for at in hub.open_half_hours() {
+    slot = Slot.new(hub, at)
+    half_hours.push(placement.seat(hub, slot, slot.search_alone(hub.queues, effort), half_hours))
+  }
+
+  plans.whole_day(hub, half_hours)
 }
-
-// Where each half hour's numbers come from: a search of its own, or one across the day. A queue is
-// behind if it's taken to miss its day's promise.
-type Source = search(effort: Size) | proposal(counts: Counts, is_behind: List<Bool>)
 
 // The search across the day only proposes numbers, so the rules don't depend on it.
 fn plan_whole_day(hub: Hub, half_hourly: Plan, effort: Size) -> Plan {
@@ -136,7 +139,7 @@ fn plan_whole_day(hub: Hub, half_hourly: Plan, effort: Size) -> Plan {
 // leftovers are shared again until none of them goes elsewhere. This ends, since they only ever
 // move up the order of the queues that are below their percent.
 fn settled(hub: Hub, terms: Contracts, take counts: Counts) -> Plan {
-  proved require rules.has_good_pins(hub)
+  proved require rules.has_good_pins(hub) and terms.describes(hub)
   claim if succeeds {
     is_sound(hub, result) and rules.helps_missed_days(hub, result)
   }
@@ -152,14 +155,14 @@ fn settled(hub: Hub, terms: Contracts, take counts: Counts) -> Plan {
 // which frees others in turn. This ends, since a promise that's kept stays kept, and nobody is
 // taken from a half hour that needs them for its percent.
 fn topped_up(hub: Hub, terms: Contracts, take counts: Counts) -> Plan {
-  proved require rules.has_good_pins(hub)
+  proved require rules.has_good_pins(hub) and terms.describes(hub)
   claim if succeeds {
     is_sound(hub, result) and rules.helps_missed_days(hub, result)
   }
 
   var is_behind = List.filled(hub.queues.size, false)
   loop {
-    made = plan_half_hours(hub, :proposal(counts, copy is_behind))
+    made = seated(hub, terms, counts, is_behind)
     is_missed = made.daily_outlooks.map(daily => daily?.status == :missed)
     counts = terms.without_surplus(terms.unpinned_counts(made))
     if counts == terms.unpinned_counts(made) and is_missed == is_behind { return made }
@@ -167,116 +170,27 @@ fn topped_up(hub: Hub, terms: Contracts, take counts: Counts) -> Plan {
   }
 }
 
-fn plan_half_hours(hub: Hub, source: Source) -> Plan {
-  proved require rules.has_good_pins(hub)
+// Seats these numbers, and shares out those who are left. A queue is behind if it's taken to miss
+// its day's promise.
+fn seated(hub: Hub, terms: Contracts, counts: Counts, is_behind: [Bool]) -> Plan {
+  proved require rules.has_good_pins(hub) and terms.describes(hub)
   claim if succeeds { is_sound(hub, result) }
   claim if succeeds {
-    every each in result.half_hours { helps_those_behind(hub, each, source) }
-  }
-
-  claim if succeeds {
-    result.possible_saving.units == result.half_hours.sum(each => each.possible_saving.units)
+    every each in result.half_hours { helps_those_behind(hub, each, is_behind) }
   }
 
   var half_hours = List<HalfHourPlan>()
-  for index, at in clock.half_hours() {
-    invariant every earlier: HalfHour {
-      if earlier.half_hours < index and hub.queues.any(queue => queue.forecast.has(earlier)) {
-        half_hours.any(each => each.at == earlier)
-      }
-    }
-
-    if not hub.queues.any(queue => queue.forecast.has(at)) { continue }
-    earlier_seats: List<Size?> = if half_hours.last() is some(last) { last.seats } else { [] }
-    half_hours.push(plan_half_hour(hub, at, earlier_seats, source, half_hours.size))
+  for index, slot in terms.slots {
+    half_hours.push(placement.seat(hub, slot, slot.top_up(counts[index], is_behind), half_hours))
   }
 
   plans.whole_day(hub, half_hours)
 }
 
-// `position` is this half hour's place in the plan.
-fn plan_half_hour(
-  hub: Hub,
-  at: HalfHour,
-  earlier_seats: [Size?],
-  source: Source,
-  position: Size,
-) -> HalfHourPlan {
-  proved require rules.has_good_pins(hub)
-  claim if succeeds { result.at == at and rules.has_allowed_seats(hub, result) }
-  claim if succeeds {
-    rules.has_honest_outlooks(hub, at, result.seats, result.outlooks)
-  }
-
-  claim if succeeds { rules.fills_minimums(hub, at, result.seats) }
-  claim if succeeds { rules.wastes_nobody(hub, result) }
-  claim if succeeds { helps_those_behind(hub, result, source) }
-
-  slot = Slot.new(hub, at)
-  allocated = match source {
-    :search(effort) => slot.search_alone(hub.queues, effort)
-    :proposal(counts, is_behind) => slot.top_up(counts[position], is_behind)
-  }
-
-  // The first seating's swaps may move people needlessly, or pass someone over. The seats that undo
-  // this are only a proposal, so the rules don't depend on them.
-  var first = copy slot.empty, seating = copy slot.empty
-  fill(edit first, allocated.counts, earlier_seats)
-  fill(edit seating, allocated.counts, preferences.preferred_seats(first, earlier_seats))
-  pinned_seats = slot.pinned_seats
-  seats = List.filled_by(hub.agents.size, agent => pinned_seats[agent] else seating.seats[agent])
-  proof seats_carry_over(hub, at, pinned_seats, seating, seats)
-  proof minimums_carry_over(
-    hub,
-    at,
-    pinned_seats,
-    seating,
-    seats,
-    slot.minimums(),
-    allocated.counts,
-  )
-  proof help_carries_over(hub, at, pinned_seats, seating, seats, allocated.counts)
-  HalfHourPlan {
-    at,
-    seats,
-    outlooks: plans.outlooks(hub, at, seats),
-    possible_saving: outlook.as_money(allocated.possible_saving),
-  }
-}
-
-// Agents start from their preferred seats, where those are allowed, and swaps fill the rest.
-fn fill(edit seating: Seating, counts: [Size], preferred_seats: [Size?]) {
-  proved require seating.is_empty() and counts.size == seating.candidates.size
-  proved require matching.can_be_met(seating.candidates, counts)
-  claim seating.follows(old seating)
-  claim every queue, count in counts { count_at(seating.seats, queue) == count }
-
-  var vacancies = copy counts
-  for agent, preferred in preferred_seats {
-    invariant every each, count in counts {
-      count_at(seating.seats, each) + vacancies[each] == count
-    }
-
-    queue = preferred else continue
-    if vacancies[queue] > 0 and seating.seat(agent, queue) { vacancies[queue] -= 1 }
-  }
-
-  for queue, count in vacancies {
-    for added in 0..count {
-      invariant every each in 0..counts.size {
-        counts[each] - count_at(seating.seats, each) == still_vacant(vacancies, each, queue, added)
-      }
-
-      is_added = seating.add_agent(queue)
-
-      // The counts came from a seating, so swaps reach them.
-      prove is_added by {
-        if not is_added {
-          matching.closed_group_has_its_counts(
-            seating.candidates, seating.seats, seating.is_exhausted, counts, queue,
-          )
-        }
-      }
+spec fn helps_those_behind(hub: Hub, made: HalfHourPlan, is_behind: [Bool]) -> Bool {
+  every index, queue in hub.queues {
+    if rules.has_a_day(queue) and is_behind.get(index) == true {
+      rules.has_all_help(hub, made, index)
     }
   }
 }

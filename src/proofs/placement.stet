@@ -1,39 +1,5 @@
 // Carries what's proved of an allocation, which only knows candidates and demands, over to the hub.
-part of planner
-
-// All that holds of a plan, wherever its numbers came from. `plan` spells it out.
-spec fn is_sound(hub: Hub, made: Plan) -> Bool {
-  every at: HalfHour {
-    if hub.queues.any(queue => queue.forecast.has(at)) {
-      made.half_hours.any(each => each.at == at)
-    }
-  }
-    and every i in 1..made.half_hours.size {
-      made.half_hours[i - 1].at.half_hours < made.half_hours[i].at.half_hours
-    }
-    and every each in made.half_hours { is_sound_half_hour(hub, each) }
-    and rules.has_honest_days(hub, made.daily_outlooks)
-    and made.penalty.units
-      == made.half_hours.sum(each => rules.cents_due(each.outlooks))
-        + rules.cents_due_daily(made.daily_outlooks)
-}
-
-spec fn is_sound_half_hour(hub: Hub, made: HalfHourPlan) -> Bool {
-  rules.has_allowed_seats(hub, made)
-    and rules.has_honest_outlooks(hub, made.at, made.seats, made.outlooks)
-    and rules.fills_minimums(hub, made.at, made.seats)
-    and rules.wastes_nobody(hub, made)
-}
-
-spec fn is_taken_as_behind(source: Source, queue: Int) -> Bool {
-  source is :proposal(_, is_behind) and is_behind.get(queue) == true
-}
-
-spec fn helps_those_behind(hub: Hub, made: HalfHourPlan, source: Source) -> Bool {
-  every queue in 0..hub.queues.size {
-    if is_taken_as_behind(source, queue) { rules.has_all_help(hub, made, queue) }
-  }
-}
+part of placement
 
 spec fn without_pinned(seats: [Size?], pinned: [Size?]) -> List<Size?> {
   claim result.size == seats.size
