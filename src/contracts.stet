@@ -128,16 +128,6 @@ pub fn Contracts.with_leftovers_shared(self, take counts: Counts) -> Counts {
   counts
 }
 
-pub fn has_any_gain(before: Counts, after: Counts) -> Bool {
-  for index, counts in after {
-    for queue, count in counts {
-      if count > before[index][queue] { return true }
-    }
-  }
-
-  false
-}
-
 // Takes agents from one queue in one half hour, for as long as that's harmless.
 fn release(
   edit counts: Counts,

@@ -1,6 +1,7 @@
-// Turns a hub's day into a plan. Agents and queues are known by their positions in the hub's lists.
+// Turns a hub's day into a plan. It checks the hub, and seats each half hour by itself. If any
+// promise is daily, it then searches across the day, and settles what that finds.
 import ./clock { HalfHour }
-import ./contracts { Contracts, Counts }
+import ./contracts { Contracts }
 import ./day_search/search
 import ./hub { Hub, NameKind }
 import ./outlook
@@ -8,6 +9,7 @@ import ./pins
 import ./placement
 import ./plans { HalfHourPlan, Plan, is_sound }
 import ./rules
+import ./settling
 import ./slot { Slot }
 import ./spelling
 
@@ -124,73 +126,16 @@ fn plan_whole_day(hub: Hub, half_hourly: Plan, effort: Size) -> Plan {
   terms = Contracts.new(hub)
   start = terms.unpinned_counts(half_hourly)
   found = search.best_counts(terms, start, effort)
-  var made = settled(hub, terms, found.counts)
+  var made = settling.with_leftovers_in_order(hub, terms, found.counts)
 
   // A lower penalty can come to more once each amount has been rounded.
-  if made.penalty > half_hourly.penalty { made = settled(hub, terms, start) }
+  if made.penalty > half_hourly.penalty {
+    made = settling.with_leftovers_in_order(hub, terms, start)
+  }
+
   if made.penalty > half_hourly.penalty { panic("settling never raises a penalty") }
 
   // For the same reason, the penalty can be less than the saving, which is rounded whole.
   made.possible_saving = min(outlook.as_money(found.possible_saving), made.penalty)
   made
-}
-
-// Whoever a daily queue gains in one half hour may leave someone saving nothing in another, so the
-// leftovers are shared again until none of them goes elsewhere. This ends, since they only ever
-// move up the order of the queues that are below their percent.
-fn settled(hub: Hub, terms: Contracts, take counts: Counts) -> Plan {
-  proved require rules.has_good_pins(hub) and terms.describes(hub)
-  claim if succeeds {
-    is_sound(hub, result) and rules.helps_missed_days(hub, result)
-  }
-
-  loop {
-    made = topped_up(hub, terms, counts)
-    counts = terms.with_leftovers_shared(terms.unpinned_counts(made))
-    if not contracts.has_any_gain(terms.unpinned_counts(made), counts) { return made }
-  }
-}
-
-// Seats these numbers, gives spare agents to the queues that want them, and takes back any surplus,
-// which frees others in turn. This ends, since a promise that's kept stays kept, and nobody is
-// taken from a half hour that needs them for its percent.
-fn topped_up(hub: Hub, terms: Contracts, take counts: Counts) -> Plan {
-  proved require rules.has_good_pins(hub) and terms.describes(hub)
-  claim if succeeds {
-    is_sound(hub, result) and rules.helps_missed_days(hub, result)
-  }
-
-  var is_behind = List.filled(hub.queues.size, false)
-  loop {
-    made = seated(hub, terms, counts, is_behind)
-    is_missed = made.daily_outlooks.map(daily => daily?.status == :missed)
-    counts = terms.without_surplus(terms.unpinned_counts(made))
-    if counts == terms.unpinned_counts(made) and is_missed == is_behind { return made }
-    is_behind = is_missed
-  }
-}
-
-// Seats these numbers, and shares out those who are left. A queue is behind if it's taken to miss
-// its day's promise.
-fn seated(hub: Hub, terms: Contracts, counts: Counts, is_behind: [Bool]) -> Plan {
-  proved require rules.has_good_pins(hub) and terms.describes(hub)
-  claim if succeeds { is_sound(hub, result) }
-  claim if succeeds {
-    every each in result.half_hours { helps_those_behind(hub, each, is_behind) }
-  }
-
-  var half_hours = List<HalfHourPlan>()
-  for index, slot in terms.slots {
-    half_hours.push(placement.seat(hub, slot, slot.top_up(counts[index], is_behind), half_hours))
-  }
-
-  plans.whole_day(hub, half_hours)
-}
-
-spec fn helps_those_behind(hub: Hub, made: HalfHourPlan, is_behind: [Bool]) -> Bool {
-  every index, queue in hub.queues {
-    if rules.has_a_day(queue) and is_behind.get(index) == true {
-      rules.has_all_help(hub, made, index)
-    }
-  }
 }
