@@ -5,6 +5,7 @@ import ./allocation { Allocation, Unpinned }
 import ./hub { Hub, Promise }
 import ./outlook { Tally }
 import ./plans { Plan }
+import ./rules
 import ./slot { Slot }
 
 // For each half hour in which any queue is open, the number of unpinned agents at each queue.
@@ -15,14 +16,20 @@ pub data Contracts { promises: List<Promise>, slots: List<Slot> }
 pub fn Contracts.new(hub: Hub) -> Contracts {
   claim result.describes(hub)
 
-  Contracts {
-    promises: hub.queues.map(queue => queue.promise),
-    slots: hub.open_half_hours().map(at => Slot.new(hub, at)),
+  var slots = List<Slot>()
+  times = hub.open_half_hours()
+  for done, at in times {
+    invariant slots.size == done
+      and every index, slot in slots { slot.at == times[index] and slot.describes(hub) }
+
+    slots.push(Slot.new(hub, at))
   }
+
+  Contracts { promises: hub.queues.map(queue => queue.promise), slots }
 }
 
 pub spec fn Contracts.describes(self, hub: Hub) -> Bool {
-  @slots.map(slot => slot.at) == hub.open_half_hours()
+  rules.covers_the_day(hub, @slots.map(slot => slot.at))
     and every slot in @slots { slot.describes(hub) }
 }
 

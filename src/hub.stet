@@ -73,7 +73,11 @@ pub fn read_json(source: [u8]) -> Hub { json.decode_strict<Hub>(source) }
 
 // Returns the half hours in which any queue is open, in order.
 internal fn Hub.open_half_hours(self) -> List<HalfHour> {
-  clock.half_hours().filter(at => @queues.any(queue => queue.forecast.has(at)))
+  claim rules.covers_the_day(self, result)
+
+  all = clock.half_hours()
+  prove every at: HalfHour { all[at.half_hours] == at }
+  all.filter(at => @queues.any(queue => queue.forecast.has(at)))
 }
 
 internal fn Agent.is_on_shift(self, at: HalfHour) -> Bool {

@@ -102,9 +102,14 @@ internal fn seated_half_hourly(hub: Hub, effort: Size) -> Plan {
     result.possible_saving.units == result.half_hours.sum(each => each.possible_saving.units)
   }
 
-  // Unlike a search across the day, this only needs one slot in memory at a time.
   var half_hours = List<HalfHourPlan>()
-  for at in hub.open_half_hours() {
+  times = hub.open_half_hours()
+  for done, at in times {
+    invariant half_hours.size == done and every index, each in half_hours {
+      each.at == times[index] and plans.is_sound_half_hour(hub, each)
+    }
+
+    // Unlike a search across the day, this only needs one slot in memory at a time.
     slot = Slot.new(hub, at)
     half_hours.push(placement.seat(hub, slot, slot.search_alone(hub.queues, effort), half_hours))
   }

@@ -108,6 +108,13 @@ pub spec fn has_one_spelling_of_each(hub: Hub, kind: NameKind) -> Bool {
   }
 }
 
+// Each half hour in which a queue is open is listed, in order and only once.
+pub spec fn covers_the_day(hub: Hub, times: [HalfHour]) -> Bool {
+  every at: HalfHour {
+    if hub.queues.any(queue => queue.forecast.has(at)) { times.has(at) }
+  } and every i in 1..times.size { times[i - 1].half_hours < times[i].half_hours }
+}
+
 // Each agent has exactly one entry, which is no queue or one that they're allowed to serve. Those
 // who are pinned have their pin's queue.
 pub spec fn has_allowed_seats(hub: Hub, plan: HalfHourPlan) -> Bool {

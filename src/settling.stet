@@ -65,6 +65,10 @@ fn seated(hub: Hub, terms: Contracts, counts: Counts, is_behind: [Bool]) -> Plan
 
   var half_hours = List<HalfHourPlan>()
   for index, slot in terms.slots {
+    invariant half_hours.size == index and every earlier, each in half_hours {
+      each.at == terms.slots[earlier].at and plans.is_sound_half_hour(hub, each)
+    }
+
     half_hours.push(placement.seat(hub, slot, slot.top_up(counts[index], is_behind), half_hours))
   }
 
