@@ -4,7 +4,7 @@ import unicode
 internal fn is_blank(name: Str) -> Bool { as_seen(name).is_empty() }
 
 // Finds the first name that counts as an earlier one, and returns the positions of both.
-internal fn first_alike(names: [Text]) -> (Size, Size)? {
+internal fn first_alike(names: [Str]) -> (Size, Size)? {
   claim (result is none) == names.all_distinct(name => name_key(name))
   claim if result is some((first, second)) { first < second < names.size }
 

@@ -31,17 +31,18 @@ pub fn Service.new(queue: Queue, at: HalfHour, pinned: Size, candidate_count: Si
   (promise, workload, calls) = (queue.promise, queue.workload(forecast), F64(forecast.calls))
 
   // These count the pinned agents too.
-  all_levels = workload.service_levels(promise.within_seconds, pinned + candidate_count)
-  for_percent = outlook.enough_agents(promise.percent, workload, all_levels)
+  var levels = workload.service_levels(promise.within_seconds, pinned + candidate_count)
+  for_percent = outlook.enough_agents(promise.percent, workload, levels)
   for_limit = match promise.judged_by {
     :half_hour => for_percent
-    :day => outlook.enough_agents(outlook.ceiling, workload, all_levels)
+    :day => outlook.enough_agents(outlook.ceiling, workload, levels)
   }
 
-  levels = all_levels[pinned..]
+  levels.remove_range(0, pinned)
   minimum = beyond_pins(queue.minimum(forecast), pinned)
   needed_for_limit = beyond_pins(for_limit, pinned)
   most = min(max(minimum, needed_for_limit), candidate_count)
+  owed = levels[..most + 1].map(level => owed_at(promise, calls, level))
   Service {
     calls: forecast.calls,
     erlangs: workload.erlangs(),
@@ -50,7 +51,7 @@ pub fn Service.new(queue: Queue, at: HalfHour, pinned: Size, candidate_count: Si
     needed_for_percent: beyond_pins(for_percent, pinned),
     needed_for_limit,
     levels,
-    owed: levels[..most + 1].map(level => owed_at(promise, calls, level)),
+    owed,
   }
 }
 

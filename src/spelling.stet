@@ -33,11 +33,11 @@ pub Duplicate is Shown {
 internal fn refuse_repeated_names(hub: Hub) {
   claim if succeeds { rules.has_distinct_names(hub) }
 
-  if first_alike(hub.agents.map(agent => agent.name)) is some((_, second)) {
+  if first_alike(hub.agents.map(agent => agent.name[..])) is some((_, second)) {
     fail Duplicate.agent(hub.agents[second].name)
   }
 
-  if first_alike(hub.queues.map(queue => queue.name)) is some((_, second)) {
+  if first_alike(hub.queues.map(queue => queue.name[..])) is some((_, second)) {
     fail Duplicate.queue(hub.queues[second].name)
   }
 }
@@ -54,7 +54,7 @@ internal fn refuse_second_spellings(hub: Hub) {
 fn refuse_second_spelling(all: [NameUse]) {
   claim succeeds == all.all_distinct(use => name_key(use.name))
 
-  if first_alike(all.map(use => use.name)) is some((first, second)) {
+  if first_alike(all.map(use => use.name[..])) is some((first, second)) {
     fail Duplicate.spelling(all[first], all[second])
   }
 }
