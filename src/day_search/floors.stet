@@ -2,7 +2,6 @@
 //
 // Any weights give a bound, as in relaxation.stet, but the best ones change with each thing that's
 // settled. So this keeps track of many sets of weights, called views, and takes the highest bound.
-import arrays
 import random
 import ../contracts { Contracts }
 
@@ -54,15 +53,16 @@ internal fn amount_count(queue_count: Size) -> Int { view_count + 2 * queue_coun
 
 // Takes what one way to divide a half hour adds to each balance.
 internal fn Floors.new(owed: [F64], views: [List<F64>]) -> Floors {
-  Floors {
-    by_view: arrays.filled_by(view => weighted_sum(owed, views[view])),
-    by_queue: owed.map(amount => QueueFloors { debt: amount, credit: -amount }),
-  }
+  var by_view = [0.0; view_count]
+  for view, edit least in by_view { least = weighted_sum(owed, views[view]) }
+  Floors { by_view, by_queue: owed.map(amount => QueueFloors { debt: amount, credit: -amount }) }
 }
 
 fn Floors.combined(self, other: Floors, combine: fn(F64, F64) -> F64) -> Floors {
+  var by_view = [0.0; view_count]
+  for view, edit least in by_view { least = combine(@by_view[view], other.by_view[view]) }
   Floors {
-    by_view: arrays.filled_by(view => combine(@by_view[view], other.by_view[view])),
+    by_view,
     by_queue: List.filled_by(@by_queue.size, queue => QueueFloors {
       debt: combine(@by_queue[queue].debt, other.by_queue[queue].debt),
       credit: combine(@by_queue[queue].credit, other.by_queue[queue].credit),
